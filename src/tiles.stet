@@ -1,0 +1,93 @@
+// The hillside's grid: places, directions, distances and straight lines.
+
+pub const columns = 51
+pub const rows = 39
+
+pub type Column = Int where 0 <= it < columns
+pub type Row = Int where 0 <= it < rows
+pub type Radius = Int where 0 <= it <= columns + rows
+
+// A place on the hillside. North is toward row 0.
+pub data Tile { x: Column, y: Row }
+
+pub table Direction | dx: Int | dy: Int {
+  north             | 0       | -1
+  east              | 1       | 0
+  south             | 0       | 1
+  west              | -1      | 0
+}
+
+// Returns none beyond the hillside's edge.
+pub fn tile_at(x: Int, y: Int) -> Tile? { Tile { x: try Column.of(x), y: try Row.of(y) } }
+
+// Every tile, in the order of `Tile.index`.
+pub const all_tiles: List<Tile> =
+  List.filled_by(columns * rows, index => Tile { x: index % columns, y: index / columns })
+
+pub fn Tile.index(self) -> Size { @y * columns + @x }
+
+pub fn Tile.next(self, direction: Direction) -> Tile? {
+  claim if result is some(next) { @steps_to(next) == 1 }
+
+  tile_at(@x + direction.dx, @y + direction.dy)
+}
+
+pub fn Tile.neighbors(self) -> List<Tile> {
+  Direction.all.filter_map(direction => @next(direction))
+}
+
+// How many steps it takes over open ground. Nobody steps diagonally.
+pub fn Tile.steps_to(self, other: Tile) -> Int { (other.x - @x).abs() + (other.y - @y).abs() }
+
+pub fn Tile.distance_squared(self, other: Tile) -> Int {
+  (dx, dy) = (other.x - @x, other.y - @y)
+  dx * dx + dy * dy
+}
+
+// The extra half tile of radius makes a circle look round on the grid.
+pub fn Tile.is_within(self, radius: Radius, center: Tile) -> Bool {
+  @distance_squared(center) <= radius * radius + radius
+}
+
+// Whether someone here who looks that way has the target within 45 degrees of straight ahead.
+pub fn Tile.faces(self, direction: Direction, target: Tile) -> Bool {
+  (dx, dy) = (target.x - @x, target.y - @y)
+  match direction {
+    :north => -dy >= dx.abs()
+    :east => dx >= dy.abs()
+    :south => dy >= dx.abs()
+    :west => -dx >= dy.abs()
+  }
+}
+
+pub fn Tile.direction_to(self, target: Tile) -> Direction {
+  claim @faces(result, target)
+
+  (dx, dy) = (target.x - @x, target.y - @y)
+  if dx.abs() > dy.abs() {
+    if dx > 0 { :east } else { :west }
+  } else {
+    if dy > 0 { :south } else { :north }
+  }
+}
+
+// Nobody faces a thing that they've turned their back on: a step ahead always brings it nearer.
+pub proof fn what_is_faced_is_ahead(from: Tile, direction: Direction, target: Tile) {
+  require from != target and from.faces(direction, target)
+  claim from.next(direction) is some(ahead) and ahead.steps_to(target) < from.steps_to(target)
+}
+
+// Whether the straight line between the middles of two other tiles cuts through this one. Just
+// touching a corner doesn't count.
+pub fn Tile.is_between(self, from: Tile, to: Tile) -> Bool {
+  if not min(from.x, to.x) <= @x <= max(from.x, to.x) { return false }
+  if not min(from.y, to.y) <= @y <= max(from.y, to.y) { return false }
+
+  cross = (to.x - from.x) * (@y - from.y) - (to.y - from.y) * (@x - from.x)
+  self != from and self != to and 2 * cross.abs() < from.steps_to(to)
+}
+
+// Whatever hides an animal from you hides your light from it.
+pub proof fn lines_run_both_ways(tile: Tile, from: Tile, to: Tile) {
+  claim tile.is_between(from, to) == tile.is_between(to, from)
+}
