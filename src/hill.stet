@@ -1,0 +1,83 @@
+// The ground: what stands on it, what that hides, and how to walk around it.
+import graph
+import random { Rng }
+import ./tiles { Radius, Tile, all_tiles }
+
+pub type Obstacle = boulder | juniper | hearth
+
+pub const hearth = Tile { x: tiles.columns / 2, y: tiles.rows / 2 }
+pub const fireside = Tile { x: hearth.x, y: hearth.y + 1 }
+
+// Nothing stands this near the fire, so its light casts no shadows.
+const clearing: Radius = 5
+const clumps = 62
+const largest_clump = 5
+
+pub data Hill { obstacles: Map<Tile, Obstacle> }
+
+pub fn Hill.bare() -> Hill {
+  Hill { obstacles: Map.of_pairs([(hearth, Obstacle.hearth)]) }
+}
+
+pub fn Hill.generate(edit rng: Rng) -> Hill {
+  var hill = Hill.bare()
+  for start in rng.sample(all_tiles, clumps) {
+    obstacle: Obstacle = if rng.chance(0.5) { :boulder } else { :juniper }
+    var tile = start
+    for _ in 0..rng.between(1, largest_clump) {
+      if not tile.is_within(clearing, hearth) { hill.obstacles[tile] = obstacle }
+      tile = rng.choice(tile.neighbors()) else panic("every tile has a neighbor")
+    }
+  }
+
+  hill.fill_pockets()
+  hill
+}
+
+// Grows scrub over any ground that's walled in, so that nothing can be placed out of reach.
+fn Hill.fill_pockets(edit self) {
+  reachable = graph.reachable([fireside], tile => @open_neighbors(tile))
+  for tile in all_tiles {
+    if @is_open(tile) and not reachable.has(tile) { @obstacles[tile] = :juniper }
+  }
+}
+
+pub fn Hill.is_open(self, tile: Tile) -> Bool { not @obstacles.has(tile) }
+
+fn Hill.open_neighbors(self, tile: Tile) -> List<Tile> {
+  tile.neighbors().filter(neighbor => @is_open(neighbor))
+}
+
+// The open ground that's more than `near` from the fire, and no more than `far`.
+pub fn Hill.open_ring(self, near: Radius, far: Radius) -> List<Tile> {
+  all_tiles.filter(
+    tile => @is_open(tile) and tile.is_within(far, hearth) and not tile.is_within(near, hearth)
+  )
+}
+
+pub fn Hill.hides(self, from: Tile, to: Tile) -> Bool {
+  @obstacles.any((tile, _) => tile.is_between(from, to))
+}
+
+// The first tile on the cheapest way to the goal, where stepping on a tile costs 1 plus its
+// `detour`. It's none at the goal itself, or if there's no way there.
+pub fn Hill.next_toward(self, from: Tile, goal: Tile, detour: fn(Tile) -> u8) -> Tile? {
+  var search = graph.Search.new(all_tiles.size)
+  search.start([graph.Step { to: from.index(), cost: 0 }])
+  while search.next() is some((index, _)) {
+    if index == goal.index() {
+      path = try search.paths.path(index)
+      return all_tiles[try path.nodes.get(1)]
+    }
+
+    for tile in @open_neighbors(all_tiles[index]) {
+      _ = search.relax(graph.Step {
+        to: tile.index(),
+        cost: 1 + u32(detour(tile)),
+        heuristic: u32(tile.steps_to(goal)),
+      })
+    }
+  }
+
+  none
+}
