@@ -1,0 +1,97 @@
+// The fire, the burning stick and the wood in the herder's arms. Fuel is counted in turns.
+import ./hill { hearth }
+import ./tiles { Radius, Tile }
+
+pub const fire_at_dusk = 180
+pub const full_stick = 110
+pub const turns_per_branch = 50
+pub const armful = 3
+
+// What the fire loses when a new stick is pulled out of it.
+pub const stick_cost = 20
+
+pub type Flames { pub readonly fire: Int, pub readonly stick: Int, pub readonly branches: Int }
+  claim @fire >= 0 and 0 <= @stick <= full_stick and 0 <= @branches <= armful
+
+pub fn Flames.new() -> Flames {
+  Flames { fire: fire_at_dusk, stick: full_stick, branches: 0 }
+}
+
+// How long the fire could last on what's in it and what's being carried.
+pub spec fn Flames.fuel(self) -> Int { @fire + @branches * turns_per_branch }
+
+pub fn Flames.burn(edit self) {
+  if @fire > 0 { @fire -= 1 }
+  if @stick > 0 { @stick -= 1 }
+}
+
+// Returns false if the herder's arms are full.
+pub fn Flames.pick_up_branch(edit self) -> Bool {
+  if @branches == armful { return false }
+  @branches += 1
+  true
+}
+
+// Throws the whole armful on the fire. Returns false if there's nothing to throw.
+pub fn Flames.feed(edit self) -> Bool {
+  claim result == (old @branches > 0)
+  claim @fuel() == (old self).fuel() and @branches == 0
+
+  if @branches == 0 { return false }
+  @fire += @branches * turns_per_branch
+  @branches = 0
+  true
+}
+
+// Returns false if the fire wouldn't outlast the turn.
+pub fn Flames.take_stick(edit self) -> Bool {
+  claim if result { @stick == full_stick and 1 < @fire < old @fire } else { self == old self }
+
+  if @fire <= stick_cost + 1 { return false }
+  @fire -= stick_cost
+  @stick = full_stick
+  true
+}
+
+// How far a stick of each length lights the ground, and how far off it makes eyes shine.
+pub table Stick | glow: Radius | reach: Radius {
+  long          | 3            | 10
+  half          | 2            | 8
+  stub          | 1            | 6
+}
+
+table stick_with(turns: Int) -> Stick? {
+  0       => none
+  1..=20  => :stub
+  21..=55 => :half
+  else    => :long
+}
+
+table fire_glow(turns: Int) -> Radius? {
+  0        => none
+  1..=50   => 2
+  51..=120 => 3
+  else     => 4
+}
+
+// Where the light falls, leaving shadows aside. A flame that has gone out is none.
+pub data Light { herder: Tile, stick: Stick?, fire_glow: Radius? }
+
+pub fn Flames.light(self, herder: Tile) -> Light {
+  Light { herder, stick: stick_with(@stick), fire_glow: fire_glow(@fire) }
+}
+
+// A distance beyond the edge of the light.
+pub type Margin = Int where 0 <= it <= 10
+
+pub fn Light.stick_covers(self, tile: Tile, margin: Margin = 0) -> Bool {
+  @stick is some(stick) and tile.is_within(stick.glow + margin, @herder)
+}
+
+pub fn Light.fire_covers(self, tile: Tile, margin: Margin = 0) -> Bool {
+  @fire_glow is some(glow) and tile.is_within(glow + margin, hearth)
+}
+
+pub fn Light.covers(self, tile: Tile, margin: Margin = 0) -> Bool {
+  @stick_covers(tile, margin) or @fire_covers(tile, margin)
+}
