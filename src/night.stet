@@ -1,0 +1,96 @@
+// One night on the hillside. Everything that changes it goes through `Night.act`, a turn at a time.
+import random
+import ./flames { Flames, Light }
+import ./hill { Hill, fireside, hearth }
+import ./tiles { Direction, Radius, Tile }
+
+// The fire can be tended from this far away.
+const tending_distance: Radius = 2
+const near_branches = 5
+const far_branches = 17
+
+pub type Action = walk(Direction) | wait | feed | take_stick
+
+// Why an action can't be done. It then takes no turn.
+pub type Refusal = night_over | edge | blocked | far_from_fire | no_wood | fire_too_low
+
+// What the herder noticed during a turn.
+pub type Event = found_branch | arms_full | fed_fire | took_stick | stick_out | fire_low
+
+pub type Night {
+  pub readonly hill: Hill,
+  pub readonly herder: Tile = fireside,
+  pub readonly flames: Flames = Flames.new(),
+  pub readonly fallen_branches: List<Tile> = [],
+  pub readonly turn: Int = 0,
+}
+
+pub fn Night.new(seed: Int) -> Night {
+  var rng = random.new(seed)
+  ground = Hill.generate(edit rng)
+  fallen_branches = rng.sample(ground.open_ring(3, 8), near_branches)
+    + rng.sample(ground.open_ring(8, 18), far_branches)
+  Night { hill: ground, fallen_branches }
+}
+
+pub fn Night.light(self) -> Light { @flames.light(@herder) }
+
+pub fn Night.is_over(self) -> Bool { @flames.fire == 0 }
+
+pub fn Night.is_at_fire(self) -> Bool { @herder.is_within(tending_distance, hearth) }
+
+// How long the fire could last if every branch on the hillside went on it.
+spec fn Night.fuel(self) -> Int {
+  @flames.fuel() + @fallen_branches.size * flames.turns_per_branch
+}
+
+pub fn Night.act(edit self, action: Action) -> List<Event> {
+  // A refused action changes nothing, and waiting is only refused once the night is over.
+  claim if fails { identical(self, old self) }
+  claim if action is :wait { fails == (old self).is_over() }
+
+  // **Nothing burns for free.** Each turn uses up fuel, and only the fire gives a longer stick.
+  claim if succeeds { @fuel() < (old self).fuel() }
+  claim if succeeds and not (action is :take_stick and (old self).is_at_fire()) {
+    @flames.stick == max(old @flames.stick - 1, 0)
+  }
+
+  claim if succeeds and @flames.fire >= old @flames.fire {
+    action is :feed and (old self).is_at_fire() and old @flames.branches > 0
+  }
+
+  if @is_over() { fail Refusal.night_over }
+  events = @perform(action)
+  @turn += 1
+  events + @burn()
+}
+
+// Does the herder's part of a turn.
+fn Night.perform(edit self, action: Action) -> List<Event> {
+  match action {
+    :walk(direction) => @walk(direction)
+    :wait => []
+    :feed | :take_stick if not @is_at_fire() => fail Refusal.far_from_fire
+    :feed => if @flames.feed() { [:fed_fire] } else { fail Refusal.no_wood }
+    :take_stick => if @flames.take_stick() { [:took_stick] } else { fail Refusal.fire_too_low }
+  }
+}
+
+fn Night.walk(edit self, direction: Direction) -> List<Event> {
+  next = @herder.next(direction) else fail Refusal.edge
+  if not @hill.is_open(next) { fail Refusal.blocked }
+  @herder = next
+
+  branch = @fallen_branches.find(next) else return []
+  if not @flames.pick_up_branch() { return [:arms_full] }
+  _ = @fallen_branches.swap_remove(branch)
+  [:found_branch]
+}
+
+fn Night.burn(edit self) -> List<Event> {
+  var events = List<Event>()
+  if @flames.stick == 1 { events.push(:stick_out) }
+  @flames.burn()
+  if @flames.fire is 50 | 25 | 10 { events.push(:fire_low) }
+  events
+}
