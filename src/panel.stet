@@ -1,0 +1,49 @@
+// The column beside the hillside, which says in words what the herder has and sees.
+import extra/term_ui as ui
+import extra/tui { Run }
+import ./app { App }
+import ./flames
+import ./hill { hearth }
+import ./paint { Paint }
+import ./words
+
+const width = 30
+const gauge_cells = 14
+
+pub fn show(state: App) {
+  ui.column(width: :fixed(width), padding: (1, 0), style: paint.muted.on(paint.panel), () => {
+    supplies(state)
+    ui.spacer()
+    ui.label("Hill {state.seed}, turn {state.night.turn}")
+  })
+}
+
+fn supplies(state: App) {
+  fuel = state.night.flames
+  gauge("Stick", fuel.stick, flames.full_stick)
+  gauge("Fire ", fuel.fire, flames.fire_at_dusk)
+  line([
+    plain("Wood  "),
+    inked("-< ".repeat(fuel.branches), paint.wood),
+    inked("__ ".repeat(flames.armful - fuel.branches), paint.memory),
+  ])
+  line([plain("Camp  "), inked(words.way(state.night.herder, hearth), paint.bright)])
+}
+
+// A fire that's been built up beyond `full` just shows a full bar.
+fn gauge(title: Str, turns: Int, full: Int) {
+  filled = min((turns * gauge_cells).ceil_div(full), gauge_cells)
+  color = if turns * 4 <= full { paint.danger } else { paint.ember }
+  line([
+    plain("{title} "),
+    inked("━".repeat(filled), color),
+    inked("┄".repeat(gauge_cells - filled), paint.memory),
+    inked(" {turns}", paint.bright),
+  ])
+}
+
+fn line(take runs: List<Run>) { ui.styled_text(runs, wraps: false) }
+
+fn plain(text: Str) -> Run { inked(text, paint.muted) }
+
+fn inked(text: Str, color: Paint) -> Run { Run { text, style: color.on(paint.panel) } }

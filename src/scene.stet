@@ -1,0 +1,92 @@
+// Draws the hillside around the herder. A tile is two cells wide, which makes it about square.
+import extra/tui { Frame }
+import ./app { App }
+import ./flames { Light }
+import ./hill { hearth }
+import ./paint { Paint }
+import ./sight
+import ./tiles { Radius, Tile }
+
+const flame_shapes = ["/\\", ")\\", "/(", ")("]
+const tufts = ["  ", ", ", "  ", "  ", " ,", "  ", "  "]
+
+// `beat` counts the flames' flickers.
+pub fn draw(edit frame: Frame, state: App, beat: Size) {
+  for row in 0..frame.rows {
+    frame.put(0, row, " ".repeat(frame.columns), paint.dark.on(paint.dark))
+  }
+
+  for tile in state.explored {
+    (glyph, color) = ground(state, tile, beat)
+    backdrop = lit_backdrop(state, tile, beat)
+    style = if backdrop is some(lit) { color.on(lit) } else { paint.memory.on(paint.dark) }
+    put(edit frame, state, tile, glyph, style)
+  }
+
+  put_figure(edit frame, state, state.night.herder, "@", paint.bright, beat)
+  if state.night.light().stick is some(stick) {
+    put_figure(edit frame, state, state.night.herder, "@{stick_glyph(stick)}", paint.flame, beat)
+  }
+}
+
+table stick_glyph(stick: flames.Stick) -> Str {
+  :long => "/"
+  :half => "'"
+  :stub => "·"
+}
+
+// The column and row at which a tile is drawn. The herder is always in the middle.
+fn cell_of(tile: Tile, herder: Tile, frame: Frame) -> (Int, Int) {
+  (frame.columns / 2 - 1 + (tile.x - herder.x) * 2, frame.rows / 2 + tile.y - herder.y)
+}
+
+fn put(edit frame: Frame, state: App, tile: Tile, glyph: Str, style: tui.Style) {
+  (column, row) = cell_of(tile, state.night.herder, frame)
+  frame.put(column, row, glyph, style)
+}
+
+// Draws something that stands out from the ground, over whatever light falls there.
+fn put_figure(edit frame: Frame, state: App, tile: Tile, glyph: Str, color: Paint, beat: Size) {
+  put(
+    edit frame,
+    state,
+    tile,
+    glyph,
+    color.on(lit_backdrop(state, tile, beat) else paint.dark, bold: true),
+  )
+}
+
+fn ground(state: App, tile: Tile, beat: Size) -> (Str, Paint) {
+  match state.night.hill.obstacles.get(tile) {
+    some(:hearth) =>
+      (flame_shapes[beat % flame_shapes.size], paint.ember.mix(paint.flame, flicker(beat)))
+    some(:boulder) => ("▟▙", paint.stone)
+    some(:juniper) => ("♣♣", paint.leaf)
+    none if state.night.fallen_branches.has(tile) => ("-<", paint.wood)
+    none if tile.neighbors().size < 4 => ("~~", paint.stone)
+    none => (tufts[(tile.x * tile.x * 3 + tile.y * 5 + tile.x * tile.y) % tufts.size], paint.grass)
+  }
+}
+
+// The color of the light on a tile, or none if it's dark there.
+fn lit_backdrop(state: App, tile: Tile, beat: Size) -> Paint? {
+  light = state.night.light()
+  if not sight.is_lit(tile, state.night.hill, light) { return none }
+  paint.dark.mix(paint.glow, warmth(tile, light) * (0.92 + 0.08 * flicker(beat)))
+}
+
+// From 1 at a flame, down to about a third at the edge of its light.
+fn warmth(tile: Tile, light: Light) -> F64 {
+  from_stick = light.stick.map(stick => falloff(tile, light.herder, stick.glow)) else 0.0
+  from_fire = light.fire_glow.map(glow => falloff(tile, hearth, glow)) else 0.0
+  max(from_stick, from_fire)
+}
+
+fn falloff(tile: Tile, flame: Tile, glow: Radius) -> F64 {
+  1.0 - 0.7 * F64(tile.distance_squared(flame)).sqrt() / (F64(glow) + 0.5)
+}
+
+// Wavers unevenly between 0 and 1.
+fn flicker(beat: Size) -> F64 {
+  0.5 + ((F64(beat) * 1.7).sin() + (F64(beat) * 0.6).sin()) / 4.0
+}

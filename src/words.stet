@@ -1,0 +1,39 @@
+// What the game says about things that happen.
+import ./night { Event, Refusal }
+import ./tiles { Tile }
+
+pub const opening = "The hurdle is down, and the goats are out on the hill."
+
+pub table refusal(reason: Refusal) -> Str {
+  :night_over    => "The night is over."
+  :edge          => "The hillside drops away here."
+  :blocked       => "Something is in the way."
+  :far_from_fire => "You have to be beside the fire for that."
+  :no_wood       => "You have no wood. Walk over a fallen branch to pick it up."
+  :fire_too_low  => "The fire is too low to spare a stick."
+}
+
+pub fn event(noticed: Event) -> Text {
+  match noticed {
+    :found_branch => "You pick up a dry branch."
+    :arms_full => "Another branch, but your arms are full."
+    :fed_fire => "The wood catches, and the fire leaps up."
+    :took_stick => "You pull a long stick from the fire."
+    :stick_out => "Your stick gutters out."
+    :fire_low => "The fire is sinking. It needs wood!"
+  }
+}
+
+// The steps from one tile to another, such as "3N 12W".
+pub fn way(from: Tile, to: Tile) -> Text {
+  var legs = List<Text>()
+  if to.y < from.y { legs.push("{from.y - to.y}N") }
+  if to.y > from.y { legs.push("{to.y - from.y}S") }
+  if to.x < from.x { legs.push("{from.x - to.x}W") }
+  if to.x > from.x { legs.push("{to.x - from.x}E") }
+  if legs.is_empty() { "here" } else { legs.join(" ") }
+}
+
+expect way(Tile { x: 20, y: 20 }, Tile { x: 8, y: 17 }) == "3N 12W"
+expect way(Tile { x: 20, y: 20 }, Tile { x: 21, y: 22 }) == "2S 1E"
+expect way(Tile { x: 20, y: 20 }, Tile { x: 20, y: 20 }) == "here"
