@@ -1,8 +1,11 @@
 // One night on the hillside. Everything that changes it goes through `Night.act`, a turn at a time.
-import random
+import random { Rng }
 import ./flames { Flames, Light }
+import ./habits
 import ./hill { Hill, fireside, hearth }
+import ./species { Kind, Species }
 import ./tiles { Direction, Radius, Tile }
+import ./wildlife { Animal, Move, Wildlife }
 
 // The fire can be tended from this far away.
 const tending_distance: Radius = 2
@@ -22,7 +25,9 @@ pub type Night {
   pub readonly herder: Tile = fireside,
   pub readonly flames: Flames = Flames.new(),
   pub readonly fallen_branches: List<Tile> = [],
+  pub readonly wildlife: Wildlife = Wildlife.new([]),
   pub readonly turn: Int = 0,
+  rng: Rng = random.new(0),
 }
 
 pub fn Night.new(seed: Int) -> Night {
@@ -30,7 +35,26 @@ pub fn Night.new(seed: Int) -> Night {
   ground = Hill.generate(edit rng)
   fallen_branches = rng.sample(ground.open_ring(3, 8), near_branches)
     + rng.sample(ground.open_ring(8, 18), far_branches)
-  Night { hill: ground, fallen_branches }
+  animals = scatter_animals(ground, edit rng)
+  Night { hill: ground, fallen_branches, wildlife: Wildlife.new(animals), rng }
+}
+
+// The nearest and farthest that each species starts from the fire.
+table starting_ring(species: Species) -> (Radius, Radius) {
+  :goat         => (8, 20)
+  :fox or :deer => (6, 19)
+  :wolf         => (17, 24)
+}
+
+fn scatter_animals(ground: Hill, edit rng: Rng) -> List<Animal> {
+  var animals = List<Animal>()
+  for kind in Kind.all {
+    (near, far) = starting_ring(kind.species)
+    free = ground.open_ring(near, far).filter(tile => animals.all(animal => animal.at != tile))
+    for at in rng.sample(free, kind.count) { animals.push(Animal { kind, at }) }
+  }
+
+  animals
 }
 
 pub fn Night.light(self) -> Light { @flames.light(@herder) }
@@ -49,6 +73,9 @@ pub fn Night.act(edit self, action: Action) -> List<Event> {
   claim if fails { identical(self, old self) }
   claim if action is :wait { fails == (old self).is_over() }
 
+  // **Animals walk.**
+  claim wildlife.have_walked(old @wildlife.animals, @wildlife.animals, @hill)
+
   // **Nothing burns for free.** Each turn uses up fuel, and only the fire gives a longer stick.
   claim if succeeds { @fuel() < (old self).fuel() }
   claim if succeeds and not (action is :take_stick and (old self).is_at_fire()) {
@@ -60,9 +87,11 @@ pub fn Night.act(edit self, action: Action) -> List<Event> {
   }
 
   if @is_over() { fail Refusal.night_over }
-  events = @perform(action)
+  var events = @perform(action)
+  events += @burn()
+  @move_animals()
   @turn += 1
-  events + @burn()
+  events
 }
 
 // Does the herder's part of a turn.
@@ -93,4 +122,10 @@ fn Night.burn(edit self) -> List<Event> {
   @flames.burn()
   if @flames.fire is 50 | 25 | 10 { events.push(:fire_low) }
   events
+}
+
+fn Night.move_animals(edit self) {
+  var moves = List<Move>()
+  for animal in @wildlife.animals { moves.push(habits.roam(animal, edit @rng)) }
+  @wildlife.advance(moves, @hill, @herder)
 }

@@ -45,3 +45,20 @@ test "every branch lies on open ground" (seed: u32) {
   expect Set.of(night.fallen_branches).size == 22
   expect night.fallen_branches.all(tile => night.hill.is_open(tile))
 }
+
+test "every animal starts on open ground, in the dark" (seed: u32) {
+  night = Night.new(seed)
+  animals = night.wildlife.animals
+  expect Species.all.map(one => animals.count(animal => animal.kind.species == one)) == [7, 6, 7, 1]
+  expect animals.all(
+    animal => night.hill.is_open(animal.at) and not night.light().covers(animal.at)
+  )
+}
+
+test "animals roam, and in the same way on the same hill" {
+  var first = Night.new(3), second = Night.new(3)
+  _ = first.wait(40)
+  expect first.wildlife.animals.count(animal => second.wildlife.is_occupied(animal.at)) < 7
+  _ = second.wait(40)
+  expect first.wildlife.animals == second.wildlife.animals
+}

@@ -1,0 +1,67 @@
+// Every animal on the hillside. Other modules propose what each one does, and this one carries out
+// only what an animal really could.
+import ./hill { Hill }
+import ./species { Kind }
+import ./tiles { Direction, Tile }
+
+pub data Animal {
+  kind: Kind,
+  at: Tile,
+  gaze: Direction? = none,  // This is none while its head is down.
+}
+
+pub type Move = graze | look(Direction) | step(Direction)
+
+// An animal keeps its position in the list all night, so that position identifies it.
+pub type Wildlife { pub readonly animals: List<Animal> = [] }
+  claim are_apart(@animals)
+
+pub spec fn are_apart(animals: [Animal]) -> Bool {
+  every i in 0..animals.size {
+    every j in 0..animals.size { i == j or animals[i].at != animals[j].at }
+  }
+}
+
+// The same animals are there, and each has stayed put or taken one step onto open ground.
+pub spec fn have_walked(before: [Animal], after: [Animal], ground: Hill) -> Bool {
+  after.size == before.size
+    and every i in 0..before.size { has_walked(before[i], after[i], ground) }
+}
+
+pub spec fn has_walked(before: Animal, after: Animal, ground: Hill) -> Bool {
+  after.kind == before.kind
+    and (after.at == before.at or (before.at.steps_to(after.at) == 1 and ground.is_open(after.at)))
+}
+
+pub fn Wildlife.new(animals: [Animal]) -> Wildlife {
+  var wildlife = Wildlife {}
+  for animal in animals {
+    if wildlife.is_occupied(animal.at) { panic("two animals were placed on one tile") }
+    wildlife.animals.push(animal)
+  }
+
+  wildlife
+}
+
+pub fn Wildlife.is_occupied(self, tile: Tile) -> Bool { @animals.any(animal => animal.at == tile) }
+
+// Makes each animal's move in turn. One whose way is barred just looks that way.
+pub fn Wildlife.advance(edit self, moves: [Move], ground: Hill, herder: Tile) {
+  require moves.size == @animals.size
+  claim have_walked(old @animals, @animals, ground)
+
+  for id, move in moves {
+    invariant @animals.size == moves.size
+    invariant every i in 0..id { has_walked((old @animals)[i], @animals[i], ground) }
+    invariant every i in id..moves.size { @animals[i] == (old @animals)[i] }
+
+    @animals[id].gaze = match move {
+      :graze => none
+      :look(direction) | :step(direction) => direction
+    }
+
+    :step(direction) = move else continue
+    next = @animals[id].at.next(direction) else continue
+    if ground.is_open(next) and next != herder and not @is_occupied(next) { @animals[id].at = next }
+  }
+}
