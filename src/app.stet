@@ -1,6 +1,5 @@
 // The state of the interface: the night being played, and what the player remembers of it.
 import ./night { Action, Night }
-import ./sight
 import ./tiles { Tile, all_tiles }
 import ./words
 
@@ -31,6 +30,5 @@ pub fn App.act(edit self, action: Action) {
 fn App.tell(edit self, news: Str) { (@news, @is_news_fresh) = (news, true) }
 
 fn App.look_around(edit self) {
-  light = @night.light()
-  @explored.extend(all_tiles.filter(tile => sight.is_lit(tile, @night.hill, light)))
+  @explored.extend(all_tiles.filter(tile => @night.is_lit(tile)))
 }

@@ -3,6 +3,7 @@ import random { Rng }
 import ./flames { Flames, Light }
 import ./habits
 import ./hill { Hill, fireside, hearth }
+import ./sight { Sighting }
 import ./species { Kind, Species }
 import ./tiles { Direction, Radius, Tile }
 import ./wildlife { Animal, Move, Wildlife }
@@ -58,6 +59,10 @@ fn scatter_animals(ground: Hill, edit rng: Rng) -> List<Animal> {
 }
 
 pub fn Night.light(self) -> Light { @flames.light(@herder) }
+
+pub fn Night.is_lit(self, tile: Tile) -> Bool { sight.is_lit(tile, @hill, @light()) }
+
+pub fn Night.sightings(self) -> List<Sighting> { sight.sightings(@wildlife, @hill, @light()) }
 
 pub fn Night.is_over(self) -> Bool { @flames.fire == 0 }
 

@@ -1,5 +1,6 @@
 // The game's colors. It paints its own night, whatever the terminal's background is.
 import extra/tui { Color, Style }
+import ./species { Species, Tint }
 
 pub data Paint { red: u8, green: u8, blue: u8 }
 
@@ -20,6 +21,20 @@ pub const wood = hex(0xf0b673)
 pub const bright = hex(0xfff4dc)
 pub const muted = hex(0x8b8fa3)
 pub const danger = hex(0xff5c4d)
+
+pub table eyeshine(tint: Tint) -> Paint {
+  :amber => hex(0xffc41f)
+  :green => hex(0x5cff8a)
+  :red   => hex(0xff4538)
+  :white => hex(0xe4f2ff)
+}
+
+pub table coat(animal: Species) -> Paint {
+  :goat => hex(0xffffff)
+  :fox  => hex(0xff8a4a)
+  :deer => hex(0xd9b382)
+  :wolf => hex(0xa9bddb)
+}
 
 // A share of 0 gives this color, and 1 gives the other.
 pub fn Paint.mix(self, other: Paint, share: F64) -> Paint {

@@ -5,6 +5,7 @@ import ./app { App }
 import ./flames
 import ./hill { hearth }
 import ./paint { Paint }
+import ./scene
 import ./words
 
 const width = 30
@@ -13,6 +14,8 @@ const gauge_cells = 14
 pub fn show(state: App) {
   ui.column(width: :fixed(width), padding: (1, 0), style: paint.muted.on(paint.panel), () => {
     supplies(state)
+    ui.label("")
+    eyes_list(state)
     ui.spacer()
     ui.label("Hill {state.seed}, turn {state.night.turn}")
   })
@@ -28,6 +31,18 @@ fn supplies(state: App) {
     inked("__ ".repeat(flames.armful - fuel.branches), paint.memory),
   ])
   line([plain("Camp  "), inked(words.way(state.night.herder, hearth), paint.bright)])
+}
+
+fn eyes_list(state: App) {
+  shining = state.night.sightings()
+  ui.label(if shining.is_empty() { "No eyes are on you" } else { "Eyes" })
+  for eyes in shining {
+    look = "  {scene.eyes_glyph(eyes.height)} {eyes.height.name} {eyes.tint.name}"
+    line([
+      inked(look.pad_end(16), paint.eyeshine(eyes.tint)),
+      plain(words.way(state.night.herder, eyes.at)),
+    ])
+  }
 }
 
 // A fire that's been built up beyond `full` just shows a full bar.

@@ -4,8 +4,9 @@ import ./app { App }
 import ./flames { Light }
 import ./hill { hearth }
 import ./paint { Paint }
-import ./sight
+import ./species { Height }
 import ./tiles { Radius, Tile }
+import ./wildlife { Animal }
 
 const flame_shapes = ["/\\", ")\\", "/(", ")("]
 const tufts = ["  ", ", ", "  ", "  ", " ,", "  ", "  "]
@@ -23,9 +24,44 @@ pub fn draw(edit frame: Frame, state: App, beat: Size) {
     put(edit frame, state, tile, glyph, style)
   }
 
-  put_figure(edit frame, state, state.night.herder, "@", paint.bright, beat)
+  for animal in state.night.wildlife.animals {
+    if state.night.is_lit(animal.at) {
+      put_figure(
+        edit frame,
+        state,
+        animal.at,
+        body_glyph(animal),
+        paint.coat(animal.kind.species),
+        beat,
+      )
+    }
+  }
+
+  for eyes in state.night.sightings() {
+    put_figure(edit frame, state, eyes.at, eyes_glyph(eyes.height), paint.eyeshine(eyes.tint), beat)
+  }
+
+  put_figure(edit frame, state, state.night.herder, "@ ", paint.bright, beat)
   if state.night.light().stick is some(stick) {
     put_figure(edit frame, state, state.night.herder, "@{stick_glyph(stick)}", paint.flame, beat)
+  }
+}
+
+pub table eyes_glyph(height: Height) -> Str {
+  :low  => ".."
+  :mid  => "••"
+  :high => "°°"
+}
+
+// The species' initial, with a mark for where its head is.
+fn body_glyph(animal: Animal) -> Text {
+  initial = animal.kind.species.name.first_bytes(1)
+  body: Text = if animal.kind.height is :low { initial } else { initial.upper_ascii() }
+  match animal.gaze {
+    some(:north) => "{body}^"
+    some(:east) => "{body}›"
+    some(:west) => "‹{body}"
+    some(:south) | none => "{body}¸"
   }
 }
 
@@ -71,7 +107,7 @@ fn ground(state: App, tile: Tile, beat: Size) -> (Str, Paint) {
 // The color of the light on a tile, or none if it's dark there.
 fn lit_backdrop(state: App, tile: Tile, beat: Size) -> Paint? {
   light = state.night.light()
-  if not sight.is_lit(tile, state.night.hill, light) { return none }
+  if not state.night.is_lit(tile) { return none }
   paint.dark.mix(paint.glow, warmth(tile, light) * (0.92 + 0.08 * flicker(beat)))
 }
 

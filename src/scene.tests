@@ -1,0 +1,33 @@
+import ./night { Action }
+
+test "the eyes on the screen are exactly the ones that shine" (seed: u16, actions: List<Action>) {
+  var state = App.new(seed)
+  for _ in 0..6 { state.act(:walk(:south)) }
+  for action in actions.first_items(30) {
+    state.act(action)
+    var frame = Frame.new((50, 21))
+    draw(edit frame, state, 0)
+
+    var drawn = Set<(Int, Int, Text)>()
+    for row, line in frame.text().lines() {
+      cells = line.char_list()
+      for column in 0..cells.size - 1 by 2 {
+        pair = "{cells[column]}{cells[column + 1]}"
+        if pair is ".." | "••" | "°°" { drawn.add((column / 2 - 12, row - 10, pair)) }
+      }
+    }
+
+    herder = state.night.herder
+    shining = state.night.sightings().map(eyes => {
+      glyph: Text = match eyes.height {
+        :low => ".."
+        :mid => "••"
+        :high => "°°"
+      }
+
+      (eyes.at.x - herder.x, eyes.at.y - herder.y, glyph)
+    })
+
+    expect drawn == Set.of(shining)
+  }
+}
