@@ -53,11 +53,14 @@ pub fn Flames.take_stick(edit self) -> Bool {
   true
 }
 
+// The radius of a flame's light.
+pub type Glow = Int where 1 <= it <= 4
+
 // How far a stick of each length lights the ground, and how far off it makes eyes shine.
-pub table Stick | glow: Radius | reach: Radius {
-  long          | 3            | 10
-  half          | 2            | 8
-  stub          | 1            | 6
+pub table Stick | glow: Glow | reach: Radius {
+  long          | 3          | 10
+  half          | 2          | 8
+  stub          | 1          | 6
 }
 
 table stick_with(turns: Int) -> Stick? {
@@ -67,7 +70,7 @@ table stick_with(turns: Int) -> Stick? {
   else    => :long
 }
 
-table fire_glow(turns: Int) -> Radius? {
+table fire_glow(turns: Int) -> Glow? {
   0        => none
   1..=50   => 2
   51..=120 => 3
@@ -75,7 +78,7 @@ table fire_glow(turns: Int) -> Radius? {
 }
 
 // Where the light falls, leaving shadows aside. A flame that has gone out is none.
-pub data Light { herder: Tile, stick: Stick?, fire_glow: Radius? }
+pub data Light { herder: Tile, stick: Stick?, fire_glow: Glow? }
 
 pub fn Flames.light(self, herder: Tile) -> Light {
   Light { herder, stick: stick_with(@stick), fire_glow: fire_glow(@fire) }

@@ -1,25 +1,32 @@
 // One night on the hillside. Everything that changes it goes through `Night.act`, a turn at a time.
 import random { Rng }
 import ./flames { Flames, Light }
-import ./habits
+import ./habits { Surroundings }
 import ./hill { Hill, fireside, hearth }
 import ./sight { Sighting }
-import ./species { Kind, Species }
+import ./species { Kind, Species, Whistle }
 import ./tiles { Direction, Radius, Tile }
-import ./wildlife { Animal, Move, Wildlife }
+import ./wildlife { Animal, Move, Sound, Wildlife }
 
 // The fire can be tended from this far away.
 const tending_distance: Radius = 2
 const near_branches = 5
 const far_branches = 17
 
-pub type Action = walk(Direction) | wait | feed | take_stick
+pub type Action = walk(Direction) | wait | whistle(Whistle) | feed | take_stick
 
 // Why an action can't be done. It then takes no turn.
 pub type Refusal = night_over | edge | blocked | far_from_fire | no_wood | fire_too_low
 
 // What the herder noticed during a turn.
-pub type Event = found_branch | arms_full | fed_fire | took_stick | stick_out | fire_low
+pub type Event =
+  | whistled(Whistle)
+  | found_branch
+  | arms_full
+  | fed_fire
+  | took_stick
+  | stick_out
+  | fire_low
 
 pub type Night {
   pub readonly hill: Hill,
@@ -27,7 +34,7 @@ pub type Night {
   pub readonly flames: Flames = Flames.new(),
   pub readonly fallen_branches: List<Tile> = [],
   pub readonly wildlife: Wildlife = Wildlife.new([]),
-  pub readonly turn: Int = 0,
+  pub readonly turn: Size = 0,
   rng: Rng = random.new(0),
 }
 
@@ -104,6 +111,10 @@ fn Night.perform(edit self, action: Action) -> List<Event> {
   match action {
     :walk(direction) => @walk(direction)
     :wait => []
+    :whistle(whistle) => {
+      @wildlife.hear(Sound { whistle, from: @herder, turn: @turn })
+      [:whistled(whistle)]
+    }
     :feed | :take_stick if not @is_at_fire() => fail Refusal.far_from_fire
     :feed => if @flames.feed() { [:fed_fire] } else { fail Refusal.no_wood }
     :take_stick => if @flames.take_stick() { [:took_stick] } else { fail Refusal.fire_too_low }
@@ -130,7 +141,11 @@ fn Night.burn(edit self) -> List<Event> {
 }
 
 fn Night.move_animals(edit self) {
+  around = Surroundings { light: @light(), turn: @turn }
   var moves = List<Move>()
-  for animal in @wildlife.animals { moves.push(habits.roam(animal, edit @rng)) }
+  for animal in @wildlife.animals {
+    moves.push(habits.choose_move(animal, around, @wildlife, @hill, edit @rng))
+  }
+
   @wildlife.advance(moves, @hill, @herder)
 }

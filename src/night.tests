@@ -62,3 +62,47 @@ test "animals roam, and in the same way on the same hill" {
   _ = second.wait(40)
   expect first.wildlife.animals == second.wildlife.animals
 }
+
+// The herder stands far from the fire, on bare ground.
+const outpost = Tile { x: 5, y: 5 }
+
+fn east_of_outpost(kind: Kind, distance: tiles.Row) -> Animal {
+  Animal { kind, at: Tile { x: outpost.x + distance, y: outpost.y } }
+}
+
+fn night_with(animals: [Animal]) -> Night {
+  Night { hill: Hill.bare(), herder: outpost, wildlife: Wildlife.new(animals) }
+}
+
+test "each species answers each whistle in its own way, whatever the dice say" {
+  (kind, whistle, distance, pairs) = each(
+    (Kind.kid, Whistle.call, 8, 1),
+    (Kind.kid, Whistle.sharp, 8, 1),
+    (Kind.vixen, Whistle.call, 12, 0),
+    (Kind.vixen, Whistle.sharp, 8, 1),
+    (Kind.yearling, Whistle.call, 8, 1),
+    (Kind.yearling, Whistle.sharp, 12, 0),
+    (Kind.wolf, Whistle.call, 4, 1),
+    (Kind.wolf, Whistle.sharp, 8, 1),
+  )
+  var night = Night { ..night_with([east_of_outpost(kind, 8)]), rng: random.new(each(0..5)) }
+  _ = night.act(:whistle(whistle))
+  expect night.sightings().size == pairs
+  _ = night.wait(3)
+  expect night.sightings().size == pairs
+  expect night.wildlife.animals[0].at.steps_to(outpost) == distance
+}
+
+test "a sharp whistle doesn't carry as far as a call" {
+  var night = night_with([east_of_outpost(:kid, 9), east_of_outpost(:kid, 20)])
+  _ = night.act(:whistle(:sharp))
+  expect night.wildlife.animals[0].heard is none
+  _ = night.act(:whistle(:call))
+  expect night.wildlife.animals[0].heard is not none and night.wildlife.animals[1].heard is none
+}
+
+test "a call brings the wolf to the edge of the light, and no nearer" {
+  var night = night_with([east_of_outpost(:wolf, 12)])
+  for _ in 0..20 { _ = night.act(:whistle(:call)) }
+  expect night.wildlife.animals[0].at.steps_to(outpost) == 4 and night.sightings().size == 1
+}

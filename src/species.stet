@@ -1,9 +1,39 @@
-// The animals of the hillside, and what their eyes look like.
+// The animals of the hillside: what their eyes look like, and their fixed habits.
+import ./flames { Margin }
+import ./tiles { Radius }
 
 pub type Height = low | mid | high
 pub type Tint = amber | green | red | white
 
-pub type Species = goat | fox | deer | wolf
+pub table Whistle | carries: Radius {
+  call            | 16
+  sharp           | 8
+}
+
+pub type Response = look_up | move_away | come_closer
+
+// `shyness` is how far it keeps from the edge of any light, and `curiosity` is how near the stick
+// has to be for it to stop and stare.
+pub table Species | to_call: Response | to_sharp: Response | shyness: Margin? | curiosity: Radius {
+  goat            | :look_up          | :look_up           | none             | 5
+  fox             | :move_away        | :look_up           | 1                | 7
+  deer            | :look_up          | :move_away         | 2                | 6
+  wolf            | :come_closer      | :look_up           | 0                | 7
+}
+
+pub fn Species.response_to(self, whistle: Whistle) -> Response {
+  match whistle {
+    :call => @to_call
+    :sharp => @to_sharp
+  }
+}
+
+// The two whistles are enough to tell any species from any other.
+pub proof fn whistles_tell_apart(one: Species, other: Species) {
+  require one != other
+  claim one.response_to(:call) != other.response_to(:call)
+    or one.response_to(:sharp) != other.response_to(:sharp)
+}
 
 // `count` is how many are out each night.
 pub table Kind | species: Species | height: Height | tint: Tint | count: Size {

@@ -15,6 +15,8 @@ table action_for(key: Key) -> Action? {
   :down or :char('s') or :char('j')  => :walk(:south)
   :left or :char('a') or :char('h')  => :walk(:west)
   :char(' ') or :char('.')           => :wait
+  :char('c')                         => :whistle(:call)
+  :char('x')                         => :whistle(:sharp)
   :char('f')                         => :feed
   :char('t')                         => :take_stick
   else                               => none
@@ -44,7 +46,7 @@ fn footer(state: App) {
     () => ui.text(state.news),
   )
   ui.column(padding: (1, 0), style: paint.grass.on(paint.panel), () => {
-    ui.label("←↑↓→ walk  f feed  t stick  q quit")
+    ui.label("←↑↓→ walk  c call  x sharp  f feed  t stick  q quit")
   })
 }
 

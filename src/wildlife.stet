@@ -1,14 +1,17 @@
 // Every animal on the hillside. Other modules propose what each one does, and this one carries out
 // only what an animal really could.
 import ./hill { Hill }
-import ./species { Kind }
+import ./species { Kind, Whistle }
 import ./tiles { Direction, Tile }
 
 pub data Animal {
   kind: Kind,
   at: Tile,
   gaze: Direction? = none,  // This is none while its head is down.
+  heard: Sound? = none,     // The last whistle that reached it.
 }
+
+pub data Sound { whistle: Whistle, from: Tile, turn: Size }
 
 pub type Move = graze | look(Direction) | step(Direction)
 
@@ -44,6 +47,12 @@ pub fn Wildlife.new(animals: [Animal]) -> Wildlife {
 }
 
 pub fn Wildlife.is_occupied(self, tile: Tile) -> Bool { @animals.any(animal => animal.at == tile) }
+
+pub fn Wildlife.hear(edit self, sound: Sound) {
+  for edit animal in @animals {
+    if animal.at.is_within(sound.whistle.carries, sound.from) { animal.heard = sound }
+  }
+}
 
 // Makes each animal's move in turn. One whose way is barred just looks that way.
 pub fn Wildlife.advance(edit self, moves: [Move], ground: Hill, herder: Tile) {

@@ -15,6 +15,8 @@ pub table refusal(reason: Refusal) -> Str {
 
 pub fn event(noticed: Event) -> Text {
   match noticed {
+    :whistled(:call) => "Your long call carries over the hill."
+    :whistled(:sharp) => "You give a short, sharp whistle."
     :found_branch => "You pick up a dry branch."
     :arms_full => "Another branch, but your arms are full."
     :fed_fire => "The wood catches, and the fire leaps up."
