@@ -23,7 +23,10 @@ pub fn App.new(seed: Seed) -> App {
 pub fn App.act(edit self, action: Action) {
   events = @night.act(action) catch refusal { return @tell(words.refusal(refusal)) }
   @is_news_fresh = false
-  if not events.is_empty() { @tell(events.map(event => words.event(event)).join(" ")) }
+  if not events.is_empty() {
+    @tell(events.map(event => words.event(event, @night.herder)).join(" "))
+  }
+
   @look_around()
 }
 

@@ -9,17 +9,23 @@ import ./wildlife { Animal, Move, Wildlife }
 // How many turns an animal spends answering a whistle.
 const attention_span = 4
 
-// How many steps out of its way an animal will go to get round another, or round the light.
-const detour = 6
+// How many steps out of its way an animal will go to get round another, or round the light. A
+// settled goat will never move aside, so that's worth a walk right round the fold.
+const short_detour = 4
+const long_detour = 30
+
+// Goats that are being led stop for a mouthful once in this many turns.
+const nibble_period = 6
 
 pub data Surroundings { light: Light, turn: Size }
 
-pub type Intent = avoid(Tile) | approach(Tile) | watch(Tile) | roam
+pub type Intent = avoid(Tile) | approach(Tile) | watch(Tile) | go_home | graze | roam
 
-// **Habits are fixed:** no chance goes into this. Fear of flame comes first, then a whistle, and
-// then curiosity.
+// **Habits are fixed:** no chance goes into this. Fear of flame comes first, or for a goat the pull
+// of it, then a whistle, and then curiosity.
 pub fn intent(animal: Animal, around: Surroundings) -> Intent {
   fear(animal, around.light)
+    else homing(animal, around)
     else answer(animal, around.turn)
     else curiosity(animal, around.light)
     else :roam
@@ -35,6 +41,19 @@ fn fear(animal: Animal, light: Light) -> Intent? {
   margin = try animal.kind.species.shyness
   if light.stick_covers(animal.at, margin) { return :avoid(light.herder) }
   if light.fire_covers(animal.at, margin) { :avoid(hearth) } else { none }
+}
+
+fn homing(animal: Animal, around: Surroundings) -> Intent? {
+  if animal.kind.species is not :goat { return none }
+  herder = around.light.herder
+  match animal.status {
+    :home => :watch(hearth)
+    _ if around.light.fire_covers(animal.at, margin: 2) => :go_home
+    :following if animal.at.is_within(1, herder) => :watch(herder)
+    :following if around.turn % nibble_period == 0 => :graze
+    :following => :approach(herder)
+    :loose => none
+  }
 }
 
 fn answer(animal: Animal, turn: Size) -> Intent? {
@@ -74,6 +93,8 @@ pub fn choose_move(
     :avoid(threat) => step_away(animal, threat, all, ground)
     :approach(goal) => step_toward(animal, goal, around.light, all, ground)
     :watch(target) => :look(animal.at.direction_to(target))
+    :go_home => step_home(animal, around.light.herder, all, ground)
+    :graze => :graze
     :roam => roam(animal, edit rng)
   }
 
@@ -98,12 +119,31 @@ fn step_away(animal: Animal, threat: Tile, all: Wildlife, ground: Hill) -> Move 
 }
 
 fn step_toward(animal: Animal, goal: Tile, light: Light, all: Wildlife, ground: Hill) -> Move {
-  next = ground.next_toward(animal.at, goal, tile => {
-    is_awkward = all.is_occupied(tile) or is_too_bright(tile, animal, light)
-    if is_awkward and tile != goal { detour } else { 0 }
-  })
+  next = ground.next_toward(
+    animal.at,
+    tile => tile.steps_to(goal),
+    tile => {
+      is_awkward =
+        tile == light.herder or all.is_occupied(tile) or is_too_bright(tile, animal, light)
+      if is_awkward and tile != goal { short_detour } else { 0 }
+    },
+  )
 
-  if next is some(tile) { :step(animal.at.direction_to(tile)) } else { :graze }
+  :step(animal.at.direction_to(next else return :graze))
+}
+
+// Goats settle as soon as they reach the rim of the fold, so a latecomer has to make for a gap. It
+// queues behind those that are still walking, since going round them could lead it out of the
+// light.
+fn step_home(goat: Animal, herder: Tile, all: Wildlife, ground: Hill) -> Move {
+  settled = all.animals.filter(other => other.status is :home).map(other => other.at)
+  next = ground.next_toward(
+    goat.at,
+    tile => if tile.is_within(wildlife.fold, hearth) { 0 } else { 1 },
+    tile => if tile == herder or settled.has(tile) { long_detour } else { 0 },
+  )
+
+  :step(goat.at.direction_to(next else return :graze))
 }
 
 // An animal that's left alone mostly grazes, and now and then ambles a few steps.

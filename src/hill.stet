@@ -59,13 +59,19 @@ pub fn Hill.hides(self, from: Tile, to: Tile) -> Bool {
   @obstacles.any((tile, _) => tile.is_between(from, to))
 }
 
-// The first tile on the cheapest way to the goal, where stepping on a tile costs 1 plus its
-// `detour`. It's none at the goal itself, or if there's no way there.
-pub fn Hill.next_toward(self, from: Tile, goal: Tile, detour: fn(Tile) -> u8) -> Tile? {
+// The first tile on the cheapest way to a goal, or none at a goal or if there's no way to one.
+// `steps_left` is 0 at a goal, and elsewhere no more than the steps that it takes to reach one.
+// Stepping on a tile costs 1 plus its `detour`.
+pub fn Hill.next_toward(
+  self,
+  from: Tile,
+  steps_left: fn(Tile) -> Size,
+  detour: fn(Tile) -> u8,
+) -> Tile? {
   var search = graph.Search.new(all_tiles.size)
   search.start([graph.Step { to: from.index(), cost: 0 }])
   while search.next() is some((index, _)) {
-    if index == goal.index() {
+    if steps_left(all_tiles[index]) == 0 {
       path = try search.paths.path(index)
       return all_tiles[try path.nodes.get(1)]
     }
@@ -74,7 +80,7 @@ pub fn Hill.next_toward(self, from: Tile, goal: Tile, detour: fn(Tile) -> u8) ->
       _ = search.relax(graph.Step {
         to: tile.index(),
         cost: 1 + u32(detour(tile)),
-        heuristic: u32(tile.steps_to(goal)),
+        heuristic: u32(steps_left(tile)),
       })
     }
   }

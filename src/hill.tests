@@ -39,23 +39,24 @@ test "a route goes round a wall" {
   hill = hill_with([Tile { x: 5, y: 4 }, Tile { x: 5, y: 5 }, Tile { x: 5, y: 6 }])
   goal = Tile { x: 6, y: 5 }
   var at = Tile { x: 4, y: 5 }, steps = 0
-  while hill.next_toward(at, goal, _ => 0) is some(next) {
+  while hill.next_toward(at, tile => tile.steps_to(goal), _ => 0) is some(next) {
     expect hill.is_open(next) and at.steps_to(next) == 1
     (at, steps) = (next, steps + 1)
   }
 
   expect at == goal and steps == 6
-  expect hill.next_toward(at, Tile { x: 5, y: 5 }, _ => 0) is none
+  expect hill.next_toward(at, tile => tile.steps_to(Tile { x: 5, y: 5 }), _ => 0) is none
 }
 
 test "a route avoids a tile that's worth a detour" {
-  crowded = Tile { x: 5, y: 5 }
-  next = Hill.bare()
-    .next_toward(Tile { x: 4, y: 5 }, Tile { x: 6, y: 5 }, tile => if tile == crowded {
-      5
-    } else {
-      0
-    })
+  (start, crowded, goal) = (Tile { x: 4, y: 5 }, Tile { x: 5, y: 5 }, Tile { x: 6, y: 5 })
+  next = Hill.bare().next_toward(
+    start,
+    tile => tile.steps_to(goal),
+    tile => {
+      if tile == crowded { 5 } else { 0 }
+    },
+  )
 
   expect next is some(tile) and tile != crowded
 }

@@ -10,6 +10,10 @@ import ./wildlife { Animal, Move, Sound, Wildlife }
 
 // The fire can be tended from this far away.
 const tending_distance: Radius = 2
+
+// The nearest stray bleats this often, so that the last goat can be found.
+const bleat_period = 20
+
 const near_branches = 5
 const far_branches = 17
 
@@ -27,13 +31,15 @@ pub type Event =
   | took_stick
   | stick_out
   | fire_low
+  | goat_changed(Animal)
+  | bleat(Tile)
 
 pub type Night {
   pub readonly hill: Hill,
   pub readonly herder: Tile = fireside,
   pub readonly flames: Flames = Flames.new(),
   pub readonly fallen_branches: List<Tile> = [],
-  pub readonly wildlife: Wildlife = Wildlife.new([]),
+  pub readonly wildlife: Wildlife,
   pub readonly turn: Size = 0,
   rng: Rng = random.new(0),
 }
@@ -71,7 +77,9 @@ pub fn Night.is_lit(self, tile: Tile) -> Bool { sight.is_lit(tile, @hill, @light
 
 pub fn Night.sightings(self) -> List<Sighting> { sight.sightings(@wildlife, @hill, @light()) }
 
-pub fn Night.is_over(self) -> Bool { @flames.fire == 0 }
+pub fn Night.is_over(self) -> Bool {
+  @flames.fire == 0 or @wildlife.animals.all(animal => not animal.is_goat_out())
+}
 
 pub fn Night.is_at_fire(self) -> Bool { @herder.is_within(tending_distance, hearth) }
 
@@ -102,8 +110,9 @@ pub fn Night.act(edit self, action: Action) -> List<Event> {
   var events = @perform(action)
   events += @burn()
   @move_animals()
+  events += @wildlife.muster(@light(), @hill).map(goat => Event.goat_changed(goat))
   @turn += 1
-  events
+  events + @listen()
 }
 
 // Does the herder's part of a turn.
@@ -148,4 +157,11 @@ fn Night.move_animals(edit self) {
   }
 
   @wildlife.advance(moves, @hill, @herder)
+}
+
+fn Night.listen(self) -> List<Event> {
+  if @turn % bleat_period != 0 { return [] }
+  strays = @wildlife.animals.filter(animal => animal.is_goat_out() and animal.status is :loose)
+  nearest = strays.min_by(goat => goat.at.distance_squared(@herder)) else return []
+  [:bleat(nearest.at)]
 }

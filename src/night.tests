@@ -1,3 +1,10 @@
+// A night lasts only while a goat is out.
+const far_goat = Animal { kind: :billy, at: Tile { x: 50, y: 38 } }
+
+fn bare_night() -> Night {
+  Night { hill: Hill.bare(), wildlife: Wildlife.new([far_goat]) }
+}
+
 fn Night.walk_far(edit self, direction: Direction, steps: Int) {
   for _ in 0..steps { _ = @act(:walk(direction)) }
 }
@@ -10,7 +17,7 @@ fn Night.wait(edit self, turns: Int) -> List<Event> {
 }
 
 test "walking into the fire or off the hill takes no turn" {
-  var night = Night { hill: Hill.bare() }
+  var night = bare_night()
   expect night.act(:walk(:north)) fails :blocked
   night.walk_far(:south, 18)
   expect night.act(:walk(:south)) fails :edge
@@ -19,7 +26,7 @@ test "walking into the fire or off the hill takes no turn" {
 
 test "wood is picked up in passing, and has to be carried back" {
   var night = Night {
-    hill: Hill.bare(),
+    ..bare_night(),
     fallen_branches: [1, 2, 3, 4].map(offset => Tile { x: fireside.x + offset, y: fireside.y }),
   }
 
@@ -35,8 +42,9 @@ test "wood is picked up in passing, and has to be carried back" {
 }
 
 test "an unfed fire gives warning, and then ends the night" {
-  var night = Night { hill: Hill.bare() }
-  expect night.wait(flames.fire_at_dusk) == [:stick_out, :fire_low, :fire_low, :fire_low]
+  var night = bare_night()
+  expect night.wait(flames.fire_at_dusk).filter(event => event is not :bleat(_))
+    == [:stick_out, :fire_low, :fire_low, :fire_low]
   expect night.act(:wait) fails :night_over
 }
 
@@ -71,7 +79,7 @@ fn east_of_outpost(kind: Kind, distance: tiles.Row) -> Animal {
 }
 
 fn night_with(animals: [Animal]) -> Night {
-  Night { hill: Hill.bare(), herder: outpost, wildlife: Wildlife.new(animals) }
+  Night { hill: Hill.bare(), herder: outpost, wildlife: Wildlife.new(animals + [far_goat]) }
 }
 
 test "each species answers each whistle in its own way, whatever the dice say" {
@@ -105,4 +113,51 @@ test "a call brings the wolf to the edge of the light, and no nearer" {
   var night = night_with([east_of_outpost(:wolf, 12)])
   for _ in 0..20 { _ = night.act(:whistle(:call)) }
   expect night.wildlife.animals[0].at.steps_to(outpost) == 4 and night.sightings().size == 1
+}
+
+test "a goat follows the stick home, and the last one home ends the night" {
+  var night = Night {
+    hill: Hill.bare(),
+    herder: Tile { x: 13, y: 20 },
+    wildlife: Wildlife.new([Animal { kind: :nanny, at: Tile { x: 10, y: 20 } }]),
+  }
+
+  expect night.wait(3) is [:goat_changed(Animal { status: :following, .. })]
+  night.walk_far(:east, 11)
+  expect not night.is_over()
+  expect night.wait(2) is [:goat_changed(Animal { status: :home, .. })]
+  expect night.is_over()
+}
+
+test "a goat dawdles, and is lost by a herder who never waits" {
+  var night = night_with([Animal { kind: :kid, at: Tile { x: 4, y: 5 }, status: :following }])
+  night.walk_far(:east, 24)
+  expect night.wildlife.count_goats(:following) == 1
+  expect night.act(:walk(:east)) is [:goat_changed(Animal { status: :loose, .. })]
+}
+
+test "goats don't follow a dead stick" {
+  var night = night_with([east_of_outpost(:kid, 1)])
+  _ = night.wait(flames.full_stick - 1)
+  expect night.wildlife.count_goats(:following) == 1
+  _ = night.wait(1)
+  expect night.wildlife.count_goats(:following) == 0
+}
+
+test "a whole flock fits round the fire, and doesn't pen the herder in" {
+  flock = List.filled_by(7, i => Animal {
+    kind: :nanny,
+    at: Tile { x: hearth.x + i % 3 - 1, y: hearth.y + 4 + i / 3 },
+  })
+
+  var night = Night { ..night_with(flock), herder: Tile { x: hearth.x, y: hearth.y + 2 } }
+  _ = night.wait(15)
+  expect night.wildlife.count_goats(:home) == 7
+  night.walk_far(each(:east, :south, :west), 5)
+}
+
+test "the nearest stray bleats from where it really is" {
+  var night = night_with([east_of_outpost(:kid, 20)])
+  events = night.wait(20)
+  expect events == [:bleat(night.wildlife.animals[0].at)]
 }

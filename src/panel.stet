@@ -14,6 +14,7 @@ const gauge_cells = 14
 pub fn show(state: App) {
   ui.column(width: :fixed(width), padding: (1, 0), style: paint.muted.on(paint.panel), () => {
     supplies(state)
+    flock(state)
     ui.label("")
     eyes_list(state)
     ui.spacer()
@@ -31,6 +32,15 @@ fn supplies(state: App) {
     inked("__ ".repeat(flames.armful - fuel.branches), paint.memory),
   ])
   line([plain("Camp  "), inked(words.way(state.night.herder, hearth), paint.bright)])
+}
+
+fn flock(state: App) {
+  all = state.night.wildlife
+  line([
+    plain("Goats "),
+    inked("{all.count_goats(:home)} home, {all.count_goats(:following)} following", paint.bright),
+  ])
+  line([plain("      {all.count_goats(:loose)} astray")])
 }
 
 fn eyes_list(state: App) {

@@ -1,14 +1,30 @@
 // Every animal on the hillside. Other modules propose what each one does, and this one carries out
 // only what an animal really could.
-import ./hill { Hill }
+import ./flames { Light }
+import ./hill { Hill, hearth }
 import ./species { Kind, Whistle }
-import ./tiles { Direction, Tile }
+import ./tiles { Direction, Radius, Tile }
+
+// A goat this near the fire is home. Even the lowest fire lights this far.
+pub const fold: Radius = 2
+
+// A goat that falls further behind than this stops following.
+const leash: Radius = 5
+
+// A wild animal is always loose.
+pub type Status = loose | following | home
 
 pub data Animal {
   kind: Kind,
   at: Tile,
+  status: Status = :loose,
   gaze: Direction? = none,  // This is none while its head is down.
   heard: Sound? = none,     // The last whistle that reached it.
+}
+
+// Whether this is a goat that has yet to be brought home.
+pub fn Animal.is_goat_out(self) -> Bool {
+  @kind.species is :goat and @status is :loose | :following
 }
 
 pub data Sound { whistle: Whistle, from: Tile, turn: Size }
@@ -48,6 +64,10 @@ pub fn Wildlife.new(animals: [Animal]) -> Wildlife {
 
 pub fn Wildlife.is_occupied(self, tile: Tile) -> Bool { @animals.any(animal => animal.at == tile) }
 
+pub fn Wildlife.count_goats(self, status: Status) -> Size {
+  @animals.count(animal => animal.kind.species is :goat and animal.status == status)
+}
+
 pub fn Wildlife.hear(edit self, sound: Sound) {
   for edit animal in @animals {
     if animal.at.is_within(sound.whistle.carries, sound.from) { animal.heard = sound }
@@ -72,5 +92,31 @@ pub fn Wildlife.advance(edit self, moves: [Move], ground: Hill, herder: Tile) {
     :step(direction) = move else continue
     next = @animals[id].at.next(direction) else continue
     if ground.is_open(next) and next != herder and not @is_occupied(next) { @animals[id].at = next }
+  }
+}
+
+// Goats fall in behind the stick, lose it, or reach home. Returns those that did.
+pub fn Wildlife.muster(edit self, light: Light, ground: Hill) -> List<Animal> {
+  var changed = List<Animal>()
+  for edit animal in @animals {
+    status = next_status(animal, light, ground)
+    if status != animal.status {
+      animal.status = status
+      changed.push(animal)
+    }
+  }
+
+  changed
+}
+
+fn next_status(animal: Animal, light: Light, ground: Hill) -> Status {
+  if animal.kind.species is not :goat { return animal.status }
+  match animal.status {
+    :home => :home
+    _ if animal.at.is_within(fold, hearth) => :home
+    :loose if light.stick_covers(animal.at) and not ground.hides(light.herder, animal.at) =>
+      :following
+    :following if light.stick is not none and animal.at.is_within(leash, light.herder) => :following
+    :loose | :following => :loose
   }
 }

@@ -13,7 +13,7 @@ pub table refusal(reason: Refusal) -> Str {
   :fire_too_low  => "The fire is too low to spare a stick."
 }
 
-pub fn event(noticed: Event) -> Text {
+pub fn event(noticed: Event, herder: Tile) -> Text {
   match noticed {
     :whistled(:call) => "Your long call carries over the hill."
     :whistled(:sharp) => "You give a short, sharp whistle."
@@ -23,8 +23,27 @@ pub fn event(noticed: Event) -> Text {
     :took_stick => "You pull a long stick from the fire."
     :stick_out => "Your stick gutters out."
     :fire_low => "The fire is sinking. It needs wood!"
+    :goat_changed(goat) => match goat.status {
+      :following => "A {goat.kind.name} falls in behind you."
+      :loose => "A {goat.kind.name} has lost your light."
+      :home => "A {goat.kind.name} settles by the fire."
+    }
+    :bleat(from) => "A goat bleats, somewhere to the {bearing(herder, from)}."
   }
 }
+
+// A sound gives only a rough direction.
+fn bearing(from: Tile, to: Tile) -> Text {
+  (dx, dy) = (to.x - from.x, to.y - from.y)
+  north_south = if dy > 0 { "south" } else { "north" }
+  east_west = if dx > 0 { "east" } else { "west" }
+  if dy.abs() > 2 * dx.abs() { return north_south }
+  if dx.abs() > 2 * dy.abs() { east_west } else { "{north_south}-{east_west}" }
+}
+
+expect bearing(Tile { x: 20, y: 20 }, Tile { x: 8, y: 17 }) == "west"
+expect bearing(Tile { x: 20, y: 20 }, Tile { x: 21, y: 10 }) == "north"
+expect bearing(Tile { x: 20, y: 20 }, Tile { x: 25, y: 28 }) == "south-east"
 
 // The steps from one tile to another, such as "3N 12W".
 pub fn way(from: Tile, to: Tile) -> Text {
