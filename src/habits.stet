@@ -17,16 +17,18 @@ const long_detour = 30
 // Goats that are being led stop for a mouthful once in this many turns.
 const nibble_period = 6
 
-pub data Surroundings { light: Light, turn: Size }
+// `quarry` is where the goat is that the wolf is after.
+pub data Surroundings { light: Light, turn: Size, quarry: Tile? = none }
 
-pub type Intent = avoid(Tile) | approach(Tile) | watch(Tile) | go_home | graze | roam
+pub type Intent = avoid(Tile) | approach(Tile) | stalk(Tile) | watch(Tile) | go_home | graze | roam
 
 // **Habits are fixed:** no chance goes into this. Fear of flame comes first, or for a goat the pull
-// of it, then a whistle, and then curiosity.
+// of it, then a whistle, then hunger, and then curiosity.
 pub fn intent(animal: Animal, around: Surroundings) -> Intent {
   fear(animal, around.light)
     else homing(animal, around)
     else answer(animal, around.turn)
+    else hunger(animal, around)
     else curiosity(animal, around.light)
     else :roam
 }
@@ -47,6 +49,7 @@ fn homing(animal: Animal, around: Surroundings) -> Intent? {
   if animal.kind.species is not :goat { return none }
   herder = around.light.herder
   match animal.status {
+    :taken => :graze
     :home => :watch(hearth)
     _ if around.light.fire_covers(animal.at, margin: 2) => :go_home
     :following if animal.at.is_within(1, herder) => :watch(herder)
@@ -64,6 +67,10 @@ fn answer(animal: Animal, turn: Size) -> Intent? {
     :move_away => :avoid(heard.from)
     :come_closer => :approach(heard.from)
   }
+}
+
+fn hunger(animal: Animal, around: Surroundings) -> Intent? {
+  if animal.kind.species is :wolf { :stalk(try around.quarry) } else { none }
 }
 
 fn curiosity(animal: Animal, light: Light) -> Intent? {
@@ -91,7 +98,7 @@ pub fn choose_move(
 
   move: Move = match intent(animal, around) {
     :avoid(threat) => step_away(animal, threat, all, ground)
-    :approach(goal) => step_toward(animal, goal, around.light, all, ground)
+    :approach(goal) | :stalk(goal) => step_toward(animal, goal, around.light, all, ground)
     :watch(target) => :look(animal.at.direction_to(target))
     :go_home => step_home(animal, around.light.herder, all, ground)
     :graze => :graze

@@ -3,6 +3,7 @@ import random { Rng }
 import ./flames { Flames, Light }
 import ./habits { Surroundings }
 import ./hill { Hill, fireside, hearth }
+import ./hunt
 import ./sight { Sighting }
 import ./species { Kind, Species, Whistle }
 import ./tiles { Direction, Radius, Tile }
@@ -13,6 +14,10 @@ const tending_distance: Radius = 2
 
 // The nearest stray bleats this often, so that the last goat can be found.
 const bleat_period = 20
+
+// A goat screams this often while the wolf is stalking it from close by.
+const scream_period = 5
+const scream_distance: Radius = 3
 
 const near_branches = 5
 const far_branches = 17
@@ -33,6 +38,9 @@ pub type Event =
   | fire_low
   | goat_changed(Animal)
   | bleat(Tile)
+  | howl(Tile)
+  | scream(Tile)
+  | wolf_driven_off
 
 pub type Night {
   pub readonly hill: Hill,
@@ -41,6 +49,8 @@ pub type Night {
   pub readonly fallen_branches: List<Tile> = [],
   pub readonly wildlife: Wildlife,
   pub readonly turn: Size = 0,
+  // Turns since the wolf last ate or was driven off.
+  pub readonly hunger: Size = 0,
   rng: Rng = random.new(0),
 }
 
@@ -96,6 +106,18 @@ pub fn Night.act(edit self, action: Action) -> List<Event> {
   // **Animals walk.**
   claim wildlife.have_walked(old @wildlife.animals, @wildlife.animals, @hill)
 
+  // **Light keeps a goat safe.** One is lost only in the dark, to a hungry wolf that's beside it.
+  claim every id in 0..@wildlife.animals.size {
+    (before, after) = ((old @wildlife.animals)[id], @wildlife.animals[id])
+    if before.status is :home | :taken {
+      after.status == before.status
+    } else if after.status is :taken {
+      not @is_lit(after.at) and old @hunger >= hunt.strikes_at and any other in @wildlife.animals {
+        other.kind is :wolf and other.at.steps_to(after.at) == 1
+      }
+    }
+  }
+
   // **Nothing burns for free.** Each turn uses up fuel, and only the fire gives a longer stick.
   claim if succeeds { @fuel() < (old self).fuel() }
   claim if succeeds and not (action is :take_stick and (old self).is_at_fire()) {
@@ -109,8 +131,10 @@ pub fn Night.act(edit self, action: Action) -> List<Event> {
   if @is_over() { fail Refusal.night_over }
   var events = @perform(action)
   events += @burn()
+  events += @scare_wolf()
   @move_animals()
   events += @wildlife.muster(@light(), @hill).map(goat => Event.goat_changed(goat))
+  events += @let_wolf_hunt()
   @turn += 1
   events + @listen()
 }
@@ -149,8 +173,26 @@ fn Night.burn(edit self) -> List<Event> {
   events
 }
 
+// The wolf won't enter the light, but the herder can carry the light to the wolf.
+fn Night.scare_wolf(edit self) -> List<Event> {
+  wolf = @wildlife.wolf() else return []
+  if not @is_lit(wolf.at) { return [] }
+  @hunger = 0
+  [:wolf_driven_off]
+}
+
+fn Night.quarry(self) -> Size? { hunt.quarry(@hunger, @wildlife, @light()) }
+
+fn Night.surroundings(self) -> Surroundings {
+  Surroundings {
+    light: @light(),
+    turn: @turn,
+    quarry: @quarry().map(id => @wildlife.animals[id].at),
+  }
+}
+
 fn Night.move_animals(edit self) {
-  around = Surroundings { light: @light(), turn: @turn }
+  around = @surroundings()
   var moves = List<Move>()
   for animal in @wildlife.animals {
     moves.push(habits.choose_move(animal, around, @wildlife, @hill, edit @rng))
@@ -159,7 +201,26 @@ fn Night.move_animals(edit self) {
   @wildlife.advance(moves, @hill, @herder)
 }
 
+fn Night.let_wolf_hunt(edit self) -> List<Event> {
+  wolf = @wildlife.wolf() else return []
+  is_ready = @hunger >= hunt.strikes_at and habits.intent(wolf, @surroundings()) is :stalk(_)
+  if is_ready and @quarry() is some(id) and @wildlife.seize(id, @light()) {
+    @hunger = 0
+    return [:goat_changed(@wildlife.animals[id])]
+  }
+
+  @hunger += 1
+  if @hunger == hunt.howls_at { [:howl(wolf.at)] } else { [] }
+}
+
 fn Night.listen(self) -> List<Event> {
+  if @turn % scream_period == 0
+      and @surroundings().quarry is some(goat)
+      and @wildlife.wolf() is some(wolf)
+      and wolf.at.is_within(scream_distance, goat) {
+    return [:scream(goat)]
+  }
+
   if @turn % bleat_period != 0 { return [] }
   strays = @wildlife.animals.filter(animal => animal.is_goat_out() and animal.status is :loose)
   nearest = strays.min_by(goat => goat.at.distance_squared(@herder)) else return []

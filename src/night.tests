@@ -161,3 +161,55 @@ test "the nearest stray bleats from where it really is" {
   events = night.wait(20)
   expect events == [:bleat(night.wildlife.animals[0].at)]
 }
+
+fn hungry_night(animals: [Animal]) -> Night {
+  Night { ..night_with(animals), hunger: hunt.strikes_at }
+}
+
+test "the wolf howls, and its quarry screams, long before it strikes" {
+  var night = night_with([Animal { kind: :wolf, at: Tile { x: 45, y: 35 } }])
+  expect night.wait(70).has(:howl((night.wildlife.wolf() else panic("it was placed")).at))
+  expect night.wait(35).any(event => event is :scream(_))
+    and night.wildlife.count_goats(:taken) == 0
+  expect night.wait(1) is [:goat_changed(Animal { status: :taken, .. })]
+  expect night.is_over()
+}
+
+test "a goat in the light is safe until the stick goes out" {
+  var night = hungry_night([east_of_outpost(:wolf, 4), east_of_outpost(:kid, 3)])
+  for _ in 1..flames.full_stick { _ = night.act(:whistle(:call)) }
+  expect night.wildlife.animals[1].status == :following
+  _ = night.wait(10)
+  expect night.wildlife.animals[1].status == :taken and night.hunger < 10
+}
+
+test "a hungry wolf can't reach into the light" {
+  var night = hungry_night([
+    east_of_outpost(:wolf, 4),
+    Animal { ..east_of_outpost(:kid, 3), status: :following },
+  ])
+  _ = night.wait(10)
+  expect night.wildlife.count_goats(:taken) == 0
+}
+
+test "a whistle draws the wolf's mind off its quarry" {
+  var night = hungry_night([east_of_outpost(:wolf, 6), east_of_outpost(:kid, 7)])
+  _ = night.act(:whistle(each(:call, :sharp)))
+  _ = night.wait(3)
+  expect night.wildlife.count_goats(:taken) == 0
+  _ = night.wait(6)
+  expect night.wildlife.count_goats(:taken) == 1
+}
+
+test "carrying the light to the wolf ends its hunt" {
+  var night = hungry_night([east_of_outpost(:wolf, 4), east_of_outpost(:kid, 5)])
+  expect night.act(:walk(:east)) == [:wolf_driven_off]
+  expect night.hunger == 1
+}
+
+test "a goat that was taken has no eyes, and hides nobody else's" {
+  gone = Animal { ..east_of_outpost(:kid, 5), status: :taken, gaze: :west }
+  var night = night_with([gone, east_of_outpost(:hind, 8)])
+  _ = night.act(:whistle(:call))
+  expect night.sightings() is [Sighting { id: 1, .. }] and not night.wildlife.is_occupied(gone.at)
+}

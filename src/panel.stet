@@ -4,6 +4,7 @@ import extra/tui { Run }
 import ./app { App }
 import ./flames
 import ./hill { hearth }
+import ./hunt
 import ./paint { Paint }
 import ./scene
 import ./words
@@ -36,11 +37,22 @@ fn supplies(state: App) {
 
 fn flock(state: App) {
   all = state.night.wildlife
+  taken = all.count_goats(:taken)
   line([
     plain("Goats "),
     inked("{all.count_goats(:home)} home, {all.count_goats(:following)} following", paint.bright),
   ])
-  line([plain("      {all.count_goats(:loose)} astray")])
+  line([
+    plain("      {all.count_goats(:loose)} astray"),
+    inked(if taken > 0 { ", {taken} taken" } else { "" }, paint.danger),
+  ])
+  line([plain("Wolf  "), wolf_mood(state.night.hunger)])
+}
+
+fn wolf_mood(hunger: Size) -> Run {
+  if hunger >= hunt.strikes_at { return inked("ready to strike", paint.danger) }
+  if hunger < hunt.howls_at { return plain("quiet") }
+  inked("hunting, strikes in {hunt.strikes_at - hunger}", paint.danger)
 }
 
 fn eyes_list(state: App) {

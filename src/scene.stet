@@ -25,7 +25,7 @@ pub fn draw(edit frame: Frame, state: App, beat: Size) {
   }
 
   for animal in state.night.wildlife.animals {
-    if state.night.is_lit(animal.at) {
+    if animal.is_present() and state.night.is_lit(animal.at) {
       put_figure(
         edit frame,
         state,

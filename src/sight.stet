@@ -51,11 +51,14 @@ fn shines(animal: Animal, all: Wildlife, ground: Hill, light: Light) -> Bool {
 
   stick = light.stick else return false
   gaze = animal.gaze else return false
-  animal.at.is_within(stick.reach, light.herder)
+  animal.is_present()
+    and animal.at.is_within(stick.reach, light.herder)
     and animal.at.faces(gaze, light.herder)
     and not is_lit(animal.at, ground, light)
     and not ground.hides(light.herder, animal.at)
-    and not all.animals.any(other => other.at.is_between(light.herder, animal.at))
+    and not all.animals.any(
+      other => other.is_present() and other.at.is_between(light.herder, animal.at)
+    )
 }
 
 spec fn eyes_of(id: Size, animal: Animal) -> Sighting {
@@ -70,10 +73,11 @@ spec fn should_shine(animal: Animal, all: Wildlife, ground: Hill, light: Light) 
   }
 
   is_nobody_between = every other in all.animals {
-    not other.at.is_between(light.herder, animal.at)
+    other.status is :taken or not other.at.is_between(light.herder, animal.at)
   }
 
-  is_in_reach
+  animal.status is not :taken
+    and is_in_reach
     and is_facing
     and is_ground_clear
     and is_nobody_between

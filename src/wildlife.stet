@@ -11,8 +11,8 @@ pub const fold: Radius = 2
 // A goat that falls further behind than this stops following.
 const leash: Radius = 5
 
-// A wild animal is always loose.
-pub type Status = loose | following | home
+// A wild animal is always loose. A goat that the wolf has taken is no longer on the hillside.
+pub type Status = loose | following | home | taken
 
 pub data Animal {
   kind: Kind,
@@ -27,6 +27,10 @@ pub fn Animal.is_goat_out(self) -> Bool {
   @kind.species is :goat and @status is :loose | :following
 }
 
+pub fn Animal.is_present(self) -> Bool { @status is not :taken }
+
+pub fn Animal.is_prey(self, light: Light) -> Bool { @is_goat_out() and not light.covers(@at) }
+
 pub data Sound { whistle: Whistle, from: Tile, turn: Size }
 
 pub type Move = graze | look(Direction) | step(Direction)
@@ -37,7 +41,11 @@ pub type Wildlife { pub readonly animals: List<Animal> = [] }
 
 pub spec fn are_apart(animals: [Animal]) -> Bool {
   every i in 0..animals.size {
-    every j in 0..animals.size { i == j or animals[i].at != animals[j].at }
+    every j in 0..animals.size {
+      if i != j and animals[i].is_present() and animals[j].is_present() {
+        animals[i].at != animals[j].at
+      }
+    }
   }
 }
 
@@ -62,7 +70,11 @@ pub fn Wildlife.new(animals: [Animal]) -> Wildlife {
   wildlife
 }
 
-pub fn Wildlife.is_occupied(self, tile: Tile) -> Bool { @animals.any(animal => animal.at == tile) }
+pub fn Wildlife.is_occupied(self, tile: Tile) -> Bool {
+  @animals.any(animal => animal.is_present() and animal.at == tile)
+}
+
+pub fn Wildlife.wolf(self) -> Animal? { @animals.first_where(animal => animal.kind is :wolf) }
 
 pub fn Wildlife.count_goats(self, status: Status) -> Size {
   @animals.count(animal => animal.kind.species is :goat and animal.status == status)
@@ -84,6 +96,7 @@ pub fn Wildlife.advance(edit self, moves: [Move], ground: Hill, herder: Tile) {
     invariant every i in 0..id { has_walked((old @animals)[i], @animals[i], ground) }
     invariant every i in id..moves.size { @animals[i] == (old @animals)[i] }
 
+    if not @animals[id].is_present() { continue }
     @animals[id].gaze = match move {
       :graze => none
       :look(direction) | :step(direction) => direction
@@ -93,6 +106,16 @@ pub fn Wildlife.advance(edit self, moves: [Move], ground: Hill, herder: Tile) {
     next = @animals[id].at.next(direction) else continue
     if ground.is_open(next) and next != herder and not @is_occupied(next) { @animals[id].at = next }
   }
+}
+
+// The wolf carries this goat off, if it's in the dark and the wolf is beside it.
+pub fn Wildlife.seize(edit self, id: Size, light: Light) -> Bool {
+  require id < @animals.size
+
+  wolf = @wolf() else return false
+  if not @animals[id].is_prey(light) or wolf.at.steps_to(@animals[id].at) != 1 { return false }
+  @animals[id].status = :taken
+  true
 }
 
 // Goats fall in behind the stick, lose it, or reach home. Returns those that did.
@@ -112,7 +135,7 @@ pub fn Wildlife.muster(edit self, light: Light, ground: Hill) -> List<Animal> {
 fn next_status(animal: Animal, light: Light, ground: Hill) -> Status {
   if animal.kind.species is not :goat { return animal.status }
   match animal.status {
-    :home => :home
+    :home | :taken => animal.status
     _ if animal.at.is_within(fold, hearth) => :home
     :loose if light.stick_covers(animal.at) and not ground.hides(light.herder, animal.at) =>
       :following

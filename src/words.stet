@@ -27,8 +27,13 @@ pub fn event(noticed: Event, herder: Tile) -> Text {
       :following => "A {goat.kind.name} falls in behind you."
       :loose => "A {goat.kind.name} has lost your light."
       :home => "A {goat.kind.name} settles by the fire."
+      :taken =>
+        "A cry to the {bearing(herder, goat.at)} stops short. The wolf has a {goat.kind.name}."
     }
     :bleat(from) => "A goat bleats, somewhere to the {bearing(herder, from)}."
+    :howl(from) => "The wolf howls to the {bearing(herder, from)}. It has begun to hunt."
+    :scream(from) => "A goat screams to the {bearing(herder, from)}!"
+    :wolf_driven_off => "Your light falls on the wolf! It shrinks back, and loses its nerve."
   }
 }
 

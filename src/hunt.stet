@@ -1,0 +1,15 @@
+// The wolf's hunger. It howls when it starts to hunt, which leaves the herder time to drive it off.
+import ./flames { Light }
+import ./wildlife { Wildlife }
+
+pub const howls_at = 70
+pub const strikes_at = howls_at + 35
+
+// The id of the goat that the wolf is after: the nearest one in the dark, once it has howled.
+pub fn quarry(hunger: Size, all: Wildlife, light: Light) -> Size? {
+  if hunger < howls_at { return none }
+  wolf = try all.wolf()
+  nearest =
+    try all.animals.find_min_by(animal => (not animal.is_prey(light), animal.at.steps_to(wolf.at)))
+  if all.animals[nearest].is_prey(light) { nearest } else { none }
+}
