@@ -1,6 +1,10 @@
 // The state of the interface: the night being played, and what the player remembers of it.
 import ./night { Action, Night }
+import ./pins { Pin, Pins }
+import ./sight { Sighting }
+import ./species { Species }
 import ./tiles { Tile, all_tiles }
+import ./wildlife { Animal }
 import ./words
 
 pub type Seed = u32
@@ -10,6 +14,9 @@ pub type App {
   pub readonly night: Night,
   // Ground that has been lit stays on the map.
   pub readonly explored: Set<Tile> = Set(),
+  pub readonly pins: Pins = Pins.new(),
+  // The position in `eyes()` of the pair that the next pin goes on.
+  pub readonly chosen: Size = 0,
   pub readonly news: Text = words.opening,
   pub readonly is_news_fresh: Bool = true,
 }
@@ -23,11 +30,52 @@ pub fn App.new(seed: Seed) -> App {
 pub fn App.act(edit self, action: Action) {
   events = @night.act(action) catch refusal { return @tell(words.refusal(refusal)) }
   @is_news_fresh = false
-  if not events.is_empty() {
-    @tell(events.map(event => words.event(event, @night.herder)).join(" "))
-  }
-
+  @chosen = 0
   @look_around()
+
+  var sentences = events.map(event => words.event(event, @night.herder))
+  for finding in @settle_pins() { _ = sentences.push_unique(finding) }
+  if not sentences.is_empty() { @tell(sentences.join(" ")) }
+}
+
+// The eyes that are shining, nearest first. Ties go by place, since ids are in order of species.
+pub fn App.eyes(self) -> List<Sighting> {
+  @night.sightings().sorted_by(eyes => (eyes.at.distance_squared(@night.herder), eyes.at.index()))
+}
+
+pub fn App.chosen_eyes(self) -> Sighting? { @eyes().get(@chosen) }
+
+pub fn App.choose_next(edit self) {
+  @chosen = if @chosen + 1 < @eyes().size { @chosen + 1 } else { 0 }
+}
+
+pub fn App.pin(edit self, guess: Species) {
+  // **A pin is only a guess.** It takes no time, and changes nothing on the hillside.
+  claim identical(@night, old @night)
+
+  eyes = @chosen_eyes() else return @tell(words.nothing_to_pin)
+  @pins.place(Pin { eyes, guess })
+  @tell(words.pinned(guess))
+}
+
+pub fn App.pull_pin(edit self) { @tell(words.pulled(@pins.pull_newest())) }
+
+pub fn App.guesses_right(self, guesses: [Pin]) -> Size {
+  guesses.count(pin => pin.guess == @animal_of(pin).kind.species)
+}
+
+fn App.animal_of(self, pin: Pin) -> Animal { @night.wildlife.animals[pin.eyes.id] }
+
+// The herder finds out by meeting the animal, or by reading its tracks at the pin.
+fn App.settle_pins(edit self) -> List<Text> {
+  found_out = @pins.open.filter(pin => @has_met(pin) or @night.is_at_hand(pin.eyes.at))
+  @pins.settle(found_out)
+  found_out.map(pin => words.finding(pin, @animal_of(pin), @has_met(pin)))
+}
+
+fn App.has_met(self, pin: Pin) -> Bool {
+  animal = @animal_of(pin)
+  animal.is_present() and @night.is_at_hand(animal.at)
 }
 
 fn App.tell(edit self, news: Str) { (@news, @is_news_fresh) = (news, true) }

@@ -60,7 +60,18 @@ pub fn Night.new(seed: Int) -> Night {
   fallen_branches = rng.sample(ground.open_ring(3, 8), near_branches)
     + rng.sample(ground.open_ring(8, 18), far_branches)
   animals = scatter_animals(ground, edit rng)
-  Night { hill: ground, fallen_branches, wildlife: Wildlife.new(animals), rng }
+  Night.arrange(ground, fireside, fallen_branches, Wildlife.new(animals), rng)
+}
+
+// The start of a night in which everything has been given its place.
+pub fn Night.arrange(
+  ground: Hill,
+  herder: Tile,
+  fallen_branches: List<Tile>,
+  all: Wildlife,
+  rng: Rng,
+) -> Night {
+  Night { hill: ground, herder, fallen_branches, wildlife: all, rng }
 }
 
 // The nearest and farthest that each species starts from the fire.
@@ -84,6 +95,9 @@ fn scatter_animals(ground: Hill, edit rng: Rng) -> List<Animal> {
 pub fn Night.light(self) -> Light { @flames.light(@herder) }
 
 pub fn Night.is_lit(self, tile: Tile) -> Bool { sight.is_lit(tile, @hill, @light()) }
+
+// Whether the herder can examine this tile by the stick's own light.
+pub fn Night.is_at_hand(self, tile: Tile) -> Bool { sight.is_lit_by_stick(tile, @hill, @light()) }
 
 pub fn Night.sightings(self) -> List<Sighting> { sight.sightings(@wildlife, @hill, @light()) }
 

@@ -1,5 +1,4 @@
-// A night lasts only while a goat is out.
-const far_goat = Animal { kind: :billy, at: Tile { x: 50, y: 38 } }
+import ./night_fixtures { east_of_outpost, far_goat, night_with, outpost }
 
 fn bare_night() -> Night {
   Night { hill: Hill.bare(), wildlife: Wildlife.new([far_goat]) }
@@ -69,17 +68,6 @@ test "animals roam, and in the same way on the same hill" {
   expect first.wildlife.animals.count(animal => second.wildlife.is_occupied(animal.at)) < 7
   _ = second.wait(40)
   expect first.wildlife.animals == second.wildlife.animals
-}
-
-// The herder stands far from the fire, on bare ground.
-const outpost = Tile { x: 5, y: 5 }
-
-fn east_of_outpost(kind: Kind, distance: tiles.Row) -> Animal {
-  Animal { kind, at: Tile { x: outpost.x + distance, y: outpost.y } }
-}
-
-fn night_with(animals: [Animal]) -> Night {
-  Night { hill: Hill.bare(), herder: outpost, wildlife: Wildlife.new(animals + [far_goat]) }
 }
 
 test "each species answers each whistle in its own way, whatever the dice say" {

@@ -13,6 +13,7 @@ pub const panel = hex(0x11121a)
 pub const glow = hex(0x70350c)
 pub const flame = hex(0xffd24a)
 pub const ember = hex(0xff7a1a)
+pub const pin = hex(0x232c4d)
 pub const memory = hex(0x4a5068)
 pub const grass = hex(0xb08d45)
 pub const stone = hex(0xc4ab90)

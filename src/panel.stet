@@ -11,13 +11,15 @@ import ./words
 
 const width = 30
 const gauge_cells = 14
+const list_rows = 4
 
 pub fn show(state: App) {
   ui.column(width: :fixed(width), padding: (1, 0), style: paint.muted.on(paint.panel), () => {
     supplies(state)
     flock(state)
     ui.label("")
-    eyes_list(state)
+    ui.column(height: :fixed(list_rows + 3), () => eyes_list(state))
+    pin_list(state)
     ui.spacer()
     ui.label("Hill {state.seed}, turn {state.night.turn}")
   })
@@ -55,14 +57,33 @@ fn wolf_mood(hunger: Size) -> Run {
   inked("hunting, strikes in {hunt.strikes_at - hunger}", paint.danger)
 }
 
+// Lists the page of sightings that has the chosen one.
 fn eyes_list(state: App) {
-  shining = state.night.sightings()
-  ui.label(if shining.is_empty() { "No eyes are on you" } else { "Eyes" })
-  for eyes in shining {
-    look = "  {scene.eyes_glyph(eyes.height)} {eyes.height.name} {eyes.tint.name}"
+  shining = state.eyes()
+  if shining.is_empty() { return ui.label("No eyes are on you") }
+  ui.label("Eyes, {state.chosen + 1} of {shining.size} (Tab: next)")
+  for at, eyes in shining {
+    if at / list_rows != state.chosen / list_rows { continue }
+    look = "{scene.eyes_glyph(eyes.height)} {eyes.height.name} {eyes.tint.name}"
     line([
-      inked(look.pad_end(16), paint.eyeshine(eyes.tint)),
-      plain(words.way(state.night.herder, eyes.at)),
+      inked(if at == state.chosen { "> " } else { "  " }, paint.bright),
+      inked(look.pad_end(14), paint.eyeshine(eyes.tint)),
+      plain(words.way(state.night.herder, eyes.at).pad_end(7)),
+      inked(state.pins.guess_at(eyes.at).map(guess => "{guess.name}?") else "", paint.bright),
+    ])
+  }
+
+  line([inked("1 goat 2 fox 3 deer 4 wolf", paint.grass)])
+}
+
+// Lists the newest pins.
+fn pin_list(state: App) {
+  if state.pins.open.is_empty() { return }
+  ui.label("{state.pins.open.size.with_noun("pin", "pins")} (u: pull up last)")
+  for pin in state.pins.open.last_items(list_rows) {
+    line([
+      inked("  {pin.guess.name}?".pad_end(16), paint.coat(pin.guess)),
+      plain(words.way(state.night.herder, pin.eyes.at)),
     ])
   }
 }

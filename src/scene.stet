@@ -4,7 +4,7 @@ import ./app { App }
 import ./flames { Light }
 import ./hill { hearth }
 import ./paint { Paint }
-import ./species { Height }
+import ./species { Height, Species }
 import ./tiles { Radius, Tile }
 import ./wildlife { Animal }
 
@@ -24,6 +24,15 @@ pub fn draw(edit frame: Frame, state: App, beat: Size) {
     put(edit frame, state, tile, glyph, style)
   }
 
+  if state.chosen_eyes() is some(eyes) {
+    (column, row) = cell_of(eyes.at, state.night.herder, frame)
+    frame.put(column - 1, row, "[  ]", paint.muted.on(paint.dark))
+  }
+
+  for pin in state.pins.open {
+    put(edit frame, state, pin.eyes.at, pin_glyph(pin.guess), paint.coat(pin.guess).on(paint.pin))
+  }
+
   for animal in state.night.wildlife.animals {
     if animal.is_present() and state.night.is_lit(animal.at) {
       put_figure(
@@ -37,8 +46,10 @@ pub fn draw(edit frame: Frame, state: App, beat: Size) {
     }
   }
 
-  for eyes in state.night.sightings() {
-    put_figure(edit frame, state, eyes.at, eyes_glyph(eyes.height), paint.eyeshine(eyes.tint), beat)
+  for eyes in state.eyes() {
+    backdrop = if state.pins.guess_at(eyes.at) is none { paint.dark } else { paint.pin }
+    style = paint.eyeshine(eyes.tint).on(backdrop, bold: true)
+    put(edit frame, state, eyes.at, eyes_glyph(eyes.height), style)
   }
 
   put_figure(edit frame, state, state.night.herder, "@ ", paint.bright, beat)
@@ -52,6 +63,8 @@ pub table eyes_glyph(height: Height) -> Str {
   :mid  => "••"
   :high => "°°"
 }
+
+pub fn pin_glyph(guess: Species) -> Text { "{guess.name.first_bytes(1)}?" }
 
 // The species' initial, with a mark for where its head is.
 fn body_glyph(animal: Animal) -> Text {

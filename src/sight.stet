@@ -10,7 +10,11 @@ pub data Sighting { id: Size, at: Tile, height: Height, tint: Tint }
 
 // Whatever is on a lit tile is seen whole.
 pub fn is_lit(tile: Tile, ground: Hill, light: Light) -> Bool {
-  light.fire_covers(tile) or (light.stick_covers(tile) and not ground.hides(light.herder, tile))
+  light.fire_covers(tile) or is_lit_by_stick(tile, ground, light)
+}
+
+pub fn is_lit_by_stick(tile: Tile, ground: Hill, light: Light) -> Bool {
+  light.stick_covers(tile) and not ground.hides(light.herder, tile)
 }
 
 pub fn sightings(all: Wildlife, ground: Hill, light: Light) -> List<Sighting> {

@@ -54,6 +54,12 @@ fn footer(state: App) {
 fn press(edit state: App, key: Key) -> Bool {
   match key {
     :char('q') => ui.quit()
+    :tab => state.choose_next()
+    :char('1') => state.pin(:goat)
+    :char('2') => state.pin(:fox)
+    :char('3') => state.pin(:deer)
+    :char('4') => state.pin(:wolf)
+    :char('u') => state.pull_pin()
     else => state.act(action_for(key) else return false)
   }
 

@@ -25,3 +25,10 @@ test "a refusal is explained, and takes no turn" {
   screen = screen_after("f")
   expect screen.contains("You have no wood") and screen.contains("turn 0")
 }
+
+test "a number pins a guess on the chosen eyes, and u pulls it up" {
+  (key, guess) = each(("1", "goat?"), ("2", "fox?"), ("3", "deer?"), ("4", "wolf?"))
+  screen = screen_after("sssssc{key}")
+  expect screen.contains("1 pin ") and screen.count(guess) == 2 and screen.contains("turn 6")
+  expect not screen_after("sssssc{key}u").contains(guess)
+}

@@ -2,6 +2,7 @@
 // only what an animal really could.
 import ./flames { Light }
 import ./hill { Hill, hearth }
+import ./sight
 import ./species { Kind, Whistle }
 import ./tiles { Direction, Radius, Tile }
 
@@ -137,8 +138,7 @@ fn next_status(animal: Animal, light: Light, ground: Hill) -> Status {
   match animal.status {
     :home | :taken => animal.status
     _ if animal.at.is_within(fold, hearth) => :home
-    :loose if light.stick_covers(animal.at) and not ground.hides(light.herder, animal.at) =>
-      :following
+    :loose if sight.is_lit_by_stick(animal.at, ground, light) => :following
     :following if light.stick is not none and animal.at.is_within(leash, light.herder) => :following
     :loose | :following => :loose
   }

@@ -1,6 +1,9 @@
 // What the game says about things that happen.
 import ./night { Event, Refusal }
+import ./pins { Pin }
+import ./species { Species }
 import ./tiles { Tile }
+import ./wildlife { Animal }
 
 pub const opening = "The hurdle is down, and the goats are out on the hill."
 
@@ -37,7 +40,29 @@ pub fn event(noticed: Event, herder: Tile) -> Text {
   }
 }
 
-// A sound gives only a rough direction.
+pub const nothing_to_pin = "There are no eyes to pin a guess on. Try a whistle."
+
+pub fn pinned(guess: Species) -> Text {
+  "A {guess.name}, you think. Take your light there to find out."
+}
+
+pub fn pulled(pin: Pin?) -> Text {
+  if pin is some(last) {
+    "You pull up your last pin, the {last.guess.name}."
+  } else {
+    "You have no pins out."
+  }
+}
+
+pub fn finding(pin: Pin, animal: Animal, has_met: Bool) -> Text {
+  truth = animal.kind.species
+  verdict: Text = if pin.guess == truth { "You were right" } else { "Not a {pin.guess.name}" }
+  if has_met { return "{verdict}: it was a {truth.name}." }
+  if not animal.is_present() { return "{verdict}: the wolf's goat stood at your pin." }
+  "{verdict}: {truth.name} tracks lead {bearing(pin.eyes.at, animal.at)} from your pin."
+}
+
+// A sound or a track gives only a rough direction.
 fn bearing(from: Tile, to: Tile) -> Text {
   (dx, dy) = (to.x - from.x, to.y - from.y)
   north_south = if dy > 0 { "south" } else { "north" }

@@ -1,0 +1,69 @@
+import ./night_fixtures { east_of_outpost, night_with, outpost }
+
+// The animals have all just looked up.
+fn app_watching(animals: [Animal]) -> App {
+  var app = App { seed: 0, night: night_with(animals) }
+  app.act(:whistle(:sharp))
+  app
+}
+
+test "a pin takes no time, and doesn't say whether it's right" {
+  var with_kid = app_watching([east_of_outpost(:kid, 8)])
+  var with_vixen = app_watching([east_of_outpost(:vixen, 8)])
+  with_kid.pin(:goat)
+  with_vixen.pin(:goat)
+  expect with_kid.pins == with_vixen.pins and with_kid.news == with_vixen.news
+  expect with_kid.pins.open.size == 1 and with_kid.night.turn == 1
+}
+
+test "a pin stays when the animal leaves, and its tracks are read by the stick's light" {
+  var app = app_watching([east_of_outpost(:vixen, 8)])
+  app.pin(:goat)
+  app.act(:whistle(:call))
+  for _ in 0..4 { app.act(:walk(:east)) }
+  expect app.pins.open.map(pin => pin.eyes.at) == [Tile { x: outpost.x + 8, y: outpost.y }]
+
+  app.act(:walk(:east))
+  expect app.news == "Not a goat: fox tracks lead east from your pin."
+  expect app.pins.open == [] and app.guesses_right(app.pins.settled) == 0
+}
+
+test "meeting the animal settles its pin" {
+  var app = app_watching([east_of_outpost(:kid, 4)])
+  app.pin(:goat)
+  app.act(:walk(:east))
+  expect app.news.ends_with("You were right: it was a goat.")
+  expect app.guesses_right(app.pins.settled) == 1
+}
+
+test "a guess can be changed or pulled up" {
+  var app = app_watching([east_of_outpost(:kid, 8)])
+  app.pin(:goat)
+  app.pin(:fox)
+  expect app.pins.open is [Pin { guess: :fox, .. }]
+  app.pull_pin()
+  app.pull_pin()
+  expect app.pins == Pins.new()
+}
+
+test "eyes are chosen nearest first, in an order that gives no species away" {
+  (east, south) =
+    each((species.Kind.kid, species.Kind.vixen), (species.Kind.vixen, species.Kind.kid))
+  animals = [
+    east_of_outpost(east, 8),
+    Animal { kind: south, at: Tile { x: 5, y: 13 } },
+    Animal { kind: :wolf, at: Tile { x: 9, y: 9 } },
+  ]
+  var app = app_watching(animals.sorted_by(animal => Int(animal.kind)))
+  for x in [9, 13, 5, 9] {
+    expect app.chosen_eyes() is some(eyes) and eyes.at.x == x
+    app.choose_next()
+  }
+}
+
+test "there's nothing to pin in empty darkness" {
+  var app = app_watching([])
+  app.choose_next()
+  app.pin(:wolf)
+  expect app.pins.open == [] and app.news.contains("no eyes")
+}
