@@ -9,7 +9,10 @@ import ./words
 
 pub type Seed = u32
 
+pub type Screen = guide | hillside | confirming_quit
+
 pub type App {
+  pub screen: Screen = :guide,
   pub readonly seed: Seed,
   pub readonly night: Night,
   // Ground that has been lit stays on the map.

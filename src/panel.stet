@@ -64,10 +64,9 @@ fn eyes_list(state: App) {
   ui.label("Eyes, {state.chosen + 1} of {shining.size} (Tab: next)")
   for at, eyes in shining {
     if at / list_rows != state.chosen / list_rows { continue }
-    look = "{scene.eyes_glyph(eyes.height)} {eyes.height.name} {eyes.tint.name}"
     line([
       inked(if at == state.chosen { "> " } else { "  " }, paint.bright),
-      inked(look.pad_end(14), paint.eyeshine(eyes.tint)),
+      inked(scene.eyes_label(eyes.height, eyes.tint).pad_end(14), paint.eyeshine(eyes.tint)),
       plain(words.way(state.night.herder, eyes.at).pad_end(7)),
       inked(state.pins.guess_at(eyes.at).map(guess => "{guess.name}?") else "", paint.bright),
     ])

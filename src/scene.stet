@@ -4,7 +4,7 @@ import ./app { App }
 import ./flames { Light }
 import ./hill { hearth }
 import ./paint { Paint }
-import ./species { Height, Species }
+import ./species { Height, Species, Tint }
 import ./tiles { Radius, Tile }
 import ./wildlife { Animal }
 
@@ -58,13 +58,17 @@ pub fn draw(edit frame: Frame, state: App, beat: Size) {
   }
 }
 
-pub table eyes_glyph(height: Height) -> Str {
+pub fn eyes_label(height: Height, tint: Tint) -> Text {
+  "{eyes_glyph(height)} {height.name} {tint.name}"
+}
+
+table eyes_glyph(height: Height) -> Str {
   :low  => ".."
   :mid  => "••"
   :high => "°°"
 }
 
-pub fn pin_glyph(guess: Species) -> Text { "{guess.name.first_bytes(1)}?" }
+fn pin_glyph(guess: Species) -> Text { "{guess.name.first_bytes(1)}?" }
 
 // The species' initial, with a mark for where its head is.
 fn body_glyph(animal: Animal) -> Text {

@@ -1,13 +1,19 @@
 // The layout of the screen, and what each key does.
 import extra/term_ui as ui
-import extra/tui { Key }
+import extra/tui { Key, Run }
 import ./app { App }
+import ./guide
 import ./night { Action }
 import ./paint
 import ./panel
 import ./scene
 
 const flicker_period = 180ms
+const footer_rows = 3
+
+// On a smaller screen, the guide wouldn't fit and eyes could shine out of view.
+const min_columns = 80
+const min_rows = 24
 
 table action_for(key: Key) -> Action? {
   :up or :char('w') or :char('k')    => :walk(:north)
@@ -23,6 +29,19 @@ table action_for(key: Key) -> Action? {
 }
 
 pub fn show(edit state: App) {
+  ui.with_size((columns, rows) => {
+    if columns < min_columns or rows < min_rows {
+      ui.text("Please enlarge the terminal to {min_columns} by {min_rows}, or press q to quit.")
+      if ui.is_pressed(:char('q')) { ui.quit() }
+      return
+    }
+
+    if state.screen is :guide { guide.show() } else { hillside(state, columns) }
+    ui.intercept_keys(event => event is :key(key, :plain) and press(edit state, key))
+  })
+}
+
+fn hillside(state: App, columns: Size) {
   // The timer's only job is to make the view run again.
   _ = ui.every("flicker", flicker_period)
   beat = ui.elapsed().ms() / flicker_period.ms()
@@ -32,28 +51,49 @@ pub fn show(edit state: App) {
     panel.show(state)
   })
 
-  footer(state)
-
-  ui.intercept_keys(event => event is :key(key, :plain) and press(edit state, key))
+  ui.column(
+    height: :fixed(footer_rows),
+    padding: (1, 0),
+    style: paint.grass.on(paint.panel),
+    () => footer(state, columns - 2),
+  )
 }
 
-fn footer(state: App) {
-  news_color = if state.is_news_fresh { paint.bright } else { paint.muted }
-  ui.column(
-    height: :fixed(2),
-    padding: (1, 0),
-    style: news_color.on(paint.panel),
-    () => ui.text(state.news),
-  )
-  ui.column(padding: (1, 0), style: paint.grass.on(paint.panel), () => {
-    ui.label("←↑↓→ walk  c call  x sharp  f feed  t stick  q quit")
-  })
+// On an eventful turn, the news takes the keys' row too.
+fn footer(state: App, columns: Size) {
+  if state.screen is :confirming_quit {
+    return ui.label(
+      "Leave the goats to the night? y quits, and any other key stays.",
+      style: paint.bright.on(paint.panel),
+    )
+  }
+
+  color = if state.is_news_fresh { paint.bright } else { paint.muted }
+  news: List<Run> = [Run { text: state.news, style: color.on(paint.panel) }]
+  ui.styled_text(news)
+  if tui.wrap(news, columns).size < footer_rows {
+    ui.spacer()
+    ui.label("←↑↓→ walk  Space wait  c call  x sharp  f feed  t new stick  ? guide  q quit")
+  }
 }
 
 // Returns false if the key means nothing.
 fn press(edit state: App, key: Key) -> Bool {
+  match (state.screen, key) {
+    (:confirming_quit, :char('y')) => ui.quit()
+    (:confirming_quit, _) => state.screen = :hillside
+    (_, :char('q')) if state.night.turn == 0 or state.night.is_over() => ui.quit()
+    (_, :char('q')) => state.screen = :confirming_quit
+    (:guide, _) => state.screen = :hillside
+    (:hillside, _) => return play(edit state, key)
+  }
+
+  true
+}
+
+fn play(edit state: App, key: Key) -> Bool {
   match key {
-    :char('q') => ui.quit()
+    :char('?') => state.screen = :guide
     :tab => state.choose_next()
     :char('1') => state.pin(:goat)
     :char('2') => state.pin(:fox)

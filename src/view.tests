@@ -4,10 +4,10 @@ fn render(edit session: ui.Session, edit state: App) -> Text {
   session.render((edit provider) => with ui.View = edit provider { show(edit state) }).text()
 }
 
-// Returns the text on the screen after these keys are typed.
+// Returns the text on the screen after the guide is closed and these keys are typed.
 fn screen_after(keys: Str) -> Text {
   var state = App.new(1), session = ui.Session.new((80, 24))
-  session.send_keys(keys)
+  session.send_keys("\r{keys}")
   render(edit session, edit state)
 }
 
@@ -31,4 +31,31 @@ test "a number pins a guess on the chosen eyes, and u pulls it up" {
   screen = screen_after("sssssc{key}")
   expect screen.contains("1 pin ") and screen.count(guess) == 2 and screen.contains("turn 6")
   expect not screen_after("sssssc{key}u").contains(guess)
+}
+
+test "the guide fits the screen, and gives each species' eyes and habits" {
+  lines = screen_after("?").lines().map(line => line.words().list().join(" "))
+  expect lines.has("goat .. low amber •• mid amber •• mid green looks up looks up follows")
+  expect lines.has("fox .. low amber .. low red runs off looks up shuns")
+  expect lines.has("deer •• mid green °° high green °° high white looks up runs off shuns")
+  expect lines.has("wolf •• mid amber comes looks up shuns")
+  expect lines.has("Press Enter to go out")
+}
+
+test "the key that closes the guide takes no turn" { expect screen_after("s?s").contains("turn 1") }
+
+test "quitting asks first, once there's something to lose" {
+  (keys, has_quit) = each(("q", true), ("\rsq", false), ("\rsqy", true), ("\rsqny", false))
+  var state = App.new(1), session = ui.Session.new((80, 24))
+  session.send_keys(keys)
+  _ = render(edit session, edit state)
+  expect session.has_quit() == has_quit
+}
+
+test "the game waits while the terminal is too small" {
+  var state = App.new(1), session = ui.Session.new(each((79, 24), (80, 23)))
+  session.send_keys("\rss")
+  expect render(edit session, edit state).contains("enlarge") and state.night.turn == 0
+  session.resize((80, 24))
+  expect render(edit session, edit state).contains("FIRELIGHT")
 }

@@ -1,0 +1,82 @@
+// The opening page. Its field guide is built from the tables that the animals themselves follow.
+import extra/term_ui as ui
+import extra/tui { Run }
+import ./paint { Paint }
+import ./scene
+import ./species { Kind, Response, Species }
+
+const width = 78
+
+table response_text(response: Response) -> Str {
+  :look_up     => "looks up"
+  :move_away   => "runs off"
+  :come_closer => "comes"
+}
+
+pub fn show() {
+  ui.row(height: :fill, style: paint.muted.on(paint.dark), () => {
+    ui.spacer()
+    ui.column(width: :fixed(width), () => {
+      ui.spacer()
+      ui.column(gap: 1, () => page())
+      ui.spacer()
+    })
+
+    ui.spacer()
+  })
+}
+
+fn page() {
+  title = Run {
+    text: "     EYES PAST THE FIRELIGHT     ",
+    style: paint.ember.on(paint.dark, bold: true),
+  }
+
+  ui.styled_text(
+    [inked("..", paint.eyeshine(:amber)), title, inked("°°", paint.eyeshine(:green))],
+    align: :center,
+  )
+  prose(
+    "Your goats are out, and eyes are all you'll see of them. Whistle, guess, and get your light on a goat to lead it home. Wait when it dawdles."
+  )
+  ui.column(() => {
+    prose("{"".pad_end(6)}{"eyes".pad_end(43)}*c* call    *x* sharp   flame")
+    for one in Species.all { entry(one) }
+  })
+
+  prose(
+    "A call carries twice as far as a sharp whistle. Once the wolf has howled, it stalks goats in the dark. Call it to you, and step at it with your flame. Gather *-<* branches as you go: if the fire dies, the night is over."
+  )
+  ui.column(() => {
+    prose("*arrows* walk (or *wasd*, *hjkl*)   *Tab* choose eyes    *f* feed the fire")
+    prose("*Space*  wait                   *1-4* pin a guess    *t* take a new stick from it")
+    prose("*?*      this page   *q* quit     *u*   pull up a pin")
+  })
+
+  ui.label("Press Enter to go out", style: paint.flame.on(paint.dark), align: :center)
+}
+
+fn entry(animal: Species) {
+  var runs: List<Run> = [inked(animal.name.pad_end(6), paint.coat(animal))]
+  for kind in Kind.all.filter(kind => kind.species == animal) {
+    runs.push(inked("{scene.eyes_label(kind.height, kind.tint)} ", paint.eyeshine(kind.tint)))
+  }
+
+  gap = " ".repeat(49 - tui.row_width(runs))
+  flame = if animal.shyness is none { "follows" } else { "shuns" }
+  habits =
+    "{response_text(animal.to_call).pad_end(10)}{response_text(animal.to_sharp).pad_end(10)}{flame}"
+  ui.styled_text(runs + [inked(gap + habits, paint.bright)], wraps: false)
+}
+
+// Whatever is between asterisks stands out.
+fn prose(text: Str) {
+  var runs = List<Run>()
+  for at, piece in text.split('*').list() {
+    runs.push(inked(piece, if at % 2 == 1 { paint.flame } else { paint.muted }))
+  }
+
+  ui.styled_text(runs)
+}
+
+fn inked(text: Str, color: Paint) -> Run { Run { text, style: color.on(paint.dark) } }
