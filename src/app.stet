@@ -30,6 +30,8 @@ pub fn App.new(seed: Seed) -> App {
   app
 }
 
+pub fn App.start_next_night(edit self) { self = App { ..App.new(@seed +% 1), screen: :hillside } }
+
 pub fn App.act(edit self, action: Action) {
   events = @night.act(action) catch refusal { return @tell(words.refusal(refusal)) }
   @is_news_fresh = false
@@ -38,6 +40,7 @@ pub fn App.act(edit self, action: Action) {
 
   var sentences = events.map(event => words.event(event, @night.herder))
   for finding in @settle_pins() { _ = sentences.push_unique(finding) }
+  if @night.is_over() { sentences.push(words.ending(@night.wildlife)) }
   if not sentences.is_empty() { @tell(sentences.join(" ")) }
 }
 

@@ -99,7 +99,9 @@ pub fn Night.is_lit(self, tile: Tile) -> Bool { sight.is_lit(tile, @hill, @light
 // Whether the herder can examine this tile by the stick's own light.
 pub fn Night.is_at_hand(self, tile: Tile) -> Bool { sight.is_lit_by_stick(tile, @hill, @light()) }
 
-pub fn Night.sightings(self) -> List<Sighting> { sight.sightings(@wildlife, @hill, @light()) }
+pub fn Night.sightings(self) -> List<Sighting> {
+  if @is_over() { [] } else { sight.sightings(@wildlife, @hill, @light()) }
+}
 
 pub fn Night.is_over(self) -> Bool {
   @flames.fire == 0 or @wildlife.animals.all(animal => not animal.is_goat_out())

@@ -9,6 +9,7 @@ fn hex(code: u32) -> Paint {
 }
 
 pub const dark = hex(0x04050a)
+pub const dawn = hex(0x27303f)
 pub const panel = hex(0x11121a)
 pub const glow = hex(0x70350c)
 pub const flame = hex(0xffd24a)

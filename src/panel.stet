@@ -18,8 +18,13 @@ pub fn show(state: App) {
     supplies(state)
     flock(state)
     ui.label("")
-    ui.column(height: :fixed(list_rows + 3), () => eyes_list(state))
-    pin_list(state)
+    if state.night.is_over() {
+      reckoning(state)
+    } else {
+      ui.column(height: :fixed(list_rows + 3), () => eyes_list(state))
+      pin_list(state)
+    }
+
     ui.spacer()
     ui.label("Hill {state.seed}, turn {state.night.turn}")
   })
@@ -55,6 +60,17 @@ fn wolf_mood(hunger: Size) -> Run {
   if hunger >= hunt.strikes_at { return inked("ready to strike", paint.danger) }
   if hunger < hunt.howls_at { return plain("quiet") }
   inked("hunting, strikes in {hunt.strikes_at - hunger}", paint.danger)
+}
+
+fn reckoning(state: App) {
+  all = state.night.wildlife
+  goats = all.animals.count(animal => animal.kind.species is :goat)
+  guesses = state.pins.settled + state.pins.open
+  line([inked("DAWN", paint.flame)])
+  line([inked("{all.count_goats(:home)} of {goats} goats home", paint.bright)])
+  line([inked("{state.guesses_right(guesses)} of {guesses.size} guesses right", paint.bright)])
+  ui.label("")
+  line([inked("n: another night", paint.grass)])
 }
 
 // Lists the page of sightings that has the chosen one.

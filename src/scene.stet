@@ -13,11 +13,14 @@ const tufts = ["  ", ", ", "  ", "  ", " ,", "  ", "  "]
 
 // `beat` counts the flames' flickers.
 pub fn draw(edit frame: Frame, state: App, beat: Size) {
+  // Dawn shows the whole hillside, and what each pair of eyes really was.
+  is_dawn = state.night.is_over()
   for row in 0..frame.rows {
     frame.put(0, row, " ".repeat(frame.columns), paint.dark.on(paint.dark))
   }
 
-  for tile in state.explored {
+  for tile in tiles.all_tiles {
+    if not is_dawn and not state.explored.has(tile) { continue }
     (glyph, color) = ground(state, tile, beat)
     backdrop = lit_backdrop(state, tile, beat)
     style = if backdrop is some(lit) { color.on(lit) } else { paint.memory.on(paint.dark) }
@@ -34,7 +37,7 @@ pub fn draw(edit frame: Frame, state: App, beat: Size) {
   }
 
   for animal in state.night.wildlife.animals {
-    if animal.is_present() and state.night.is_lit(animal.at) {
+    if animal.is_present() and (is_dawn or state.night.is_lit(animal.at)) {
       put_figure(
         edit frame,
         state,
@@ -111,6 +114,7 @@ fn put_figure(edit frame: Frame, state: App, tile: Tile, glyph: Str, color: Pain
 
 fn ground(state: App, tile: Tile, beat: Size) -> (Str, Paint) {
   match state.night.hill.obstacles.get(tile) {
+    some(:hearth) if state.night.flames.fire == 0 => ("▁▁", paint.stone)
     some(:hearth) =>
       (flame_shapes[beat % flame_shapes.size], paint.ember.mix(paint.flame, flicker(beat)))
     some(:boulder) => ("▟▙", paint.stone)
@@ -124,6 +128,7 @@ fn ground(state: App, tile: Tile, beat: Size) -> (Str, Paint) {
 // The color of the light on a tile, or none if it's dark there.
 fn lit_backdrop(state: App, tile: Tile, beat: Size) -> Paint? {
   light = state.night.light()
+  if state.night.is_over() { return paint.dawn }
   if not state.night.is_lit(tile) { return none }
   paint.dark.mix(paint.glow, warmth(tile, light) * (0.92 + 0.08 * flicker(beat)))
 }

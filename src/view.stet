@@ -94,6 +94,8 @@ fn press(edit state: App, key: Key) -> Bool {
 fn play(edit state: App, key: Key) -> Bool {
   match key {
     :char('?') => state.screen = :guide
+    :char('n') if state.night.is_over() => state.start_next_night()
+    _ if state.night.is_over() => return false
     :tab => state.choose_next()
     :char('1') => state.pin(:goat)
     :char('2') => state.pin(:fox)

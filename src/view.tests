@@ -59,3 +59,13 @@ test "the game waits while the terminal is too small" {
   session.resize((80, 24))
   expect render(edit session, edit state).contains("FIRELIGHT")
 }
+
+test "dawn counts the goats and the guesses, which can't be taken back by then" {
+  // The nearest eyes are high, so they're a deer's.
+  to_dawn = "sssssc3\t2" + " ".repeat(180)
+  screen = screen_after(to_dawn + "uu1")
+  expect screen.contains("The fire is out") and screen.contains("turn 180")
+  expect screen.contains("of 7 goats home") and screen.contains("1 of 2 guesses right")
+  expect screen_after(to_dawn + "n").contains("Hill 2, turn 0")
+  expect screen_after("sn").contains("Hill 1, turn 1")
+}

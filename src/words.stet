@@ -3,7 +3,7 @@ import ./night { Event, Refusal }
 import ./pins { Pin }
 import ./species { Species }
 import ./tiles { Tile }
-import ./wildlife { Animal }
+import ./wildlife { Animal, Wildlife }
 
 pub const opening = "The hurdle is down, and the goats are out on the hill."
 
@@ -37,6 +37,16 @@ pub fn event(noticed: Event, herder: Tile) -> Text {
     :howl(from) => "The wolf howls to the {bearing(herder, from)}. It has begun to hunt."
     :scream(from) => "A goat screams to the {bearing(herder, from)}!"
     :wolf_driven_off => "Your light falls on the wolf! It shrinks back, and loses its nerve."
+  }
+}
+
+pub fn ending(all: Wildlife) -> Str {
+  if all.animals.any(animal => animal.is_goat_out()) {
+    "The fire is out. You sit out the dark, and dawn shows you where they all were."
+  } else if all.count_goats(:taken) > 0 {
+    "There are no more goats to find. At dawn you count them, and count again."
+  } else {
+    "Every goat is home. You mend the hurdle, and sleep until dawn."
   }
 }
 
