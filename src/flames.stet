@@ -4,7 +4,7 @@ import ./tiles { Radius, Tile }
 
 pub const fire_at_dusk = 180
 pub const full_stick = 110
-pub const turns_per_branch = 50
+pub const turns_per_branch = 35
 pub const armful = 3
 
 // What the fire loses when a new stick is pulled out of it.

@@ -23,7 +23,7 @@ test "an armful is three branches, and all go on the fire" {
   for _ in 0..3 { expect flames.pick_up_branch() }
   expect not flames.pick_up_branch()
   expect flames.feed()
-  expect flames.fire == fire_at_dusk + 150 and flames.branches == 0
+  expect flames.fire == fire_at_dusk + 105 and flames.branches == 0
 }
 
 test "a new stick never puts the fire out" {

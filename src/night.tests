@@ -37,7 +37,7 @@ test "wood is picked up in passing, and has to be carried back" {
 
   night.walk_far(:west, 2)
   expect night.act(:feed) == [:fed_fire]
-  expect night.flames.fire == flames.fire_at_dusk - 7 + 150
+  expect night.flames.fire == flames.fire_at_dusk - 7 + 105
 }
 
 test "an unfed fire gives warning, and then ends the night" {
