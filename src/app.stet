@@ -3,7 +3,7 @@ import ./night { Action, Night }
 import ./pins { Pin, Pins }
 import ./sight { Sighting }
 import ./species { Species }
-import ./tiles { Tile, all_tiles }
+import ./tiles { Direction, Tile, all_tiles }
 import ./wildlife { Animal }
 import ./words
 
@@ -20,6 +20,8 @@ pub type App {
   pub readonly pins: Pins = Pins.new(),
   // The position in `eyes()` of the pair that the next pin goes on.
   pub readonly chosen: Size = 0,
+  // Where the player has looked to at dawn, if that's away from the herder.
+  looking_at: Tile? = none,
   pub readonly news: Text = words.opening,
   pub readonly is_news_fresh: Bool = true,
 }
@@ -42,6 +44,13 @@ pub fn App.act(edit self, action: Action) {
   for finding in @settle_pins() { _ = sentences.push_unique(finding) }
   if @night.is_over() { sentences.push(words.ending(@night.wildlife)) }
   if not sentences.is_empty() { @tell(sentences.join(" ")) }
+}
+
+// The tile in the middle of the map.
+pub fn App.center(self) -> Tile { @looking_at else @night.herder }
+
+pub fn App.pan(edit self, direction: Direction) {
+  if @center().next(direction) is some(tile) { @looking_at = tile }
 }
 
 // The eyes that are shining, nearest first. Ties go by place, since ids are in order of species.

@@ -28,7 +28,7 @@ pub fn draw(edit frame: Frame, state: App, beat: Size) {
   }
 
   if state.chosen_eyes() is some(eyes) {
-    (column, row) = cell_of(eyes.at, state.night.herder, frame)
+    (column, row) = cell_of(eyes.at, state.center(), frame)
     frame.put(column - 1, row, "[  ]", paint.muted.on(paint.dark))
   }
 
@@ -91,13 +91,13 @@ table stick_glyph(stick: flames.Stick) -> Str {
   :stub => "·"
 }
 
-// The column and row at which a tile is drawn. The herder is always in the middle.
-fn cell_of(tile: Tile, herder: Tile, frame: Frame) -> (Int, Int) {
-  (frame.columns / 2 - 1 + (tile.x - herder.x) * 2, frame.rows / 2 + tile.y - herder.y)
+// The column and row at which a tile is drawn.
+fn cell_of(tile: Tile, center: Tile, frame: Frame) -> (Int, Int) {
+  (frame.columns / 2 - 1 + (tile.x - center.x) * 2, frame.rows / 2 + tile.y - center.y)
 }
 
 fn put(edit frame: Frame, state: App, tile: Tile, glyph: Str, style: tui.Style) {
-  (column, row) = cell_of(tile, state.night.herder, frame)
+  (column, row) = cell_of(tile, state.center(), frame)
   frame.put(column, row, glyph, style)
 }
 

@@ -15,6 +15,9 @@ const footer_rows = 3
 const min_columns = 80
 const min_rows = 24
 
+const night_keys = "←↑↓→ walk  Space wait  c call  x sharp  f feed  t new stick  ? guide  q quit"
+const dawn_keys = "←↑↓→ look over the hill  n another night  ? guide  q quit"
+
 table action_for(key: Key) -> Action? {
   :up or :char('w') or :char('k')    => :walk(:north)
   :right or :char('d') or :char('l') => :walk(:east)
@@ -73,7 +76,7 @@ fn footer(state: App, columns: Size) {
   ui.styled_text(news)
   if tui.wrap(news, columns).size < footer_rows {
     ui.spacer()
-    ui.label("←↑↓→ walk  Space wait  c call  x sharp  f feed  t new stick  ? guide  q quit")
+    ui.label(if state.night.is_over() { dawn_keys } else { night_keys })
   }
 }
 
@@ -85,17 +88,26 @@ fn press(edit state: App, key: Key) -> Bool {
     (_, :char('q')) if state.night.turn == 0 or state.night.is_over() => ui.quit()
     (_, :char('q')) => state.screen = :confirming_quit
     (:guide, _) => state.screen = :hillside
-    (:hillside, _) => return play(edit state, key)
+    (:hillside, :char('?')) => state.screen = :guide
+    (:hillside, _) if state.night.is_over() => return press_at_dawn(edit state, key)
+    (:hillside, _) => return press_at_night(edit state, key)
   }
 
   true
 }
 
-fn play(edit state: App, key: Key) -> Bool {
+fn press_at_dawn(edit state: App, key: Key) -> Bool {
+  match (key, action_for(key)) {
+    (:char('n'), _) => state.start_next_night()
+    (_, some(:walk(direction))) => state.pan(direction)
+    else => return false
+  }
+
+  true
+}
+
+fn press_at_night(edit state: App, key: Key) -> Bool {
   match key {
-    :char('?') => state.screen = :guide
-    :char('n') if state.night.is_over() => state.start_next_night()
-    _ if state.night.is_over() => return false
     :tab => state.choose_next()
     :char('1') => state.pin(:goat)
     :char('2') => state.pin(:fox)

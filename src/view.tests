@@ -69,3 +69,8 @@ test "dawn counts the goats and the guesses, which can't be taken back by then" 
   expect screen_after(to_dawn + "n").contains("Hill 2, turn 0")
   expect screen_after("sn").contains("Hill 1, turn 1")
 }
+
+test "at dawn, the walking keys look over the hill as far as its edge" {
+  screen = screen_after(" ".repeat(180) + "w".repeat(30))
+  expect screen.contains("~~~~") and not screen.contains("@") and screen.contains("turn 180")
+}
