@@ -1,4 +1,5 @@
 // The game's colors. It paints its own night, whatever the terminal's background is.
+import colors { ColorSupport }
 import extra/tui { Color, Style }
 import ./species { Species, Tint }
 
@@ -11,7 +12,6 @@ fn hex(code: u32) -> Paint {
 pub const dark = hex(0x04050a)
 pub const dawn = hex(0x27303f)
 pub const panel = hex(0x11121a)
-pub const glow = hex(0x70350c)
 pub const flame = hex(0xffd24a)
 pub const ember = hex(0xff7a1a)
 pub const pin = hex(0x232c4d)
@@ -21,14 +21,19 @@ pub const stone = hex(0xc4ab90)
 pub const leaf = hex(0x8aa84e)
 pub const wood = hex(0xf0b673)
 pub const bright = hex(0xfff4dc)
-pub const muted = hex(0x8b8fa3)
+pub const muted = hex(0x969696)
 pub const danger = hex(0xff5c4d)
+
+// Smaller palettes have no dark browns, and would break the glow into rings of red and olive.
+pub fn glow(palette: ColorSupport) -> Paint {
+  hex(if palette is :true_color { 0x70350c } else { 0x484848 })
+}
 
 pub table eyeshine(tint: Tint) -> Paint {
   :amber => hex(0xffc41f)
   :green => hex(0x5cff8a)
   :red   => hex(0xff4538)
-  :white => hex(0xe4f2ff)
+  :white => hex(0xf4f4f4)
 }
 
 pub table coat(animal: Species) -> Paint {

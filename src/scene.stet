@@ -11,54 +11,114 @@ import ./wildlife { Animal }
 const flame_shapes = ["/\\", ")\\", "/(", ")("]
 const tufts = ["  ", ", ", "  ", "  ", " ,", "  ", "  "]
 
-// `beat` counts the flames' flickers.
-pub fn draw(edit frame: Frame, state: App, beat: Size) {
-  // Dawn shows the whole hillside, and what each pair of eyes really was.
-  is_dawn = state.night.is_over()
-  for row in 0..frame.rows {
-    frame.put(0, row, " ".repeat(frame.columns), paint.dark.on(paint.dark))
+// `beat` counts the flames' flickers, and `glow` is the color that they cast.
+pub data Scene { state: read App, beat: Size, glow: Paint }
+
+// Later layers cover earlier ones, so a pin or a bracket never hides an animal.
+pub fn Scene.draw(self, edit frame: Frame) {
+  @draw_ground(edit frame)
+  @draw_marks(edit frame)
+  @draw_animals(edit frame)
+
+  (glyph, color) = match @state.night.light().stick {
+    some(:long) => ("@/", paint.flame)
+    some(:half) => ("@'", paint.flame)
+    some(:stub) => ("@·", paint.flame)
+    none => ("@ ", paint.muted)
   }
+
+  @put_figure(edit frame, @state.night.herder, glyph, color)
+}
+
+// Dawn shows the whole hillside, and what each pair of eyes really was.
+fn Scene.is_dawn(self) -> Bool { @state.night.is_over() }
+
+fn Scene.draw_ground(self, edit frame: Frame) {
+  unlit = paint.memory.on(paint.dark)
+  for row in 0..frame.rows { frame.put(0, row, " ".repeat(frame.columns), unlit) }
 
   for tile in tiles.all_tiles {
-    if not is_dawn and not state.explored.has(tile) { continue }
-    (glyph, color) = ground(state, tile, beat)
-    backdrop = lit_backdrop(state, tile, beat)
-    style = if backdrop is some(lit) { color.on(lit) } else { paint.memory.on(paint.dark) }
-    put(edit frame, state, tile, glyph, style)
+    if not @is_dawn() and not @state.explored.has(tile) { continue }
+    (glyph, color) = @ground(tile)
+    @put(edit frame, tile, glyph, @light_on(tile).map(light => color.on(light)) else unlit)
   }
+}
 
-  if state.chosen_eyes() is some(eyes) {
-    (column, row) = cell_of(eyes.at, state.center(), frame)
+fn Scene.draw_marks(self, edit frame: Frame) {
+  if @state.chosen_eyes() is some(eyes) {
+    (column, row) = @cell_of(eyes.at, frame)
     frame.put(column - 1, row, "[  ]", paint.muted.on(paint.dark))
   }
 
-  for pin in state.pins.open {
-    put(edit frame, state, pin.eyes.at, pin_glyph(pin.guess), paint.coat(pin.guess).on(paint.pin))
+  for pin in @state.pins.open {
+    @put(edit frame, pin.eyes.at, pin_glyph(pin.guess), paint.coat(pin.guess).on(paint.pin))
   }
+}
 
-  for animal in state.night.wildlife.animals {
-    if animal.is_present() and (is_dawn or state.night.is_lit(animal.at)) {
-      put_figure(
-        edit frame,
-        state,
-        animal.at,
-        body_glyph(animal),
-        paint.coat(animal.kind.species),
-        beat,
-      )
+fn Scene.draw_animals(self, edit frame: Frame) {
+  for animal in @state.night.wildlife.animals {
+    if animal.is_present() and (@is_dawn() or @state.night.is_lit(animal.at)) {
+      @put_figure(edit frame, animal.at, body_glyph(animal), paint.coat(animal.kind.species))
     }
   }
 
-  for eyes in state.eyes() {
-    backdrop = if state.pins.guess_at(eyes.at) is none { paint.dark } else { paint.pin }
+  for eyes in @state.eyes() {
+    backdrop = if @state.pins.guess_at(eyes.at) is none { paint.dark } else { paint.pin }
     style = paint.eyeshine(eyes.tint).on(backdrop, bold: true)
-    put(edit frame, state, eyes.at, eyes_glyph(eyes.height), style)
+    @put(edit frame, eyes.at, eyes_glyph(eyes.height), style)
   }
+}
 
-  put_figure(edit frame, state, state.night.herder, "@ ", paint.bright, beat)
-  if state.night.light().stick is some(stick) {
-    put_figure(edit frame, state, state.night.herder, "@{stick_glyph(stick)}", paint.flame, beat)
+// The column and row at which a tile is drawn.
+fn Scene.cell_of(self, tile: Tile, frame: Frame) -> (Int, Int) {
+  center = @state.center()
+  (frame.columns / 2 - 1 + (tile.x - center.x) * 2, frame.rows / 2 + tile.y - center.y)
+}
+
+fn Scene.put(self, edit frame: Frame, tile: Tile, glyph: Str, style: tui.Style) {
+  (column, row) = @cell_of(tile, frame)
+  frame.put(column, row, glyph, style)
+}
+
+// Draws something that stands out from the ground, over whatever light falls there.
+fn Scene.put_figure(self, edit frame: Frame, tile: Tile, glyph: Str, color: Paint) {
+  @put(edit frame, tile, glyph, color.on(@light_on(tile) else paint.dark, bold: true))
+}
+
+fn Scene.ground(self, tile: Tile) -> (Str, Paint) {
+  match @state.night.hill.obstacles.get(tile) {
+    some(:hearth) if @state.night.flames.fire == 0 => ("▁▁", paint.stone)
+    some(:hearth) =>
+      (flame_shapes[@beat % flame_shapes.size], paint.ember.mix(paint.flame, @flicker()))
+    some(:boulder) => ("▟▙", paint.stone)
+    some(:juniper) => ("♣♣", paint.leaf)
+    none if @state.night.fallen_branches.has(tile) => ("-<", paint.wood)
+    none if tile.neighbors().size < 4 => ("~~", paint.stone)
+    none => (tufts[(tile.x * tile.x * 3 + tile.y * 5 + tile.x * tile.y) % tufts.size], paint.grass)
   }
+}
+
+// The color of the light on a tile, or none if it's dark there.
+fn Scene.light_on(self, tile: Tile) -> Paint? {
+  if @is_dawn() { return paint.dawn }
+  if not @state.night.is_lit(tile) { return none }
+  paint.dark.mix(@glow, warmth(tile, @state.night.light()) * (0.92 + 0.08 * @flicker()))
+}
+
+// Wavers unevenly between 0 and 1.
+fn Scene.flicker(self) -> F64 {
+  0.5 + ((F64(@beat) * 1.7).sin() + (F64(@beat) * 0.6).sin()) / 4.0
+}
+
+// From 1 at a flame, down to about a third at the edge of its light.
+fn warmth(tile: Tile, light: Light) -> F64 {
+  from_stick = light.stick.map(stick => falloff(tile, light.herder, stick.glow)) else 0.0
+  from_fire = light.fire_glow.map(glow => falloff(tile, hearth, glow)) else 0.0
+  max(from_stick, from_fire)
+}
+
+fn falloff(tile: Tile, flame: Tile, glow: Radius) -> F64 {
+  1.0 - 0.7 * F64(tile.distance_squared(flame)).sqrt() / (F64(glow) + 0.5)
 }
 
 pub fn eyes_label(height: Height, tint: Tint) -> Text {
@@ -83,68 +143,4 @@ fn body_glyph(animal: Animal) -> Text {
     some(:west) => "‹{body}"
     some(:south) | none => "{body}¸"
   }
-}
-
-table stick_glyph(stick: flames.Stick) -> Str {
-  :long => "/"
-  :half => "'"
-  :stub => "·"
-}
-
-// The column and row at which a tile is drawn.
-fn cell_of(tile: Tile, center: Tile, frame: Frame) -> (Int, Int) {
-  (frame.columns / 2 - 1 + (tile.x - center.x) * 2, frame.rows / 2 + tile.y - center.y)
-}
-
-fn put(edit frame: Frame, state: App, tile: Tile, glyph: Str, style: tui.Style) {
-  (column, row) = cell_of(tile, state.center(), frame)
-  frame.put(column, row, glyph, style)
-}
-
-// Draws something that stands out from the ground, over whatever light falls there.
-fn put_figure(edit frame: Frame, state: App, tile: Tile, glyph: Str, color: Paint, beat: Size) {
-  put(
-    edit frame,
-    state,
-    tile,
-    glyph,
-    color.on(lit_backdrop(state, tile, beat) else paint.dark, bold: true),
-  )
-}
-
-fn ground(state: App, tile: Tile, beat: Size) -> (Str, Paint) {
-  match state.night.hill.obstacles.get(tile) {
-    some(:hearth) if state.night.flames.fire == 0 => ("▁▁", paint.stone)
-    some(:hearth) =>
-      (flame_shapes[beat % flame_shapes.size], paint.ember.mix(paint.flame, flicker(beat)))
-    some(:boulder) => ("▟▙", paint.stone)
-    some(:juniper) => ("♣♣", paint.leaf)
-    none if state.night.fallen_branches.has(tile) => ("-<", paint.wood)
-    none if tile.neighbors().size < 4 => ("~~", paint.stone)
-    none => (tufts[(tile.x * tile.x * 3 + tile.y * 5 + tile.x * tile.y) % tufts.size], paint.grass)
-  }
-}
-
-// The color of the light on a tile, or none if it's dark there.
-fn lit_backdrop(state: App, tile: Tile, beat: Size) -> Paint? {
-  light = state.night.light()
-  if state.night.is_over() { return paint.dawn }
-  if not state.night.is_lit(tile) { return none }
-  paint.dark.mix(paint.glow, warmth(tile, light) * (0.92 + 0.08 * flicker(beat)))
-}
-
-// From 1 at a flame, down to about a third at the edge of its light.
-fn warmth(tile: Tile, light: Light) -> F64 {
-  from_stick = light.stick.map(stick => falloff(tile, light.herder, stick.glow)) else 0.0
-  from_fire = light.fire_glow.map(glow => falloff(tile, hearth, glow)) else 0.0
-  max(from_stick, from_fire)
-}
-
-fn falloff(tile: Tile, flame: Tile, glow: Radius) -> F64 {
-  1.0 - 0.7 * F64(tile.distance_squared(flame)).sqrt() / (F64(glow) + 0.5)
-}
-
-// Wavers unevenly between 0 and 1.
-fn flicker(beat: Size) -> F64 {
-  0.5 + ((F64(beat) * 1.7).sin() + (F64(beat) * 0.6).sin()) / 4.0
 }

@@ -1,4 +1,5 @@
 // The layout of the screen, and what each key does.
+import colors { ColorSupport }
 import extra/term_ui as ui
 import extra/tui { Key, Run }
 import ./app { App }
@@ -6,7 +7,7 @@ import ./guide
 import ./night { Action }
 import ./paint
 import ./panel
-import ./scene
+import ./scene { Scene }
 
 const flicker_period = 180ms
 const footer_rows = 3
@@ -31,7 +32,7 @@ table action_for(key: Key) -> Action? {
   else                               => none
 }
 
-pub fn show(edit state: App) {
+pub fn show(edit state: App, palette: ColorSupport) {
   ui.with_size((columns, rows) => {
     if columns < min_columns or rows < min_rows {
       ui.text("Please enlarge the terminal to {min_columns} by {min_rows}, or press q to quit.")
@@ -39,18 +40,18 @@ pub fn show(edit state: App) {
       return
     }
 
-    if state.screen is :guide { guide.show() } else { hillside(state, columns) }
+    if state.screen is :guide { guide.show() } else { hillside(state, palette, columns) }
     ui.intercept_keys(event => event is :key(key, :plain) and press(edit state, key))
   })
 }
 
-fn hillside(state: App, columns: Size) {
+fn hillside(state: App, palette: ColorSupport, columns: Size) {
   // The timer's only job is to make the view run again.
   _ = ui.every("flicker", flicker_period)
   beat = ui.elapsed().ms() / flicker_period.ms()
 
   ui.row(height: :fill, () => {
-    ui.canvas((edit frame) => scene.draw(edit frame, state, beat))
+    ui.canvas((edit frame) => Scene { state, beat, glow: paint.glow(palette) }.draw(edit frame))
     panel.show(state)
   })
 

@@ -1,7 +1,9 @@
 // A Session runs the view with no terminal.
 
 fn render(edit session: ui.Session, edit state: App) -> Text {
-  session.render((edit provider) => with ui.View = edit provider { show(edit state) }).text()
+  session
+    .render((edit provider) => with ui.View = edit provider { show(edit state, :true_color) })
+    .text()
 }
 
 // Returns the text on the screen after the guide is closed and these keys are typed.
@@ -13,7 +15,10 @@ fn screen_after(keys: Str) -> Text {
 
 test "the night begins beside the fire" {
   screen = screen_after("")
-  expect screen.contains("@/") and screen.contains("Camp  1N") and screen.contains("turn 0")
+
+  // The herder has ten rows above and below, which is as far as eyes can shine.
+  expect screen.lines()[10].contains("@/") and screen.lines()[20].contains("Hill 1")
+  expect screen.contains("Camp  1N") and screen.contains("turn 0")
 }
 
 test "arrows, wasd and hjkl all walk" {
@@ -73,4 +78,12 @@ test "dawn counts the goats and the guesses, which can't be taken back by then" 
 test "at dawn, the walking keys look over the hill as far as its edge" {
   screen = screen_after(" ".repeat(180) + "w".repeat(30))
   expect screen.contains("~~~~") and not screen.contains("@") and screen.contains("turn 180")
+}
+
+test "no run of keys breaks the screen" (seed: u32, choices: List<u8>, columns: u8, rows: u8) {
+  keys = "wasdwasd cxcxft1234u\t?n"
+  var state = App.new(seed), session = ui.Session.new((80 + Int(columns), 24 + Int(rows) / 4))
+  for choice in choices.first_items(60) { session.send_keys("{Char(keys[choice % keys.size])}") }
+  session.send_keys("\r")
+  expect render(edit session, edit state).contains("turn {state.night.turn}")
 }
