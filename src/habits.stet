@@ -96,6 +96,16 @@ pub fn choose_move(
     around.light.covers(animal.at, margin) or not around.light.covers(next, margin)
   }
 
+  // What the player reads from a move is true: an animal that looks up really faces the sound, and
+  // one that runs off never steps nearer.
+  claim if intent(animal, around) is :watch(target) {
+    result is :look(gaze) and animal.at.faces(gaze, target)
+  }
+
+  claim if intent(animal, around) is :avoid(threat) and result is :step(direction) {
+    animal.at.next(direction) is some(next) and next.steps_to(threat) > animal.at.steps_to(threat)
+  }
+
   move: Move = match intent(animal, around) {
     :avoid(threat) => step_away(animal, threat, all, ground)
     :approach(goal) | :stalk(goal) => step_toward(animal, goal, around.light, all, ground)

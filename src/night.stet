@@ -120,6 +120,7 @@ pub fn Night.act(edit self, action: Action) -> List<Event> {
   claim if action is :wait { fails == (old self).is_over() }
 
   // **Animals walk.**
+  claim identical(@hill, old @hill)
   claim wildlife.have_walked(old @wildlife.animals, @wildlife.animals, @hill)
 
   // **Light keeps a goat safe.** One is lost only in the dark, to a hungry wolf that's beside it.
