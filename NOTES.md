@@ -12,3 +12,17 @@
 5. **Nothing burns for free.** Every turn shortens the stick and the fire, and only wood that I carry back feeds it.
 6. **The hillside is fair.** I can walk to every goat and every branch, and back to the fire.
 7. **A pin is only my guess.** It stays where I put it, costs no time, and tells me nothing until I go and look.
+
+## Other rules
+- An animal faces you if you're within 45 degrees of its gaze. Boulders, junipers, the hearth and other animals all hide eyes, whatever their height, but a line that only touches a tile's corner is clear.
+- A stick lasts 110 turns. It lights 3 tiles and makes eyes shine at 10, then 2 and 8 for its last 55 turns, and 1 and 6 for its last 20.
+- The fire starts with 180 turns. A branch adds 35 and a new stick costs 20, both from within 2 tiles. A stick is refused if taking it would put the fire out.
+- Whatever is in the firelight shows from anywhere on the screen, and ground that has been lit stays on the map.
+- A call carries 16 tiles and a sharp whistle 8, and an animal answers for 4 turns. It ignores a whistle while it's fleeing a flame, or if it's a goat that's following, going home or home.
+- Any animal stops to stare at a stick that's near enough: a goat at 5 tiles, a deer at 6, a fox or the wolf at 7.
+- A goat follows once the stick lights it, and stops to eat every sixth turn. It strays again if it falls more than 5 tiles behind or the stick goes out. Within 2 tiles of the firelight, it walks home by itself.
+- Animals never block the herder.
+- The nearest stray bleats every 20 turns, which gives its rough direction.
+- The wolf howls 70 turns after dusk, its last meal or the last time that light fell on it, and can strike 35 turns later. It doesn't strike while it's answering a whistle, and never harms the herder.
+- A pin is settled when the stick lights its spot or its animal. A new guess replaces one on the same spot. Dawn counts every pin that wasn't pulled up or replaced, even several for one animal.
+- The night ends when the fire dies or no goat is still out. Nothing is saved between runs.
