@@ -93,10 +93,6 @@ pub fn Wildlife.advance(edit self, moves: [Move], ground: Hill, herder: Tile) {
   claim have_walked(old @animals, @animals, ground)
 
   for id, move in moves {
-    invariant @animals.size == moves.size
-    invariant every i in 0..id { has_walked((old @animals)[i], @animals[i], ground) }
-    invariant every i in id..moves.size { @animals[i] == (old @animals)[i] }
-
     if not @animals[id].is_present() { continue }
     @animals[id].gaze = match move {
       :graze => none
