@@ -114,10 +114,35 @@ spec fn Night.fuel(self) -> Int {
   @flames.fuel() + @fallen_branches.size * flames.turns_per_branch
 }
 
+// This and the claims below spell out the numbers in NOTES.md, so that a slip in a constant shows.
+spec fn Night.allows(self, action: Action) -> Bool {
+  is_goat_out = any goat in @wildlife.animals {
+    goat.kind.species is :goat and goat.status is :loose | :following
+  }
+
+  is_goat_out and @flames.fire > 0 and match action {
+    :walk(direction) => @herder.next(direction) is some(next) and not @hill.obstacles.has(next)
+    :wait | :whistle(_) => true
+    :feed => @herder.is_within(2, hearth) and @flames.branches > 0
+    :take_stick => @herder.is_within(2, hearth) and @flames.fire - 20 - 1 > 0
+  }
+}
+
 pub fn Night.act(edit self, action: Action) -> List<Event> {
   // A refused action changes nothing, and waiting is only refused once the night is over.
   claim if fails { identical(self, old self) }
   claim if action is :wait { fails == (old self).is_over() }
+
+  // Whatever the rules allow is done, and takes one turn.
+  claim succeeds == (old self).allows(action)
+  claim if succeeds { @turn == old @turn + 1 }
+
+  // The herder moves only by walking: one step, the way that was asked, onto open ground.
+  claim if succeeds and action is :walk(direction) {
+    (old @herder).next(direction) == @herder and @hill.is_open(@herder)
+  } else {
+    @herder == old @herder
+  }
 
   // **Animals walk.**
   claim identical(@hill, old @hill)
@@ -143,6 +168,25 @@ pub fn Night.act(edit self, action: Action) -> List<Event> {
 
   claim if succeeds and @flames.fire >= old @flames.fire {
     action is :feed and (old self).is_at_fire() and old @flames.branches > 0
+  }
+
+  // The fire loses just one turn, apart from what's thrown on it or pulled out of it.
+  claim if succeeds {
+    match action {
+      :feed => @flames.fire == old @flames.fire + 35 * old @flames.branches - 1
+      :take_stick => @flames.fire == old @flames.fire - 20 - 1 and @flames.stick == 110 - 1
+      :walk(_) | :wait | :whistle(_) => @flames.fire == old @flames.fire - 1
+    }
+  }
+
+  // Wood goes from the ground that's walked on to the herder's arms, and from there to the fire.
+  claim if succeeds {
+    (carried, lying) = (old @flames.branches, old @fallen_branches)
+    if action is :walk(_) and lying.has(@herder) and carried < 3 {
+      @flames.branches == carried + 1 and is_permutation(@fallen_branches + [@herder], lying)
+    } else {
+      @flames.branches == (if action is :feed { 0 } else { carried }) and @fallen_branches == lying
+    }
   }
 
   if @is_over() { fail Refusal.night_over }

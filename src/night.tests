@@ -40,6 +40,17 @@ test "wood is picked up in passing, and has to be carried back" {
   expect night.flames.fire == flames.fire_at_dusk - 7 + 105
 }
 
+test "a new stick costs the fire 20 turns, and is refused if that would put it out" {
+  var night = bare_night()
+  _ = night.wait(50)
+  expect night.act(:take_stick) == [:took_stick]
+  expect night.flames.fire == 109 and night.flames.stick == 109
+
+  _ = night.wait(88)
+  expect night.act(:take_stick) fails :fire_too_low
+  expect night.flames.fire == 21
+}
+
 test "an unfed fire gives warning, and then ends the night" {
   var night = bare_night()
   expect night.wait(flames.fire_at_dusk).filter(event => event is not :bleat(_))

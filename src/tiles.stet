@@ -28,6 +28,12 @@ pub fn Tile.index(self) -> Size { @y * columns + @x }
 
 pub fn Tile.next(self, direction: Direction) -> Tile? {
   claim if result is some(next) { @steps_to(next) == 1 }
+  claim match direction {
+    :north => if result is some(next) { next.y < @y } else { @y == 0 }
+    :east => if result is some(next) { next.x > @x } else { @x == columns - 1 }
+    :south => if result is some(next) { next.y > @y } else { @y == rows - 1 }
+    :west => if result is some(next) { next.x < @x } else { @x == 0 }
+  }
 
   tile_at(@x + direction.dx, @y + direction.dy)
 }
