@@ -160,6 +160,13 @@ pub fn Night.act(edit self, action: Action) -> List<Event> {
     }
   }
 
+  // A goat counts as home only once it's at the fire, and follows only a burning stick.
+  claim if succeeds {
+    every id in 0..@wildlife.animals.size {
+      wildlife.is_mustered((old @wildlife.animals)[id], @wildlife.animals[id], @light(), @hill)
+    }
+  }
+
   // **Nothing burns for free.** Each turn uses up fuel, and only the fire gives a longer stick.
   claim if succeeds { @fuel() < (old self).fuel() }
   claim if succeeds and not (action is :take_stick and (old self).is_at_fire()) {
@@ -253,6 +260,13 @@ fn Night.surroundings(self) -> Surroundings {
 }
 
 fn Night.move_animals(edit self) {
+  claim wildlife.have_walked(old @wildlife.animals, @wildlife.animals, @hill)
+  claim every id, before in old @wildlife.animals {
+    after = @wildlife.animals[id]
+    after == Animal { ..before, at: after.at, gaze: after.gaze }
+      and if before.status is :home | :taken { after.at == before.at }
+  }
+
   around = @surroundings()
   var moves = List<Move>()
   for animal in @wildlife.animals {
@@ -263,6 +277,12 @@ fn Night.move_animals(edit self) {
 }
 
 fn Night.let_wolf_hunt(edit self) -> List<Event> {
+  claim @wildlife.animals.size == old @wildlife.animals.size
+  claim every id, before in old @wildlife.animals {
+    after = @wildlife.animals[id]
+    after == before or (before.is_goat_out() and after == Animal { ..before, status: :taken })
+  }
+
   wolf = @wildlife.wolf() else return []
   is_ready = @hunger >= hunt.strikes_at and habits.intent(wolf, @surroundings()) is :stalk(_)
   if is_ready and @quarry() is some(id) and @wildlife.seize(id, @light()) {

@@ -39,6 +39,7 @@ pub type Move = graze | look(Direction) | step(Direction)
 // An animal keeps its position in the list all night, so that position identifies it.
 pub type Wildlife { pub readonly animals: List<Animal> = [] }
   claim are_apart(@animals)
+  claim every animal in @animals { animal.kind.species is :goat or animal.status is :loose }
 
 pub spec fn are_apart(animals: [Animal]) -> Bool {
   every i in 0..animals.size {
@@ -61,7 +62,32 @@ pub spec fn has_walked(before: Animal, after: Animal, ground: Hill) -> Bool {
     and (after.at == before.at or (before.at.steps_to(after.at) == 1 and ground.is_open(after.at)))
 }
 
+// How a turn leaves an animal's status. Only a goat that's out can change it.
+pub spec fn is_mustered(before: Animal, after: Animal, light: Light, ground: Hill) -> Bool {
+  if before.status is :home | :taken {
+    return after.status == before.status and after.at == before.at
+  }
+
+  if before.kind.species is not :goat { return after.status == before.status }
+
+  is_at_fire = after.at.is_within(2, hearth)
+  is_led = if before.status is :following {
+    light.stick is not none and after.at.is_within(5, light.herder)
+  } else {
+    sight.is_lit_by_stick(after.at, ground, light)
+  }
+
+  match after.status {
+    :home => is_at_fire
+    :following => is_led and not is_at_fire
+    :loose => not is_led and not is_at_fire
+    :taken => not is_at_fire
+  }
+}
+
 pub fn Wildlife.new(animals: [Animal]) -> Wildlife {
+  require animals.all(animal => animal.kind.species is :goat or animal.status is :loose)
+
   var wildlife = Wildlife {}
   for animal in animals {
     if wildlife.is_occupied(animal.at) { panic("two animals were placed on one tile") }
@@ -91,6 +117,11 @@ pub fn Wildlife.hear(edit self, sound: Sound) {
 pub fn Wildlife.advance(edit self, moves: [Move], ground: Hill, herder: Tile) {
   require moves.size == @animals.size
   claim have_walked(old @animals, @animals, ground)
+  claim every id, before in old @animals {
+    after = @animals[id]
+    after == Animal { ..before, at: after.at, gaze: after.gaze }
+      and (after.at == before.at or (before.is_present() and moves[id] is :step(_)))
+  }
 
   for id, move in moves {
     if not @animals[id].is_present() { continue }
@@ -117,6 +148,11 @@ pub fn Wildlife.seize(edit self, id: Size, light: Light) -> Bool {
 
 // Goats fall in behind the stick, lose it, or reach home. Returns those that did.
 pub fn Wildlife.muster(edit self, light: Light, ground: Hill) -> List<Animal> {
+  claim @animals.size == old @animals.size
+  claim every id, before in old @animals {
+    @animals[id] == Animal { ..before, status: next_status(before, light, ground) }
+  }
+
   var changed = List<Animal>()
   for edit animal in @animals {
     status = next_status(animal, light, ground)
