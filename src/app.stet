@@ -55,7 +55,19 @@ pub fn App.pan(edit self, direction: Direction) {
 
 // The eyes that are shining, nearest first. Ties go by place, since ids are in order of species.
 pub fn App.eyes(self) -> List<Sighting> {
+  claim @night.shows(result)
+
+  // The order goes by place alone, so it can't give a species away.
+  claim every j in 0..result.size {
+    every i in 0..j { is_listed_before(result[i].at, result[j].at, @night.herder) }
+  }
+
   @night.sightings().sorted_by(eyes => (eyes.at.distance_squared(@night.herder), eyes.at.index()))
+}
+
+spec fn is_listed_before(one: Tile, other: Tile, herder: Tile) -> Bool {
+  (near, far) = (one.distance_squared(herder), other.distance_squared(herder))
+  near < far or (near == far and (one.y < other.y or (one.y == other.y and one.x < other.x)))
 }
 
 pub fn App.chosen_eyes(self) -> Sighting? { @eyes().get(@chosen) }

@@ -92,7 +92,20 @@ fn scatter_animals(ground: Hill, edit rng: Rng) -> List<Animal> {
   animals
 }
 
-pub fn Night.light(self) -> Light { @flames.light(@herder) }
+pub fn Night.light(self) -> Light {
+  // The stick is where the herder is, and each flame gives light for just as long as it has fuel.
+  claim result.herder == @herder
+  claim (result.fire_glow is some(glow) and glow >= 2) == (@flames.fire > 0)
+  claim if result.stick is some(stick) {
+    @flames.stick > 0
+      and (stick.glow, stick.reach)
+        == if @flames.stick > 55 { (3, 10) } else if @flames.stick > 20 { (2, 8) } else { (1, 6) }
+  } else {
+    @flames.stick == 0
+  }
+
+  @flames.light(@herder)
+}
 
 pub fn Night.is_lit(self, tile: Tile) -> Bool { sight.is_lit(tile, @hill, @light()) }
 
@@ -100,7 +113,18 @@ pub fn Night.is_lit(self, tile: Tile) -> Bool { sight.is_lit(tile, @hill, @light
 pub fn Night.is_at_hand(self, tile: Tile) -> Bool { sight.is_lit_by_stick(tile, @hill, @light()) }
 
 pub fn Night.sightings(self) -> List<Sighting> {
+  claim @shows(result)
+
   if @is_over() { [] } else { sight.sightings(@wildlife, @hill, @light()) }
+}
+
+// Whether these are just the eyes that shine now. None do at dawn.
+pub spec fn Night.shows(self, seen: [Sighting]) -> Bool {
+  if @allows(:wait) {
+    sight.are_true_sightings(seen, @wildlife, @hill, @light())
+  } else {
+    seen.is_empty()
+  }
 }
 
 pub fn Night.is_over(self) -> Bool {

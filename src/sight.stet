@@ -18,30 +18,26 @@ pub fn is_lit_by_stick(tile: Tile, ground: Hill, light: Light) -> Bool {
 }
 
 pub fn sightings(all: Wildlife, ground: Hill, light: Light) -> List<Sighting> {
-  // **Eyes never lie.** Each pair is a real animal's, and that animal faces the stick with nothing
-  // in between.
-  claim every eyes in result {
-    eyes.id < all.animals.size
-      and eyes == eyes_of(eyes.id, all.animals[eyes.id])
-      and should_shine(all.animals[eyes.id], all, ground, light)
-  }
-
-  // No animal shows two pairs, and no pair is drawn over another.
-  claim every j in 0..result.size {
-    every i in 0..j {
-      result[i].id != result[j].id and result[i].at != result[j].at
-    }
-  }
-
-  // None that should shine is left out.
-  claim every id in 0..all.animals.size {
-    if should_shine(all.animals[id], all, ground, light) {
-      result.has(eyes_of(id, all.animals[id]))
-    }
-  }
+  claim are_true_sightings(result, all, ground, light)
 
   var found = List<Sighting>()
   for id, animal in all.animals {
+    invariant every eyes in found {
+      eyes.id < id
+        and eyes == eyes_of(eyes.id, all.animals[eyes.id])
+        and should_shine(all.animals[eyes.id], all, ground, light)
+    }
+
+    invariant every j in 0..found.size {
+      every i in 0..j { found[i].id < found[j].id }
+    }
+
+    invariant every done in 0..id {
+      if should_shine(all.animals[done], all, ground, light) {
+        found.has(eyes_of(done, all.animals[done]))
+      }
+    }
+
     if shines(animal, all, ground, light) {
       found.push(Sighting { id, at: animal.at, height: animal.kind.height, tint: animal.kind.tint })
     }
@@ -63,6 +59,33 @@ fn shines(animal: Animal, all: Wildlife, ground: Hill, light: Light) -> Bool {
     and not all.animals.any(
       other => other.is_present() and other.at.is_between(light.herder, animal.at)
     )
+}
+
+// **Eyes never lie.** This holds for the same sightings in any order.
+pub spec fn are_true_sightings(
+  seen: [Sighting],
+  all: Wildlife,
+  ground: Hill,
+  light: Light,
+) -> Bool {
+  // Each pair is a real animal's, and that animal faces the stick with nothing in between.
+  are_real = every eyes in seen {
+    eyes.id < all.animals.size
+      and eyes == eyes_of(eyes.id, all.animals[eyes.id])
+      and should_shine(all.animals[eyes.id], all, ground, light)
+  }
+
+  // No animal shows two pairs, and no pair is drawn over another.
+  are_distinct = every j in 0..seen.size {
+    every i in 0..j { seen[i].id != seen[j].id and seen[i].at != seen[j].at }
+  }
+
+  // None that should shine is left out.
+  are_complete = every id in 0..all.animals.size {
+    if should_shine(all.animals[id], all, ground, light) { seen.has(eyes_of(id, all.animals[id])) }
+  }
+
+  are_real and are_distinct and are_complete
 }
 
 spec fn eyes_of(id: Size, animal: Animal) -> Sighting {
