@@ -19,6 +19,7 @@
 - The fire starts with 180 turns. A branch adds 35 and a new stick costs 20, both from within 2 tiles. A stick is refused if taking it would put the fire out.
 - Whatever is in the firelight shows from anywhere on the screen, and ground that has been lit stays on the map.
 - A call carries 16 tiles and a sharp whistle 8, and an animal answers for 4 turns. It ignores a whistle while it's fleeing a flame, or if it's a goat that's following, going home or home.
+- An animal with nowhere to run faces a flame, but puts its head down at a whistle that it would run from.
 - Any animal stops to stare at a stick that's near enough: a goat at 5 tiles, a deer at 6, a fox or the wolf at 7.
 - A goat follows once the stick lights it, and stops to eat every sixth turn. It strays again if it falls more than 5 tiles behind or the stick goes out. Within 2 tiles of the firelight, it walks home by itself.
 - Animals never block the herder.

@@ -107,7 +107,7 @@ pub fn choose_move(
   }
 
   move: Move = match intent(animal, around) {
-    :avoid(threat) => step_away(animal, threat, all, ground)
+    :avoid(threat) => step_away(animal, threat, around.light, all, ground)
     :approach(goal) | :stalk(goal) => step_toward(animal, goal, around.light, all, ground)
     :watch(target) => :look(animal.at.direction_to(target))
     :go_home => step_home(animal, around.light.herder, all, ground)
@@ -122,17 +122,24 @@ pub fn choose_move(
   if balks { :look(direction) } else { move }
 }
 
-// An animal that's cornered turns to face the threat.
-fn step_away(animal: Animal, threat: Tile, all: Wildlife, ground: Hill) -> Move {
+// An animal that's cornered turns to face a flame. From a whistle it hides its head, since looking
+// up would be a goat's answer.
+fn step_away(animal: Animal, threat: Tile, light: Light, all: Wildlife, ground: Hill) -> Move {
   escapes = animal.at.neighbors().filter(tile => {
     ground.is_open(tile)
       and not all.is_occupied(tile)
       and tile.steps_to(threat) > animal.at.steps_to(threat)
   })
 
-  farthest = escapes.max_by(tile => tile.distance_squared(threat))
-    else return :look(animal.at.direction_to(threat))
-  :step(animal.at.direction_to(farthest))
+  if escapes.max_by(tile => tile.distance_squared(threat)) is some(farthest) {
+    return :step(animal.at.direction_to(farthest))
+  }
+
+  if is_too_bright(animal.at, animal, light) {
+    :look(animal.at.direction_to(threat))
+  } else {
+    :graze
+  }
 }
 
 fn step_toward(animal: Animal, goal: Tile, light: Light, all: Wildlife, ground: Hill) -> Move {

@@ -100,6 +100,54 @@ test "each species answers each whistle in its own way, whatever the dice say" {
   expect night.wildlife.animals[0].at.steps_to(outpost) == distance
 }
 
+test "a fox or a deer with nowhere to run doesn't look up like a goat" {
+  (kind, whistle) = each((Kind.vixen, Whistle.call), (Kind.yearling, Whistle.sharp))
+  var night = night_with([east_of_outpost(kind, 8)])
+  for (x, y) in [(13, 4), (14, 5), (13, 6)] {
+    night.hill.obstacles[Tile { x: tiles.Column(x), y: tiles.Row(y) }] = :boulder
+  }
+
+  _ = night.act(:whistle(whistle))
+  expect night.sightings() == [] and night.wildlife.animals[0].at.steps_to(outpost) == 8
+}
+
+// Where the eyes are on each turn that a whistle is being answered.
+fn answer_seen(ground: Hill, herder: Tile, animal: Animal, whistle: Whistle) -> List<Tile?> {
+  var night = Night { hill: ground, herder, wildlife: Wildlife.new([animal, far_goat]) }
+  var seen = List<Tile?>()
+  for action in [Action.whistle(whistle), :wait, :wait, :wait] {
+    _ = night.act(action)
+    seen.push(night.sightings().first_where(eyes => eyes.id == 0)?.at)
+  }
+
+  seen
+}
+
+test "on rough ground and in any direction, a whistle tells each goat from its look-alike" (
+  seed: u32,
+) {
+  (goat, other, whistle) = each(
+    (Kind.kid, Kind.vixen, Whistle.call),
+    (Kind.nanny, Kind.wolf, Whistle.call),
+    (Kind.billy, Kind.yearling, Whistle.sharp),
+  )
+  var rng = random.new(seed)
+  ground = Hill.generate(edit rng)
+  herder = rng.choice(ground.open_ring(0, 18)) else panic("the clearing is open")
+
+  // Within two tiles of the light, an animal may be minding the flame and not the whistle.
+  in_view = ground.open_ring(0, 29).filter(tile => {
+    tile.is_within(8, herder)
+      and not Flames.new().light(herder).covers(tile, margin: 2)
+      and not ground.hides(herder, tile)
+  })
+
+  for at in in_view {
+    expect answer_seen(ground, herder, Animal { kind: goat, at }, whistle).all(spot => spot == at)
+    expect answer_seen(ground, herder, Animal { kind: other, at }, whistle)[0] != at
+  }
+}
+
 test "a sharp whistle doesn't carry as far as a call" {
   var night = night_with([east_of_outpost(:kid, 9), east_of_outpost(:kid, 20)])
   _ = night.act(:whistle(:sharp))
