@@ -1,5 +1,6 @@
 // What each animal chooses to do.
 import random { Rng }
+import ./field_guide { Turn, leads_away }
 import ./flames { Light }
 import ./hill { Hill, hearth }
 import ./species { Kind }
@@ -82,6 +83,67 @@ fn is_too_bright(tile: Tile, animal: Animal, light: Light) -> Bool {
   animal.kind.species.shyness is some(margin) and light.covers(tile, margin)
 }
 
+// What the player reads from a move is true.
+pub spec fn suits(
+  move: Move,
+  animal: Animal,
+  around: Surroundings,
+  all: Wildlife,
+  ground: Hill,
+) -> Bool {
+  opaque
+
+  // No wild animal steps out of the dark toward a flame that it fears.
+  if move is :step(direction) and would_balk(animal, direction, around.light) { return false }
+
+  match intent(animal, around) {
+    :watch(target) => move is :look(gaze) and animal.at.faces(gaze, target)
+    :avoid(threat) => match move {
+      :step(direction) => leads_away(animal.at, direction, threat)
+      :look(direction) if would_balk(animal, direction, around.light) =>
+        leads_away(animal.at, direction, threat)
+      :look(_) =>
+        is_cornered(animal, threat, all, ground) and is_too_bright(animal.at, animal, around.light)
+      :graze => is_cornered(animal, threat, all, ground)
+    }
+    :graze => move is :graze
+    :approach(_) | :stalk(_) | :go_home | :roam => true
+  }
+}
+
+spec fn would_balk(animal: Animal, direction: Direction, light: Light) -> Bool {
+  animal.at.next(direction) is some(next)
+    and animal.kind.species.shyness is some(margin)
+    and light.covers(next, margin)
+    and not light.covers(animal.at, margin)
+}
+
+spec fn is_cornered(animal: Animal, threat: Tile, all: Wildlife, ground: Hill) -> Bool {
+  every way: Direction {
+    if leads_away(animal.at, way, threat) and animal.at.next(way) is some(next) {
+      all.is_occupied(next) or not ground.is_open(next)
+    }
+  }
+}
+
+// An animal that makes a move that suits it is seen to do as the field guide says.
+pub proof fn suiting_moves_keep_habits(
+  move: Move,
+  before: Animal,
+  after: Animal,
+  around: Surroundings,
+  all: Wildlife,
+  turn: Turn,
+) {
+  require suits(move, before, around, all, turn.traffic.ground)
+  require before.status is :taken or wildlife.has_made(move, before, after, turn.traffic)
+  require after.heard == before.heard
+  require turn.light == around.light and turn.number == around.turn
+  require turn.is_wolf_hungry or around.quarry is none
+  require turn.traffic.before == all.animals and turn.traffic.after.size == all.animals.size
+  claim field_guide.keeps_habits(before, after, turn)
+}
+
 pub fn choose_move(
   animal: Animal,
   around: Surroundings,
@@ -89,22 +151,7 @@ pub fn choose_move(
   ground: Hill,
   edit rng: Rng,
 ) -> Move {
-  // No wild animal steps out of the dark toward a flame that it fears.
-  claim if result is :step(direction)
-      and animal.at.next(direction) is some(next)
-      and animal.kind.species.shyness is some(margin) {
-    around.light.covers(animal.at, margin) or not around.light.covers(next, margin)
-  }
-
-  // What the player reads from a move is true: an animal that looks up really faces the sound, and
-  // one that runs off never steps nearer.
-  claim if intent(animal, around) is :watch(target) {
-    result is :look(gaze) and animal.at.faces(gaze, target)
-  }
-
-  claim if intent(animal, around) is :avoid(threat) and result is :step(direction) {
-    animal.at.next(direction) is some(next) and next.steps_to(threat) > animal.at.steps_to(threat)
-  }
+  claim suits(result, animal, around, all, ground)
 
   move: Move = match intent(animal, around) {
     :avoid(threat) => step_away(animal, threat, around.light, all, ground)
@@ -125,6 +172,12 @@ pub fn choose_move(
 // An animal that's cornered turns to face a flame. From a whistle it hides its head, since looking
 // up would be a goat's answer.
 fn step_away(animal: Animal, threat: Tile, light: Light, all: Wildlife, ground: Hill) -> Move {
+  claim match result {
+    :step(direction) => leads_away(animal.at, direction, threat)
+    :look(_) => is_cornered(animal, threat, all, ground) and is_too_bright(animal.at, animal, light)
+    :graze => is_cornered(animal, threat, all, ground)
+  }
+
   escapes = animal.at.neighbors().filter(tile => {
     ground.is_open(tile)
       and not all.is_occupied(tile)

@@ -1,5 +1,6 @@
 // One night on the hillside. Everything that changes it goes through `Night.act`, a turn at a time.
 import random { Rng }
+import ./field_guide { Turn }
 import ./flames { Flames, Light }
 import ./habits { Surroundings }
 import ./hill { Hill, fireside, hearth }
@@ -7,7 +8,7 @@ import ./hunt
 import ./sight { Sighting }
 import ./species { Kind, Species, Whistle }
 import ./tiles { Direction, Radius, Tile }
-import ./wildlife { Animal, Move, Sound, Wildlife }
+import ./wildlife { Animal, Move, Sound, Traffic, Wildlife }
 
 // The fire can be tended from this far away.
 const tending_distance: Radius = 2
@@ -152,6 +153,24 @@ spec fn Night.allows(self, action: Action) -> Bool {
   }
 }
 
+spec fn Night.sound_of(self, action: Action) -> Sound? {
+  if action is :whistle(whistle) { Sound { whistle, from: @herder, turn: @turn } } else { none }
+}
+
+spec fn Night.turn_since(self, earlier: Night) -> Turn {
+  Turn {
+    number: earlier.turn,
+    light: @light(),
+    is_wolf_hungry: earlier.hunger >= 70,
+    traffic: Traffic {
+      before: earlier.wildlife.animals,
+      after: @wildlife.animals,
+      ground: @hill,
+      herder: @herder,
+    },
+  }
+}
+
 pub fn Night.act(edit self, action: Action) -> List<Event> {
   // A refused action changes nothing, and waiting is only refused once the night is over.
   claim if fails { identical(self, old self) }
@@ -171,6 +190,15 @@ pub fn Night.act(edit self, action: Action) -> List<Event> {
   // **Animals walk.**
   claim identical(@hill, old @hill)
   claim wildlife.have_walked(old @wildlife.animals, @wildlife.animals, @hill)
+
+  // **Habits are fixed.** Each animal hears what's in earshot, and does as the field guide says.
+  claim if succeeds {
+    every id, before in old @wildlife.animals {
+      @wildlife.animals[id].heard == field_guide.last_heard(before, (old self).sound_of(action))
+    }
+  }
+
+  claim if succeeds { field_guide.all_keep_habits(@turn_since(old self)) }
 
   // **Light keeps a goat safe.** One is lost only in the dark, to a hungry wolf that's beside it.
   claim every id in 0..@wildlife.animals.size {
@@ -224,15 +252,24 @@ pub fn Night.act(edit self, action: Action) -> List<Event> {
   var events = @perform(action)
   events += @burn()
   events += @scare_wolf()
+  spec ready = self
   @move_animals()
+  spec moved = @turn_since(ready)
   events += @wildlife.muster(@light(), @hill).map(goat => Event.goat_changed(goat))
   events += @let_wolf_hunt()
   @turn += 1
+  proof field_guide.habits_ignore_the_rest(moved, @turn_since(old self))
   events + @listen()
 }
 
 // Does the herder's part of a turn.
 fn Night.perform(edit self, action: Action) -> List<Event> {
+  claim @wildlife.animals.size == old @wildlife.animals.size
+  claim every id, before in old @wildlife.animals {
+    @wildlife.animals[id]
+      == Animal { ..before, heard: field_guide.last_heard(before, (old self).sound_of(action)) }
+  }
+
   match action {
     :walk(direction) => @walk(direction)
     :wait => []
@@ -291,20 +328,49 @@ fn Night.move_animals(edit self) {
       and if before.status is :home | :taken { after.at == before.at }
   }
 
+  claim field_guide.all_keep_habits(@turn_since(old self))
+
   around = @surroundings()
   var moves = List<Move>()
-  for animal in @wildlife.animals {
+  for id, animal in @wildlife.animals {
+    invariant moves.size == id
+    invariant every done in 0..id {
+      habits.suits(moves[done], @wildlife.animals[done], around, @wildlife, @hill)
+    }
+
     moves.push(habits.choose_move(animal, around, @wildlife, @hill, edit @rng))
   }
 
+  spec all = @wildlife
   @wildlife.advance(moves, @hill, @herder)
+  spec turn = @turn_since(old self)
+  prove every id in 0..all.animals.size {
+    field_guide.keeps_habits(all.animals[id], @wildlife.animals[id], turn)
+  } by {
+    habits.suiting_moves_keep_habits(
+      moves[id],
+      all.animals[id],
+      @wildlife.animals[id],
+      around,
+      all,
+      turn,
+    )
+  }
+}
+
+spec fn Night.is_open_to_wolf(self, goat: Animal) -> Bool {
+  goat.is_prey(@light())
+    and any wolf in @wildlife.animals { wolf.kind is :wolf and wolf.at.steps_to(goat.at) == 1 }
 }
 
 fn Night.let_wolf_hunt(edit self) -> List<Event> {
   claim @wildlife.animals.size == old @wildlife.animals.size
   claim every id, before in old @wildlife.animals {
     after = @wildlife.animals[id]
-    after == before or (before.is_goat_out() and after == Animal { ..before, status: :taken })
+    after == before
+      or (@is_open_to_wolf(before)
+        and old @hunger >= hunt.strikes_at
+        and after == Animal { ..before, status: :taken })
   }
 
   wolf = @wildlife.wolf() else return []

@@ -39,6 +39,12 @@ pub fn Tile.next(self, direction: Direction) -> Tile? {
 }
 
 pub fn Tile.neighbors(self) -> List<Tile> {
+  claim every direction: Direction {
+    if @next(direction) is some(next) { result.has(next) }
+  }
+
+  claim every next in result { @steps_to(next) == 1 }
+
   Direction.all.filter_map(direction => @next(direction))
 }
 

@@ -62,6 +62,32 @@ pub spec fn has_walked(before: Animal, after: Animal, ground: Hill) -> Bool {
     and (after.at == before.at or (before.at.steps_to(after.at) == 1 and ground.is_open(after.at)))
 }
 
+// All that can get in an animal's way during a turn.
+pub spec data Traffic { before: List<Animal>, after: List<Animal>, ground: Hill, herder: Tile }
+
+pub spec fn Traffic.bars(self, from: Tile, direction: Direction) -> Bool {
+  next = from.next(direction) else return true
+  is_taken = any id in 0..min(@before.size, @after.size) {
+    @before[id].is_present() and (@before[id].at == next or @after[id].at == next)
+  }
+
+  is_taken or next == @herder or not @ground.is_open(next)
+}
+
+// The animal did as it chose, except that a step may have been barred.
+pub spec fn has_made(move: Move, before: Animal, after: Animal, traffic: Traffic) -> Bool {
+  match move {
+    :graze => after.gaze is none and after.at == before.at
+    :look(direction) => after.gaze == direction and after.at == before.at
+    :step(direction) => after.gaze == direction
+      and if after.at == before.at {
+        traffic.bars(before.at, direction)
+      } else {
+        before.at.next(direction) == after.at and after.at != traffic.herder
+      }
+  }
+}
+
 // How a turn leaves an animal's status. Only a goat that's out can change it.
 pub spec fn is_mustered(before: Animal, after: Animal, light: Light, ground: Hill) -> Bool {
   if before.status is :home | :taken {
@@ -120,7 +146,16 @@ pub fn Wildlife.advance(edit self, moves: [Move], ground: Hill, herder: Tile) {
   claim every id, before in old @animals {
     after = @animals[id]
     after == Animal { ..before, at: after.at, gaze: after.gaze }
-      and (after.at == before.at or (before.is_present() and moves[id] is :step(_)))
+      and if before.is_present() {
+        has_made(moves[id], before, after, Traffic {
+          before: old @animals,
+          after: @animals,
+          ground,
+          herder,
+        })
+      } else {
+        after == before
+      }
   }
 
   for id, move in moves {
