@@ -20,6 +20,10 @@ pub spec fn last_heard(animal: Animal, blown: Sound?) -> Sound? {
   if is_in_earshot { sound } else { animal.heard }
 }
 
+pub spec fn is_answering(animal: Animal, turn: Int) -> Bool {
+  animal.heard is some(sound) and turn - sound.turn < 4
+}
+
 pub spec fn all_keep_habits(turn: Turn) -> Bool {
   (before, after) = (turn.traffic.before, turn.traffic.after)
   after.size == before.size
@@ -41,7 +45,7 @@ pub spec fn keeps_habits(before: Animal, after: Animal, turn: Turn) -> Bool {
     one is :goat and (before.status is not :loose or light.fire_covers(before.at, 2))
   if is_bound_for_home { return true }
 
-  if after.heard is some(sound) and turn.number - sound.turn < 4 {
+  if after.heard is some(sound) and is_answering(after, turn.number) {
     return has_answered(before, after, sound, turn)
   }
 

@@ -171,6 +171,12 @@ spec fn Night.turn_since(self, earlier: Night) -> Turn {
   }
 }
 
+spec fn Night.has_lost_goat_since(self, earlier: Night) -> Bool {
+  any id in 0..min(earlier.wildlife.animals.size, @wildlife.animals.size) {
+    earlier.wildlife.animals[id].is_present() and not @wildlife.animals[id].is_present()
+  }
+}
+
 pub fn Night.act(edit self, action: Action) -> List<Event> {
   // A refused action changes nothing, and waiting is only refused once the night is over.
   claim if fails { identical(self, old self) }
@@ -212,6 +218,20 @@ pub fn Night.act(edit self, action: Action) -> List<Event> {
     }
   }
 
+  // The wolf's hunger starts again at a meal or in the light, and otherwise grows by a turn. So it
+  // has to pass 70, where it howls, 35 turns before each strike.
+  claim if succeeds and (old @wildlife).wolf() is some(before) and @wildlife.wolf() is some(after) {
+    if @has_lost_goat_since(old self) {
+      @hunger == 0 and old @hunger >= 70 + 35 and not field_guide.is_answering(after, old @turn)
+    } else {
+      @hunger == if @is_lit(before.at) or @is_lit(after.at) { 1 } else { old @hunger + 1 }
+    }
+  }
+
+  claim if succeeds and @wildlife.wolf() is some(wolf) and @hunger == 70 {
+    result.has(:howl(wolf.at))
+  }
+
   // A goat counts as home only once it's at the fire, and follows only a burning stick.
   claim if succeeds {
     every id in 0..@wildlife.animals.size {
@@ -251,12 +271,19 @@ pub fn Night.act(edit self, action: Action) -> List<Event> {
   if @is_over() { fail Refusal.night_over }
   var events = @perform(action)
   events += @burn()
-  events += @scare_wolf()
+  was_wolf_lit = @scare_wolf()
   spec ready = self
+  proof wildlife.wolf_is_the_same(old @wildlife, @wildlife)
   @move_animals()
   spec moved = @turn_since(ready)
+  proof wildlife.wolf_is_the_same(old @wildlife, @wildlife)
+  if @scare_wolf() or was_wolf_lit { events.push(:wolf_driven_off) }
   events += @wildlife.muster(@light(), @hill).map(goat => Event.goat_changed(goat))
+  spec mustered = self
+  proof wildlife.wolf_is_the_same(old @wildlife, @wildlife)
   events += @let_wolf_hunt()
+  proof wildlife.wolf_is_the_same(old @wildlife, @wildlife)
+  prove @has_lost_goat_since(old self) == @has_lost_goat_since(mustered)
   @turn += 1
   proof field_guide.habits_ignore_the_rest(moved, @turn_since(old self))
   events + @listen()
@@ -302,12 +329,12 @@ fn Night.burn(edit self) -> List<Event> {
   events
 }
 
-// The wolf won't enter the light, but the herder can carry the light to the wolf.
-fn Night.scare_wolf(edit self) -> List<Event> {
-  wolf = @wildlife.wolf() else return []
-  if not @is_lit(wolf.at) { return [] }
-  @hunger = 0
-  [:wolf_driven_off]
+// Returns whether light falls on the wolf. The herder can carry it there, and a wolf that flees
+// from a shadow can run into it.
+fn Night.scare_wolf(edit self) -> Bool {
+  is_lit = @wildlife.wolf() is some(wolf) and @is_lit(wolf.at)
+  if is_lit { @hunger = 0 }
+  is_lit
 }
 
 fn Night.quarry(self) -> Size? { hunt.quarry(@hunger, @wildlife, @light()) }
@@ -371,6 +398,14 @@ fn Night.let_wolf_hunt(edit self) -> List<Event> {
       or (@is_open_to_wolf(before)
         and old @hunger >= hunt.strikes_at
         and after == Animal { ..before, status: :taken })
+  }
+
+  claim if (old @wildlife).wolf() is some(wolf) {
+    if @has_lost_goat_since(old self) {
+      @hunger == 0 and not field_guide.is_answering(wolf, @turn)
+    } else {
+      @hunger == old @hunger + 1 and if @hunger == 70 { result.has(:howl(wolf.at)) }
+    }
   }
 
   wolf = @wildlife.wolf() else return []

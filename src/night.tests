@@ -254,6 +254,15 @@ test "carrying the light to the wolf ends its hunt" {
   expect night.hunger == 1
 }
 
+test "a wolf that runs out of a shadow into the light ends its hunt too" {
+  var night = hungry_night([east_of_outpost(:wolf, 3)])
+  night.hill.obstacles[Tile { x: 7, y: 5 }] = :boulder
+  night.hill.obstacles[Tile { x: 9, y: 5 }] = :boulder
+  events = night.act(:wait)
+  expect night.is_lit(night.wildlife.animals[0].at)
+  expect events == [:wolf_driven_off] and night.hunger == 1
+}
+
 test "a goat that was taken has no eyes, and hides nobody else's" {
   gone = Animal { ..east_of_outpost(:kid, 5), status: :taken, gaze: :west }
   var night = night_with([gone, east_of_outpost(:hind, 8)])

@@ -129,6 +129,17 @@ pub fn Wildlife.is_occupied(self, tile: Tile) -> Bool {
 
 pub fn Wildlife.wolf(self) -> Animal? { @animals.first_where(animal => animal.kind is :wolf) }
 
+// However the animals have moved, the wolf is at the same position in the list.
+pub proof fn wolf_is_the_same(before: Wildlife, after: Wildlife) {
+  require after.animals.size == before.animals.size
+  require every id, animal in before.animals { after.animals[id].kind == animal.kind }
+  claim if before.animals.find_where(animal => animal.kind is :wolf) is some(id) {
+    before.wolf() == before.animals[id] and after.wolf() == after.animals[id]
+  } else {
+    before.wolf() is none and after.wolf() is none
+  }
+}
+
 pub fn Wildlife.count_goats(self, status: Status) -> Size {
   @animals.count(animal => animal.kind.species is :goat and animal.status == status)
 }
