@@ -8,8 +8,9 @@ pub type Obstacle = boulder | juniper | hearth
 pub const hearth = Tile { x: tiles.columns / 2, y: tiles.rows / 2 }
 pub const fireside = Tile { x: hearth.x, y: hearth.y + 1 }
 
-// Nothing stands this near the fire, so its light casts no shadows.
-const clearing: Radius = 5
+// Nothing stands this near the fire, so its light casts no shadows, and a goat that has come near
+// enough to walk home never has to go back out to get round something.
+const clearing: Radius = 6
 const clumps = 62
 const largest_clump = 5
 

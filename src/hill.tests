@@ -19,7 +19,7 @@ test "all open ground can be walked to from the fire" (seed: u32) {
 
   expect reached.size + hill.obstacles.size == all_tiles.size
   expect 50 < hill.obstacles.size < 400
-  expect hill.obstacles.all((tile, _) => tile == hearth or not tile.is_within(5, hearth))
+  expect hill.obstacles.all((tile, _) => tile == hearth or not tile.is_within(6, hearth))
 }
 
 test "a walled-in corner is overgrown" {
