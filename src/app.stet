@@ -26,8 +26,12 @@ pub type App {
   pub readonly is_news_fresh: Bool = true,
 }
 
-pub fn App.new(seed: Seed) -> App {
-  var app = App { seed, night: Night.new(seed) }
+pub fn App.new(seed: Seed) -> App { App.begin(seed, Night.new(seed)) }
+
+pub fn App.begin(seed: Seed, night: Night) -> App {
+  claim every tile: Tile { result.explored.has(tile) == night.is_lit(tile) }
+
+  var app = App { seed, night }
   app.look_around()
   app
 }
@@ -35,6 +39,25 @@ pub fn App.new(seed: Seed) -> App {
 pub fn App.start_next_night(edit self) { self = App { ..App.new(@seed +% 1), screen: :hillside } }
 
 pub fn App.act(edit self, action: Action) {
+  // A refusal only changes the news.
+  claim if @night.turn == old @night.turn {
+    identical(self, App { ..old self, news: @news, is_news_fresh: true })
+  }
+
+  // The map gains the ground that's lit, and no other.
+  claim if @night.turn != old @night.turn {
+    every tile: Tile {
+      @explored.has(tile) == ((old @explored).has(tile) or @night.is_lit(tile))
+    }
+  }
+
+  // A pin stays as it is until the stick lights its spot or its animal.
+  claim if @night.turn != old @night.turn {
+    @pins.open == (old @pins.open).filter(pin => not is_found_out(pin, @night))
+      and @pins.settled
+        == old @pins.settled + (old @pins.open).filter(pin => is_found_out(pin, @night))
+  }
+
   events = @night.act(action) catch refusal { return @tell(words.refusal(refusal)) }
   @is_news_fresh = false
   @chosen = 0
@@ -44,6 +67,13 @@ pub fn App.act(edit self, action: Action) {
   for finding in @settle_pins() { _ = sentences.push_unique(finding) }
   if @night.is_over() { sentences.push(words.ending(@night.wildlife)) }
   if not sentences.is_empty() { @tell(sentences.join(" ")) }
+}
+
+spec fn is_found_out(pin: Pin, now: Night) -> Bool {
+  now.is_at_hand(pin.eyes.at)
+    or (now.wildlife.animals.get(pin.eyes.id) is some(animal)
+      and animal.is_present()
+      and now.is_at_hand(animal.at))
 }
 
 // The tile in the middle of the map.
@@ -80,12 +110,27 @@ pub fn App.pin(edit self, guess: Species) {
   // **A pin is only a guess.** It takes no time, and changes nothing on the hillside.
   claim identical(@night, old @night)
 
+  // It goes on the chosen eyes, and neither the pins nor the news depend on whose those are.
+  claim identical(self, App { ..old self, pins: @pins, news: @news, is_news_fresh: true })
+  claim @pins.settled == old @pins.settled
+  claim if (old self).chosen_eyes() is some(eyes) {
+    @pins.open == (old @pins.open).filter(other => other.eyes.at != eyes.at) + [Pin { eyes, guess }]
+      and @news == words.pinned(guess)
+  } else {
+    @pins.open == old @pins.open and @news == words.nothing_to_pin
+  }
+
   eyes = @chosen_eyes() else return @tell(words.nothing_to_pin)
   @pins.place(Pin { eyes, guess })
   @tell(words.pinned(guess))
 }
 
-pub fn App.pull_pin(edit self) { @tell(words.pulled(@pins.pull_newest())) }
+pub fn App.pull_pin(edit self) {
+  claim identical(@night, old @night) and @pins.settled == old @pins.settled
+  claim @pins.open == (old @pins.open).first_items(max(old @pins.open.size - 1, 0))
+
+  @tell(words.pulled(@pins.pull_newest()))
+}
 
 pub fn App.guesses_right(self, guesses: [Pin]) -> Size {
   guesses.count(pin => pin.guess == @animal_of(pin).kind.species)
@@ -95,6 +140,10 @@ fn App.animal_of(self, pin: Pin) -> Animal { @night.wildlife.animals[pin.eyes.id
 
 // The herder finds out by meeting the animal, or by reading its tracks at the pin.
 fn App.settle_pins(edit self) -> List<Text> {
+  claim @pins.open == (old @pins.open).filter(pin => not is_found_out(pin, @night))
+  claim @pins.settled
+    == old @pins.settled + (old @pins.open).filter(pin => is_found_out(pin, @night))
+
   found_out = @pins.open.filter(pin => @has_met(pin) or @night.is_at_hand(pin.eyes.at))
   @pins.settle(found_out)
   found_out.map(pin => words.finding(pin, @animal_of(pin), @has_met(pin)))
@@ -108,5 +157,10 @@ fn App.has_met(self, pin: Pin) -> Bool {
 fn App.tell(edit self, news: Str) { (@news, @is_news_fresh) = (news, true) }
 
 fn App.look_around(edit self) {
+  claim every tile: Tile {
+    @explored.has(tile) == ((old @explored).has(tile) or @night.is_lit(tile))
+  }
+
+  prove every tile: Tile { all_tiles.has(tile) } by { tiles.is_listed(tile) }
   @explored.extend(all_tiles.filter(tile => @night.is_lit(tile)))
 }

@@ -2,7 +2,7 @@ import ./night_fixtures { east_of_outpost, night_with, outpost }
 
 // The animals have all just looked up.
 fn app_watching(animals: [Animal]) -> App {
-  var app = App { seed: 0, night: night_with(animals) }
+  var app = App.begin(0, night_with(animals))
   app.act(:whistle(:sharp))
   app
 }

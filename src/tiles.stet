@@ -20,11 +20,20 @@ pub table Direction | dx: Int | dy: Int {
 // Returns none beyond the hillside's edge.
 pub fn tile_at(x: Int, y: Int) -> Tile? { Tile { x: try Column.of(x), y: try Row.of(y) } }
 
-// Every tile, in the order of `Tile.index`.
-pub const all_tiles: List<Tile> =
+// Every tile, in the order of `Tile.index`. Proofs know a constant this large only by its type.
+pub type AllTiles = List<Tile>
+  where it.size == columns * rows and every index in 0..it.size { it[index].index() == index }
+
+pub const all_tiles: AllTiles =
   List.filled_by(columns * rows, index => Tile { x: index % columns, y: index / columns })
 
 pub fn Tile.index(self) -> Size { @y * columns + @x }
+
+pub proof fn is_listed(tile: Tile) {
+  claim all_tiles.has(tile)
+
+  prove all_tiles[tile.index()] == tile
+}
 
 pub fn Tile.next(self, direction: Direction) -> Tile? {
   claim if result is some(next) { @steps_to(next) == 1 }
