@@ -1,10 +1,12 @@
 // The whole screen, set beside what the night's proved rules say can be seen.
 import ./app { App }
-import ./hill { Hill }
+import ./hill { Hill, hearth }
+import ./night { Night }
+import ./paint
 import ./night_fixtures { outpost }
 import ./screen_fixtures { Cell, Layout, Screen, screen_after, text_of, tint_of, wander }
 import ./species { Height, Kind, Tint }
-import ./tiles { Tile }
+import ./tiles { Tile, all_tiles }
 import ./wildlife { Animal }
 
 table height_drawn(glyphs: Str) -> Height? {
@@ -89,13 +91,13 @@ test "each kind's eyes have the field guide's height and tint, on the map and in
 }
 
 test "the map shows every pair that shines and no other, by place, height and tint" {
-  wander(u32(each(0..16)), (state, screen) => {
+  wander(u32(each(0..8)), (state, screen) => {
     expect screen.pairs_on_map() == Set.of(pairs_shining(state))
   })
 }
 
 test "the panel gives the chosen pair's page in words, colors and bearings" {
-  wander(u32(each(0..16)), (state, screen) => {
+  wander(u32(each(0..8)), (state, screen) => {
     shining = pairs_shining(state)
     page = shining[state.chosen / 4 * 4..].first_items(4)
     expect screen.pairs_in_panel() == page.map(pair => (pair, pair == shining[state.chosen]))
@@ -116,4 +118,80 @@ test "Tab reaches every pair, and a pin goes on the one that's marked" (seed: u3
   }
 
   expect state.chosen == 0 and state.night.turn == 0
+}
+
+// The lit ground, worked out afresh from the fuel that's left.
+fn lit_ground(night: Night) -> Set<Tile> {
+  (stick, fire) = (night.flames.stick, night.flames.fire)
+  stick_glow = [0, 20, 55].count(turns => stick > turns)
+  fire_glow = 1 + [0, 50, 120].count(turns => fire > turns)
+  Set.of(all_tiles.filter(tile => {
+    is_by_stick = stick > 0 and distance(tile, night.herder) < F64(stick_glow) + 0.5
+    distance(tile, hearth) < F64(fire_glow) + 0.5
+      or (is_by_stick and not night.hill.hides(night.herder, tile))
+  }))
+}
+
+fn distance(one: Tile, other: Tile) -> F64 {
+  (F64(one.x - other.x).powi(2) + F64(one.y - other.y).powi(2)).sqrt()
+}
+
+// Whether the herder, a pin or a pair of eyes is drawn over this tile.
+fn is_marked(tile: Tile, state: App) -> Bool {
+  tile == state.night.herder
+    or state.pins.open.any(pin => pin.eyes.at == tile)
+    or state.night.sightings().any(eyes => eyes.at == tile)
+}
+
+test "ground that has never been lit is blank, and the rest shows what's really there" {
+  var ever_lit = Set<Tile>()
+  wander(u32(each(0..8)), (state, screen) => {
+    (night, lit) = (state.night, lit_ground(state.night))
+    ever_lit.add_all(lit)
+    chosen = state.chosen_eyes()
+    for tile, cells in screen.map() {
+      if is_marked(tile, state) { continue }
+      expect cells.any(cell => cell.style.background != paint.dark.on(paint.dark).background)
+        == lit.has(tile)
+
+      // The brackets round the chosen eyes take half of the tile on each side.
+      drawn = text_of(cells)
+      is_bracketed =
+        chosen is some(eyes) and eyes.at.y == tile.y and (eyes.at.x - tile.x).abs() == 1
+      if not ever_lit.has(tile) {
+        expect drawn == "  " or (is_bracketed and drawn is " [" | "] ")
+      } else if not is_bracketed and not (lit.has(tile) and night.wildlife.is_occupied(tile)) {
+        expect (drawn == "▟▙") == (night.hill.obstacles.get(tile) == :boulder)
+        expect (drawn == "♣♣") == (night.hill.obstacles.get(tile) == :juniper)
+        expect (drawn == "-<") == night.fallen_branches.has(tile)
+      }
+    }
+  })
+}
+
+test "each animal in the light is drawn on its own tile as what it is, and each pin on its spot" {
+  wander(u32(each(0..8)), (state, screen) => {
+    (night, lit) = (state.night, lit_ground(state.night))
+    for tile, cells in screen.map() {
+      if tile == night.herder {
+        expect cells[0].glyph == '@'
+        continue
+      }
+
+      body = night.wildlife.animals.first_where(
+        animal => animal.is_present() and animal.at == tile and lit.has(tile)
+      )
+      is_shining = night.sightings().any(eyes => eyes.at == tile)
+      pin = state.pins.open.first_where(one => one.eyes.at == tile and not is_shining)
+      drawn = text_of(cells).lower_ascii()
+      letters =
+        "{drawn.chars.filter(glyph => glyph is 'a'..='z' | '?').map(glyph => "{glyph}").join("")}"
+      expect letters
+        == if body is some(animal) {
+          "{animal.kind.species.name.first_bytes(1)}"
+        } else {
+          pin.map(one => "{one.guess.name.first_bytes(1)}?") else ""
+        }
+    }
+  })
 }

@@ -100,15 +100,18 @@ pub fn Layout.begin(self) -> App {
   App.begin(0, Night.arrange(@ground, @herder, @branches, all, random.new(0)))
 }
 
-// Plays a crowded night with random keys until dawn, and now and then shows `watch` the screen.
+// Plays a crowded night with random keys until dawn, and shows `watch` the screen after each one.
 pub fn wander(seed: u32, watch: fn(App, Screen)) {
-  var state = Layout.crowded(seed).begin(), rng = random.new(seed), keys = ""
+  var state = Layout.crowded(seed).begin(), rng = random.new(seed)
+  at_dusk = screen_after("", edit state)
+  watch(state, at_dusk)
   loop {
-    screen = screen_after(keys, edit state)
-    if state.night.is_over() { return }
-    watch(state, screen)
-    keys = rng.choice([
-      "wwww", "aaaa", "ssss", "dddd", "c1", "x\t2", "c\t\t3", "c\t\t\t\t4", "u", "........",
-    ]) else panic("there are keys")
+    keys = rng.choice(["wwww", "aaaa", "ssss", "dddd", "c1", "x\t2", "c\t\t3", "c\t\t\t\t4", "u"])
+      else panic("there are keys")
+    for key in keys.chars {
+      screen = screen_after("{key}", edit state)
+      if state.night.is_over() { return }
+      watch(state, screen)
+    }
   }
 }
