@@ -21,11 +21,17 @@ pub fn Hill.bare() -> Hill {
 }
 
 pub fn Hill.generate(edit rng: Rng) -> Hill {
+  claim result.is_connected()
+
   var hill = Hill.bare()
   for start in rng.sample(all_tiles, clumps) {
+    invariant hill.is_open(fireside)
+
     obstacle: Obstacle = if rng.chance(0.5) { :boulder } else { :juniper }
     var tile = start
     for _ in 0..rng.between(1, largest_clump) {
+      invariant hill.is_open(fireside)
+
       if not tile.is_within(clearing, hearth) { hill.obstacles[tile] = obstacle }
       tile = rng.choice(tile.neighbors()) else panic("every tile has a neighbor")
     }
@@ -37,15 +43,41 @@ pub fn Hill.generate(edit rng: Rng) -> Hill {
 
 // Grows scrub over any ground that's walled in, so that nothing can be placed out of reach.
 fn Hill.fill_pockets(edit self) {
+  proved require @is_open(fireside)
+  claim @is_connected()
+
   reachable = graph.reachable([fireside], tile => @open_neighbors(tile))
-  for tile in all_tiles {
+  prove every tile in reachable.keys() { @is_open(tile) }
+  for at, tile in all_tiles {
+    invariant every other: Tile {
+      @is_open(other)
+        == ((old self).is_open(other) and (reachable.has(other) or other.index() >= at))
+    }
+
     if @is_open(tile) and not reachable.has(tile) { @obstacles[tile] = :juniper }
+  }
+
+  prove @spreads_from_fireside(reachable.keys())
+}
+
+// All open ground can be walked to from the fireside, and so back to it.
+pub spec fn Hill.is_connected(self) -> Bool {
+  @is_open(fireside) and any order: List<Tile> { @spreads_from_fireside(order) }
+}
+
+// This lists just the open ground, and each tile but the fireside is a step from an earlier one.
+spec fn Hill.spreads_from_fireside(self, order: [Tile]) -> Bool {
+  is_the_open_ground = every tile: Tile { order.has(tile) == @is_open(tile) }
+  is_the_open_ground and every at, tile in order {
+    tile == fireside or any earlier in 0..at { order[earlier].steps_to(tile) == 1 }
   }
 }
 
 pub fn Hill.is_open(self, tile: Tile) -> Bool { not @obstacles.has(tile) }
 
 fn Hill.open_neighbors(self, tile: Tile) -> List<Tile> {
+  claim every next in result { @is_open(next) and tile.steps_to(next) == 1 }
+
   tile.neighbors().filter(neighbor => @is_open(neighbor))
 }
 

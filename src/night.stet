@@ -56,6 +56,13 @@ pub type Night {
 }
 
 pub fn Night.new(seed: Int) -> Night {
+  // **The hillside is fair.** Everything starts on ground that the herder can walk to.
+  claim result.hill.is_connected() and result.herder == fireside
+  claim every branch in result.fallen_branches { result.hill.is_open(branch) }
+  claim every animal in result.wildlife.animals {
+    result.hill.is_open(animal.at) and animal.status is :loose
+  }
+
   var rng = random.new(seed)
   ground = Hill.generate(edit rng)
   fallen_branches = rng.sample(ground.open_ring(3, 8), near_branches)
@@ -83,6 +90,8 @@ table starting_ring(species: Species) -> (Radius, Radius) {
 }
 
 fn scatter_animals(ground: Hill, edit rng: Rng) -> List<Animal> {
+  claim every animal in result { ground.is_open(animal.at) and animal.status is :loose }
+
   var animals = List<Animal>()
   for kind in Kind.all {
     (near, far) = starting_ring(kind.species)

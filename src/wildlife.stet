@@ -113,6 +113,7 @@ pub spec fn is_mustered(before: Animal, after: Animal, light: Light, ground: Hil
 
 pub fn Wildlife.new(animals: [Animal]) -> Wildlife {
   require animals.all(animal => animal.kind.species is :goat or animal.status is :loose)
+  claim result.animals == animals
 
   var wildlife = Wildlife {}
   for animal in animals {
