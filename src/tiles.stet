@@ -67,11 +67,19 @@ pub fn Tile.distance_squared(self, other: Tile) -> Int {
 
 // The extra half tile of radius makes a circle look round on the grid.
 pub fn Tile.is_within(self, radius: Radius, center: Tile) -> Bool {
+  claim result
+    == (4 * ((@x - center.x).power(2) + (@y - center.y).power(2)) < (2 * radius + 1).power(2))
+
   @distance_squared(center) <= radius * radius + radius
 }
 
 // Whether someone here who looks that way has the target within 45 degrees of straight ahead.
 pub fn Tile.faces(self, direction: Direction, target: Tile) -> Bool {
+  // The target is at least as far ahead as it is to either side.
+  claim result
+    == ((target.x - @x) * direction.dx + (target.y - @y) * direction.dy
+      >= ((target.x - @x) * direction.dy - (target.y - @y) * direction.dx).abs())
+
   (dx, dy) = (target.x - @x, target.y - @y)
   match direction {
     :north => -dy >= dx.abs()

@@ -26,6 +26,17 @@ test "arrows, wasd and hjkl all walk" {
   expect screen.contains("Camp  2N 1W") and screen.contains("turn 6")
 }
 
+test "each of the other keys does what the footer says" {
+  (keys, news) = each(
+    ("c", "long call"),
+    ("x", "sharp whistle"),
+    ("t", "pull a long stick"),
+    ("sst", "beside the fire"),
+  )
+  expect screen_after(keys).contains(news)
+  expect screen_after(each(" ", ".")).contains("turn 1")
+}
+
 test "a refusal is explained, and takes no turn" {
   screen = screen_after("f")
   expect screen.contains("You have no wood") and screen.contains("turn 0")
