@@ -67,3 +67,23 @@ test "there's nothing to pin in empty darkness" {
   app.pin(:wolf)
   expect app.pins.open == [] and app.news.contains("no eyes")
 }
+
+test "the news gives the way to a bleat and to the howl, whatever else happens that turn" {
+  var app = App.begin(0, night_with([Animal { kind: :wolf, at: Tile { x: 5, y: 38 } }]))
+  for _ in 0..19 { app.act(:wait) }
+  app.act(:whistle(:sharp))
+  expect app.news == "You give a short, sharp whistle. A goat bleats, somewhere to the south-east."
+
+  for _ in 20..69 { app.act(:wait) }
+  app.act(:whistle(:sharp))
+  expect app.news.ends_with("whistle. The wolf howls to the south. It has begun to hunt.")
+}
+
+test "each turn starts again from the nearest eyes" {
+  var app =
+    app_watching([east_of_outpost(:kid, 8), Animal { kind: :kid, at: Tile { x: 5, y: 12 } }])
+  app.choose_next()
+  expect app.chosen == 1
+  app.act(:wait)
+  expect app.chosen == 0 and app.eyes().size == 2
+}

@@ -1,12 +1,12 @@
 // The whole screen, set beside what the night's proved rules say can be seen.
 import ./app { App }
-import ./hill { Hill, hearth }
+import ./hill { hearth }
 import ./night { Night }
 import ./paint
-import ./night_fixtures { outpost }
+import ./night_fixtures { east_of_outpost }
 import ./screen_fixtures { Cell, Layout, Screen, screen_after, text_of, tint_of, wander }
 import ./species { Height, Kind, Tint }
-import ./tiles { Tile, all_tiles }
+import ./tiles { Direction, Tile, all_tiles }
 import ./wildlife { Animal }
 
 table height_drawn(glyphs: Str) -> Height? {
@@ -81,8 +81,7 @@ test "each kind's eyes have the field guide's height and tint, on the map and in
     (Kind.wolf, "••", "mid amber", Tint.amber),
   )
   animal = Animal { kind, at: Tile { x: 12, y: 2 }, gaze: :west }
-  var state =
-    Layout { ground: Hill.bare(), herder: outpost, branches: [], animals: [animal] }.begin()
+  var state = Layout.bare([animal]).begin()
   screen = screen_after("", edit state)
   expect text_of(screen.rows[7][37..41]) == "[{glyphs}]"
     and tint_of_all(screen.rows[7][38..40]) == tint
@@ -192,6 +191,53 @@ test "each animal in the light is drawn on its own tile as what it is, and each 
         } else {
           pin.map(one => "{one.guess.name.first_bytes(1)}?") else ""
         }
+    }
+  })
+}
+
+test "an animal in the light shows which way it faces" {
+  (gaze, drawn) = each(
+    (Direction.north, "G^"),
+    (Direction.east, "G›"),
+    (Direction.south, "G¸"),
+    (Direction.west, "‹G"),
+  )
+  goat = Animal { ..east_of_outpost(:nanny, 2), gaze }
+  var state = Layout.bare([goat]).begin()
+  expect text_of(screen_after("", edit state).map()[goat.at]) == drawn
+}
+
+test "dawn shows every animal in view, lit or not" {
+  var state = Layout.crowded(u32(each(0..4))).begin()
+  screen = screen_after(".".repeat(180), edit state)
+  expect state.night.is_over()
+  for tile, cells in screen.map() {
+    has_body = cells.any(cell => cell.glyph.lower_ascii() is 'g' | 'f' | 'd' | 'w')
+    if tile != state.night.herder { expect has_body == state.night.wildlife.is_occupied(tile) }
+  }
+}
+
+test "the panel gives the true fuel, flock, wolf and way to each pin" {
+  wander(u32(each(0..8)), (state, screen) => {
+    (night, all) = (state.night, state.night.wildlife)
+    rows = screen.panel().map(row => text_of(row).words().list().join(" "))
+    expect rows[0].starts_with("Stick") and rows[0].ends_with(" {night.flames.stick}")
+    expect rows[1].starts_with("Fire") and rows[1].ends_with(" {night.flames.fire}")
+    expect rows[2].count("-<") == night.flames.branches
+    expect follow(night.herder, rows[3].words().list()[1..]) == hearth
+    expect rows[4] == "Goats {all.count_goats(:home)} home, {all.count_goats(:following)} following"
+    expect rows[5].starts_with("{all.count_goats(:loose)} astray")
+    expect rows[5].ends_with(", {all.count_goats(:taken)} taken") == (all.count_goats(:taken) > 0)
+    expect rows[6] == match night.hunger {
+      0..70 => "Wolf quiet"
+      70..105 => "Wolf hunting, strikes in {105 - night.hunger}"
+      else => "Wolf ready to strike"
+    }
+
+    for number, pin in state.pins.open.last_items(4) {
+      listed = rows[16 + number].words().list()
+      expect listed[0] == "{pin.guess.name}?"
+      expect follow(night.herder, listed[1..].filter(leg => leg != "here")) == pin.eyes.at
     }
   })
 }

@@ -5,7 +5,7 @@ import extra/tui { Color, Style }
 import ./app { App }
 import ./hill { Hill }
 import ./night { Night }
-import ./night_fixtures { far_goat }
+import ./night_fixtures { far_goat, outpost }
 import ./species { Kind, Tint }
 import ./tiles { Direction, Tile, all_tiles }
 import ./view
@@ -71,6 +71,10 @@ pub fn tint_of(color: Color) -> Tint? {
 
 // Where everything is at the start of a night, for a test to rearrange.
 pub data Layout { ground: Hill, herder: Tile, branches: List<Tile>, animals: List<Animal> }
+
+pub fn Layout.bare(animals: [Animal]) -> Layout {
+  Layout { ground: Hill.bare(), herder: outpost, branches: [], animals: copy animals }
+}
 
 // A generated hill with branches and animals of every kind all round the herder. Half of the
 // animals are looking that way.

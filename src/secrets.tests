@@ -1,7 +1,6 @@
 // What the dark hides mustn't change a single cell of the screen. Each test plays the same keys on
 // two hillsides that differ only in something that the player can't know yet.
-import ./hill { Hill }
-import ./night_fixtures { east_of_outpost, outpost }
+import ./night_fixtures { east_of_outpost }
 import ./screen_fixtures { Layout, screen_after }
 import ./species { Kind }
 import ./tiles { Tile, all_tiles }
@@ -50,7 +49,7 @@ test "pins on look-alikes give nothing away as the turns pass, until the herder 
     (Kind.billy, Kind.yearling, "c"),
   )
   facing = [east_of_outpost(goat, 8), Animal { kind: other, at: Tile { x: 5, y: 13 } }]
-  one = Layout { ground: Hill.bare(), herder: outpost, branches: [], animals: facing }
+  one = Layout.bare(facing)
   swapped = Layout {
     ..one,
     animals: [Animal { ..facing[0], kind: other }, Animal { ..facing[1], kind: goat }],
