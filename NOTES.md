@@ -3,6 +3,7 @@
 ## Open questions
 - Does the hillside move in real time? The spec doesn't say. It moves a turn at a time, when the player acts, so that there's time to study a pair of eyes and pin a guess on it.
 - Is the camp fire "your light" too? Here only the burning stick makes eyes shine. Animals inside either light are seen whole.
+- Should a whistle tell look-alikes apart right at the edge of the light? Here flame comes first. A called wolf that has reached the edge holds still and stares as a nanny would, and so does a fox or a deer that the flame has cornered.
 
 ## Rules that must always hold
 1. **Eyes never lie.** I see a pair of eyes only when an animal faces my burning stick with nothing in between, and each pair is one real animal, at its own place, height and tint.
@@ -17,6 +18,7 @@
 - An animal faces you if you're within 45 degrees of its gaze. Boulders, junipers, the hearth and other animals all hide eyes, whatever their height, but a line that only touches a tile's corner is clear.
 - A stick lasts 110 turns. It lights 3 tiles and makes eyes shine at 10, then 2 and 8 for its last 55 turns, and 1 and 6 for its last 20.
 - The fire starts with 180 turns. A branch adds 35 and a new stick costs 20, both from within 2 tiles. A stick is refused if taking it would put the fire out.
+- No boulder or juniper stands within 6 tiles of the fire.
 - Whatever is in the firelight shows from anywhere on the screen, and ground that has been lit stays on the map.
 - A call carries 16 tiles and a sharp whistle 8, and an animal answers for 4 turns. It ignores a whistle while it's fleeing a flame, or if it's a goat that's following, going home or home.
 - An animal with nowhere to run faces a flame, but puts its head down at a whistle that it would run from.

@@ -32,19 +32,29 @@ Carry your light to a pin, and the tracks there tell you what it was and which w
 
 ## What's proved
 
-- **Sightings.** They are exactly the animals in the dark that face a burning stick, within its reach, with no obstacle or other animal in between. Each has that animal's place, height and tint, and no two share an animal or a spot.
-- **Walking.** In a turn, each animal keeps its kind, and stays put or takes one step onto open ground. None is added, and no two share a tile.
-- **Habits.** In the same situation, all animals of a species mean to do the same, and no two species have the same answers to both whistles. One that means to look at something chooses to face it, one that means to flee never chooses a step nearer, and no wild animal chooses to step inside its distance from a flame.
-- **Goats.** One that's home stays home. One is taken only in the dark, by a hungry wolf that's beside it.
-- **Fuel.** Every turn uses some. The stick shortens unless you take a new one at the fire, and the fire sinks unless you feed it there. A refused action changes nothing.
-- **Pins.** Placing one takes no time, and changes nothing on the hillside.
+Each of these holds for every hillside and every turn. The proofs stop at the game's state, before anything is drawn.
+
+- **Sightings.** Until dawn, the list of eyes that the map and the panel draw from has exactly the animals in the dark that face a burning stick, within its reach, with no obstacle or other animal in between. Each has that animal's place, height and tint, no two share an animal or a spot, and their order goes by place alone.
+- **Walking.** In a turn, each animal keeps its kind, and stays put or takes one step onto open ground. None is added, and no two share a tile. You move only when you walk: one step, the way you asked, onto open ground.
+- **Actions.** One is refused only when the rules forbid it, and then changes nothing on the hillside. Any other takes one turn.
+- **Whistles.** Every animal in earshot hears one, and no other. For 4 turns, "looks up" in the table above means that it holds still and faces the sound. "Runs off" means that it steps farther away unless its way is shut, and turns its eyes from the sound even then. This leaves out an animal that's too near a flame, a goat that's following, home or near the firelight, and the wolf's coming to a call.
+- **Flames.** No wild animal steps inside its distance from a flame, and one that's already inside steps farther away unless its way is shut. An animal with nothing else on its mind stares at a stick that's near.
+- **Habits.** In the same situation, all animals of a species mean to do the same, and no two species have the same answers to both whistles. Every goat has a look-alike.
+- **Goats.** One counts as home exactly when it has come within 2 tiles of the fire, and then stays where it is. It starts to follow when the stick lights it, and stops when it's over 5 tiles behind or the stick is out.
+- **The wolf.** It takes a goat only from the next tile, if the goat ends the turn in the dark, and never while it's answering a whistle. It first has to go 105 turns with no meal and no light on it, and it howls on the 70th.
+- **Fuel.** The fire and a burning stick each lose exactly one turn a turn. Apart from that, the fire gains 35 for each branch that you feed it, and loses 20 for a new stick, both only from beside it. You get a branch only by walking onto it, and it's then gone from the ground.
+- **The hillside.** All open ground can be walked to from the fire, every animal and branch starts on it, and no obstacle ever changes.
+- **Pins.** Placing one or pulling one up takes no time, and changes nothing on the hillside. A pin goes on the chosen eyes, with news that depends only on your guess. No turn moves it, and it's settled exactly when the stick lights its spot or its animal.
+- **The map.** It remembers the ground that has been lit, and no other.
 
 ## What's only tested
 
-- The geometry that those proofs rest on: which tiles are faced, in between or lit.
-- That the screen shows just what can be seen, and that the keys do what they say.
-- That each species' habit is the one in the table above, that goats follow and settle, and that a howl comes before each loss.
-- That every goat and branch can be reached, and that a simple automatic player saves most goats. Not every hill is known to allow a perfect night.
-- That a pin stays put and gives nothing away.
+- Which tiles are in between two others, and which are lit. The proofs rest on both.
+- That the screen shows just what can be seen: each pair's place, height and tint on the map, its words and bearing in the panel, animals only in the light, and nothing on ground that was never lit. Colors are checked in true color only.
+- That the screen gives nothing away. It's the same, cell for cell, when look-alikes change places, or when an unseen animal, branch or boulder that hides no eyes is gone.
+- The routes that animals take: that a called wolf comes, that a goat follows and walks home, and that the wolf stalks and does strike.
+- That a whistle tells each goat from its look-alike, on any ground that's more than 2 tiles beyond the light.
+- That the keys do what they say, and that the news and the rest of the panel are true.
+- How many animals and branches a night has, and that a simple automatic player saves most goats. Not every hill is known to allow a perfect night.
 
 That no two animals start on one tile is checked each time a night begins.

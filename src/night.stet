@@ -58,6 +58,7 @@ pub type Night {
 pub fn Night.new(seed: Int) -> Night {
   // **The hillside is fair.** Everything starts on ground that the herder can walk to.
   claim result.hill.is_connected() and result.herder == fireside
+  claim result.hunger == 0
   claim every branch in result.fallen_branches { result.hill.is_open(branch) }
   claim every animal in result.wildlife.animals {
     result.hill.is_open(animal.at) and animal.status is :loose
