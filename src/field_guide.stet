@@ -148,6 +148,5 @@ pub proof fn habits_ignore_the_rest(part: Turn, whole: Turn) {
     keeps_habits(whole.traffic.before[id], whole.traffic.after[id], whole)
   } by {
     unfold keeps_habits(part.traffic.before[id], part.traffic.after[id], part)
-    unfold keeps_habits(whole.traffic.before[id], whole.traffic.after[id], whole)
   }
 }

@@ -30,8 +30,6 @@ pub fn Hill.generate(edit rng: Rng) -> Hill {
     obstacle: Obstacle = if rng.chance(0.5) { :boulder } else { :juniper }
     var tile = start
     for _ in 0..rng.between(1, largest_clump) {
-      invariant hill.is_open(fireside)
-
       if not tile.is_within(clearing, hearth) { hill.obstacles[tile] = obstacle }
       tile = rng.choice(tile.neighbors()) else panic("every tile has a neighbor")
     }

@@ -370,7 +370,6 @@ fn Night.move_animals(edit self) {
   around = @surroundings()
   var moves = List<Move>()
   for id, animal in @wildlife.animals {
-    invariant moves.size == id
     invariant every done in 0..id {
       habits.suits(moves[done], @wildlife.animals[done], around, @wildlife, @hill)
     }

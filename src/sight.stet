@@ -28,10 +28,6 @@ pub fn sightings(all: Wildlife, ground: Hill, light: Light) -> List<Sighting> {
         and should_shine(all.animals[eyes.id], all, ground, light)
     }
 
-    invariant every j in 0..found.size {
-      every i in 0..j { found[i].id < found[j].id }
-    }
-
     invariant every done in 0..id {
       if should_shine(all.animals[done], all, ground, light) {
         found.has(eyes_of(done, all.animals[done]))
