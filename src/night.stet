@@ -231,10 +231,14 @@ pub fn Night.act(edit self, action: Action) -> List<Event> {
   // The wolf's hunger starts again at a meal or in the light, and otherwise grows by a turn. So it
   // has to pass 70, where it howls, 35 turns before each strike.
   claim if succeeds and (old @wildlife).wolf() is some(before) and @wildlife.wolf() is some(after) {
+    was_lit = @is_lit(before.at) or @is_lit(after.at)
     if @has_lost_goat_since(old self) {
-      @hunger == 0 and old @hunger >= 70 + 35 and not field_guide.is_answering(after, old @turn)
+      @hunger == 0
+        and old @hunger >= 70 + 35
+        and not was_lit
+        and not field_guide.is_answering(after, old @turn)
     } else {
-      @hunger == if @is_lit(before.at) or @is_lit(after.at) { 1 } else { old @hunger + 1 }
+      @hunger == if was_lit { 1 } else { old @hunger + 1 }
     }
   }
 
