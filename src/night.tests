@@ -203,6 +203,38 @@ test "a whole flock fits round the fire, and doesn't pen the herder in" {
   night.walk_far(each(:east, :south, :west), 5)
 }
 
+fn from_hearth(east: Int, south: Int) -> Tile {
+  tiles.tile_at(hearth.x + east, hearth.y + south) else panic("that's off the hill")
+}
+
+test "a goat that's going home walks round a wolf that stands in its way" {
+  var night = Night {
+    hill: Hill.bare(),
+    wildlife: Wildlife.new([
+      Animal { kind: :billy, at: from_hearth(6, 0) },
+      Animal { kind: :wolf, at: from_hearth(5, 0) },
+    ]),
+    hunger: hunt.strikes_at - 10,
+  }
+
+  while not night.is_over() { _ = night.act(:wait) }
+  expect night.wildlife.animals[0].status == :home
+}
+
+test "a latecomer doesn't wander off on its way round the goats that are home" {
+  settled = [(1, -2), (2, -1), (2, 0), (2, 1), (1, 2)].map(((east, south)) => Animal {
+    kind: :kid,
+    at: from_hearth(east, south),
+    status: :home,
+  })
+
+  var night = night_with(settled + [Animal { kind: :nanny, at: from_hearth(4, 0) }])
+  night.herder = from_hearth(3, 2)
+  while night.flames.fire > 50 { night.flames.burn() }
+  _ = night.wait(12)
+  expect night.wildlife.count_goats(:home) == 6
+}
+
 test "the nearest stray bleats from where it really is" {
   var night = night_with([east_of_outpost(:kid, 20)])
   events = night.wait(20)
