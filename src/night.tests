@@ -1,3 +1,4 @@
+import graph
 import ./night_fixtures { east_of_outpost, far_goat, night_with, outpost }
 
 fn bare_night() -> Night {
@@ -233,6 +234,66 @@ test "a latecomer doesn't wander off on its way round the goats that are home" {
   while night.flames.fire > 50 { night.flames.burn() }
   _ = night.wait(12)
   expect night.wildlife.count_goats(:home) == 6
+}
+
+// Seven goats near the fire, with those that are home on the side that the rest come from. The
+// herder is nearby, and so are a fox, a deer and the wolf, which may be hunting.
+fn crowded_camp(seed: u32, fire: Int) -> Night {
+  var rng = random.new(seed), fuel = Flames.new()
+  while fuel.fire > fire + flames.stick_cost { fuel.burn() }
+  if rng.chance(0.5) { _ = fuel.take_stick() }
+  while fuel.fire > fire { fuel.burn() }
+
+  ground = Hill.generate(edit rng)
+  herder = rng.choice(ground.open_ring(0, 12)) else panic("the clearing is open")
+  light = fuel.light(herder)
+  side = rng.choice(ground.open_ring(5, 6)) else panic("the clearing is open")
+  from_side = ground.open_ring(0, 9).sorted_by(tile => tile.distance_squared(side))
+
+  rim = from_side.filter(tile => tile.is_within(2, hearth) and not tile.is_within(1, hearth))
+  var animals = rim.first_items(rng.below(7)).map(at => Animal { kind: :kid, at, status: :home })
+  outside = from_side.filter(tile => light.fire_covers(tile, 2) and not tile.is_within(2, hearth))
+  for at in rng.sample(outside.first_items(20), 7 - animals.size) {
+    animals.push(Animal { kind: :nanny, at })
+  }
+
+  for kind in [Kind.vixen, Kind.yearling, Kind.wolf] {
+    free = from_side.filter(tile => not light.covers(tile) and animals.all(one => one.at != tile))
+    at = rng.choice(free.first_items(12)) else panic("the dark has room")
+    animals.push(Animal { kind, at })
+  }
+
+  hunger = if rng.chance(0.5) { hunt.howls_at } else { 0 }
+  Night { hill: ground, herder, flames: fuel, wildlife: Wildlife.new(animals), hunger, rng }
+}
+
+// Whether a goat here could reach the fire without straying from the firelight, once the goats that
+// are still walking have moved on.
+fn Night.has_way_home(self, from: Tile) -> Bool {
+  in_the_way = @wildlife.animals.filter(other => not other.is_goat_out()).map(other => other.at)
+  reachable = graph.reachable([from], tile => tile.neighbors().filter(next => {
+    @light().fire_covers(next, 2) and next != @herder and not in_the_way.has(next)
+  }))
+
+  reachable.any(tile => tile.is_within(2, hearth))
+}
+
+fn expect_all_get_home(take night: Night, action: Action) {
+  var shut_in = Set<Size>()
+  while night.turn < 30 and not night.is_over() {
+    _ = night.act(action)
+    for id, goat in night.wildlife.animals {
+      if not goat.is_goat_out() { continue }
+      expect night.light().fire_covers(goat.at, 2)
+      if not night.has_way_home(goat.at) { shut_in.add(id) }
+    }
+  }
+
+  for id, goat in night.wildlife.animals[..7] { expect goat.status is :home or shut_in.has(id) }
+}
+
+test "a goat near the firelight stays near it, and gets home unless it's shut in" (seed: u32) {
+  expect_all_get_home(crowded_camp(seed, fire: each(160, 110, 45)), each(:wait, :whistle(:sharp)))
 }
 
 test "the nearest stray bleats from where it really is" {
