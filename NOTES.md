@@ -23,7 +23,7 @@
 - A call carries 16 tiles and a sharp whistle 8, and an animal answers for 4 turns. It ignores a whistle while it's fleeing a flame, or if it's a goat that's following, going home or home.
 - An animal with nowhere to run faces a flame, but puts its head down at a whistle that it would run from.
 - Any animal stops to stare at a stick that's near enough: a goat at 5 tiles, a deer at 6, a fox or the wolf at 7.
-- A goat follows once the stick lights it, and stops to eat every sixth turn. It strays again if it falls more than 5 tiles behind or the stick goes out. Within 2 tiles of the firelight, it walks home by itself.
+- A goat follows once the stick lights it, and stops to eat every sixth turn. It strays again if it falls more than 5 tiles behind or the stick goes out. Within 2 tiles of the firelight, it walks home by itself, round anyone in its way. If it's shut in, it waits.
 - Animals never block the herder.
 - The nearest stray bleats every 20 turns, which gives its rough direction.
 - The wolf howls 70 turns after dusk, its last meal or the last time that light fell on it, and can strike 35 turns later. It doesn't strike while it's answering a whistle, and never harms the herder.

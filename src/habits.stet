@@ -10,10 +10,14 @@ import ./wildlife { Animal, Move, Wildlife }
 // How many turns an animal spends answering a whistle.
 const attention_span = 4
 
-// How many steps out of its way an animal will go to get round another, or round the light. A
-// settled goat will never move aside, so that's worth a walk right round the fold.
+// How many steps out of its way an animal will go to get round another, or round the light. To
+// get home, a goat will walk right round the fold.
 const short_detour = 4
 const long_detour = 30
+const last_resort = 255
+
+// A goat this near the firelight walks home by itself.
+const homing_margin = 2
 
 // Goats that are being led stop for a mouthful once in this many turns.
 const nibble_period = 6
@@ -52,7 +56,7 @@ fn homing(animal: Animal, around: Surroundings) -> Intent? {
   match animal.status {
     :taken => :graze
     :home => :watch(hearth)
-    _ if around.light.fire_covers(animal.at, margin: 2) => :go_home
+    _ if around.light.fire_covers(animal.at, homing_margin) => :go_home
     :following if animal.at.is_within(1, herder) => :watch(herder)
     :following if around.turn % nibble_period == 0 => :graze
     :following => :approach(herder)
@@ -157,7 +161,7 @@ pub fn choose_move(
     :avoid(threat) => step_away(animal, threat, around.light, all, ground)
     :approach(goal) | :stalk(goal) => step_toward(animal, goal, around.light, all, ground)
     :watch(target) => :look(animal.at.direction_to(target))
-    :go_home => step_home(animal, around.light.herder, all, ground)
+    :go_home => step_home(animal, around.light, all, ground)
     :graze => :graze
     :roam => roam(animal, edit rng)
   }
@@ -210,17 +214,40 @@ fn step_toward(animal: Animal, goal: Tile, light: Light, all: Wildlife, ground: 
 }
 
 // Goats settle as soon as they reach the rim of the fold, so a latecomer has to make for a gap. It
-// queues behind those that are still walking, since going round them could lead it out of the
-// light.
-fn step_home(goat: Animal, herder: Tile, all: Wildlife, ground: Hill) -> Move {
-  settled = all.animals.filter(other => other.status is :home).map(other => other.at)
+// queues behind other goats that are still walking, and goes round anyone else. It would sooner
+// wait than leave the ground where it's drawn to the fire.
+fn step_home(goat: Animal, light: Light, all: Wildlife, ground: Hill) -> Move {
+  var standing: List<Tile> = [light.herder], busy = List<Tile>()
+  for other in all.animals {
+    if other.is_goat_out() or not other.is_present() { continue }
+
+    // An animal that's caught between two flames paces to and fro. A goat that avoided only the
+    // tile that it's on would dodge to and fro with it.
+    if bolt_hole(other, light, all, ground) is some(next) {
+      busy += [other.at, next]
+    } else {
+      standing.push(other.at)
+    }
+  }
+
   next = ground.next_toward(
     goat.at,
     tile => if tile.is_within(wildlife.fold, hearth) { 0 } else { 1 },
-    tile => if tile == herder or settled.has(tile) { long_detour } else { 0 },
+    tile => {
+      if not light.fire_covers(tile, homing_margin) { return last_resort }
+      if standing.has(tile) { return 2 * long_detour }
+      if busy.has(tile) { long_detour } else { 0 }
+    },
   )
 
   :step(goat.at.direction_to(next else return :graze))
+}
+
+// The tile that an animal is about to run to from a flame.
+fn bolt_hole(animal: Animal, light: Light, all: Wildlife, ground: Hill) -> Tile? {
+  some(:avoid(flame)) = fear(animal, light) else return none
+  :step(way) = step_away(animal, flame, light, all, ground) else return none
+  animal.at.next(way)
 }
 
 // An animal that's left alone mostly grazes, and now and then ambles a few steps.
