@@ -337,6 +337,21 @@ test "a hungry wolf can't reach into the light" {
   expect night.wildlife.count_goats(:taken) == 0
 }
 
+test "a goat that's seen in the light isn't lost by the next key" {
+  var night = hungry_night([
+    east_of_outpost(:wolf, 4),
+    Animal { ..east_of_outpost(:kid, 3), status: :following },
+  ])
+
+  // The light leaves it, since the stick burns down to half or the herder walks on.
+  (stick, action) = each((56, Action.wait), (100, Action.walk(:west)))
+  while night.flames.stick > stick { night.flames.burn() }
+  expect night.is_lit(night.wildlife.animals[1].at)
+  _ = night.act(action)
+  expect not night.is_lit(night.wildlife.animals[1].at)
+  expect night.wildlife.animals[1].status == :following
+}
+
 test "a whistle draws the wolf's mind off its quarry" {
   var night = hungry_night([east_of_outpost(:wolf, 6), east_of_outpost(:kid, 7)])
   _ = night.act(:whistle(each(:call, :sharp)))
