@@ -228,6 +228,11 @@ pub fn Night.act(edit self, action: Action) -> List<Event> {
     }
   }
 
+  // Nor is one lost that the player could see in the light when they chose their action.
+  claim every id, before in old @wildlife.animals {
+    if before.is_present() and (old self).is_lit(before.at) { @wildlife.animals[id].is_present() }
+  }
+
   // The wolf's hunger starts again at a meal or in the light, and otherwise grows by a turn. So it
   // has to pass 70, where it howls, 35 turns before each strike.
   claim if succeeds and (old @wildlife).wolf() is some(before) and @wildlife.wolf() is some(after) {
