@@ -288,6 +288,7 @@ pub fn Night.act(edit self, action: Action) -> List<Event> {
   }
 
   if @is_over() { fail Refusal.night_over }
+  were_seen = @wildlife.animals.map(animal => @is_lit(animal.at))
   var events = @perform(action)
   events += @burn()
   was_wolf_lit = @scare_wolf()
@@ -300,7 +301,7 @@ pub fn Night.act(edit self, action: Action) -> List<Event> {
   events += @wildlife.muster(@light(), @hill).map(goat => Event.goat_changed(goat))
   spec mustered = self
   proof wildlife.wolf_is_the_same(old @wildlife, @wildlife)
-  events += @let_wolf_hunt()
+  events += @let_wolf_hunt(were_seen)
   proof wildlife.wolf_is_the_same(old @wildlife, @wildlife)
   prove @has_lost_goat_since(old self) == @has_lost_goat_since(mustered)
   @turn += 1
@@ -408,12 +409,15 @@ spec fn Night.is_open_to_wolf(self, goat: Animal) -> Bool {
     and any wolf in @wildlife.animals { wolf.kind is :wolf and wolf.at.steps_to(goat.at) == 1 }
 }
 
-fn Night.let_wolf_hunt(edit self) -> List<Event> {
+// `were_seen` says which animals stood in the light when the turn began.
+fn Night.let_wolf_hunt(edit self, were_seen: [Bool]) -> List<Event> {
+  require were_seen.size == @wildlife.animals.size
   claim @wildlife.animals.size == old @wildlife.animals.size
   claim every id, before in old @wildlife.animals {
     after = @wildlife.animals[id]
     after == before
       or (@is_open_to_wolf(before)
+        and not were_seen[id]
         and old @hunger >= hunt.strikes_at
         and after == Animal { ..before, status: :taken })
   }
@@ -428,7 +432,7 @@ fn Night.let_wolf_hunt(edit self) -> List<Event> {
 
   wolf = @wildlife.wolf() else return []
   is_ready = @hunger >= hunt.strikes_at and habits.intent(wolf, @surroundings()) is :stalk(_)
-  if is_ready and @quarry() is some(id) and @wildlife.seize(id, @light()) {
+  if is_ready and @quarry() is some(id) and not were_seen[id] and @wildlife.seize(id, @light()) {
     @hunger = 0
     return [:goat_changed(@wildlife.animals[id])]
   }
