@@ -241,3 +241,28 @@ test "the panel gives the true fuel, flock, wolf and way to each pin" {
     }
   })
 }
+
+// All the news that the footer gives, pressing Enter for as long as it offers more.
+fn read_news(take state: App) -> Text {
+  var lines = List<Text>(), keys = ""
+  loop {
+    footer = screen_after(keys, edit state).rows[21..].map(row => copy text_of(row).trim())
+    has_more = footer[2] == "Enter: more"
+    lines += footer.filter(line => line != "Enter: more" and not line.starts_with("←↑↓→"))
+    if not has_more { return lines.join(" ").trim().replace("- ", "-") }
+    keys = "\r"
+  }
+}
+
+test "the end of an eventful turn's news can be read" {
+  flock = [(9, 4), (9, 5), (9, 6), (8, 3), (8, 7)].map(((x, y)) => Animal {
+    kind: :nanny,
+    at: Tile { x: tiles.Column(x), y: tiles.Row(y) },
+    gaze: :west,
+  })
+
+  var state = Layout.bare(flock).begin()
+  _ = screen_after("1\t2\t3\t4d", edit state)
+  expect state.pins.settled.size == 4 and state.news.size > 3 * 78
+  expect read_news(state) == state.news
+}
