@@ -1,9 +1,10 @@
 // The whole screen, set beside what the night's proved rules say can be seen.
+import random
 import ./app { App }
 import ./hill { hearth }
 import ./night { Night }
 import ./paint
-import ./night_fixtures { east_of_outpost }
+import ./night_fixtures { east_of_outpost, outpost }
 import ./screen_fixtures { Cell, Layout, Screen, screen_after, text_of, tint_of, wander }
 import ./species { Height, Kind, Tint }
 import ./tiles { Direction, Tile, all_tiles }
@@ -265,4 +266,23 @@ test "the end of an eventful turn's news can be read" {
   _ = screen_after("1\t2\t3\t4d", edit state)
   expect state.pins.settled.size == 4 and state.news.size > 3 * 78
   expect read_news(state) == state.news
+}
+
+test "so can all the news, however many pins a turn settles, and at dawn too" (seed: u32) {
+  var rng = random.new(seed)
+  next_step = Tile { x: outpost.x + 1, y: outpost.y }
+  just_ahead =
+    all_tiles.filter(tile => tile.is_within(3, next_step) and not tile.is_within(3, outpost))
+  animals = rng.sample(just_ahead, rng.between(3, 7)).map(at => Animal {
+    kind: Kind.all[rng.below(Kind.all.size)],
+    at,
+    gaze: at.direction_to(outpost),
+  })
+
+  var state = Layout.bare(animals).begin()
+  for _ in state.eyes() { _ = screen_after("{rng.between(1, 4)}\t", edit state) }
+  for keys in ["d", "d", "c", "d", ".".repeat(180)] {
+    _ = screen_after(keys, edit state)
+    expect read_news(state) == state.news
+  }
 }
