@@ -17,6 +17,7 @@ It needs a terminal of at least 80 by 24, and looks best in true color. The side
 | `c`, `x` | Give a long call, or a sharp whistle that carries half as far |
 | Tab, `1` to `4`, `u` | Choose a pair of eyes, pin a guess on it, or pull up the last pin |
 | `f`, `t` | Feed the fire, or take a new stick from it |
+| Enter | Read on, when a turn has more news than fits |
 | `?`, `q` | Open the field guide, or quit |
 
 Eyes are low `..`, mid `••` or high `°°`. Every goat has a look-alike.

@@ -132,6 +132,9 @@ pub fn App.pull_pin(edit self) {
   @tell(words.pulled(@pins.pull_newest()))
 }
 
+// Leaves just the part of the news that the player has yet to read.
+pub fn App.read_on(edit self, unread: Str) { @news = unread }
+
 pub fn App.guesses_right(self, guesses: [Pin]) -> Size {
   guesses.count(pin => pin.guess == @animal_of(pin).kind.species)
 }

@@ -41,7 +41,7 @@ pub fn show(edit state: App, palette: ColorSupport) {
     }
 
     if state.screen is :guide { guide.show() } else { hillside(state, palette, columns) }
-    ui.intercept_keys(event => event is :key(key, :plain) and press(edit state, key))
+    ui.intercept_keys(event => event is :key(key, :plain) and press(edit state, key, columns))
   })
 }
 
@@ -59,11 +59,12 @@ fn hillside(state: App, palette: ColorSupport, columns: Size) {
     height: :fixed(footer_rows),
     padding: (1, 0),
     style: paint.grass.on(paint.panel),
-    () => footer(state, columns - 2),
+    () => footer(state, columns),
   )
 }
 
-// On an eventful turn, the news takes the keys' row too.
+// On an eventful turn, the news takes the keys' row too, and if that isn't enough it comes in
+// pages.
 fn footer(state: App, columns: Size) {
   if state.screen is :confirming_quit {
     return ui.label(
@@ -73,16 +74,33 @@ fn footer(state: App, columns: Size) {
   }
 
   color = if state.is_news_fresh { paint.bright } else { paint.muted }
-  news: List<Run> = [Run { text: state.news, style: color.on(paint.panel) }]
-  ui.styled_text(news)
-  if tui.wrap(news, columns).size < footer_rows {
+  rows = news_rows(state, columns)
+  has_more = rows.size > footer_rows
+  for row in rows.first_items(if has_more { footer_rows - 1 } else { footer_rows }) {
+    ui.label(row.trim_end(), style: color.on(paint.panel))
+  }
+
+  if has_more {
+    ui.label("Enter: more")
+  } else if rows.size < footer_rows {
     ui.spacer()
     ui.label(if state.night.is_over() { dawn_keys } else { night_keys })
   }
 }
 
+// The news, wrapped to fit between the footer's margins.
+fn news_rows(state: App, columns: Size) -> List<Text> {
+  rows = tui.wrap([Run { text: state.news, style: tui.Style {} }], columns - 2)
+  rows.map(row => row.map(run => run.text).join(""))
+}
+
+fn show_more_news(edit state: App, columns: Size) {
+  rows = news_rows(state, columns)
+  if rows.size > footer_rows { state.read_on(rows[footer_rows - 1..].join("")) }
+}
+
 // Returns false if the key means nothing.
-fn press(edit state: App, key: Key) -> Bool {
+fn press(edit state: App, key: Key, columns: Size) -> Bool {
   match (state.screen, key) {
     (:confirming_quit, :char('y')) => ui.quit()
     (:confirming_quit, _) => state.screen = :hillside
@@ -90,6 +108,7 @@ fn press(edit state: App, key: Key) -> Bool {
     (_, :char('q')) => state.screen = :confirming_quit
     (:guide, _) => state.screen = :hillside
     (:hillside, :char('?')) => state.screen = :guide
+    (:hillside, :enter) => show_more_news(edit state, columns)
     (:hillside, _) if state.night.is_over() => return press_at_dawn(edit state, key)
     (:hillside, _) => return press_at_night(edit state, key)
   }
