@@ -36,6 +36,15 @@ test "meeting the animal settles its pin" {
   expect app.guesses_right(app.pins.settled) == 1
 }
 
+test "so does light that falls on the wolf, though it's gone by the end of the turn" {
+  var app = app_watching([east_of_outpost(:wolf, 8)])
+  app.pin(:goat)
+  for _ in 0..4 { app.act(:whistle(:call)) }
+  app.act(:walk(:east))
+  expect app.news.starts_with("Your light falls on the wolf!")
+  expect app.news.ends_with("Not a goat: it was a wolf.") and app.pins.open == []
+}
+
 test "a guess can be changed or pulled up" {
   var app = app_watching([east_of_outpost(:kid, 8)])
   app.pin(:goat)
