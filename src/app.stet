@@ -4,7 +4,7 @@ import ./pins { Pin, Pins }
 import ./sight { Sighting }
 import ./species { Species }
 import ./tiles { Direction, Tile, all_tiles }
-import ./wildlife { Animal }
+import ./wildlife { Animal, Wildlife }
 import ./words
 
 pub type Seed = u32
@@ -53,9 +53,10 @@ pub fn App.act(edit self, action: Action) {
 
   // A pin stays as it is until the stick lights its spot or its animal.
   claim if @night.turn != old @night.turn {
-    @pins.open == (old @pins.open).filter(pin => not is_found_out(pin, @night))
+    @pins.open == (old @pins.open).filter(pin => not is_found_out(pin, old @night.wildlife, @night))
       and @pins.settled
-        == old @pins.settled + (old @pins.open).filter(pin => is_found_out(pin, @night))
+        == old @pins.settled
+          + (old @pins.open).filter(pin => is_found_out(pin, old @night.wildlife, @night))
   }
 
   events = @night.act(action) catch refusal { return @tell(words.refusal(refusal)) }
@@ -69,11 +70,13 @@ pub fn App.act(edit self, action: Action) {
   if not sentences.is_empty() { @tell(sentences.join(" ")) }
 }
 
-spec fn is_found_out(pin: Pin, now: Night) -> Bool {
-  now.is_at_hand(pin.eyes.at)
-    or (now.wildlife.animals.get(pin.eyes.id) is some(animal)
-      and animal.is_present()
-      and now.is_at_hand(animal.at))
+// The herder acts before the animals move, so light can fall on one at either end of its step.
+spec fn is_found_out(pin: Pin, before: Wildlife, now: Night) -> Bool {
+  now.is_at_hand(pin.eyes.at) or was_met(pin, before, now) or was_met(pin, now.wildlife, now)
+}
+
+spec fn was_met(pin: Pin, all: Wildlife, now: Night) -> Bool {
+  all.animals.get(pin.eyes.id) is some(animal) and animal.is_present() and now.is_at_hand(animal.at)
 }
 
 // The tile in the middle of the map.
@@ -143,9 +146,10 @@ fn App.animal_of(self, pin: Pin) -> Animal { @night.wildlife.animals[pin.eyes.id
 
 // The herder finds out by meeting the animal, or by reading its tracks at the pin.
 fn App.settle_pins(edit self) -> List<Text> {
-  claim @pins.open == (old @pins.open).filter(pin => not is_found_out(pin, @night))
+  claim @pins.open == (old @pins.open).filter(pin => not is_found_out(pin, @night.wildlife, @night))
   claim @pins.settled
-    == old @pins.settled + (old @pins.open).filter(pin => is_found_out(pin, @night))
+    == old @pins.settled
+      + (old @pins.open).filter(pin => is_found_out(pin, @night.wildlife, @night))
 
   found_out = @pins.open.filter(pin => @has_met(pin) or @night.is_at_hand(pin.eyes.at))
   @pins.settle(found_out)
