@@ -27,5 +27,5 @@
 - Animals never block the herder.
 - The nearest stray bleats every 20 turns, which gives its rough direction.
 - The wolf howls 70 turns after dusk, its last meal or the last time that light fell on it, and can strike 35 turns later. It doesn't strike while it's answering a whistle, or at a goat that was lit when the turn began, and it never harms the herder.
-- A pin is settled when the stick lights its spot or its animal. A new guess replaces one on the same spot. Dawn counts every pin that wasn't pulled up or replaced, even several for one animal.
+- A pin is settled when the stick lights its spot or its animal, even one that runs out of the light in that turn. A new guess replaces one on the same spot. Dawn counts every pin that wasn't pulled up or replaced, even several for one animal.
 - The night ends when the fire dies or no goat is still out. Nothing is saved between runs.

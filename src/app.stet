@@ -59,13 +59,14 @@ pub fn App.act(edit self, action: Action) {
           + (old @pins.open).filter(pin => is_found_out(pin, old @night.wildlife, @night))
   }
 
+  before = @night.wildlife
   events = @night.act(action) catch refusal { return @tell(words.refusal(refusal)) }
   @is_news_fresh = false
   @chosen = 0
   @look_around()
 
   var sentences = events.map(event => words.event(event, @night.herder))
-  for finding in @settle_pins() { _ = sentences.push_unique(finding) }
+  for finding in @settle_pins(before) { _ = sentences.push_unique(finding) }
   if @night.is_over() { sentences.push(words.ending(@night.wildlife)) }
   if not sentences.is_empty() { @tell(sentences.join(" ")) }
 }
@@ -145,20 +146,21 @@ pub fn App.guesses_right(self, guesses: [Pin]) -> Size {
 fn App.animal_of(self, pin: Pin) -> Animal { @night.wildlife.animals[pin.eyes.id] }
 
 // The herder finds out by meeting the animal, or by reading its tracks at the pin.
-fn App.settle_pins(edit self) -> List<Text> {
-  claim @pins.open == (old @pins.open).filter(pin => not is_found_out(pin, @night.wildlife, @night))
+fn App.settle_pins(edit self, before: Wildlife) -> List<Text> {
+  claim @pins.open == (old @pins.open).filter(pin => not is_found_out(pin, before, @night))
   claim @pins.settled
-    == old @pins.settled
-      + (old @pins.open).filter(pin => is_found_out(pin, @night.wildlife, @night))
+    == old @pins.settled + (old @pins.open).filter(pin => is_found_out(pin, before, @night))
 
-  found_out = @pins.open.filter(pin => @has_met(pin) or @night.is_at_hand(pin.eyes.at))
+  found_out = @pins.open.filter(pin => @has_met(pin, before) or @night.is_at_hand(pin.eyes.at))
   @pins.settle(found_out)
-  found_out.map(pin => words.finding(pin, @animal_of(pin), @has_met(pin)))
+  found_out.map(pin => words.finding(pin, @animal_of(pin), @has_met(pin, before)))
 }
 
-fn App.has_met(self, pin: Pin) -> Bool {
-  animal = @animal_of(pin)
-  animal.is_present() and @night.is_at_hand(animal.at)
+// `before` has the animals as they were when the turn began.
+fn App.has_met(self, pin: Pin, before: Wildlife) -> Bool {
+  (was, now) = (before.animals[pin.eyes.id], @animal_of(pin))
+  (was.is_present() and @night.is_at_hand(was.at))
+    or (now.is_present() and @night.is_at_hand(now.at))
 }
 
 fn App.tell(edit self, news: Str) { (@news, @is_news_fresh) = (news, true) }
