@@ -59,6 +59,20 @@ test "an unfed fire gives warning, and then ends the night" {
   expect night.act(:wait) fails :night_over
 }
 
+test "a fire that's robbed of a stick gives warning too" {
+  var night = bare_night()
+  _ = night.wait(flames.fire_at_dusk - 51)
+  expect night.act(:take_stick) == [:took_stick, :fire_low] and night.flames.fire == 30
+  expect night.act(:take_stick) == [:took_stick, :fire_low] and night.flames.fire == 9
+}
+
+test "a fire that has just been fed isn't said to be sinking" {
+  var night = bare_night()
+  _ = night.flames.pick_up_branch()
+  _ = night.wait(flames.fire_at_dusk - 16)
+  expect night.act(:feed) == [:fed_fire] and night.flames.fire == 50
+}
+
 test "every branch lies on open ground" (seed: u32) {
   night = Night.new(seed)
   expect Set.of(night.fallen_branches).size == 22
