@@ -277,6 +277,12 @@ pub fn Night.act(edit self, action: Action) -> List<Event> {
     }
   }
 
+  // The herder is warned just when the fire sinks to 50, 25 or 10 turns, or drops past one of them.
+  claim if succeeds {
+    (was, now) = (old @flames.fire, @flames.fire)
+    result.has(:fire_low) == (now <= 50 < was or now <= 25 < was or now <= 10 < was)
+  }
+
   // Wood goes from the ground that's walked on to the herder's arms, and from there to the fire.
   claim if succeeds {
     (carried, lying) = (old @flames.branches, old @fallen_branches)
