@@ -17,7 +17,7 @@
 ## Other rules
 - An animal faces you if you're within 45 degrees of its gaze. Boulders, junipers, the hearth and other animals all hide eyes, whatever their height, but a line that only touches a tile's corner is clear.
 - A stick lasts 110 turns. It lights 3 tiles and makes eyes shine at 10, then 2 and 8 for its last 55 turns, and 1 and 6 for its last 20.
-- The fire starts with 180 turns. A branch adds 35 and a new stick costs 20, both from within 2 tiles. A stick is refused if taking it would put the fire out.
+- The fire starts with 180 turns. A branch adds 35 and a new stick costs 20, both from within 2 tiles. A stick is refused if taking it would put the fire out. You're warned when the fire sinks to 50, 25 or 10 turns, or drops past one of them.
 - No boulder or juniper stands within 6 tiles of the fire.
 - Whatever is in the firelight shows from anywhere on the screen, and ground that has been lit stays on the map.
 - A call carries 16 tiles and a sharp whistle 8, and an animal answers for 4 turns. It ignores a whistle while it's fleeing a flame, or if it's a goat that's following, going home or home.

@@ -20,6 +20,9 @@ const bleat_period = 20
 const scream_period = 5
 const scream_distance: Radius = 3
 
+// The herder is warned as the fire sinks to each of these.
+const low_fire_marks = [50, 25, 10]
+
 const near_branches = 5
 const far_branches = 17
 
@@ -295,8 +298,9 @@ pub fn Night.act(edit self, action: Action) -> List<Event> {
 
   if @is_over() { fail Refusal.night_over }
   were_seen = @wildlife.animals.map(animal => @is_lit(animal.at))
+  fire_before = @flames.fire
   var events = @perform(action)
-  events += @burn()
+  events += @burn(fire_before)
   was_wolf_lit = @scare_wolf()
   spec ready = self
   proof wildlife.wolf_is_the_same(old @wildlife, @wildlife)
@@ -347,11 +351,12 @@ fn Night.walk(edit self, direction: Direction) -> List<Event> {
   [:found_branch]
 }
 
-fn Night.burn(edit self) -> List<Event> {
+// `fire_before` is what the fire had when the turn began, before it was fed or robbed of a stick.
+fn Night.burn(edit self, fire_before: Int) -> List<Event> {
   var events = List<Event>()
   if @flames.stick == 1 { events.push(:stick_out) }
   @flames.burn()
-  if @flames.fire is 50 | 25 | 10 { events.push(:fire_low) }
+  if low_fire_marks.any(mark => @flames.fire <= mark < fire_before) { events.push(:fire_low) }
   events
 }
 
