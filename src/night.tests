@@ -321,6 +321,14 @@ test "the nearest stray bleats from where it really is" {
   expect events == [:bleat(night.wildlife.animals[0].at)]
 }
 
+test "it does so while another goat screams" {
+  wolf = Animal { kind: :wolf, at: Tile { x: 45, y: 35 } }
+  var night = Night { ..night_with([east_of_outpost(:kid, 20), wolf]), hunger: hunt.howls_at }
+  _ = night.wait(19)
+  events = night.wait(1)
+  expect events == [:bleat(night.wildlife.animals[0].at), :scream(night.wildlife.animals[2].at)]
+}
+
 fn hungry_night(animals: [Animal]) -> Night {
   Night { ..night_with(animals), hunger: hunt.strikes_at }
 }
