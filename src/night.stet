@@ -190,6 +190,17 @@ spec fn Night.has_lost_goat_since(self, earlier: Night) -> Bool {
   }
 }
 
+// If any goat is astray, one of these is the bleat of a stray that's as near as any.
+spec fn Night.has_nearest_bleat(self, events: [Event]) -> Bool {
+  strays =
+    @wildlife.animals.filter(animal => animal.kind.species is :goat and animal.status is :loose)
+  strays.is_empty() or any goat in strays {
+    events.has(:bleat(goat.at)) and every other in strays {
+      goat.at.distance_squared(@herder) <= other.at.distance_squared(@herder)
+    }
+  }
+}
+
 pub fn Night.act(edit self, action: Action) -> List<Event> {
   // A refused action changes nothing, and waiting is only refused once the night is over.
   claim if fails { identical(self, old self) }
@@ -253,6 +264,9 @@ pub fn Night.act(edit self, action: Action) -> List<Event> {
   claim if succeeds and @wildlife.wolf() is some(wolf) and @hunger == 70 {
     result.has(:howl(wolf.at))
   }
+
+  // Whatever else is heard, the nearest stray bleats every 20 turns.
+  claim if succeeds and @turn % 20 == 0 { @has_nearest_bleat(result) }
 
   // A goat counts as home only once it's at the fire, and follows only a burning stick.
   claim if succeeds {
