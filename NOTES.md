@@ -25,7 +25,7 @@
 - Any animal stops to stare at a stick that's near enough: a goat at 5 tiles, a deer at 6, a fox or the wolf at 7.
 - A goat follows once the stick lights it, and stops to eat every sixth turn. It strays again if it falls more than 5 tiles behind or the stick goes out. Within 2 tiles of the firelight, it walks home by itself, round anyone in its way. If it's shut in, it waits.
 - Animals never block the herder.
-- The nearest stray bleats every 20 turns, which gives its rough direction.
+- The nearest stray bleats every 20 turns, which gives its rough direction. A goat that the wolf is after screams every fifth turn, while the wolf is within 3 tiles of it.
 - The wolf howls 70 turns after dusk, its last meal or the last time that light fell on it, and can strike 35 turns later. It doesn't strike while it's answering a whistle, or at a goat that was lit when the turn began, and it never harms the herder.
 - A pin is settled when the stick lights its spot or its animal, even one that runs out of the light in that turn. A new guess replaces one on the same spot. Dawn counts every pin that wasn't pulled up or replaced, even several for one animal.
 - The night ends when the fire dies or no goat is still out. Nothing is saved between runs.

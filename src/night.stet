@@ -330,7 +330,7 @@ pub fn Night.act(edit self, action: Action) -> List<Event> {
   prove @has_lost_goat_since(old self) == @has_lost_goat_since(mustered)
   @turn += 1
   proof field_guide.habits_ignore_the_rest(moved, @turn_since(old self))
-  events + @listen()
+  events + @bleats() + @screams()
 }
 
 // Does the herder's part of a turn.
@@ -466,16 +466,18 @@ fn Night.let_wolf_hunt(edit self, were_seen: [Bool]) -> List<Event> {
   if @hunger == hunt.howls_at { [:howl(wolf.at)] } else { [] }
 }
 
-fn Night.listen(self) -> List<Event> {
-  if @turn % scream_period == 0
-      and @surroundings().quarry is some(goat)
-      and @wildlife.wolf() is some(wolf)
-      and wolf.at.is_within(scream_distance, goat) {
-    return [:scream(goat)]
-  }
+fn Night.bleats(self) -> List<Event> {
+  claim if @turn % 20 == 0 { @has_nearest_bleat(result) }
 
   if @turn % bleat_period != 0 { return [] }
   strays = @wildlife.animals.filter(animal => animal.is_goat_out() and animal.status is :loose)
   nearest = strays.min_by(goat => goat.at.distance_squared(@herder)) else return []
   [:bleat(nearest.at)]
+}
+
+fn Night.screams(self) -> List<Event> {
+  if @turn % scream_period != 0 { return [] }
+  goat = @surroundings().quarry else return []
+  wolf = @wildlife.wolf() else return []
+  if wolf.at.is_within(scream_distance, goat) { [:scream(goat)] } else { [] }
 }
