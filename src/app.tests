@@ -88,6 +88,14 @@ test "the news gives the way to a bleat and to the howl, whatever else happens t
   expect app.news.ends_with("whistle. The wolf howls to the south. It has begun to hunt.")
 }
 
+test "a goat that bleats underfoot, once the stick is out, isn't said to be somewhere else" {
+  var app = App.begin(0, night_with([east_of_outpost(:kid, 1)]))
+  for _ in 0..119 { app.act(:whistle(:call)) }
+  app.act(:walk(:east))
+  expect app.night.herder == app.night.wildlife.animals[0].at
+  expect app.news == "A goat bleats, somewhere at your feet."
+}
+
 test "each turn starts again from the nearest eyes" {
   var app =
     app_watching([east_of_outpost(:kid, 8), Animal { kind: :kid, at: Tile { x: 5, y: 12 } }])
