@@ -30,12 +30,11 @@ pub fn event(noticed: Event, herder: Tile) -> Text {
       :following => "A {goat.kind.name} falls in behind you."
       :loose => "A {goat.kind.name} has lost your light."
       :home => "A {goat.kind.name} settles by the fire."
-      :taken =>
-        "A cry to the {bearing(herder, goat.at)} stops short. The wolf has a {goat.kind.name}."
+      :taken => "A cry {whereabouts(herder, goat.at)} stops short. The wolf has a {goat.kind.name}."
     }
-    :bleat(from) => "A goat bleats, somewhere to the {bearing(herder, from)}."
-    :howl(from) => "The wolf howls to the {bearing(herder, from)}. It has begun to hunt."
-    :scream(from) => "A goat screams to the {bearing(herder, from)}!"
+    :bleat(from) => "A goat bleats, somewhere {whereabouts(herder, from)}."
+    :howl(from) => "The wolf howls {whereabouts(herder, from)}. It has begun to hunt."
+    :scream(from) => "A goat screams {whereabouts(herder, from)}!"
     :wolf_driven_off => "Your light falls on the wolf! It shrinks back, and loses its nerve."
   }
 }
@@ -72,8 +71,15 @@ pub fn finding(pin: Pin, animal: Animal, has_met: Bool) -> Text {
   "{verdict}: {truth.name} tracks lead {bearing(pin.eyes.at, animal.at)} from your pin."
 }
 
+// Animals never block the herder, so a sound can come from the herder's own tile.
+fn whereabouts(herder: Tile, sound: Tile) -> Text {
+  if sound == herder { "at your feet" } else { "to the {bearing(herder, sound)}" }
+}
+
 // A sound or a track gives only a rough direction.
 fn bearing(from: Tile, to: Tile) -> Text {
+  require from != to
+
   (dx, dy) = (to.x - from.x, to.y - from.y)
   north_south = if dy > 0 { "south" } else { "north" }
   east_west = if dx > 0 { "east" } else { "west" }
