@@ -3,7 +3,11 @@
 ## Open questions
 - Does the hillside move in real time? The spec doesn't say. It moves a turn at a time, when the player acts, so that there's time to study a pair of eyes and pin a guess on it.
 - Is the camp fire "your light" too? Here only the burning stick makes eyes shine. Animals inside either light are seen whole.
-- Should a whistle tell look-alikes apart right at the edge of the light? Here flame comes first. A called wolf that has reached the edge holds still and stares as a nanny would, and so does a fox or a deer that the flame has cornered.
+- Should a whistle tell look-alikes apart right at the edge of the light? Here flame comes first. A called wolf that has reached the edge holds still and stares as a nanny would, and so does a fox or a deer that the flame has cornered. One step toward it tells them apart.
+- Should a sharp whistle carry as far as eyes shine? It carries 8 tiles, and a long stick shows eyes at 10. A deer at 9 or 10 that has looked up at a call keeps staring through a sharp whistle, just as a billy does, and nothing says that it didn't hear. The alternative is to let it carry 10.
+- Should eyes shine through the crack between two boulders that meet at a corner? Here they do, though nobody can walk through it. The alternative is to count such a pair as a wall.
+- Should dawn score one guess for each animal? Here it counts every pin, so an animal that moves can be pinned again for another point, and a guess can be pulled up once a whistle has shown it to be wrong.
+- Does the light need an outline on a terminal with 16 colors or none? Its glow shows only with 256 or more, so the player can't see where the light ends. Eyes and animals are all still shown.
 
 ## Rules that must always hold
 1. **Eyes never lie.** I see a pair of eyes only when an animal faces my burning stick with nothing in between, and each pair is one real animal, at its own place, height and tint.
@@ -26,6 +30,6 @@
 - A goat follows once the stick lights it, and stops to eat every sixth turn. It strays again if it falls more than 5 tiles behind or the stick goes out. Within 2 tiles of the firelight, it walks home by itself, round anyone in its way. If it's shut in, it waits.
 - Animals never block the herder.
 - The nearest stray bleats every 20 turns, which gives its rough direction. A goat that the wolf is after screams every fifth turn, while the wolf is within 3 tiles of it.
-- The wolf howls 70 turns after dusk, its last meal or the last time that light fell on it, and can strike 35 turns later. It doesn't strike while it's answering a whistle, or at a goat that was lit when the turn began, and it never harms the herder.
+- The wolf howls 70 turns after dusk or its last meal, or 69 after light last fell on it, and can strike once 35 more have passed. It doesn't strike while it's answering a whistle, or at a goat that was lit when the turn began, and it never harms the herder.
 - A pin is settled when the stick lights its spot or its animal, even one that runs out of the light in that turn. A new guess replaces one on the same spot. Dawn counts every pin that wasn't pulled up or replaced, even several for one animal.
 - The night ends when the fire dies or no goat is still out. Nothing is saved between runs.

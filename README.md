@@ -14,7 +14,7 @@ It needs a terminal of at least 80 by 24, and looks best in true color. The side
 |-|-|
 | arrows, `wasd` or `hjkl` | Walk. You pick up any branch `-<` that you cross, up to three |
 | Space or `.` | Wait, so that a dawdling goat can catch up |
-| `c`, `x` | Give a long call, or a sharp whistle that carries half as far |
+| `c`, `x` | Give a long call, which carries 16 tiles, or a sharp whistle, which carries 8 |
 | Tab, `1` to `4`, `u` | Choose a pair of eyes, pin a guess on it, or pull up the last pin |
 | `f`, `t` | Feed the fire, or take a new stick from it |
 | Enter | Read on, when a turn has more news than fits |
@@ -38,12 +38,13 @@ Each of these holds for every hillside and every turn. The proofs stop at the ga
 - **Sightings.** Until dawn, the list of eyes that the map and the panel draw from has exactly the animals in the dark that face a burning stick, within its reach, with no obstacle or other animal in between. Each has that animal's place, height and tint, no two share an animal or a spot, and their order goes by place alone.
 - **Walking.** In a turn, each animal keeps its kind, and stays put or takes one step onto open ground. None is added, and no two share a tile. You move only when you walk: one step, the way you asked, onto open ground.
 - **Actions.** One is refused only when the rules forbid it, and then changes nothing on the hillside. Any other takes one turn.
-- **Whistles.** Every animal in earshot hears one, and no other. For 4 turns, "looks up" in the table above means that it holds still and faces the sound. "Runs off" means that it steps farther away unless its way is shut, and even then doesn't face the sound, unless it stands on the very spot. This leaves out an animal that's too near a flame, a goat that's following, home or near the firelight, and the wolf's coming to a call.
-- **Flames.** No wild animal that's clear of both flames steps inside its distance from one, and one that's already inside steps farther away unless its way is shut. An animal with nothing else on its mind stares at a stick that's near.
+- **Whistles.** Every animal in earshot hears one, and no other. For 4 turns, "looks up" in the table above means that it holds still and faces the sound. "Runs off" means that it steps farther away, unless the way that it picks is shut or too near a flame, and even then doesn't face the sound, unless it stands on the very spot. This leaves out an animal that's too near a flame, a goat that's following, home or near the firelight, and the wolf's coming to a call.
+- **Flames.** No wild animal that's clear of both flames steps inside its distance from one, and one that's already inside steps farther away, unless the way that it picks is shut. Between two flames, it flees the stick. An animal with nothing else on its mind stares at a stick that's near.
 - **Habits.** In the same situation, all animals of a species mean to do the same, and no two species have the same answers to both whistles. Every goat has a look-alike.
-- **Goats.** One counts as home exactly when it has come within 2 tiles of the fire, and then stays where it is. It starts to follow when the stick lights it, and stops when it's over 5 tiles behind or the stick is out.
+- **Goats.** One counts as home exactly when it has come within 2 tiles of the fire, and then stays where it is. It starts to follow when it ends a turn in the stick's light, and stops when it's over 5 tiles behind or the stick is out.
 - **The wolf.** It takes a goat only from the next tile, if the goat both begins and ends the turn in the dark, and never while it's answering a whistle. Its hunger has to reach 105 first. That grows by one a turn, and starts again at a meal or when light falls on it, and the wolf howls at 70.
 - **Fuel.** The fire and a burning stick each lose exactly one turn a turn. Apart from that, the fire gains 35 for each branch that you feed it, and loses 20 for a new stick, both only from beside it. You get a branch only by walking onto it, and it's then gone from the ground.
+- **Warnings.** You're warned exactly when the fire sinks to 50, 25 or 10 turns, or drops past one of them. The nearest stray bleats every 20 turns.
 - **The hillside.** All open ground can be walked to from the fire, every animal and branch starts on it, and no obstacle ever changes.
 - **Pins.** Placing one or pulling one up takes no time, and changes nothing on the hillside. A pin goes on the chosen eyes, with news that depends only on your guess. No turn moves it, and it's settled exactly when the stick lights its spot or its animal.
 - **The map.** It remembers the ground that has been lit, and no other.
@@ -53,9 +54,9 @@ Each of these holds for every hillside and every turn. The proofs stop at the ga
 - Which tiles are in between two others, and which are lit. The proofs rest on both.
 - That the screen shows just what can be seen: each pair's place, height and tint on the map, its words and bearing in the panel, animals only in the light, and nothing on ground that was never lit. Colors are checked in true color only.
 - That the screen gives nothing away. It's the same, cell for cell, when look-alikes change places, or when an unseen animal, branch or boulder that hides no eyes is gone.
-- The routes that animals take: that a called wolf comes, that a goat follows and walks home, and that the wolf stalks and does strike.
-- That a whistle tells each goat from its look-alike, on any ground that's more than 2 tiles beyond the light.
-- That the keys do what they say, and that the news and the rest of the panel are true.
+- The routes that animals take: that a called wolf comes, that a goat follows, that it walks home past anyone unless it's shut in, and that the wolf stalks and does strike.
+- That a whistle tells each goat from its look-alike, on any ground that's within 8 tiles of you and more than 2 beyond the light.
+- That the keys do what they say, and that the news and the rest of the panel are true. All the news can be read, and each sound's direction leads toward it.
 - How many animals and branches a night has, and that a simple automatic player saves most goats. Not every hill is known to allow a perfect night.
 
 That no two animals start on one tile is checked each time a night begins.
