@@ -120,6 +120,29 @@ test "Tab reaches every pair, and a pin goes on the one that's marked" (seed: u3
   expect state.chosen == 0 and state.night.turn == 0
 }
 
+// The pair that the map shows at a place such as "5N 8W".
+fn Screen.pair_at(self, way: Str) -> (Height, Tint)? {
+  at = follow(@herder, way.words().list())
+  pair = try @pairs_on_map().keys().first_where(one => one.at == at)
+  (pair.height, pair.tint)
+}
+
+test "a sharp whistle tells a deer from the billy beside it, 9 tiles off" {
+  var state = App.new(29)
+  called = screen_after("ddddc", edit state)
+  expect called.pair_at("9S") == (:mid, :green) and called.pair_at("9S 1E") == (:mid, :green)
+  whistled = screen_after("x", edit state)
+  expect whistled.pair_at("9S") is none and whistled.pair_at("9S 1E") == (:mid, :green)
+}
+
+test "it sends off deer that are as far away as eyes shine" {
+  var state = App.new(14)
+  called = screen_after("awwwwwc", edit state)
+  expect called.pair_at("5N 8W") == (:high, :green) and called.pair_at("10N") == (:mid, :green)
+  whistled = screen_after("x", edit state)
+  expect whistled.pair_at("5N 8W") is none and whistled.pair_at("10N") is none
+}
+
 // The lit ground, worked out afresh from the fuel that's left.
 fn lit_ground(night: Night) -> Set<Tile> {
   (stick, fire) = (night.flames.stick, night.flames.fire)
