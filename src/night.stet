@@ -129,6 +129,14 @@ pub fn Night.is_at_hand(self, tile: Tile) -> Bool { sight.is_lit_by_stick(tile, 
 pub fn Night.sightings(self) -> List<Sighting> {
   claim @shows(result)
 
+  // **Eyes in sight are in earshot,** so an animal never stares on just because it didn't hear.
+  claim every eyes in result {
+    every whistle: Whistle {
+      blown = @sound_of(:whistle(whistle))
+      field_guide.last_heard(@wildlife.animals[eyes.id], blown) == blown
+    }
+  }
+
   if @is_over() { [] } else { sight.sightings(@wildlife, @hill, @light()) }
 }
 

@@ -138,7 +138,7 @@ fn answer_seen(ground: Hill, herder: Tile, animal: Animal, whistle: Whistle) -> 
   seen
 }
 
-test "on rough ground and in any direction, a whistle tells each goat from its look-alike" (
+test "on rough ground and as far as eyes shine, a whistle tells each goat from its look-alike" (
   seed: u32,
 ) {
   (goat, other, whistle) = each(
@@ -152,7 +152,7 @@ test "on rough ground and in any direction, a whistle tells each goat from its l
 
   // Within two tiles of the light, an animal may be minding the flame and not the whistle.
   in_view = ground.open_ring(0, 29).filter(tile => {
-    tile.is_within(8, herder)
+    tile.is_within(flames.Stick.long.reach, herder)
       and not Flames.new().light(herder).covers(tile, margin: 2)
       and not ground.hides(herder, tile)
   })
