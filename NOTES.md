@@ -4,7 +4,6 @@
 - Does the hillside move in real time? The spec doesn't say. It moves a turn at a time, when the player acts, so that there's time to study a pair of eyes and pin a guess on it.
 - Is the camp fire "your light" too? Here only the burning stick makes eyes shine. Animals inside either light are seen whole.
 - Should a whistle tell look-alikes apart right at the edge of the light? Here flame comes first. A called wolf that has reached the edge holds still and stares as a nanny would, and so does a fox or a deer that the flame has cornered. One step toward it tells them apart.
-- Should a sharp whistle carry as far as eyes shine? It carries 8 tiles, and a long stick shows eyes at 10. A deer at 9 or 10 that has looked up at a call keeps staring through a sharp whistle, just as a billy does, and nothing says that it didn't hear. The alternative is to let it carry 10.
 - Should eyes shine through the crack between two boulders that meet at a corner? Here they do, though nobody can walk through it. The alternative is to count such a pair as a wall.
 - Should dawn score one guess for each animal? Here it counts every pin, so an animal that moves can be pinned again for another point, and a guess can be pulled up once a whistle has shown it to be wrong.
 - Does the light need an outline on a terminal with 16 colors or none? Its glow shows only with 256 or more, so the player can't see where the light ends. Eyes and animals are all still shown.
@@ -17,6 +16,7 @@
 5. **Nothing burns for free.** Every turn shortens the stick and the fire, and only wood that I carry back feeds it.
 6. **The hillside is fair.** I can walk to every goat and every branch, and back to the fire.
 7. **A pin is only my guess.** It stays where I put it, costs no time, and tells me nothing until I go and look.
+8. **Eyes in sight are in earshot.** Any animal whose eyes I can see is in earshot of both whistles.
 
 ## Other rules
 - An animal faces you if you're within 45 degrees of its gaze. Boulders, junipers, the hearth and other animals all hide eyes, whatever their height, but a line that only touches a tile's corner is clear.
@@ -24,7 +24,7 @@
 - The fire starts with 180 turns. A branch adds 35 and a new stick costs 20, both from within 2 tiles. A stick is refused if taking it would put the fire out. You're warned when the fire sinks to 50, 25 or 10 turns, or drops past one of them.
 - No boulder or juniper stands within 6 tiles of the fire.
 - Whatever is in the firelight shows from anywhere on the screen, and ground that has been lit stays on the map.
-- A call carries 16 tiles and a sharp whistle 8, and an animal answers for 4 turns. It ignores a whistle while it's fleeing a flame, or if it's a goat that's following, going home or home.
+- A call carries 16 tiles and a sharp whistle 10, whatever the state of the stick, and both are measured as its reach is. An animal answers for 4 turns. It ignores a whistle while it's fleeing a flame, or if it's a goat that's following, going home or home.
 - An animal with nowhere to run faces a flame, but puts its head down at a whistle that it would run from.
 - Any animal stops to stare at a stick that's near enough: a goat at 5 tiles, a deer at 6, a fox or the wolf at 7.
 - A goat follows once the stick lights it, and stops to eat every sixth turn. It strays again if it falls more than 5 tiles behind or the stick goes out. Within 2 tiles of the firelight, it walks home by itself, round anyone in its way. If it's shut in, it waits.

@@ -14,7 +14,7 @@ It needs a terminal of at least 80 by 24, and looks best in true color. The side
 |-|-|
 | arrows, `wasd` or `hjkl` | Walk. You pick up any branch `-<` that you cross, up to three |
 | Space or `.` | Wait, so that a dawdling goat can catch up |
-| `c`, `x` | Give a long call, which carries 16 tiles, or a sharp whistle, which carries 8 |
+| `c`, `x` | Give a long call, which carries 16 tiles, or a sharp whistle, which carries 10 |
 | Tab, `1` to `4`, `u` | Choose a pair of eyes, pin a guess on it, or pull up the last pin |
 | `f`, `t` | Feed the fire, or take a new stick from it |
 | Enter | Read on, when a turn has more news than fits |
@@ -38,7 +38,7 @@ Each of these holds for every hillside and every turn. The proofs stop at the ga
 - **Sightings.** Until dawn, the list of eyes that the map and the panel draw from has exactly the animals in the dark that face a burning stick, within its reach, with no obstacle or other animal in between. Each has that animal's place, height and tint, no two share an animal or a spot, and their order goes by place alone.
 - **Walking.** In a turn, each animal keeps its kind, and stays put or takes one step onto open ground. None is added, and no two share a tile. You move only when you walk: one step, the way you asked, onto open ground.
 - **Actions.** One is refused only when the rules forbid it, and then changes nothing on the hillside. Any other takes one turn.
-- **Whistles.** Every animal in earshot hears one, and no other. For 4 turns, "looks up" in the table above means that it holds still and faces the sound. "Runs off" means that it steps farther away, unless the way that it picks is shut or too near a flame, and even then doesn't face the sound, unless it stands on the very spot. This leaves out an animal that's too near a flame, a goat that's following, home or near the firelight, and the wolf's coming to a call.
+- **Whistles.** Every animal in earshot hears one, and no other. Any whose eyes shine is in earshot of both. For 4 turns, "looks up" in the table above means that it holds still and faces the sound. "Runs off" means that it steps farther away, unless the way that it picks is shut or too near a flame, and even then doesn't face the sound, unless it stands on the very spot. This leaves out an animal that's too near a flame, a goat that's following, home or near the firelight, and the wolf's coming to a call.
 - **Flames.** No wild animal that's clear of both flames steps inside its distance from one, and one that's already inside steps farther away, unless the way that it picks is shut. Between two flames, it flees the stick. An animal with nothing else on its mind stares at a stick that's near.
 - **Habits.** In the same situation, all animals of a species mean to do the same, and no two species have the same answers to both whistles. Every goat has a look-alike.
 - **Goats.** One counts as home exactly when it has come within 2 tiles of the fire, and then stays where it is. It starts to follow when it ends a turn in the stick's light, and stops when it's over 5 tiles behind or the stick is out.
@@ -55,7 +55,7 @@ Each of these holds for every hillside and every turn. The proofs stop at the ga
 - That the screen shows just what can be seen: each pair's place, height and tint on the map, its words and bearing in the panel, animals only in the light, and nothing on ground that was never lit. Colors are checked in true color only.
 - That the screen gives nothing away. It's the same, cell for cell, when look-alikes change places, or when an unseen animal, branch or boulder that hides no eyes is gone.
 - The routes that animals take: that a called wolf comes, that a goat follows, that it walks home past anyone unless it's shut in, and that the wolf stalks and does strike.
-- That a whistle tells each goat from its look-alike, on any ground that's within 8 tiles of you and more than 2 beyond the light.
+- That a whistle tells each goat from its look-alike, on any ground that's within 10 tiles of you and more than 2 beyond the light.
 - That the keys do what they say, and that the news and the rest of the panel are true. All the news can be read, and each sound's direction leads toward it.
 - How many animals and branches a night has, and that a simple automatic player saves most goats. Not every hill is known to allow a perfect night.
 

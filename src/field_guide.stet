@@ -14,7 +14,7 @@ pub spec fn last_heard(animal: Animal, blown: Sound?) -> Sound? {
   sound = blown else return animal.heard
   is_in_earshot = match sound.whistle {
     :call => animal.at.is_within(16, sound.from)
-    :sharp => animal.at.is_within(8, sound.from)
+    :sharp => animal.at.is_within(10, sound.from)
   }
 
   if is_in_earshot { sound } else { animal.heard }

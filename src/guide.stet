@@ -3,7 +3,7 @@ import extra/term_ui as ui
 import extra/tui { Run }
 import ./paint { Paint }
 import ./scene
-import ./species { Kind, Response, Species }
+import ./species { Kind, Response, Species, Whistle }
 
 const width = 78
 
@@ -45,7 +45,7 @@ fn page() {
   })
 
   prose(
-    "A call carries twice as far as a sharp whistle. Once the wolf has howled, it stalks goats in the dark. Call it to you, and step at it with your flame. Gather *-<* branches as you go: if the fire dies, the night is over."
+    "A call carries {Whistle.call.carries} tiles, and a sharp whistle {Whistle.sharp.carries}. Once the wolf has howled, it stalks goats in the dark. Call it to you, and step at it with your flame. Gather *-<* branches as you go: if the fire dies, the night is over."
   )
   ui.column(() => {
     prose("*arrows* walk (or *wasd*, *hjkl*)   *Tab* choose eyes    *f* feed the fire")

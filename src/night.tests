@@ -164,11 +164,23 @@ test "on rough ground and as far as eyes shine, a whistle tells each goat from i
 }
 
 test "a sharp whistle doesn't carry as far as a call" {
-  var night = night_with([east_of_outpost(:kid, 9), east_of_outpost(:kid, 20)])
+  var night = night_with([east_of_outpost(:kid, 11), east_of_outpost(:kid, 20)])
   _ = night.act(:whistle(:sharp))
   expect night.wildlife.animals[0].heard is none
   _ = night.act(:whistle(:call))
   expect night.wildlife.animals[0].heard is not none and night.wildlife.animals[1].heard is none
+}
+
+test "a sharp whistle carries as far as a long stick's reach, whatever is left of the stick" {
+  (east, north, hears_sharp) = each((10, 3, true), (10, 4, false), (11, 0, false))
+  at = tiles.tile_at(outpost.x + east, outpost.y - north) else panic("that's off the hill")
+  var night = night_with([Animal { kind: :yearling, at }])
+  stick = each(110, 55, 20, 0)
+  while night.flames.stick > stick { night.flames.burn() }
+
+  whistle = each(Whistle.all)
+  _ = night.act(:whistle(whistle))
+  expect (night.wildlife.animals[0].heard is not none) == (hears_sharp or whistle is :call)
 }
 
 test "a call brings the wolf to the edge of the light, and no nearer" {

@@ -7,7 +7,7 @@ pub type Tint = amber | green | red | white
 
 pub table Whistle | carries: Radius {
   call            | 16
-  sharp           | 8
+  sharp           | 10
 }
 
 pub type Response = look_up | move_away | come_closer

@@ -58,6 +58,13 @@ test "the guide fits the screen, and gives each species' eyes and habits" {
   expect lines.has("Press Enter to go out")
 }
 
+// The guide's words, without its line breaks.
+fn guide_text() -> Text { screen_after("?").words().list().join(" ") }
+
+test "the guide says how far each whistle carries" {
+  expect guide_text().contains("A call carries 16 tiles, and a sharp whistle 10.")
+}
+
 test "the key that closes the guide takes no turn" { expect screen_after("s?s").contains("turn 1") }
 
 test "quitting asks first, once there's something to lose" {
