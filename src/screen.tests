@@ -244,7 +244,7 @@ test "dawn shows every animal in view, lit or not" {
 test "the panel gives the true fuel, flock, wolf and way to each pin" {
   wander(u32(each(0..8)), (state, screen) => {
     (night, all) = (state.night, state.night.wildlife)
-    rows = screen.panel().map(row => text_of(row).words().list().join(" "))
+    rows = screen.panel_text()
     expect rows[0].starts_with("Stick") and rows[0].ends_with(" {night.flames.stick}")
     expect rows[1].starts_with("Fire") and rows[1].ends_with(" {night.flames.fire}")
     expect rows[2].count("-<") == night.flames.branches
@@ -264,6 +264,34 @@ test "the panel gives the true fuel, flock, wolf and way to each pin" {
       expect follow(night.herder, listed[1..].filter(leg => leg != "here")) == pin.eyes.at
     }
   })
+}
+
+// The panel's rows, with one space between words.
+fn Screen.panel_text(self) -> List<Text> {
+  @panel().map(row => text_of(row).words().list().join(" "))
+}
+
+fn panel_at_dawn(take state: App) -> List<Text> {
+  screen_after(" ".repeat(180), edit state).panel_text()
+}
+
+test "a stag that's pinned three times as it ambles shows three pins, and counts once" {
+  var state = App.new(55)
+  expect screen_after("aaaac3    3  3", edit state).panel_text()[15..19]
+    == ["3 pins (u: pull up last)", "deer? 6N 5W", "deer? 5N 5W", "deer? 4N 5W"]
+  expect panel_at_dawn(state).has("1 of 1 guesses right")
+}
+
+test "a wrong pin spoils its animal unless it's pulled up or replaced, and two animals are two" {
+  (hill, keys, score) = each(
+    (55, "aaaac3    1  3", "0 of 1"),
+    (55, "aaaac3    3  1u", "1 of 1"),
+    (55, "aaaac3    13  3", "1 of 1"),
+    (29, "ddddc3\t1", "2 of 2"),
+  )
+  var state = App.new(u32(hill))
+  _ = screen_after(keys, edit state)
+  expect panel_at_dawn(state).has("{score} guesses right")
 }
 
 // All the news that the footer gives, pressing Enter for as long as it offers more.
