@@ -6,7 +6,7 @@ import ./night { Night }
 import ./paint
 import ./night_fixtures { east_of_outpost, outpost }
 import ./screen_fixtures { Cell, Layout, Screen, screen_after, text_of, tint_of, wander }
-import ./species { Height, Kind, Tint }
+import ./species { Height, Kind, Species, Tint }
 import ./tiles { Direction, Tile, all_tiles }
 import ./wildlife { Animal }
 
@@ -292,6 +292,33 @@ test "a wrong pin spoils its animal unless it's pulled up or replaced, and two a
   var state = App.new(u32(hill))
   _ = screen_after(keys, edit state)
   expect panel_at_dawn(state).has("{score} guesses right")
+}
+
+test "dawn counts each pinned animal once, as right only if all of its pins are" (seed: u32) {
+  var state = Layout.crowded(seed).begin(), rng = random.new(seed)
+
+  // Most guesses are right, so that an animal with several pins can go either way.
+  for _ in 0..30 {
+    for eyes in state.eyes() {
+      truth = state.night.wildlife.animals[eyes.id].kind.species
+      state.pin(if rng.chance(0.8) { truth } else { Species.all[rng.below(4)] })
+      if rng.chance(0.1) { state.pull_pin() }
+      state.choose_next()
+    }
+
+    state.act(if rng.chance(0.3) { :whistle(:call) } else { :walk(Direction.all[rng.below(4)]) })
+  }
+
+  while not state.night.is_over() { state.act(:wait) }
+  var pinned = 0, right = 0
+  for id, animal in state.night.wildlife.animals {
+    pins = (state.pins.open + state.pins.settled).filter(pin => pin.eyes.id == id)
+    if pins.is_empty() { continue }
+    pinned += 1
+    if pins.all(pin => pin.guess == animal.kind.species) { right += 1 }
+  }
+
+  expect screen_after("", edit state).panel_text().has("{right} of {pinned} guesses right")
 }
 
 // All the news that the footer gives, pressing Enter for as long as it offers more.
