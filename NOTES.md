@@ -5,7 +5,6 @@
 - Is the camp fire "your light" too? Here only the burning stick makes eyes shine. Animals inside either light are seen whole.
 - Should a whistle tell look-alikes apart right at the edge of the light? Here flame comes first. A called wolf that has reached the edge holds still and stares as a nanny would, and so does a fox or a deer that the flame has cornered. One step toward it tells them apart.
 - Should eyes shine through the crack between two boulders that meet at a corner? Here they do, though nobody can walk through it. The alternative is to count such a pair as a wall.
-- Should dawn score one guess for each animal? Here it counts every pin, so an animal that moves can be pinned again for another point, and a guess can be pulled up once a whistle has shown it to be wrong.
 - Does the light need an outline on a terminal with 16 colors or none? Its glow shows only with 256 or more, so the player can't see where the light ends. Eyes and animals are all still shown.
 
 ## Rules that must always hold
@@ -17,6 +16,7 @@
 6. **The hillside is fair.** I can walk to every goat and every branch, and back to the fire.
 7. **A pin is only my guess.** It stays where I put it, costs no time, and tells me nothing until I go and look.
 8. **Eyes in sight are in earshot.** Any animal whose eyes I can see is in earshot of both whistles.
+9. **The score can't be padded.** No animal counts more than once in dawn's score.
 
 ## Other rules
 - An animal faces you if you're within 45 degrees of its gaze. Boulders, junipers, the hearth and other animals all hide eyes, whatever their height, but a line that only touches a tile's corner is clear.
@@ -31,5 +31,6 @@
 - Animals never block the herder.
 - The nearest stray bleats every 20 turns, which gives its rough direction. A goat that the wolf is after screams every fifth turn, while the wolf is within 3 tiles of it.
 - The wolf howls 70 turns after dusk or its last meal, or 69 after light last fell on it, and can strike once 35 more have passed. It doesn't strike while it's answering a whistle, or at a goat that was lit when the turn began, and it never harms the herder.
-- A pin is settled when the stick lights its spot or its animal, even one that runs out of the light in that turn. A new guess replaces one on the same spot. Dawn counts every pin that wasn't pulled up or replaced, even several for one animal.
+- A pin is settled when the stick lights its spot or its animal, even one that runs out of the light in that turn. A new guess replaces one on the same spot.
+- Dawn counts a pinned animal as right only if every pin on it, open or settled, names its species. A pin that was pulled up or replaced doesn't count.
 - The night ends when the fire dies or no goat is still out. Nothing is saved between runs.

@@ -47,6 +47,7 @@ Each of these holds for every hillside and every turn. The proofs stop at the ga
 - **Warnings.** You're warned exactly when the fire sinks to 50, 25 or 10 turns, or drops past one of them. The nearest stray bleats every 20 turns.
 - **The hillside.** All open ground can be walked to from the fire, every animal and branch starts on it, and no obstacle ever changes.
 - **Pins.** Placing one or pulling one up takes no time, and changes nothing on the hillside. A pin goes on the chosen eyes, with news that depends only on your guess. No turn moves it, and it's settled exactly when the stick lights its spot or its animal.
+- **The score.** It counts each pinned animal once, and no other. One is right exactly when every pin on it, open or settled, names its species.
 - **The map.** It remembers the ground that has been lit, and no other.
 
 ## What's only tested

@@ -139,8 +139,30 @@ pub fn App.pull_pin(edit self) {
 // Leaves just the part of the news that the player has yet to read.
 pub fn App.read_on(edit self, unread: Str) { @news = unread }
 
-pub fn App.guesses_right(self, guesses: [Pin]) -> Size {
-  guesses.count(pin => pin.guess == @animal_of(pin).kind.species)
+// The ids of the animals that were pinned, and of those that were guessed right. They're sets, so
+// **no animal counts twice,** however many pins it has.
+pub data Score { pinned: Set<Size>, right: Set<Size> }
+
+pub fn App.score(self) -> Score {
+  spec standing = @pins.settled + @pins.open
+  claim every id: Size {
+    result.pinned.has(id) == standing.any(pin => pin.eyes.id == id)
+  }
+
+  claim result.pinned.has_all(result.right)
+
+  // An animal is right only if every pin on it names its species.
+  claim every id, animal in @night.wildlife.animals {
+    result.right.has(id)
+      == (result.pinned.has(id) and every pin in standing {
+        if pin.eyes.id == id { pin.guess == animal.kind.species }
+      })
+  }
+
+  guesses = @pins.settled + @pins.open
+  mistakes = guesses.filter(pin => pin.guess != @animal_of(pin).kind.species)
+  pinned = Set.of(guesses.map(pin => pin.eyes.id))
+  Score { pinned, right: pinned.difference(Set.of(mistakes.map(pin => pin.eyes.id))) }
 }
 
 fn App.animal_of(self, pin: Pin) -> Animal { @night.wildlife.animals[pin.eyes.id] }

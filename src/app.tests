@@ -25,7 +25,7 @@ test "a pin stays when the animal leaves, and its tracks are read by the stick's
 
   app.act(:walk(:east))
   expect app.news == "Not a goat: fox tracks lead east from your pin."
-  expect app.pins.open == [] and app.guesses_right(app.pins.settled) == 0
+  expect app.pins.open == [] and app.score().right.size == 0
 }
 
 test "meeting the animal settles its pin" {
@@ -33,7 +33,7 @@ test "meeting the animal settles its pin" {
   app.pin(:goat)
   app.act(:walk(:east))
   expect app.news.ends_with("You were right: it was a goat.")
-  expect app.guesses_right(app.pins.settled) == 1
+  expect app.pins.open == [] and app.score().right.size == 1
 }
 
 test "so does light that falls on the wolf, though it's gone by the end of the turn" {

@@ -65,10 +65,10 @@ fn wolf_mood(hunger: Size) -> Run {
 fn reckoning(state: App) {
   all = state.night.wildlife
   goats = all.animals.count(animal => animal.kind.species is :goat)
-  guesses = state.pins.settled + state.pins.open
+  score = state.score()
   line([inked("DAWN", paint.flame)])
   line([inked("{all.count_goats(:home)} of {goats} goats home", paint.bright)])
-  line([inked("{state.guesses_right(guesses)} of {guesses.size} guesses right", paint.bright)])
+  line([inked("{score.right.size} of {score.pinned.size} guesses right", paint.bright)])
   ui.label("")
   line([inked("n: another night", paint.grass)])
 }
