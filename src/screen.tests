@@ -1,5 +1,6 @@
 // The whole screen, set beside what the night's proved rules say can be seen.
 import random
+import extra/tui { Color }
 import ./app { App }
 import ./hill { hearth }
 import ./night { Night }
@@ -90,6 +91,27 @@ test "each kind's eyes have the field guide's height and tint, on the map and in
     .any(row => text_of(row).words().list().join(" ") == "> {glyphs} {words} 3N 7E")
 }
 
+test "the four tints differ with 256 colors and with 16, from each other and from what's behind" {
+  animals = [
+    (Kind.kid, 12, 2),
+    (Kind.billy, 12, 5),
+    (Kind.dog_fox, 12, 8),
+    (Kind.stag, 13, 11),
+  ].map(((kind, x, y)) => Animal {
+    kind,
+    at: Tile { x: tiles.Column(x), y: tiles.Row(y) },
+    gaze: :west,
+  })
+
+  var state = Layout.bare(animals).begin()
+  unpinned_or_pinned = each("", "1\t1\t1\t1")
+  drawn = screen_after(unpinned_or_pinned, edit state, each(:ansi256, :ansi16)).map()
+  styles = animals.map(animal => drawn[animal.at][0].style)
+  expect state.eyes().size == 4
+  expect styles.all(one => styles.count(other => other.color == one.color) == 1)
+  expect styles.all(style => style.color != style.background)
+}
+
 test "the map shows every pair that shines and no other, by place, height and tint" {
   wander(u32(each(0..8)), (state, screen) => {
     expect screen.pairs_on_map() == Set.of(pairs_shining(state))
@@ -164,6 +186,31 @@ fn is_marked(tile: Tile, state: App) -> Bool {
   tile == state.night.herder
     or state.pins.open.any(pin => pin.eyes.at == tile)
     or state.night.sightings().any(eyes => eyes.at == tile)
+}
+
+// The cells that the map has at a place such as "5N 8W".
+fn Screen.cells_at(self, way: Str) -> List<Cell> { @map()[follow(@herder, way.words().list())] }
+
+test "with 256 colors, the glow ends where the light does" {
+  var state = App.new(42)
+  screen = screen_after("ssssss", edit state, :ansi256)
+  expect screen.cells_at("3S")[0].style.background != screen.cells_at("4S")[0].style.background
+}
+
+test "with 256 colors or more, lit ground never has a background that the dark has" {
+  var in_light = List<Color>(), in_dark = List<Color>()
+  wander(u32(each(0..4)), each(:true_color, :ansi256), (state, screen) => {
+    lit = lit_ground(state.night)
+    for tile, cells in screen.map() {
+      if is_marked(tile, state) { continue }
+      for cell in cells.filter(cell => cell.glyph is not '[' | ']') {
+        edit seen = if lit.has(tile) { in_light } else { in_dark }
+        _ = seen.push_unique(cell.style.background)
+      }
+    }
+  })
+
+  expect not in_light.is_empty() and in_dark.size == 1 and not in_light.has(in_dark[0])
 }
 
 test "ground that has never been lit is blank, and the rest shows what's really there" {

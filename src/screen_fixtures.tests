@@ -1,7 +1,8 @@
 // Reads the whole screen back as a player would, and sets up nights that give it plenty to show.
+import colors { ColorSupport }
 import random
 import extra/term_ui as ui
-import extra/tui { Color, Style }
+import extra/tui { Color, Display, Modes, Pane, Style }
 import ./app { App }
 import ./hill { Hill }
 import ./night { Night }
@@ -19,16 +20,19 @@ pub data Screen { rows: List<List<Cell>>, herder: Tile }
 const map_rows = 21
 const map_columns = 50
 
-// Types these keys, and returns what's drawn afterward.
-pub fn screen_after(keys: Str, edit state: App) -> Screen {
+// Types these keys, and returns what a terminal with this palette shows afterward.
+pub fn screen_after(keys: Str, edit state: App, palette: ColorSupport = :true_color) -> Screen {
   var session = ui.Session.new((80, 24))
   state.screen = :hillside
+  session.advance(180ms * state.night.turn)  // Each turn catches the flames at another flicker.
   session.send_keys(keys)
   frame = session.render((edit provider) => with ui.View = edit provider {
-    view.show(edit state, :true_color)
+    view.show(edit state, palette)
   })
 
-  rows = frame.runs().map(runs => {
+  var display = Display.new(Modes { palette }), terminal = Pane.new(80, 24, 0)
+  _ = terminal.push(display.draw(frame).bytes)
+  rows = terminal.frame(0).runs().map(runs => {
     var cells =
       runs.flat_map(run => run.text.char_list().map(glyph => Cell { glyph, style: run.style }))
     cells.grow_to(80, Cell { glyph: ' ', style: Style {} })
@@ -105,15 +109,15 @@ pub fn Layout.begin(self) -> App {
 }
 
 // Plays a crowded night with random keys until dawn, and shows `watch` the screen after each one.
-pub fn wander(seed: u32, watch: fn(App, Screen)) {
+pub fn wander(seed: u32, palette: ColorSupport = :true_color, watch: fn(App, Screen)) {
   var state = Layout.crowded(seed).begin(), rng = random.new(seed)
-  at_dusk = screen_after("", edit state)
+  at_dusk = screen_after("", edit state, palette)
   watch(state, at_dusk)
   loop {
     keys = rng.choice(["wwww", "aaaa", "ssss", "dddd", "c1", "x\t2", "c\t\t3", "c\t\t\t\t4", "u"])
       else panic("there are keys")
     for key in keys.chars {
-      screen = screen_after("{key}", edit state)
+      screen = screen_after("{key}", edit state, palette)
       if state.night.is_over() { return }
       watch(state, screen)
     }
