@@ -1,4 +1,5 @@
 // The whole screen, set beside what the night's proved rules say can be seen.
+import colors { ColorSupport }
 import random
 import extra/tui { Color }
 import ./app { App }
@@ -191,10 +192,27 @@ fn is_marked(tile: Tile, state: App) -> Bool {
 // The cells that the map has at a place such as "5N 8W".
 fn Screen.cells_at(self, way: Str) -> List<Cell> { @map()[follow(@herder, way.words().list())] }
 
-test "with 256 colors, the glow ends where the light does" {
+fn has_light_mark(cells: [Cell]) -> Bool { cells.any(cell => cell.glyph == '`') }
+
+test "with 16 colors or none, a mark shows where the light ends" {
+  var state = App.new(42)
+  palette: ColorSupport = each(:ansi16, :no_color)
+  long = screen_after("ssssss", edit state, palette)
+
+  // The fire lights 7N 2E, and 3W is in a juniper's shadow.
+  expect ["3S", "7N 2E"].all(way => has_light_mark(long.cells_at(way)))
+  expect not ["4S", "3W"].any(way => has_light_mark(long.cells_at(way)))
+
+  half = screen_after(" ".repeat(49), edit state, palette)
+  expect state.night.flames.stick == 55
+  expect has_light_mark(half.cells_at("2S")) and not has_light_mark(half.cells_at("3S"))
+}
+
+test "with 256 colors, the glow ends where the light does, and there's no mark" {
   var state = App.new(42)
   screen = screen_after("ssssss", edit state, :ansi256)
   expect screen.cells_at("3S")[0].style.background != screen.cells_at("4S")[0].style.background
+  expect not ["3S", "4S"].any(way => has_light_mark(screen.cells_at(way)))
 }
 
 test "with 256 colors or more, lit ground never has a background that the dark has" {
