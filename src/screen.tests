@@ -231,6 +231,50 @@ test "with 256 colors or more, lit ground never has a background that the dark h
   expect not in_light.is_empty() and in_dark.size == 1 and not in_light.has(in_dark[0])
 }
 
+fn expect_mark_on_lit_ground(state: App, screen: Screen, palette: ColorSupport) {
+  (night, lit) = (state.night, lit_ground(state.night))
+  for tile, cells in screen.map() {
+    is_bare = night.hill.is_open(tile)
+      and not night.fallen_branches.has(tile)
+      and not night.wildlife.is_occupied(tile)
+      and not is_marked(tile, state)
+    has_no_glow = palette is not :true_color | :ansi256
+    expect has_light_mark(cells) == (has_no_glow and is_bare and lit.has(tile))
+    if palette is :ansi16 and cells.first_where(cell => cell.glyph == '`') is some(mark) {
+      expect mark.style.color != mark.style.background
+    }
+  }
+}
+
+test "where there's no glow, all bare ground in the light has the mark, and nothing else does" {
+  palette = each(ColorSupport.all)
+  wander(
+    u32(each(0..4)),
+    palette,
+    (state, screen) => expect_mark_on_lit_ground(state, screen, palette),
+  )
+}
+
+test "that goes for the hill's edge, and for a tile that's half under a bracket" {
+  (x, y) = each((1, 0), (9, 0), (1, 5), (9, 5))
+  herder = Tile { x: 5, y: tiles.Row(y) }
+  at = Tile { ..herder, x: tiles.Column(x) }
+  wolf = Animal { kind: :wolf, at, gaze: at.direction_to(herder) }
+  var state = Layout { ..Layout.bare([wolf]), herder }.begin()
+  palette = each(ColorSupport.all)
+  screen = screen_after("", edit state, palette)
+  expect screen.rows.any(row => text_of(row).contains("[••]"))
+  expect_mark_on_lit_ground(state, screen, palette)
+  if y == 0 { expect text_of(screen.cells_at("1E")).contains("~") }
+}
+
+test "dawn's map has the same shapes on every terminal" {
+  var state = Layout.crowded(u32(each(0..4))).begin()
+  _ = screen_after(".".repeat(180), edit state)
+  shapes = ColorSupport.all.map(palette => screen_after("", edit state, palette).rows.map(text_of))
+  expect state.night.is_over() and shapes.all(rows => rows == shapes[0])
+}
+
 test "ground that has never been lit is blank, and the rest shows what's really there" {
   var ever_lit = Set<Tile>()
   wander(u32(each(0..8)), (state, screen) => {

@@ -1,5 +1,6 @@
-// What the dark hides mustn't change a single cell of the screen. Each test plays the same keys on
-// two hillsides that differ only in something that the player can't know yet.
+// What the dark hides mustn't change a single cell of the screen, on any terminal. Each test plays
+// the same keys on two hillsides that differ only in something that the player can't know yet.
+import colors { ColorSupport }
 import ./night_fixtures { east_of_outpost }
 import ./screen_fixtures { Layout, screen_after }
 import ./species { Kind }
@@ -12,9 +13,10 @@ const studying = "1\t2\t3\t4\t1u\t2\t3f\t4uu?"
 
 fn expect_alike(one: Layout, other: Layout, keys: Str) {
   var first = one.begin(), second = other.begin()
-  expect screen_after("", edit first) == screen_after("", edit second)
+  palette = each(ColorSupport.all)
+  expect screen_after("", edit first, palette) == screen_after("", edit second, palette)
   for key in keys.chars {
-    expect screen_after("{key}", edit first) == screen_after("{key}", edit second)
+    expect screen_after("{key}", edit first, palette) == screen_after("{key}", edit second, palette)
   }
 }
 
