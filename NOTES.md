@@ -5,7 +5,6 @@
 - Is the camp fire "your light" too? Here only the burning stick makes eyes shine. Animals inside either light are seen whole.
 - Should a whistle tell look-alikes apart right at the edge of the light? Here flame comes first. A called wolf that has reached the edge holds still and stares as a nanny would, and so does a fox or a deer that the flame has cornered. One step toward it tells them apart.
 - Should eyes shine through the crack between two boulders that meet at a corner? Here they do, though nobody can walk through it. The alternative is to count such a pair as a wall.
-- Does the light need an outline on a terminal with 16 colors or none? Its glow shows only with 256 or more, so the player can't see where the light ends. Eyes and animals are all still shown.
 
 ## Rules that must always hold
 1. **Eyes never lie.** I see a pair of eyes only when an animal faces my burning stick with nothing in between, and each pair is one real animal, at its own place, height and tint.
@@ -17,6 +16,7 @@
 7. **A pin is only my guess.** It stays where I put it, costs no time, and tells me nothing until I go and look.
 8. **Eyes in sight are in earshot.** Any animal whose eyes I can see is in earshot of both whistles.
 9. **The score can't be padded.** No animal counts more than once in dawn's score.
+10. **Light shows, and the dark keeps its secrets.** On any terminal I can tell lit ground from dark, and the screen gives nothing away about what's in the dark.
 
 ## Other rules
 - An animal faces you if you're within 45 degrees of its gaze. Boulders, junipers, the hearth and other animals all hide eyes, whatever their height, but a line that only touches a tile's corner is clear.
@@ -24,6 +24,7 @@
 - The fire starts with 180 turns. A branch adds 35 and a new stick costs 20, both from within 2 tiles. A stick is refused if taking it would put the fire out. You're warned when the fire sinks to 50, 25 or 10 turns, or drops past one of them.
 - No boulder or juniper stands within 6 tiles of the fire.
 - Whatever is in the firelight shows from anywhere on the screen, and ground that has been lit stays on the map.
+- With 16 colors or none, each lit tile of bare ground has a mark in place of the glow, even at the hill's edge or beside the chosen eyes' bracket. A branch, a boulder or a juniper has none, and nor does dawn's map.
 - A call carries 16 tiles and a sharp whistle 10, whatever the state of the stick, and both are measured as its reach is. An animal answers for 4 turns. It ignores a whistle while it's fleeing a flame, or if it's a goat that's following, going home or home.
 - An animal with nowhere to run faces a flame, but puts its head down at a whistle that it would run from.
 - Any animal stops to stare at a stick that's near enough: a goat at 5 tiles, a deer at 6, a fox or the wolf at 7.

@@ -6,7 +6,7 @@ A turn-based game for the terminal. Seven goats are out on a dark hillside, amon
     tmp/main        # a random hillside
     tmp/main 42     # hill 42, which is the same every time
 
-It needs a terminal of at least 80 by 24, and looks best in true color. The side panel gives every sighting in words too.
+It needs a terminal of at least 80 by 24, and looks best in true color. With 16 colors or none, lit ground is marked `` ` ``. The side panel gives every sighting in words too.
 
 ## How to play
 
@@ -53,8 +53,9 @@ Each of these holds for every hillside and every turn. The proofs stop at the ga
 ## What's only tested
 
 - Which tiles are in between two others, and which are lit. The proofs rest on both.
-- That the screen shows just what can be seen: each pair's place, height and tint on the map, its words and bearing in the panel, animals only in the light, and nothing on ground that was never lit. Colors are checked in true color only.
-- That the screen gives nothing away. It's the same, cell for cell, when look-alikes change places, or when an unseen animal, branch or boulder that hides no eyes is gone.
+- That the screen shows just what can be seen: each pair's place, height and tint on the map, its words and bearing in the panel, animals only in the light, and nothing on ground that was never lit.
+- That lit ground can be told from dark on any terminal: by its glow with 256 colors or more, and otherwise by the mark on bare ground. The four tints differ with 256 colors and with 16, but only in true color is each checked against its name.
+- That the screen gives nothing away, on any terminal. It's the same, cell for cell, when look-alikes change places, or when an unseen animal, branch or boulder that hides no eyes is gone.
 - The routes that animals take: that a called wolf comes, that a goat follows, that it walks home past anyone unless it's shut in, and that the wolf stalks and does strike.
 - That a whistle tells each goat from its look-alike, on any ground that's within 10 tiles of you and more than 2 beyond the light.
 - That the keys do what they say, and that the news and the rest of the panel are true. All the news can be read, and each sound's direction leads toward it.

@@ -1,4 +1,5 @@
 // Draws the hillside around the herder. A tile is two cells wide, which makes it about square.
+import colors { ColorSupport }
 import extra/tui { Frame }
 import ./app { App }
 import ./flames { Light }
@@ -11,8 +12,8 @@ import ./wildlife { Animal }
 const flame_shapes = ["/\\", ")\\", "/(", ")("]
 const tufts = ["  ", ", ", "  ", "  ", " ,", "  ", "  "]
 
-// `beat` counts the flames' flickers, and `glow` is the color that they cast.
-pub data Scene { state: read App, beat: Size, glow: Paint }
+// `beat` counts the flames' flickers.
+pub data Scene { state: read App, beat: Size, palette: ColorSupport }
 
 // Later layers cover earlier ones, so a pin or a bracket never hides an animal.
 pub fn Scene.draw(self, edit frame: Frame) {
@@ -37,9 +38,10 @@ fn Scene.draw_ground(self, edit frame: Frame) {
   unlit = paint.memory.on(paint.dark)
   for row in 0..frame.rows { frame.put(0, row, " ".repeat(frame.columns), unlit) }
 
+  bracketed = @state.chosen_eyes()?.at.next(:east)
   for tile in tiles.all_tiles {
     if not @is_dawn() and not @state.explored.has(tile) { continue }
-    (glyph, color) = @ground(tile)
+    (glyph, color) = @ground(tile, is_bracketed: tile == bracketed)
     @put(edit frame, tile, glyph, @light_on(tile).map(light => color.on(light)) else unlit)
   }
 }
@@ -85,7 +87,8 @@ fn Scene.put_figure(self, edit frame: Frame, tile: Tile, glyph: Str, color: Pain
   @put(edit frame, tile, glyph, color.on(@light_on(tile) else paint.dark, bold: true))
 }
 
-fn Scene.ground(self, tile: Tile) -> (Str, Paint) {
+// `is_bracketed` says that the bracket after the chosen eyes will cover the tile's left half.
+fn Scene.ground(self, tile: Tile, is_bracketed: Bool) -> (Str, Paint) {
   match @state.night.hill.obstacles.get(tile) {
     some(:hearth) if @state.night.flames.fire == 0 => ("▁▁", paint.stone)
     some(:hearth) =>
@@ -93,16 +96,32 @@ fn Scene.ground(self, tile: Tile) -> (Str, Paint) {
     some(:boulder) => ("▟▙", paint.stone)
     some(:juniper) => ("♣♣", paint.leaf)
     none if @state.night.fallen_branches.has(tile) => ("-<", paint.wood)
-    none if tile.neighbors().size < 4 => ("~~", paint.stone)
+    none if @needs_light_mark(tile) => (light_mark(is_bracketed, is_edge(tile)), paint.grass)
+    none if is_edge(tile) => ("~~", paint.stone)
     none => (tufts[(tile.x * tile.x * 3 + tile.y * 5 + tile.x * tile.y) % tufts.size], paint.grass)
   }
+}
+
+fn is_edge(tile: Tile) -> Bool { tile.neighbors().size < 4 }
+
+// With 16 colors or none, the glow is as black as the night.
+fn Scene.needs_light_mark(self, tile: Tile) -> Bool {
+  @palette is :ansi16 | :no_color | :plain and not @is_dawn() and @state.night.is_lit(tile)
+}
+
+// It's one stroke, since a dot or a pair of anything could be taken for eyes.
+table light_mark(is_bracketed: Bool, is_on_edge: Bool) -> Str {
+  true  | _     => " `"
+  false | true  => "`~"
+  false | false => "` "
 }
 
 // The color of the light on a tile, or none if it's dark there.
 fn Scene.light_on(self, tile: Tile) -> Paint? {
   if @is_dawn() { return paint.dawn }
   if not @state.night.is_lit(tile) { return none }
-  paint.dark.mix(@glow, warmth(tile, @state.night.light()) * (0.92 + 0.08 * @flicker()))
+  share = warmth(tile, @state.night.light()) * (0.92 + 0.08 * @flicker())
+  paint.dark.mix(paint.glow(@palette), share)
 }
 
 // Wavers unevenly between 0 and 1.

@@ -2,7 +2,7 @@ import ./night { Action }
 
 fn picture(state: App) -> Text {
   var frame = Frame.new((50, 21))
-  Scene { state, beat: 0, glow: paint.glow(:true_color) }.draw(edit frame)
+  Scene { state, beat: 0, palette: :true_color }.draw(edit frame)
   frame.text()
 }
 

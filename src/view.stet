@@ -51,7 +51,7 @@ fn hillside(state: App, palette: ColorSupport, columns: Size) {
   beat = ui.elapsed().ms() / flicker_period.ms()
 
   ui.row(height: :fill, () => {
-    ui.canvas((edit frame) => Scene { state, beat, glow: paint.glow(palette) }.draw(edit frame))
+    ui.canvas((edit frame) => Scene { state, beat, palette }.draw(edit frame))
     panel.show(state)
   })
 
