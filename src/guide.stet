@@ -45,6 +45,9 @@ fn page() {
   })
 
   prose(
+    "A wild animal at the light's edge may stare like a goat, whatever you whistle. A step toward it tells them apart, or a few steps if it's cornered."
+  )
+  prose(
     "A call carries {Whistle.call.carries} tiles, and a sharp whistle {Whistle.sharp.carries}. Once the wolf has howled, it stalks goats in the dark. Call it to you, and step at it with your flame. Gather *-<* branches as you go: if the fire dies, the night is over."
   )
   ui.column(() => {

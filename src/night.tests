@@ -189,6 +189,33 @@ test "a call brings the wolf to the edge of the light, and no nearer" {
   expect night.wildlife.animals[0].at.steps_to(outpost) == 4 and night.sightings().size == 1
 }
 
+// How many steps east it takes to end an animal's stare, by putting the light on its spot.
+fn steps_to_tell(take night: Night, whistle: Whistle) -> Int {
+  _ = night.act(:whistle(whistle))
+  stare = night.sightings()
+  expect stare.size == 1 and stare[0].at.y == outpost.y
+  while night.sightings() == stare { _ = night.act(:walk(:east)) }
+  expect night.is_lit(stare[0].at)
+  night.herder.x - outpost.x
+}
+
+test "a called wolf at the light's edge stares like a nanny, until one step tells them apart" {
+  kind = each(Kind.nanny, Kind.wolf)
+  expect steps_to_tell(night_with([east_of_outpost(kind, 4)]), :call) == 1
+}
+
+test "a fox or a deer that the flame has cornered stares until the light falls on it" {
+  (kind, whistle, distance, steps) =
+    each((Kind.vixen, Whistle.call, 4, 1), (Kind.yearling, Whistle.sharp, 5, 2))
+  animal = east_of_outpost(kind, tiles.Row(distance))
+  var night = night_with([animal])
+  for tile in animal.at.neighbors().filter(next => next.x >= animal.at.x) {
+    night.hill.obstacles[tile] = :boulder
+  }
+
+  expect steps_to_tell(night, whistle) == steps
+}
+
 test "a goat follows the stick home, and the last one home ends the night" {
   var night = Night {
     hill: Hill.bare(),

@@ -65,6 +65,14 @@ test "the guide says how far each whistle carries" {
   expect guide_text().contains("A call carries 16 tiles, and a sharp whistle 10.")
 }
 
+test "it warns of a stare at the light's edge, and still fits from its title to its last line" {
+  text = guide_text()
+  expect text.contains("A wild animal at the light's edge may stare like a goat")
+  expect text.contains("A step toward it tells them apart")
+  expect text.starts_with(".. EYES PAST THE FIRELIGHT") and text.ends_with("Press Enter to go out")
+  expect not text.contains("…")
+}
+
 test "the key that closes the guide takes no turn" { expect screen_after("s?s").contains("turn 1") }
 
 test "quitting asks first, once there's something to lose" {
