@@ -30,6 +30,12 @@ test "so does another animal, even one that can't be seen" {
   expect seen([fox, Animal { kind: :hind, at: Tile { x: 7, y: 5 } }]) == []
 }
 
+test "eyes shine between two boulders that meet at a corner" {
+  var ground = Hill.bare()
+  for tile in [Tile { x: 5, y: 9 }, Tile { x: 6, y: 8 }] { ground.obstacles[tile] = :boulder }
+  expect seen([Animal { ..fox, at: Tile { x: 7, y: 10 } }], ground).size == 1
+}
+
 test "a shorter stick reaches less far" {
   (stick, reach) = each((flames.Stick.long, 10), (flames.Stick.half, 8), (flames.Stick.stub, 6))
   expect seen([Animal { ..fox, at: Tile { x: 2 + reach, y: 5 } }], stick: stick).size == 1
