@@ -19,6 +19,17 @@ test "q quits, and the terminal is put back" {
   expect Stdout.out.contains("Stick")
 }
 
+test "the light has its mark only on a terminal that can't show the glow" {
+  (term, no_color, has_mark) =
+    each(("xterm-256color", false, false), ("xterm-256color", true, true), ("xterm", false, true))
+  Env.vars["TERM"] = term
+  if no_color { Env.vars["NO_COLOR"] = "1" }
+  run_as_written()
+  Stdin.after(1s, "\r")
+  Stdin.after(2s, "q")
+  expect main() == 0 and Stdout.out.contains("`") == has_mark
+}
+
 test "Ctrl-C isn't a success" {
   run_as_written()
   Stdin.after(1s, "\x03")
