@@ -59,7 +59,7 @@ Each of these holds for every hillside and every turn. The proofs stop at the ga
 - That lit ground can be told from dark on any terminal: by its glow with 256 colors or more, and otherwise by the mark on bare ground. The four tints differ with 256 colors and with 16, but only in true color is each checked against its name.
 - That the screen gives nothing away, on any terminal. It's the same, cell for cell, when look-alikes change places, or when an unseen animal, branch or boulder that hides no eyes is gone.
 - The routes that animals take: that a called wolf comes, that a goat follows, that it walks home past anyone unless it's shut in, and that the wolf stalks and does strike.
-- That a whistle tells each goat from its look-alike, on any ground that's within 10 tiles of you and more than 2 beyond the light, with no other animal in the way. Nearer the light, that stepping toward it does is tested only on a few examples.
+- That a whistle tells each goat from its look-alike, on any ground that's within 10 tiles of you and more than 2 beyond the light, with no other animal in the way. That steps tell them apart at the light's edge is tested on a few examples.
 - That the keys do what they say, and that the news and the rest of the panel are true. All the news can be read, and each sound's direction leads toward it.
 - How many animals and branches a night has, and that a simple automatic player saves most goats. Not every hill is known to allow a perfect night.
 

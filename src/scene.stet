@@ -104,7 +104,7 @@ fn Scene.ground(self, tile: Tile, is_bracketed: Bool) -> (Str, Paint) {
 
 fn is_edge(tile: Tile) -> Bool { tile.neighbors().size < 4 }
 
-// With 16 colors or none, the glow is as black as the night.
+// With 16 colors or none, the rim of the glow comes out the same as the dark.
 fn Scene.needs_light_mark(self, tile: Tile) -> Bool {
   @palette is :ansi16 | :no_color | :plain and not @is_dawn() and @state.night.is_lit(tile)
 }
