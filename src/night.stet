@@ -328,11 +328,9 @@ pub fn Night.act(edit self, action: Action) -> List<Event> {
   proof wildlife.wolf_is_the_same(old @wildlife, @wildlife)
   @move_animals()
   spec moved = @turn_since(ready)
-  proof wildlife.wolf_is_the_same(old @wildlife, @wildlife)
   if @scare_wolf() or was_wolf_lit { events.push(:wolf_driven_off) }
   events += @wildlife.muster(@light(), @hill).map(goat => Event.goat_changed(goat))
   spec mustered = self
-  proof wildlife.wolf_is_the_same(old @wildlife, @wildlife)
   events += @let_wolf_hunt(were_seen)
   proof wildlife.wolf_is_the_same(old @wildlife, @wildlife)
   prove @has_lost_goat_since(old self) == @has_lost_goat_since(mustered)
