@@ -1,7 +1,7 @@
 # Notes
 
 ## Open questions
-None.
+- If the stick and the fire go out on the same turn, is a goat that was following kept? For now it isn't: it strays as the stick goes out, so dawn finds it astray and in the dark. But it was in the light when that turn began, which would have saved it from the wolf (rule 4).
 
 ## Rules that must always hold
 1. **Eyes never lie.** I see a pair of eyes only when an animal faces my burning stick with nothing in between, and each pair is one real animal, at its own place, height and tint.
@@ -14,17 +14,19 @@ None.
 8. **Eyes in sight are in earshot.** Any animal whose eyes I can see is in earshot of both whistles.
 9. **The score can't be padded.** No animal counts more than once in dawn's score.
 10. **Light shows, and the dark keeps its secrets.** On any terminal I can tell lit ground from dark, and the screen gives nothing away about what's in the dark.
+11. **A season can be put down.** A resumed season goes on exactly as if I had never stopped, and even a kill never takes back a move that I've been shown.
+12. **The flock carries over.** The flock at dusk is exactly the goats that I kept at the last dawn.
 
 ## Other rules
 - The hillside moves by turns, and only when the player acts.
 - Only the burning stick makes eyes shine, and not the fire. An animal inside either light is seen whole.
 - An animal faces you if you're within 45 degrees of its gaze. Boulders, junipers, the hearth and other animals all hide eyes, whatever their height, but a line that only touches a tile's corner is clear. So eyes shine between two boulders that meet at a corner, though nobody can walk there.
-- A stick lasts 110 turns. It lights 3 tiles and makes eyes shine at 10, then 2 and 8 for its last 55 turns, and 1 and 6 for its last 20.
-- The fire starts with 180 turns. A branch adds 35 and a new stick costs 20, both from within 2 tiles. A stick is refused if taking it would put the fire out. You're warned when the fire sinks to 50, 25 or 10 turns, or drops past one of them.
+- A stick lasts 110 turns. It lights 3 tiles and makes eyes shine at 10, then 2 and 8 for its last 55 turns, and 1 and 6 for its last 20. In mist, eyes shine at 7, 6 and 5.
+- The fire starts with 180 turns. A branch adds 35, or 20 in rain, and a new stick costs 20, both from within 2 tiles. A stick is refused if taking it would put the fire out. You're warned when the fire sinks to 50, 25 or 10 turns, or drops past one of them.
 - No boulder or juniper stands within 6 tiles of the fire.
 - Whatever is in the firelight shows from anywhere on the screen, and ground that has been lit stays on the map.
 - With 16 colors or none, each lit tile of bare ground has a mark in place of the glow, even at the hill's edge or beside the chosen eyes' bracket. A branch, a boulder or a juniper has none, and nor does dawn's map.
-- A call carries 16 tiles and a sharp whistle 10, whatever the state of the stick, and both are measured as its reach is. An animal answers for 4 turns. It ignores a whistle while it's fleeing a flame, or if it's a goat that's following, going home or home.
+- A call carries 16 tiles, or 10 in wind, and a sharp whistle 10, whatever the state of the stick, and both are measured as its reach is. An animal answers for 4 turns. It ignores a whistle while it's fleeing a flame, or if it's a goat that's following, going home or home.
 - Flame comes before a whistle. A called wolf stops at the light's edge and stares like a goat, until a step toward it puts the light on it. So does a fox or a deer that a flame has cornered, though the light can take a few steps to reach it.
 - A called wolf also stands and stares for as long as another animal bars its step.
 - An animal with nowhere to run faces a flame, but puts its head down at a whistle that it would run from.
@@ -32,7 +34,13 @@ None.
 - A goat follows once the stick lights it, and stops to eat every sixth turn. It strays again if it falls more than 5 tiles behind or the stick goes out. Within 2 tiles of the firelight, it walks home by itself, round anyone in its way. If it's shut in, it waits.
 - Animals never block the herder.
 - The nearest stray bleats every 20 turns, which gives its rough direction. A goat that the wolf is after screams every fifth turn, while the wolf is within 3 tiles of it.
-- The wolf howls 70 turns after dusk or its last meal, or 69 after light last fell on it, and can strike once 35 more have passed. It doesn't strike while it's answering a whistle, or at a goat that was lit when the turn began, and it never harms the herder.
+- The wolf howls 70 turns after dusk or its last meal, or 69 after light last fell on it, and 40 turns sooner on the night of hunger. It can strike once 35 more have passed. It doesn't strike while it's answering a whistle, or at a goat that was lit when the turn began, and it never harms the herder.
 - A pin is settled when the stick lights its spot or its animal, even one that runs out of the light in that turn. A new guess replaces one on the same spot.
 - Dawn counts a pinned animal as right only if every pin on it, open or settled, names its species. A pin that was pulled up or replaced doesn't count.
-- The night ends when the fire dies or no goat is still out. Nothing is saved between runs.
+- The night ends when the fire dies or no goat is still out. Only a season is saved between runs.
+- In a season, any key but `q` leaves the field guide or the dusk page, and only `q` does anything on the closing page.
+- A season resumes on the page that was showing, even the field guide, and at dawn with the map where it was moved to.
+- A night joins the tally when `n` leaves its dawn. Its guesses are counted as dawn counts them.
+- A new season's file is made before the screen opens, and only its owner can read it. If FILE is a link, the season is kept in the file that it leads to.
+- A FILE that can be read but not written is refused at the start.
+- So that keys never lag, a save doesn't wait for the disk until the game is left. A power cut during play can therefore take back the last moves, and on some file systems damage the file.
