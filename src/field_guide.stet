@@ -1,6 +1,7 @@
 // The habits that the player is promised, for `Night.act` to claim. They say what's seen to happen,
 // and take nothing from the species table or from habits.stet, so that a slip in either shows.
 import ./flames { Light }
+import ./hardship { Hardship }
 import ./hill { hearth }
 import ./species { Species, Whistle }
 import ./tiles { Direction, Tile }
@@ -10,9 +11,10 @@ import ./wildlife { Animal, Sound, Traffic }
 pub spec data Turn { number: Int, light: Light, is_wolf_hungry: Bool, traffic: Traffic }
 
 // The last whistle that has reached an animal, given any that's blown this turn.
-pub spec fn last_heard(animal: Animal, blown: Sound?) -> Sound? {
+pub spec fn last_heard(animal: Animal, blown: Sound?, tonight: Hardship) -> Sound? {
   sound = blown else return animal.heard
   is_in_earshot = match sound.whistle {
+    :call if tonight is :wind => animal.at.is_within(10, sound.from)
     :call => animal.at.is_within(16, sound.from)
     :sharp => animal.at.is_within(10, sound.from)
   }

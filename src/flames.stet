@@ -1,14 +1,18 @@
 // The fire, the burning stick and the wood in the herder's arms. Fuel is counted in turns.
+import ./hardship { Hardship }
 import ./hill { hearth }
 import ./tiles { Radius, Tile }
 
 pub const fire_at_dusk = 180
 pub const full_stick = 110
-pub const turns_per_branch = 35
 pub const armful = 3
 
 // What the fire loses when a new stick is pulled out of it.
 pub const stick_cost = 20
+
+pub fn turns_per_branch(tonight: Hardship) -> Int {
+  if tonight is :rain { 20 } else { 35 }
+}
 
 pub type Flames { pub readonly fire: Int, pub readonly stick: Int, pub readonly branches: Int }
   claim @fire >= 0 and 0 <= @stick <= full_stick and 0 <= @branches <= armful
@@ -18,7 +22,9 @@ pub fn Flames.new() -> Flames {
 }
 
 // How long the fire could last on what's in it and what's being carried.
-pub spec fn Flames.fuel(self) -> Int { @fire + @branches * turns_per_branch }
+pub spec fn Flames.fuel(self, tonight: Hardship) -> Int {
+  @fire + @branches * turns_per_branch(tonight)
+}
 
 pub fn Flames.burn(edit self) {
   if @fire > 0 { @fire -= 1 }
@@ -33,12 +39,12 @@ pub fn Flames.pick_up_branch(edit self) -> Bool {
 }
 
 // Throws the whole armful on the fire. Returns false if there's nothing to throw.
-pub fn Flames.feed(edit self) -> Bool {
+pub fn Flames.feed(edit self, tonight: Hardship) -> Bool {
   claim result == (old @branches > 0)
-  claim @fuel() == (old self).fuel() and @branches == 0
+  claim @fuel(tonight) == (old self).fuel(tonight) and @branches == 0
 
   if @branches == 0 { return false }
-  @fire += @branches * turns_per_branch
+  @fire += @branches * turns_per_branch(tonight)
   @branches = 0
   true
 }
@@ -57,10 +63,10 @@ pub fn Flames.take_stick(edit self) -> Bool {
 pub type Glow = Int where 1 <= it <= 4
 
 // How far a stick of each length lights the ground, and how far off it makes eyes shine.
-pub table Stick | glow: Glow | reach: Radius {
-  long          | 3          | 10
-  half          | 2          | 8
-  stub          | 1          | 6
+pub table Stick | glow: Glow | reach: Radius | reach_in_mist: Radius {
+  long          | 3          | 10            | 7
+  half          | 2          | 8             | 6
+  stub          | 1          | 6             | 5
 }
 
 table stick_with(turns: Int) -> Stick? {
@@ -78,10 +84,21 @@ table fire_glow(turns: Int) -> Glow? {
 }
 
 // Where the light falls, leaving shadows aside. A flame that has gone out is none.
-pub data Light { herder: Tile, stick: Stick?, fire_glow: Glow? }
+pub data Light { herder: Tile, stick: Stick?, fire_glow: Glow?, is_misty: Bool = false }
 
-pub fn Flames.light(self, herder: Tile) -> Light {
-  Light { herder, stick: stick_with(@stick), fire_glow: fire_glow(@fire) }
+pub fn Flames.light(self, herder: Tile, tonight: Hardship) -> Light {
+  Light {
+    herder,
+    stick: stick_with(@stick),
+    fire_glow: fire_glow(@fire),
+    is_misty: tonight is :mist,
+  }
+}
+
+// How far off eyes shine, or none once the stick is out.
+pub fn Light.reach(self) -> Radius? {
+  stick = try @stick
+  if @is_misty { stick.reach_in_mist } else { stick.reach }
 }
 
 // A distance beyond the edge of the light.

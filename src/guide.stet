@@ -1,9 +1,10 @@
 // The opening page. Its field guide is built from the tables that the animals themselves follow.
 import extra/term_ui as ui
 import extra/tui { Run }
+import ./hardship { Hardship }
 import ./paint { Paint }
 import ./scene
-import ./species { Kind, Response, Species, Whistle }
+import ./species { Kind, Response, Species, earshot }
 
 const width = 78
 
@@ -13,12 +14,12 @@ table response_text(response: Response) -> Str {
   :come_closer => "comes"
 }
 
-pub fn show() {
+pub fn show(tonight: Hardship) {
   ui.row(height: :fill, style: paint.muted.on(paint.dark), () => {
     ui.spacer()
     ui.column(width: :fixed(width), () => {
       ui.spacer()
-      ui.column(gap: 1, () => page())
+      ui.column(gap: 1, () => page(tonight))
       ui.spacer()
     })
 
@@ -26,7 +27,7 @@ pub fn show() {
   })
 }
 
-fn page() {
+fn page(tonight: Hardship) {
   title = Run {
     text: "     EYES PAST THE FIRELIGHT     ",
     style: paint.ember.on(paint.dark, bold: true),
@@ -48,7 +49,7 @@ fn page() {
     "A wild animal at the light's edge may stare like a goat, whatever you whistle. A step toward it tells them apart, or a few steps if it's cornered."
   )
   prose(
-    "A call carries {Whistle.call.carries} tiles, and a sharp whistle {Whistle.sharp.carries}. Once the wolf has howled, it stalks goats in the dark. Call it to you, and step at it with your flame. Gather *-<* branches as you go: if the fire dies, the night is over."
+    "A call carries {earshot(:call, tonight)} tiles, and a sharp whistle {earshot(:sharp, tonight)}. Once the wolf has howled, it stalks goats in the dark. Call it to you, and step at it with your flame. Gather *-<* branches as you go: if the fire dies, the night is over."
   )
   ui.column(() => {
     prose("*arrows* walk (or *wasd*, *hjkl*)   *Tab* choose eyes    *f* feed the fire")

@@ -3,6 +3,7 @@ import random { Rng }
 import ./field_guide { Turn }
 import ./flames { Flames, Light }
 import ./habits { Surroundings }
+import ./hardship { Hardship }
 import ./hill { Hill, fireside, hearth }
 import ./hunt
 import ./sight { Sighting }
@@ -47,6 +48,7 @@ pub type Event =
   | wolf_driven_off
 
 pub type Night {
+  pub readonly hardship: Hardship = :clear,
   pub readonly hill: Hill,
   pub readonly herder: Tile = fireside,
   pub readonly flames: Flames = Flames.new(),
@@ -82,8 +84,9 @@ pub fn Night.arrange(
   fallen_branches: List<Tile>,
   all: Wildlife,
   rng: Rng,
+  tonight: Hardship = :clear,
 ) -> Night {
-  Night { hill: ground, herder, fallen_branches, wildlife: all, rng }
+  Night { hardship: tonight, hill: ground, herder, fallen_branches, wildlife: all, rng }
 }
 
 // The nearest and farthest that each species starts from the fire.
@@ -112,13 +115,21 @@ pub fn Night.light(self) -> Light {
   claim (result.fire_glow is some(glow) and glow >= 2) == (@flames.fire > 0)
   claim if result.stick is some(stick) {
     @flames.stick > 0
-      and (stick.glow, stick.reach)
-        == if @flames.stick > 55 { (3, 10) } else if @flames.stick > 20 { (2, 8) } else { (1, 6) }
+      and stick.glow == if @flames.stick > 55 { 3 } else if @flames.stick > 20 { 2 } else { 1 }
   } else {
     @flames.stick == 0
   }
 
-  @flames.light(@herder)
+  // Mist shortens the reach at which eyes shine, and leaves the light as wide as ever.
+  claim if result.reach() is some(reach) {
+    (long, half, stub) = if @hardship is :mist { (7, 6, 5) } else { (10, 8, 6) }
+    @flames.stick > 0
+      and reach == if @flames.stick > 55 { long } else if @flames.stick > 20 { half } else { stub }
+  } else {
+    @flames.stick == 0
+  }
+
+  @flames.light(@herder, @hardship)
 }
 
 pub fn Night.is_lit(self, tile: Tile) -> Bool { sight.is_lit(tile, @hill, @light()) }
@@ -133,7 +144,7 @@ pub fn Night.sightings(self) -> List<Sighting> {
   claim every eyes in result {
     every whistle: Whistle {
       blown = @sound_of(:whistle(whistle))
-      field_guide.last_heard(@wildlife.animals[eyes.id], blown) == blown
+      field_guide.last_heard(@wildlife.animals[eyes.id], blown, @hardship) == blown
     }
   }
 
@@ -157,7 +168,7 @@ pub fn Night.is_at_fire(self) -> Bool { @herder.is_within(tending_distance, hear
 
 // How long the fire could last if every branch on the hillside went on it.
 spec fn Night.fuel(self) -> Int {
-  @flames.fuel() + @fallen_branches.size * flames.turns_per_branch
+  @flames.fuel(@hardship) + @fallen_branches.size * flames.turns_per_branch(@hardship)
 }
 
 // This and the claims below spell out the numbers in NOTES.md, so that a slip in a constant shows.
@@ -174,6 +185,14 @@ spec fn Night.allows(self, action: Action) -> Bool {
   }
 }
 
+spec fn Night.branch_worth(self) -> Int {
+  if @hardship is :rain { 20 } else { 35 }
+}
+
+spec fn Night.hunger_to_howl(self) -> Int {
+  if @hardship is :hunger { 70 - 40 } else { 70 }
+}
+
 spec fn Night.sound_of(self, action: Action) -> Sound? {
   if action is :whistle(whistle) { Sound { whistle, from: @herder, turn: @turn } } else { none }
 }
@@ -182,7 +201,7 @@ spec fn Night.turn_since(self, earlier: Night) -> Turn {
   Turn {
     number: earlier.turn,
     light: @light(),
-    is_wolf_hungry: earlier.hunger >= 70,
+    is_wolf_hungry: earlier.hunger >= earlier.hunger_to_howl(),
     traffic: Traffic {
       before: earlier.wildlife.animals,
       after: @wildlife.animals,
@@ -218,6 +237,9 @@ pub fn Night.act(edit self, action: Action) -> List<Event> {
   claim succeeds == (old self).allows(action)
   claim if succeeds { @turn == old @turn + 1 }
 
+  // The hardship lasts all night.
+  claim @hardship == old @hardship
+
   // The herder moves only by walking: one step, the way that was asked, onto open ground.
   claim if succeeds and action is :walk(direction) {
     (old @herder).next(direction) == @herder and @hill.is_open(@herder)
@@ -232,7 +254,8 @@ pub fn Night.act(edit self, action: Action) -> List<Event> {
   // **Habits are fixed.** Each animal hears what's in earshot, and does as the field guide says.
   claim if succeeds {
     every id, before in old @wildlife.animals {
-      @wildlife.animals[id].heard == field_guide.last_heard(before, (old self).sound_of(action))
+      @wildlife.animals[id].heard
+        == field_guide.last_heard(before, (old self).sound_of(action), @hardship)
     }
   }
 
@@ -244,9 +267,11 @@ pub fn Night.act(edit self, action: Action) -> List<Event> {
     if before.status is :home | :taken {
       after.status == before.status
     } else if after.status is :taken {
-      not @is_lit(after.at) and old @hunger >= hunt.strikes_at and any other in @wildlife.animals {
-        other.kind is :wolf and other.at.steps_to(after.at) == 1
-      }
+      not @is_lit(after.at)
+        and old @hunger >= hunt.strikes_at(@hardship)
+        and any other in @wildlife.animals {
+          other.kind is :wolf and other.at.steps_to(after.at) == 1
+        }
     }
   }
 
@@ -256,12 +281,12 @@ pub fn Night.act(edit self, action: Action) -> List<Event> {
   }
 
   // The wolf's hunger starts again at a meal or in the light, and otherwise grows by a turn. So it
-  // has to pass 70, where it howls, 35 turns before each strike.
+  // has to pass the mark where it howls 35 turns before each strike.
   claim if succeeds and (old @wildlife).wolf() is some(before) and @wildlife.wolf() is some(after) {
     was_lit = @is_lit(before.at) or @is_lit(after.at)
     if @has_lost_goat_since(old self) {
       @hunger == 0
-        and old @hunger >= 70 + 35
+        and old @hunger >= @hunger_to_howl() + 35
         and not was_lit
         and not field_guide.is_answering(after, old @turn)
     } else {
@@ -269,7 +294,7 @@ pub fn Night.act(edit self, action: Action) -> List<Event> {
     }
   }
 
-  claim if succeeds and @wildlife.wolf() is some(wolf) and @hunger == 70 {
+  claim if succeeds and @wildlife.wolf() is some(wolf) and @hunger == @hunger_to_howl() {
     result.has(:howl(wolf.at))
   }
 
@@ -296,7 +321,7 @@ pub fn Night.act(edit self, action: Action) -> List<Event> {
   // The fire loses just one turn, apart from what's thrown on it or pulled out of it.
   claim if succeeds {
     match action {
-      :feed => @flames.fire == old @flames.fire + 35 * old @flames.branches - 1
+      :feed => @flames.fire == old @flames.fire + @branch_worth() * old @flames.branches - 1
       :take_stick => @flames.fire == old @flames.fire - 20 - 1 and @flames.stick == 110 - 1
       :walk(_) | :wait | :whistle(_) => @flames.fire == old @flames.fire - 1
     }
@@ -343,19 +368,21 @@ pub fn Night.act(edit self, action: Action) -> List<Event> {
 fn Night.perform(edit self, action: Action) -> List<Event> {
   claim @wildlife.animals.size == old @wildlife.animals.size
   claim every id, before in old @wildlife.animals {
-    @wildlife.animals[id]
-      == Animal { ..before, heard: field_guide.last_heard(before, (old self).sound_of(action)) }
+    @wildlife.animals[id] == Animal {
+      ..before,
+      heard: field_guide.last_heard(before, (old self).sound_of(action), @hardship),
+    }
   }
 
   match action {
     :walk(direction) => @walk(direction)
     :wait => []
     :whistle(whistle) => {
-      @wildlife.hear(Sound { whistle, from: @herder, turn: @turn })
+      @wildlife.hear(Sound { whistle, from: @herder, turn: @turn }, @hardship)
       [:whistled(whistle)]
     }
     :feed | :take_stick if not @is_at_fire() => fail Refusal.far_from_fire
-    :feed => if @flames.feed() { [:fed_fire] } else { fail Refusal.no_wood }
+    :feed => if @flames.feed(@hardship) { [:fed_fire] } else { fail Refusal.no_wood }
     :take_stick => if @flames.take_stick() { [:took_stick] } else { fail Refusal.fire_too_low }
   }
 }
@@ -388,7 +415,7 @@ fn Night.scare_wolf(edit self) -> Bool {
   is_lit
 }
 
-fn Night.quarry(self) -> Size? { hunt.quarry(@hunger, @wildlife, @light()) }
+fn Night.quarry(self) -> Size? { hunt.quarry(@hunger, @hardship, @wildlife, @light()) }
 
 fn Night.surroundings(self) -> Surroundings {
   Surroundings {
@@ -449,7 +476,7 @@ fn Night.let_wolf_hunt(edit self, were_seen: [Bool]) -> List<Event> {
     after == before
       or (@is_open_to_wolf(before)
         and not were_seen[id]
-        and old @hunger >= hunt.strikes_at
+        and old @hunger >= hunt.strikes_at(@hardship)
         and after == Animal { ..before, status: :taken })
   }
 
@@ -457,19 +484,20 @@ fn Night.let_wolf_hunt(edit self, were_seen: [Bool]) -> List<Event> {
     if @has_lost_goat_since(old self) {
       @hunger == 0 and not field_guide.is_answering(wolf, @turn)
     } else {
-      @hunger == old @hunger + 1 and if @hunger == 70 { result.has(:howl(wolf.at)) }
+      @hunger == old @hunger + 1 and if @hunger == @hunger_to_howl() { result.has(:howl(wolf.at)) }
     }
   }
 
   wolf = @wildlife.wolf() else return []
-  is_ready = @hunger >= hunt.strikes_at and habits.intent(wolf, @surroundings()) is :stalk(_)
+  is_ready =
+    @hunger >= hunt.strikes_at(@hardship) and habits.intent(wolf, @surroundings()) is :stalk(_)
   if is_ready and @quarry() is some(id) and not were_seen[id] and @wildlife.seize(id, @light()) {
     @hunger = 0
     return [:goat_changed(@wildlife.animals[id])]
   }
 
   @hunger += 1
-  if @hunger == hunt.howls_at { [:howl(wolf.at)] } else { [] }
+  if @hunger == hunt.howls_at(@hardship) { [:howl(wolf.at)] } else { [] }
 }
 
 fn Night.bleats(self) -> List<Event> {

@@ -153,7 +153,7 @@ test "on rough ground and as far as eyes shine, a whistle tells each goat from i
   // Within two tiles of the light, an animal may be minding the flame and not the whistle.
   in_view = ground.open_ring(0, 29).filter(tile => {
     tile.is_within(flames.Stick.long.reach, herder)
-      and not Flames.new().light(herder).covers(tile, margin: 2)
+      and not Flames.new().light(herder, :clear).covers(tile, margin: 2)
       and not ground.hides(herder, tile)
   })
 
@@ -268,7 +268,7 @@ test "a goat that's going home walks round a wolf that stands in its way" {
       Animal { kind: :billy, at: from_hearth(6, 0) },
       Animal { kind: :wolf, at: from_hearth(5, 0) },
     ]),
-    hunger: hunt.strikes_at - 10,
+    hunger: hunt.strikes_at(:clear) - 10,
   }
 
   while not night.is_over() { _ = night.act(:wait) }
@@ -299,7 +299,7 @@ fn crowded_camp(seed: u32, fire: Int) -> Night {
 
   ground = Hill.generate(edit rng)
   herder = rng.choice(ground.open_ring(0, 12)) else panic("the clearing is open")
-  light = fuel.light(herder)
+  light = fuel.light(herder, :clear)
   side = rng.choice(ground.open_ring(5, 6)) else panic("the clearing is open")
   from_side = ground.open_ring(0, 9).sorted_by(tile => tile.distance_squared(side))
 
@@ -316,7 +316,7 @@ fn crowded_camp(seed: u32, fire: Int) -> Night {
     animals.push(Animal { kind, at })
   }
 
-  hunger = if rng.chance(0.5) { hunt.howls_at } else { 0 }
+  hunger = if rng.chance(0.5) { hunt.howls_at(:clear) } else { 0 }
   Night { hill: ground, herder, flames: fuel, wildlife: Wildlife.new(animals), hunger, rng }
 }
 
@@ -362,14 +362,18 @@ test "the nearest stray bleats from where it really is" {
 
 test "it does so while another goat screams" {
   wolf = Animal { kind: :wolf, at: Tile { x: 45, y: 35 } }
-  var night = Night { ..night_with([east_of_outpost(:kid, 20), wolf]), hunger: hunt.howls_at }
+  var night = Night {
+    ..night_with([east_of_outpost(:kid, 20), wolf]),
+    hunger: hunt.howls_at(:clear),
+  }
+
   _ = night.wait(19)
   events = night.wait(1)
   expect events == [:bleat(night.wildlife.animals[0].at), :scream(night.wildlife.animals[2].at)]
 }
 
 fn hungry_night(animals: [Animal]) -> Night {
-  Night { ..night_with(animals), hunger: hunt.strikes_at }
+  Night { ..night_with(animals), hunger: hunt.strikes_at(:clear) }
 }
 
 test "the wolf howls, and its quarry screams, long before it strikes" {
@@ -442,4 +446,71 @@ test "a goat that was taken has no eyes, and hides nobody else's" {
   var night = night_with([gone, east_of_outpost(:hind, 8)])
   _ = night.act(:whistle(:call))
   expect night.sightings() is [Sighting { id: 1, .. }] and not night.wildlife.is_occupied(gone.at)
+}
+
+test "mist draws in the reach of the stick, and nothing else does" {
+  (stick, in_mist, otherwise) = each((110, 7, 10), (56, 7, 10), (55, 6, 8), (21, 6, 8), (20, 5, 6))
+  (tonight, distance) = (each(Hardship.all), each(4..=11))
+  goat = Animal { ..east_of_outpost(:nanny, tiles.Row(distance)), gaze: :west }
+  var night = night_with([goat], tonight)
+  while night.flames.stick > stick { night.flames.burn() }
+  reach = if tonight is :mist { in_mist } else { otherwise }
+  expect night.sightings().size == if distance <= reach { 1 } else { 0 }
+}
+
+test "the light is as wide in mist as on a clear night" {
+  var misty = night_with([], :mist), clear = night_with([])
+  turns = each(0, 55, 90)
+  _ = misty.wait(turns) + clear.wait(turns)
+  expect tiles.all_tiles.all(tile => misty.is_lit(tile) == clear.is_lit(tile))
+}
+
+test "a call carries 10 tiles in wind, and 16 on any other night" {
+  (east, north, in_wind, otherwise) =
+    each((10, 3, true, true), (11, 0, false, true), (16, 0, false, true), (17, 0, false, false))
+  at = tiles.tile_at(outpost.x + east, outpost.y - north) else panic("that's off the hill")
+  tonight = each(Hardship.all)
+  var night = night_with([Animal { kind: :nanny, at }], tonight)
+  _ = night.act(:whistle(:call))
+  expect (night.wildlife.animals[0].heard is not none)
+    == if tonight is :wind { in_wind } else { otherwise }
+}
+
+test "a branch adds 20 to the fire in rain, and 35 on any other night" {
+  var night = Night { ..bare_night(), hardship: each(Hardship.all) }
+  for _ in 0..3 { _ = night.flames.pick_up_branch() }
+  while night.flames.fire > 100 { night.flames.burn() }
+  _ = night.act(:feed)
+  expect night.flames.fire == if night.hardship is :rain { 159 } else { 204 }
+}
+
+fn Night.turns_to_howl(edit self) -> Int {
+  start = @turn
+  while not @act(:wait).any(event => event is :howl(_)) {}
+  @turn - start
+}
+
+test "a hungry night's wolf howls 40 turns sooner, after dusk and after a meal" {
+  tonight = each(Hardship.all)
+  var night = night_with([east_of_outpost(:wolf, 38), east_of_outpost(:kid, 36)], tonight)
+  turns = if tonight is :hunger { 30 } else { 70 }
+  expect night.turns_to_howl() == turns
+  while night.wildlife.count_goats(:taken) == 0 { _ = night.act(:wait) }
+  expect night.turns_to_howl() == turns
+}
+
+test "it still can't strike for 35 turns after that" {
+  // The goat stands and stares at the stick, from the dark.
+  animals = [east_of_outpost(:wolf, 6), east_of_outpost(:kid, 5)]
+  var night = Night { ..night_with(animals, :hunger), hunger: 30 }
+  _ = night.wait(35)
+  expect night.wildlife.count_goats(:taken) == 0
+  _ = night.wait(1)
+  expect night.wildlife.count_goats(:taken) == 1
+}
+
+test "it howls 40 turns sooner after it has been driven off, too" {
+  var night = night_with([east_of_outpost(:wolf, 4)], :hunger)
+  expect night.act(:walk(:east)) == [:wolf_driven_off]
+  expect night.turns_to_howl() == 29
 }

@@ -1,5 +1,6 @@
 // Small, hand-placed nights for tests. The herder stands far from the fire, on bare ground.
 import random
+import ./hardship { Hardship }
 import ./hill { Hill }
 import ./night { Night }
 import ./species { Kind }
@@ -15,6 +16,13 @@ pub fn east_of_outpost(kind: Kind, distance: Row) -> Animal {
   Animal { kind, at: Tile { x: outpost.x + distance, y: outpost.y } }
 }
 
-pub fn night_with(animals: [Animal]) -> Night {
-  Night.arrange(Hill.bare(), outpost, [], Wildlife.new(animals + [far_goat]), random.new(0))
+pub fn night_with(animals: [Animal], tonight: Hardship = :clear) -> Night {
+  Night.arrange(
+    Hill.bare(),
+    outpost,
+    [],
+    Wildlife.new(animals + [far_goat]),
+    random.new(0),
+    tonight,
+  )
 }

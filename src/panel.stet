@@ -5,6 +5,7 @@ import ./app { App }
 import ./flames
 import ./hill { hearth }
 import ./hunt
+import ./night { Night }
 import ./paint { Paint }
 import ./scene
 import ./words
@@ -53,13 +54,14 @@ fn flock(state: App) {
     plain("      {all.count_goats(:loose)} astray"),
     inked(if taken > 0 { ", {taken} taken" } else { "" }, paint.danger),
   ])
-  line([plain("Wolf  "), wolf_mood(state.night.hunger)])
+  line([plain("Wolf  "), wolf_mood(state.night)])
 }
 
-fn wolf_mood(hunger: Size) -> Run {
-  if hunger >= hunt.strikes_at { return inked("ready to strike", paint.danger) }
-  if hunger < hunt.howls_at { return plain("quiet") }
-  inked("hunting, strikes in {hunt.strikes_at - hunger}", paint.danger)
+fn wolf_mood(night: Night) -> Run {
+  turns_to_strike = hunt.strikes_at(night.hardship) - night.hunger
+  if turns_to_strike <= 0 { return inked("ready to strike", paint.danger) }
+  if night.hunger < hunt.howls_at(night.hardship) { return plain("quiet") }
+  inked("hunting, strikes in {turns_to_strike}", paint.danger)
 }
 
 fn reckoning(state: App) {

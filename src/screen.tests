@@ -3,6 +3,7 @@ import colors { ColorSupport }
 import random
 import extra/tui { Color }
 import ./app { App }
+import ./hardship { Hardship }
 import ./hill { hearth }
 import ./night { Night }
 import ./paint
@@ -378,6 +379,22 @@ test "the panel gives the true fuel, flock, wolf and way to each pin" {
 // The panel's rows, with one space between words.
 fn Screen.panel_text(self) -> List<Text> {
   @panel().map(row => text_of(row).words().list().join(" "))
+}
+
+test "on the night of hunger, the panel counts down to the strike from turn 30" {
+  var state = Layout.bare([Animal { kind: :wolf, at: Tile { x: 45, y: 35 } }]).begin(:hunger)
+  expect screen_after(" ".repeat(29), edit state).panel_text().has("Wolf quiet")
+  expect screen_after(" ", edit state).panel_text().has("Wolf hunting, strikes in 35")
+  expect state.news.contains("The wolf howls")
+  expect screen_after(" ".repeat(35), edit state).panel_text().has("Wolf ready to strike")
+}
+
+test "the guide says how far a call carries tonight" {
+  tonight = each(Hardship.all)
+  var state = Layout.bare([]).begin(tonight)
+  carries = if tonight is :wind { 10 } else { 16 }
+  expect screen_after("?", edit state).rows
+    .any(row => text_of(row).contains("A call carries {carries} tiles, and a sharp whistle 10."))
 }
 
 fn panel_at_dawn(take state: App) -> List<Text> {

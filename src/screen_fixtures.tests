@@ -4,6 +4,7 @@ import random
 import extra/term_ui as ui
 import extra/tui { Color, Display, Modes, Pane, Style }
 import ./app { App }
+import ./hardship { Hardship }
 import ./hill { Hill }
 import ./night { Night }
 import ./night_fixtures { far_goat, outpost }
@@ -103,9 +104,9 @@ pub fn Layout.crowded(seed: u32) -> Layout {
 }
 
 // The animals are listed by kind, as they are in a real night.
-pub fn Layout.begin(self) -> App {
+pub fn Layout.begin(self, tonight: Hardship = :clear) -> App {
   all = Wildlife.new((@animals + [far_goat]).sorted_by(animal => Int(animal.kind)))
-  App.begin(0, Night.arrange(@ground, @herder, @branches, all, random.new(0)))
+  App.begin(0, Night.arrange(@ground, @herder, @branches, all, random.new(0), tonight))
 }
 
 // Plays a crowded night with random keys until dawn, and shows `watch` the screen after each one.

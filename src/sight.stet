@@ -45,10 +45,10 @@ pub fn sightings(all: Wildlife, ground: Hill, light: Light) -> List<Sighting> {
 fn shines(animal: Animal, all: Wildlife, ground: Hill, light: Light) -> Bool {
   claim result == should_shine(animal, all, ground, light)
 
-  stick = light.stick else return false
+  reach = light.reach() else return false
   gaze = animal.gaze else return false
   animal.is_present()
-    and animal.at.is_within(stick.reach, light.herder)
+    and animal.at.is_within(reach, light.herder)
     and animal.at.faces(gaze, light.herder)
     and not is_lit(animal.at, ground, light)
     and not ground.hides(light.herder, animal.at)
@@ -89,7 +89,7 @@ spec fn eyes_of(id: Size, animal: Animal) -> Sighting {
 }
 
 spec fn should_shine(animal: Animal, all: Wildlife, ground: Hill, light: Light) -> Bool {
-  is_in_reach = light.stick is some(stick) and animal.at.is_within(stick.reach, light.herder)
+  is_in_reach = light.reach() is some(reach) and animal.at.is_within(reach, light.herder)
   is_facing = animal.gaze is some(gaze) and animal.at.faces(gaze, light.herder)
   is_ground_clear = every tile, _ in ground.obstacles {
     not tile.is_between(light.herder, animal.at)

@@ -1,13 +1,17 @@
 // The animals of the hillside: what their eyes look like, and their fixed habits.
 import ./flames { Margin }
+import ./hardship { Hardship }
 import ./tiles { Radius }
 
 pub type Height = low | mid | high
 pub type Tint = amber | green | red | white
 
-pub table Whistle | carries: Radius {
-  call            | 16
-  sharp           | 10
+pub type Whistle = call | sharp
+
+pub table earshot(whistle: Whistle, tonight: Hardship) -> Radius {
+  :call  | :wind => 10
+  :call  | _     => 16
+  :sharp | _     => 10
 }
 
 pub type Response = look_up | move_away | come_closer

@@ -40,7 +40,12 @@ pub fn show(edit state: App, palette: ColorSupport) {
       return
     }
 
-    if state.screen is :guide { guide.show() } else { hillside(state, palette, columns) }
+    if state.screen is :guide {
+      guide.show(state.night.hardship)
+    } else {
+      hillside(state, palette, columns)
+    }
+
     ui.intercept_keys(event => event is :key(key, :plain) and press(edit state, key, columns))
   })
 }

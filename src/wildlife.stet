@@ -1,6 +1,7 @@
 // Every animal on the hillside. Other modules propose what each one does, and this one carries out
 // only what an animal really could.
 import ./flames { Light }
+import ./hardship { Hardship }
 import ./hill { Hill, hearth }
 import ./sight
 import ./species { Kind, Whistle }
@@ -145,9 +146,10 @@ pub fn Wildlife.count_goats(self, status: Status) -> Size {
   @animals.count(animal => animal.kind.species is :goat and animal.status == status)
 }
 
-pub fn Wildlife.hear(edit self, sound: Sound) {
+pub fn Wildlife.hear(edit self, sound: Sound, tonight: Hardship) {
+  earshot = species.earshot(sound.whistle, tonight)
   for edit animal in @animals {
-    if animal.at.is_within(sound.whistle.carries, sound.from) { animal.heard = sound }
+    if animal.at.is_within(earshot, sound.from) { animal.heard = sound }
   }
 }
 
