@@ -14,11 +14,13 @@ pub fn turns_per_branch(tonight: Hardship) -> Int {
   if tonight is :rain { 20 } else { 35 }
 }
 
+pub type Load = Int where 0 <= it <= armful
+
 pub type Flames { pub readonly fire: Int, pub readonly stick: Int, pub readonly branches: Int }
   claim @fire >= 0 and 0 <= @stick <= full_stick and 0 <= @branches <= armful
 
-pub fn Flames.new() -> Flames {
-  Flames { fire: fire_at_dusk, stick: full_stick, branches: 0 }
+pub fn Flames.new(branches: Load = 0) -> Flames {
+  Flames { fire: fire_at_dusk, stick: full_stick, branches }
 }
 
 // How long the fire could last on what's in it and what's being carried.

@@ -1,13 +1,13 @@
 // One night on the hillside. Everything that changes it goes through `Night.act`, a turn at a time.
 import random { Rng }
 import ./field_guide { Turn }
-import ./flames { Flames, Light }
+import ./flames { Flames, Light, Load }
 import ./habits { Surroundings }
 import ./hardship { Hardship }
 import ./hill { Hill, fireside, hearth }
 import ./hunt
 import ./sight { Sighting }
-import ./species { Kind, Species, Whistle }
+import ./species { Kind, Species, Whistle, whole_flock }
 import ./tiles { Direction, Radius, Tile }
 import ./wildlife { Animal, Move, Sound, Traffic, Wildlife }
 
@@ -60,21 +60,33 @@ pub type Night {
   rng: Rng = random.new(0),
 }
 
-pub fn Night.new(seed: Int) -> Night {
+pub fn Night.new(
+  seed: Int,
+  tonight: Hardship = :clear,
+  flock: [Kind] = whole_flock,
+  branches: Load = 0,
+) -> Night {
   // **The hillside is fair.** Everything starts on ground that the herder can walk to.
   claim result.hill.is_connected() and result.herder == fireside
-  claim result.hunger == 0
   claim every branch in result.fallen_branches { result.hill.is_open(branch) }
   claim every animal in result.wildlife.animals {
     result.hill.is_open(animal.at) and animal.status is :loose
   }
 
+  // Just this flock is out, among the usual wild animals, and only the wood is left from yesterday.
+  claim every kind: Kind { result.wildlife.count_of(kind) == number_out(kind, flock) }
+  claim result.hardship == tonight and result.turn == 0 and result.hunger == 0
+  claim (result.flames.fire, result.flames.stick, result.flames.branches) == (180, 110, branches)
+
   var rng = random.new(seed)
   ground = Hill.generate(edit rng)
   fallen_branches = rng.sample(ground.open_ring(3, 8), near_branches)
     + rng.sample(ground.open_ring(8, 18), far_branches)
-  animals = scatter_animals(ground, edit rng)
-  Night.arrange(ground, fireside, fallen_branches, Wildlife.new(animals), rng)
+  animals = scatter_animals(ground, flock, edit rng)
+  Night {
+    ..Night.arrange(ground, fireside, fallen_branches, Wildlife.new(animals), rng, tonight),
+    flames: Flames.new(branches),
+  }
 }
 
 // The start of a night in which everything has been given its place.
@@ -96,14 +108,23 @@ table starting_ring(species: Species) -> (Radius, Radius) {
   :wolf         => (17, 24)
 }
 
-fn scatter_animals(ground: Hill, edit rng: Rng) -> List<Animal> {
+fn number_out(kind: Kind, flock: [Kind]) -> Size {
+  if kind.species is :goat { flock.count(goat => goat == kind) } else { kind.count }
+}
+
+fn scatter_animals(ground: Hill, flock: [Kind], edit rng: Rng) -> List<Animal> {
   claim every animal in result { ground.is_open(animal.at) and animal.status is :loose }
+  claim every kind: Kind {
+    result.count(animal => animal.kind == kind) == number_out(kind, flock)
+  }
 
   var animals = List<Animal>()
   for kind in Kind.all {
     (near, far) = starting_ring(kind.species)
     free = ground.open_ring(near, far).filter(tile => animals.all(animal => animal.at != tile))
-    for at in rng.sample(free, kind.count) { animals.push(Animal { kind, at }) }
+    count = number_out(kind, flock)
+    if free.size < count { panic("the hill has no room for its animals") }
+    for at in rng.sample(free, count) { animals.push(Animal { kind, at }) }
   }
 
   animals

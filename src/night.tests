@@ -88,6 +88,17 @@ test "every animal starts on open ground, in the dark" (seed: u32) {
   )
 }
 
+test "a smaller flock is scattered among the usual wild animals, on the same ground" (seed: u32) {
+  var rng = random.new(seed)
+  flock = whole_flock.filter(_ => rng.chance(0.5))
+  (night, alone) = (Night.new(seed, :rain, flock, branches: 2), Night.new(seed))
+  animals = night.wildlife.animals
+  expect night.wildlife.flock() == flock and night.flames.branches == 2
+  expect Species.all.map(one => animals.count(animal => animal.kind.species == one))
+    == [flock.size, 6, 7, 1]
+  expect night.hill == alone.hill and night.fallen_branches == alone.fallen_branches
+}
+
 test "animals roam, and in the same way on the same hill" {
   var first = Night.new(3), second = Night.new(3)
   _ = first.wait(40)

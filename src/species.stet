@@ -39,7 +39,7 @@ pub proof fn whistles_tell_apart(one: Species, other: Species) {
     or one.response_to(:sharp) != other.response_to(:sharp)
 }
 
-// `count` is how many are out each night.
+// `count` is how many are out each night, unless a season has lost some of its goats.
 pub table Kind | species: Species | height: Height | tint: Tint | count: Size {
   kid          | :goat            | :low           | :amber     | 2
   nanny        | :goat            | :mid           | :amber     | 3
@@ -51,6 +51,9 @@ pub table Kind | species: Species | height: Height | tint: Tint | count: Size {
   stag         | :deer            | :high          | :white     | 1
   wolf         | :wolf            | :mid           | :amber     | 1
 }
+
+pub const whole_flock: List<Kind> =
+  Kind.all.filter(kind => kind.species is :goat).flat_map(kind => List.filled(kind.count, kind))
 
 pub fn Kind.looks_like(self, other: Kind) -> Bool {
   @height == other.height and @tint == other.tint

@@ -29,6 +29,9 @@ pub fn Animal.is_goat_out(self) -> Bool {
   @kind.species is :goat and @status is :loose | :following
 }
 
+// Whether this is a goat that the herder keeps, if dawn comes now.
+pub fn Animal.is_kept(self) -> Bool { @kind.species is :goat and @status is :home | :following }
+
 pub fn Animal.is_present(self) -> Bool { @status is not :taken }
 
 pub fn Animal.is_prey(self, light: Light) -> Bool { @is_goat_out() and not light.covers(@at) }
@@ -144,6 +147,19 @@ pub proof fn wolf_is_the_same(before: Wildlife, after: Wildlife) {
 
 pub fn Wildlife.count_goats(self, status: Status) -> Size {
   @animals.count(animal => animal.kind.species is :goat and animal.status == status)
+}
+
+// The goats that were out at dusk, whatever has become of them.
+pub fn Wildlife.flock(self) -> List<Kind> {
+  @animals.filter(animal => animal.kind.species is :goat).map(goat => goat.kind)
+}
+
+pub fn Wildlife.kept(self) -> List<Kind> {
+  @animals.filter(animal => animal.is_kept()).map(goat => goat.kind)
+}
+
+pub spec fn Wildlife.count_of(self, kind: Kind) -> Int {
+  @animals.count(animal => animal.kind == kind)
 }
 
 pub fn Wildlife.hear(edit self, sound: Sound, tonight: Hardship) {

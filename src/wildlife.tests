@@ -19,3 +19,15 @@ test "the edge, an obstacle and the herder each bar the way" {
   wildlife.advance([:step(:north)], Hill.bare(), Tile { x: 8, y: 8 })
   expect wildlife.animals == [Animal { ..start, gaze: :north }]
 }
+
+test "the goats that are kept are those that are home or following" {
+  wildlife = Wildlife.new([
+    Animal { ..fox(1, 1), kind: :kid, status: :following },
+    Animal { ..fox(2, 1), kind: :kid, status: :taken },
+    Animal { ..fox(3, 1), kind: :nanny, status: :loose },
+    Animal { ..fox(4, 1), kind: :billy, status: :home },
+    fox(5, 1),
+  ])
+
+  expect wildlife.flock() == [:kid, :kid, :nanny, :billy] and wildlife.kept() == [:kid, :billy]
+}
