@@ -1,18 +1,23 @@
 // The state of the interface: the night being played, and what the player remembers of it.
 import ./night { Action, Night }
 import ./pins { Pin, Pins }
+import ./season { Outcome, Season }
 import ./sight { Sighting }
-import ./species { Species }
+import ./species { Kind, Species }
 import ./tiles { Direction, Tile, all_tiles }
 import ./wildlife { Animal, Wildlife }
 import ./words
 
 pub type Seed = u32
 
-pub type Screen = guide | hillside | confirming_quit
+// Only a season has the last three. Its `first_guide` is the same page as `guide`, but leads to
+// dusk.
+pub type Screen = guide | hillside | confirming_quit | first_guide | dusk | closing
 
 pub type App {
   pub screen: Screen = :guide,
+  // This is none for a night that's played alone.
+  pub readonly season: Season? = none,
   pub readonly seed: Seed,
   pub readonly night: Night,
   // Ground that has been lit stays on the map.
@@ -36,7 +41,79 @@ pub fn App.begin(seed: Seed, night: Night) -> App {
   app
 }
 
-pub fn App.start_next_night(edit self) { self = App { ..App.new(@seed +% 1), screen: :hillside } }
+pub fn App.new_season(seed: Seed) -> App {
+  App { ..App.new(seed), screen: :first_guide, season: Season {} }
+}
+
+// Leaves dawn for the next hill, or for the closing page if a season ends here.
+pub fn App.go_on(edit self) {
+  require @night.is_over()
+
+  // The night joins the tally.
+  claim if old @season is some(before) {
+    @season is some(after) and after.tally == before.tally + [(old self).outcome()]
+  } else {
+    @season is none
+  }
+
+  claim if old @season is not none {
+    if season.hardship_after(old @night) is some(tonight) {
+      @screen is :dusk and @night.hardship == tonight and @is_dusk_after(old self)
+    } else {
+      @screen is :closing and identical(@night, old @night)
+    }
+  }
+
+  seed = @seed +% 1
+  so_far = @season else {
+    self = App { ..App.new(seed), screen: :hillside }
+    return
+  }
+
+  onward = Season { tally: so_far.tally + [@outcome()] }
+  self = if season.hardship_after(@night) is some(tonight) {
+    night = Night.new(seed, tonight, @night.wildlife.kept(), @night.flames.branches)
+    App { ..App.begin(seed, night), screen: :dusk, season: onward }
+  } else {
+    App { ..self, screen: :closing, season: onward }
+  }
+}
+
+// **The flock carries over,** and so do the branches in the herder's arms. The rest starts afresh.
+spec fn App.is_dusk_after(self, dawn: App) -> Bool {
+  has_flock = every kind: Kind {
+    @night.wildlife.count_of(kind)
+      == if kind.species is :goat {
+        dawn.night.wildlife.animals.count(
+          goat => goat.kind == kind and goat.status is :home | :following
+        )
+      } else {
+        kind.count
+      }
+  }
+
+  has_fresh_map = every tile: Tile { @explored.has(tile) == @night.is_lit(tile) }
+  has_flock
+    and has_fresh_map
+    and @seed == dawn.seed +% 1
+    and @night.flames.branches == dawn.night.flames.branches
+    and (@night.flames.fire, @night.flames.stick, @night.hunger, @night.turn) == (180, 110, 0, 0)
+    and @pins.open.is_empty()
+    and @pins.settled.is_empty()
+}
+
+// Tonight's row of the tally, once it's dawn.
+pub fn App.outcome(self) -> Outcome {
+  score = @score()
+  Outcome {
+    hardship: @night.hardship,
+    hill: @seed,
+    goats_out: @night.wildlife.flock().size,
+    kept: @night.wildlife.kept().size,
+    pinned: score.pinned.size,
+    right: score.right.size,
+  }
+}
 
 pub fn App.act(edit self, action: Action) {
   // A refusal only changes the news.

@@ -1,3 +1,4 @@
+import ./hardship { Hardship }
 import ./night_fixtures { east_of_outpost, night_with, outpost }
 
 // The animals have all just looked up.
@@ -103,4 +104,51 @@ test "each turn starts again from the nearest eyes" {
   expect app.chosen == 1
   app.act(:wait)
   expect app.chosen == 0 and app.eyes().size == 2
+}
+
+test "a season's first night plays as that hill does alone" (seed: Seed, actions: List<Action>) {
+  var first = App.new_season(seed), alone = App.new(seed)
+  for action in [Action.wait] + actions.first_items(30) {
+    first.act(action)
+    alone.act(action)
+    expect (first.night.hill, first.night.wildlife, first.night.flames, first.news)
+      == (alone.night.hill, alone.night.wildlife, alone.night.flames, alone.news)
+  }
+}
+
+// A season's dawn, after a night spent standing still with these animals and one far stray.
+fn dawn_with(animals: [Animal], tonight: Hardship, seed: Seed = 0) -> App {
+  var app = App { ..App.begin(seed, night_with(animals, tonight)), season: Season {} }
+  while not app.night.is_over() { app.act(:wait) }
+  app
+}
+
+const billy_at_home = Animal { kind: :billy, at: Tile { x: 26, y: 19 }, status: :home }
+
+test "each dawn with a goat kept leads to the next hardship and hill, until the fifth" {
+  (tonight, next) = each(
+    (Hardship.clear, Hardship.mist),
+    (Hardship.mist, Hardship.wind),
+    (Hardship.wind, Hardship.rain),
+    (Hardship.rain, Hardship.hunger),
+  )
+  (hill, next_hill) = each((7, 8), (4_294_967_295, 0))
+  var app = dawn_with([billy_at_home, east_of_outpost(:kid, 20)], tonight, Seed(hill))
+  app.go_on()
+  expect app.screen is :dusk and app.night.hardship == next and app.seed == next_hill
+  expect app.night.wildlife.flock() == [:billy]
+  expect app.season?.tally
+    == [Outcome { hardship: tonight, hill: Seed(hill), goats_out: 3, kept: 1, pinned: 0, right: 0 }]
+}
+
+test "the season ends at the fifth dawn, or at one where no goat is kept" {
+  var app = if each(true, false) {
+    dawn_with([billy_at_home], :hunger)
+  } else {
+    dawn_with([], each(Hardship.all))
+  }
+
+  at_dawn = app.night.wildlife
+  app.go_on()
+  expect app.screen is :closing and app.night.wildlife == at_dawn and app.season?.tally.size == 1
 }

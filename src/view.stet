@@ -109,9 +109,11 @@ fn press(edit state: App, key: Key, columns: Size) -> Bool {
   match (state.screen, key) {
     (:confirming_quit, :char('y')) => ui.quit()
     (:confirming_quit, _) => state.screen = :hillside
-    (_, :char('q')) if state.night.turn == 0 or state.night.is_over() => ui.quit()
-    (_, :char('q')) => state.screen = :confirming_quit
-    (:guide, _) => state.screen = :hillside
+    (_, :char('q')) if has_night_to_lose(state) => state.screen = :confirming_quit
+    (_, :char('q')) => ui.quit()
+    (:first_guide, _) => state.screen = :dusk
+    (:guide | :dusk, _) => state.screen = :hillside
+    (:closing, _) => return false
     (:hillside, :char('?')) => state.screen = :guide
     (:hillside, :enter) => show_more_news(edit state, columns)
     (:hillside, _) if state.night.is_over() => return press_at_dawn(edit state, key)
@@ -121,9 +123,14 @@ fn press(edit state: App, key: Key, columns: Size) -> Bool {
   true
 }
 
+// A season is saved, so quitting loses nothing.
+fn has_night_to_lose(state: App) -> Bool {
+  state.season is none and state.night.turn > 0 and not state.night.is_over()
+}
+
 fn press_at_dawn(edit state: App, key: Key) -> Bool {
   match (key, action_for(key)) {
-    (:char('n'), _) => state.start_next_night()
+    (:char('n'), _) => state.go_on()
     (_, some(:walk(direction))) => state.pan(direction)
     else => return false
   }

@@ -83,6 +83,19 @@ test "quitting asks first, once there's something to lose" {
   expect session.has_quit() == has_quit
 }
 
+test "in a season, q quits without asking, and leaves the game on the same page" {
+  (keys, screen) = each(
+    ("", app.Screen.first_guide),
+    ("\r", app.Screen.dusk),
+    ("\r\rs", app.Screen.hillside),
+    ("\r\rs?", app.Screen.guide),
+  )
+  var state = App.new_season(1), session = ui.Session.new((80, 24))
+  session.send_keys("{keys}q")
+  _ = render(edit session, edit state)
+  expect session.has_quit() and state.screen == screen
+}
+
 test "the game waits while the terminal is too small" {
   var state = App.new(1), session = ui.Session.new(each((79, 24), (80, 23)))
   session.send_keys("\rss")

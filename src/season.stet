@@ -1,0 +1,34 @@
+// What a season adds to the night being played: the tally of those before it, and when it ends.
+import ./app { Seed }
+import ./hardship { Hardship }
+import ./night { Night }
+
+// How one night went. `pinned` and `right` count animals, as dawn's score does.
+pub data Outcome {
+  hardship: Hardship,
+  hill: Seed,
+  goats_out: Size,
+  kept: Size,
+  pinned: Size,
+  right: Size,
+}
+
+pub data Season { tally: List<Outcome> = [] }
+
+// The hardship that follows this dawn, or none if the season ends here.
+pub fn hardship_after(dawn: Night) -> Hardship? {
+  claim result
+    == if dawn.wildlife.animals.any(animal => animal.is_kept()) {
+      match dawn.hardship {
+        :clear => Hardship.mist
+        :mist => Hardship.wind
+        :wind => Hardship.rain
+        :rain => Hardship.hunger
+        :hunger => none
+      }
+    } else {
+      none
+    }
+
+  if dawn.wildlife.kept().is_empty() { none } else { Hardship.all.get(Int(dawn.hardship) + 1) }
+}
