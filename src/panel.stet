@@ -18,7 +18,14 @@ pub fn show(state: App) {
   ui.column(width: :fixed(width), padding: (1, 0), style: paint.muted.on(paint.panel), () => {
     supplies(state)
     flock(state)
-    ui.label("")
+
+    // The panel has no row to spare, so a season's night is named in what's otherwise a gap.
+    line([
+      inked(
+        if state.season is none { "" } else { words.night_name(state.night.hardship) },
+        paint.flame,
+      ),
+    ])
     if state.night.is_over() {
       reckoning(state)
     } else {
@@ -65,14 +72,21 @@ fn wolf_mood(night: Night) -> Run {
 }
 
 fn reckoning(state: App) {
-  all = state.night.wildlife
-  goats = all.animals.count(animal => animal.kind.species is :goat)
-  score = state.score()
+  (home, outcome) = (state.night.wildlife.count_goats(:home), state.outcome())
+  if state.season is not none { ui.label("") }
   line([inked("DAWN", paint.flame)])
-  line([inked("{all.count_goats(:home)} of {goats} goats home", paint.bright)])
-  line([inked("{score.right.size} of {score.pinned.size} guesses right", paint.bright)])
+  line([inked("{home} of {outcome.goats_out} goats home", paint.bright)])
+  if state.season is not none {
+    lost = outcome.goats_out - outcome.kept
+    line([
+      inked("{outcome.kept} kept", paint.bright),
+      inked(if lost > 0 { ", {lost} lost for good" } else { "" }, paint.danger),
+    ])
+  }
+
+  line([inked("{outcome.right} of {outcome.pinned} guesses right", paint.bright)])
   ui.label("")
-  line([inked("n: another night", paint.grass)])
+  line([inked("n: {words.onward(state)}", paint.grass)])
 }
 
 // Lists the page of sightings that has the chosen one.

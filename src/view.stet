@@ -8,6 +8,7 @@ import ./night { Action }
 import ./paint
 import ./panel
 import ./scene { Scene }
+import ./words
 
 const flicker_period = 180ms
 const footer_rows = 3
@@ -17,7 +18,10 @@ const min_columns = 80
 const min_rows = 24
 
 const night_keys = "←↑↓→ walk  Space wait  c call  x sharp  f feed  t new stick  ? guide  q quit"
-const dawn_keys = "←↑↓→ look over the hill  n another night  ? guide  q quit"
+
+fn dawn_keys(state: App) -> Text {
+  "←↑↓→ look over the hill  n {words.onward(state)}  ? guide  q quit"
+}
 
 table action_for(key: Key) -> Action? {
   :up or :char('w') or :char('k')    => :walk(:north)
@@ -89,7 +93,7 @@ fn footer(state: App, columns: Size) {
     ui.label("Enter: more")
   } else if rows.size < footer_rows {
     ui.spacer()
-    ui.label(if state.night.is_over() { dawn_keys } else { night_keys })
+    ui.label(if state.night.is_over() { dawn_keys(state) } else { night_keys })
   }
 }
 

@@ -1,6 +1,9 @@
 // What the game says about things that happen.
+import ./app { App }
+import ./hardship { Hardship }
 import ./night { Event, Refusal }
 import ./pins { Pin }
+import ./season
 import ./species { Species }
 import ./tiles { Tile }
 import ./wildlife { Animal, Wildlife }
@@ -47,6 +50,16 @@ pub fn ending(all: Wildlife) -> Str {
   } else {
     "Every goat is home. You mend the hurdle, and sleep until dawn."
   }
+}
+
+pub fn night_name(tonight: Hardship) -> Text {
+  "Night {tonight.night_number()} of {Hardship.all.size}: {tonight.name}"
+}
+
+// What `n` leads to at dawn.
+pub fn onward(state: App) -> Str {
+  if state.season is none { return "another night" }
+  if season.hardship_after(state.night) is none { "end the season" } else { "next night" }
 }
 
 pub const nothing_to_pin = "There are no eyes to pin a guess on. Try a whistle."

@@ -1,0 +1,53 @@
+import ./app { App }
+import ./season_fixtures { first_dawn, go_out, text_after }
+
+test "two billies that come home are the next night's flock, and two branches come too" {
+  var state = first_dawn(120, "ddddswwwwww")
+  dawn = text_after("", edit state)
+  expect [
+    "Hill 120, turn 180",
+    "2 of 7 goats home",
+    "2 kept, 5 lost for good",
+    "n: next night",
+  ].all(text => dawn.contains(text))
+
+  out = text_after("n\r", edit state)
+  expect [
+    "Hill 121, turn 0", "Night 2 of 5: mist", "2 astray", "━ 180", "━ 110", "Wood -< -< __",
+  ].all(text => out.contains(text))
+  expect state.night.wildlife.flock() == [:billy, :billy]
+
+  expect text_after(" ".repeat(180), edit state).contains(" of 2 goats home")
+}
+
+test "a kid that's following at dawn is kept" {
+  var state = first_dawn(8, "{" ".repeat(140)}tsssssssss")
+  dawn = text_after("", edit state)
+  expect ["turn 160", "0 of 7 goats home", "1 kept"].all(text => dawn.contains(text))
+  _ = text_after("n", edit state)
+  expect state.night.wildlife.flock() == [:kid]
+}
+
+test "a dawn with no goat kept offers the end of the season" {
+  var state = first_dawn(29, "ddddc3\t1")
+  dawn = text_after("", edit state)
+  expect ["0 of 7 goats home", "0 kept", "2 of 2 guesses right", "n end the season"].all(
+    text => dawn.contains(text)
+  )
+}
+
+test "the panel names the night and its hardship, as well as the hill" {
+  var state = App.new_season(4_294_967_295)
+  screen = text_after(go_out, edit state)
+  expect screen.contains("Night 1 of 5: clear") and screen.contains("Hill 4294967295, turn 0")
+}
+
+test "a night that's played alone says nothing of a season" {
+  var state = App.new(120)
+  for keys in ["\r", "ddddswwwwww{" ".repeat(180)}"] {
+    screen = text_after(keys, edit state)
+    expect not screen.contains("Night") and not screen.contains("kept")
+  }
+
+  expect text_after("", edit state).contains("n another night")
+}
