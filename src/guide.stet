@@ -2,7 +2,8 @@
 import extra/term_ui as ui
 import extra/tui { Run }
 import ./hardship { Hardship }
-import ./paint { Paint }
+import ./page { inked, prose }
+import ./paint
 import ./scene
 import ./species { Kind, Response, Species, earshot }
 
@@ -15,28 +16,10 @@ table response_text(response: Response) -> Str {
 }
 
 pub fn show(tonight: Hardship) {
-  ui.row(height: :fill, style: paint.muted.on(paint.dark), () => {
-    ui.spacer()
-    ui.column(width: :fixed(width), () => {
-      ui.spacer()
-      ui.column(gap: 1, () => page(tonight))
-      ui.spacer()
-    })
-
-    ui.spacer()
-  })
+  page.show(width, "EYES PAST THE FIRELIGHT", "Press Enter to go out", () => paragraphs(tonight))
 }
 
-fn page(tonight: Hardship) {
-  title = Run {
-    text: "     EYES PAST THE FIRELIGHT     ",
-    style: paint.ember.on(paint.dark, bold: true),
-  }
-
-  ui.styled_text(
-    [inked("..", paint.eyeshine(:amber)), title, inked("°°", paint.eyeshine(:green))],
-    align: :center,
-  )
+fn paragraphs(tonight: Hardship) {
   prose(
     "Your goats are out, and eyes are all you'll see of them. Whistle, guess, and get your light on a goat to lead it home. Wait when it dawdles."
   )
@@ -56,8 +39,6 @@ fn page(tonight: Hardship) {
     prose("*Space*  wait                   *1-4* pin a guess    *t* take a new stick from it")
     prose("*?*      this page   *q* quit     *u*   pull up a pin")
   })
-
-  ui.label("Press Enter to go out", style: paint.flame.on(paint.dark), align: :center)
 }
 
 fn entry(animal: Species) {
@@ -72,15 +53,3 @@ fn entry(animal: Species) {
     "{response_text(animal.to_call).pad_end(10)}{response_text(animal.to_sharp).pad_end(10)}{flame}"
   ui.styled_text(runs + [inked(gap + habits, paint.bright)], wraps: false)
 }
-
-// Whatever is between asterisks stands out.
-fn prose(text: Str) {
-  var runs = List<Run>()
-  for at, piece in text.split('*').list() {
-    runs.push(inked(piece, if at % 2 == 1 { paint.flame } else { paint.muted }))
-  }
-
-  ui.styled_text(runs)
-}
-
-fn inked(text: Str, color: Paint) -> Run { Run { text, style: color.on(paint.dark) } }
