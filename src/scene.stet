@@ -5,9 +5,8 @@ import ./app { App }
 import ./flames { Light }
 import ./hill { hearth }
 import ./paint { Paint }
-import ./species { Height, Species, Tint }
-import ./tiles { Radius, Tile }
-import ./wildlife { Animal }
+import ./species { Height, Kind, Species, Tint }
+import ./tiles { Direction, Radius, Tile }
 
 const flame_shapes = ["/\\", ")\\", "/(", ")("]
 const tufts = ["  ", ", ", "  ", "  ", " ,", "  ", "  "]
@@ -60,7 +59,12 @@ fn Scene.draw_marks(self, edit frame: Frame) {
 fn Scene.draw_animals(self, edit frame: Frame) {
   for animal in @state.night.wildlife.animals {
     if animal.is_present() and (@is_dawn() or @state.night.is_lit(animal.at)) {
-      @put_figure(edit frame, animal.at, body_glyph(animal), paint.coat(animal.kind.species))
+      @put_figure(
+        edit frame,
+        animal.at,
+        body_glyph(animal.kind, animal.gaze),
+        paint.coat(animal.kind.species),
+      )
     }
   }
 
@@ -153,10 +157,10 @@ table eyes_glyph(height: Height) -> Str {
 fn pin_glyph(guess: Species) -> Text { "{guess.name.first_bytes(1)}?" }
 
 // The species' initial, with a mark for where its head is.
-fn body_glyph(animal: Animal) -> Text {
-  initial = animal.kind.species.name.first_bytes(1)
-  body: Text = if animal.kind.height is :low { initial } else { initial.upper_ascii() }
-  match animal.gaze {
+pub fn body_glyph(kind: Kind, gaze: Direction?) -> Text {
+  initial = kind.species.name.first_bytes(1)
+  body: Text = if kind.height is :low { initial } else { initial.upper_ascii() }
+  match gaze {
     some(:north) => "{body}^"
     some(:east) => "{body}›"
     some(:west) => "‹{body}"

@@ -8,6 +8,8 @@ import ./night { Action }
 import ./paint
 import ./panel
 import ./scene { Scene }
+import ./season { Season }
+import ./season_pages
 import ./words
 
 const flicker_period = 180ms
@@ -44,15 +46,18 @@ pub fn show(edit state: App, palette: ColorSupport) {
       return
     }
 
-    if state.screen is :guide {
-      guide.show(state.night.hardship)
-    } else {
-      hillside(state, palette, columns)
+    match state.screen {
+      :guide | :first_guide => guide.show(state.night.hardship)
+      :hillside | :confirming_quit => hillside(state, palette, columns)
+      :dusk => season_pages.dusk(season_of(state), state.night)
+      :closing => season_pages.closing(season_of(state), state.night)
     }
 
     ui.intercept_keys(event => event is :key(key, :plain) and press(edit state, key, columns))
   })
 }
+
+fn season_of(state: App) -> Season { state.season else panic("only a season has this page") }
 
 fn hillside(state: App, palette: ColorSupport, columns: Size) {
   // The timer's only job is to make the view run again.

@@ -4,7 +4,7 @@ import ./hardship { Hardship }
 import ./night { Event, Refusal }
 import ./pins { Pin }
 import ./season
-import ./species { Species }
+import ./species { Kind, Species }
 import ./tiles { Tile }
 import ./wildlife { Animal, Wildlife }
 
@@ -54,6 +54,16 @@ pub fn ending(all: Wildlife) -> Str {
 
 pub fn night_name(tonight: Hardship) -> Text {
   "Night {tonight.night_number()} of {Hardship.all.size}: {tonight.name}"
+}
+
+pub fn goats(kind: Kind, count: Size) -> Text {
+  plural: Text = if kind.name.strip_suffix("y") is some(stem) {
+    "{stem}ies"
+  } else {
+    "{kind.name}s"
+  }
+
+  count.with_noun(kind.name, plural)
 }
 
 // What `n` leads to at dawn.
