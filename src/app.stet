@@ -1,4 +1,5 @@
 // The state of the interface: the night being played, and what the player remembers of it.
+import bytes { Bytes }
 import ./night { Action, Night }
 import ./pins { Pin, Pins }
 import ./season { Outcome, Season }
@@ -30,6 +31,9 @@ pub type App {
   pub readonly news: Text = words.opening,
   pub readonly is_news_fresh: Bool = true,
 }
+
+// A season's file holds all of this, so that it resumes just as it was left.
+pub App is Bytes { is_saved = true }
 
 pub fn App.new(seed: Seed) -> App { App.begin(seed, Night.new(seed)) }
 

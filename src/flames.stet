@@ -1,4 +1,5 @@
 // The fire, the burning stick and the wood in the herder's arms. Fuel is counted in turns.
+import bytes { Bytes }
 import ./hardship { Hardship }
 import ./hill { hearth }
 import ./tiles { Radius, Tile }
@@ -18,6 +19,8 @@ pub type Load = Int where 0 <= it <= armful
 
 pub type Flames { pub readonly fire: Int, pub readonly stick: Int, pub readonly branches: Int }
   claim @fire >= 0 and 0 <= @stick <= full_stick and 0 <= @branches <= armful
+
+pub Flames is Bytes
 
 pub fn Flames.new(branches: Load = 0) -> Flames {
   Flames { fire: fire_at_dusk, stick: full_stick, branches }

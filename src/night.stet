@@ -1,4 +1,5 @@
 // One night on the hillside. Everything that changes it goes through `Night.act`, a turn at a time.
+import bytes { Bytes }
 import random { Rng }
 import ./field_guide { Turn }
 import ./flames { Flames, Light, Load }
@@ -59,6 +60,8 @@ pub type Night {
   pub readonly hunger: Size = 0,
   rng: Rng = random.new(0),
 }
+
+pub Night is Bytes
 
 pub fn Night.new(
   seed: Int,

@@ -1,4 +1,5 @@
 // The player's guesses. A pin marks where a pair of eyes was, and doesn't follow the animal.
+import bytes { Bytes }
 import ./sight { Sighting }
 import ./species { Species }
 import ./tiles { Tile }
@@ -7,6 +8,8 @@ pub data Pin { eyes: Sighting, guess: Species }
 
 // `open` is oldest first. A pin is settled once the herder has found out whose eyes they were.
 pub type Pins { pub readonly open: List<Pin> = [], pub readonly settled: List<Pin> = [] }
+
+pub Pins is Bytes
 
 pub fn Pins.new() -> Pins { Pins {} }
 

@@ -1,6 +1,8 @@
 // Plays a season by its keys, and reads the screen back as text.
 import extra/term_ui as ui
 import ./app { App }
+import ./herder_fixtures { Herder }
+import ./night { Action }
 import ./view
 
 // Leaves the field guide and the first dusk.
@@ -25,4 +27,37 @@ pub fn first_dawn(hill: u32, keys: Str) -> App {
   _ = rows_after("{go_out}{keys}", edit state)
   while not state.night.is_over() { state.act(:wait) }
   state
+}
+
+table key_for(action: Action) -> Str {
+  :walk(:north)    => "w"
+  :walk(:east)     => "d"
+  :walk(:south)    => "s"
+  :walk(:west)     => "a"
+  :wait            => " "
+  :whistle(:call)  => "c"
+  :whistle(:sharp) => "x"
+  :feed            => "f"
+  :take_stick      => "t"
+}
+
+// The keys with which the simple herder plays a whole season, pinning guesses after each call and
+// looking round at dawn. They come in stretches, which end at dusk, in mid-night and at dawn.
+pub fn keys_for_season(hill: u32) -> List<Text> {
+  var state = App.new_season(hill), stretches: List<Text> = ["\r"]
+  while state.screen is not :closing {
+    var night = copy state.night, herder = Herder.new(), keys = "\r"
+    while not night.is_over() {
+      action = herder.choose(night)
+      for event in night.act(action) { herder.listen(night, event) }
+      state.act(action)
+      keys.add(key_for(action))
+      if action is :whistle(:call) { keys.add("1\t3\t") }
+    }
+
+    stretches += [keys.first_bytes(keys.size / 2), "{keys[keys.size / 2..]}wwa", "n"]
+    state.go_on()
+  }
+
+  stretches
 }

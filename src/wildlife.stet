@@ -1,5 +1,6 @@
 // Every animal on the hillside. Other modules propose what each one does, and this one carries out
 // only what an animal really could.
+import bytes { Bytes }
 import ./flames { Light }
 import ./hardship { Hardship }
 import ./hill { Hill, hearth }
@@ -42,8 +43,11 @@ pub type Move = graze | look(Direction) | step(Direction)
 
 // An animal keeps its position in the list all night, so that position identifies it.
 pub type Wildlife { pub readonly animals: List<Animal> = [] }
+  // allow(slow-guard): a hillside has 21 animals at most.
   claim are_apart(@animals)
   claim every animal in @animals { animal.kind.species is :goat or animal.status is :loose }
+
+pub Wildlife is Bytes
 
 pub spec fn are_apart(animals: [Animal]) -> Bool {
   every i in 0..animals.size {

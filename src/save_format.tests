@@ -1,0 +1,52 @@
+import extra/term_ui as ui
+import extra/tui { Run }
+import ./season_fixtures { first_dawn, keys_for_season, text_after }
+import ./view
+
+// Every cell and its colors, with the flames held still.
+fn screen_after(key: Char, edit state: App) -> List<List<Run>> {
+  var session = ui.Session.new((80, 24))
+  session.send_keys("{key}")
+  session
+    .render((edit provider) => with ui.View = edit provider { view.show(edit state, :true_color) })
+    .runs()
+}
+
+test "a season that's resumed at every key shows the same screens as one that never stops" {
+  set_time_limit(120s)
+  var straight = App.new_season(3), saved = encode(straight)
+  for key in keys_for_season(3).join("").chars {
+    var resumed = decode(saved)
+    expect screen_after(key, edit resumed) == screen_after(key, edit straight)
+    saved = encode(resumed)
+  }
+
+  expect straight.screen is :closing and straight.season?.tally.size == 5
+}
+
+test "news that's half read is resumed where it was left" {
+  var state = first_dawn(120, "")
+  state.read_on("{"A long night. ".repeat(32)}The end.")
+  page_two = text_after("\r", edit state)
+  var resumed = decode(encode(state))
+  expect text_after("", edit resumed) == page_two and page_two.contains("Enter: more")
+  expect text_after("\r", edit resumed).contains("The end.")
+}
+
+test "other files aren't seasons, and nor is a night that was played alone" {
+  expect decode(each("", "hello")) fails :not_a_season
+  expect decode(encode(App.new(120))) fails :not_a_season
+}
+
+test "a season is refused if it's cut short anywhere, has any byte changed, or has one added" {
+  saved = encode(first_dawn(120, "ddddswwwwww"))
+  expect decode(saved).night.turn == 180
+  expect decode(saved + [0]) fails :damaged
+  for at in 0..saved.size {
+    flaw: Flaw = if at < signature.size { :not_a_season } else { :damaged }
+    var changed = copy saved
+    changed[at] ^= 1
+    expect decode(saved[..at]) fails Flaw(found) and found == flaw
+    expect decode(changed) fails Flaw(found) and found == flaw
+  }
+}
