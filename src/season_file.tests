@@ -1,0 +1,68 @@
+import system { FakeDisk }
+
+with Fs, Disk, FileInfo, FileControl = FakeDisk.new()
+
+fn after_waiting(turns: Int) -> App {
+  var state = App.new_season(120)
+  for _ in 0..turns { state.act(:wait) }
+  state
+}
+
+fn saved_turn() -> Size {
+  (resume("season") else panic("there's no season")).1.night.turn
+}
+
+test "a season is resumed from its last save, and no other file is left" {
+  expect resume("season") is none and Fs.files.is_empty()
+  var file = create("season", after_waiting(0))
+  file.save(after_waiting(2))
+  file.close()
+  expect saved_turn() == 2 and Fs.files.keys() == ["season"]
+}
+
+test "it can't be resumed or created again while it's being played, even after a save" {
+  var file = create("season", after_waiting(0))
+  for turn in 1..3 {
+    expect resume("season") fails :in_use
+    expect create("season", after_waiting(0)) fails :in_use
+    file.save(after_waiting(turn))
+  }
+
+  file.close()
+  _playing = resume("season")
+  expect resume("season") fails :in_use
+}
+
+test "a state that hasn't changed isn't written again" {
+  var file = create("season", after_waiting(1))
+  file.save(after_waiting(1))
+  expect Disk.publish.calls.size == 1
+}
+
+test "a save that fails leaves the last good one, and no other file" {
+  var file = create("season", after_waiting(1))
+  Fs.free_bytes = each(0, 100)
+  expect file.save(after_waiting(2)) fails :cannot_save(io.Error { reason: :full, .. })
+  _ = take file
+  expect saved_turn() == 1 and Fs.files.keys() == ["season"]
+}
+
+test "a file that's removed during play is saved again, unless another season has taken its place" {
+  var first = create("season", after_waiting(0))
+  io.remove("season")
+  first.save(after_waiting(1))
+  expect Fs.files.has("season")
+
+  io.remove("season")
+  create("season", after_waiting(5)).close()
+  expect first.save(after_waiting(2)) fails :cannot_save(io.Error { reason: :changed, .. })
+  expect saved_turn() == 5
+}
+
+test "a season that has been put down outlasts a power cut" {
+  var file = create("season", after_waiting(0))
+  file.save(after_waiting(3))
+  file.close()
+  Disk.restart(each(0..10))
+  expect saved_turn() == 3
+}
