@@ -1,18 +1,21 @@
 // Eyes Past the Firelight: reads the command line, and runs the game on the terminal.
 import cli
+import colors { ColorSupport }
 import io
 import screen_io { ScreenIo }
 import terminal
 import extra/term_ui as ui
 import ./app { App, Seed }
+import ./season_file { Problem, SeasonFile }
 import ./view
 
 // Fetch scattered goats from the dark, where animals are only pairs of shining eyes.
 data Options {
-  hill: Seed?,  // the number of a hillside to play, in place of a random one
+  hill: Seed?,        // the number of a hillside to play, in place of a random one
+  season: cli.File?,  // play a season of five nights that's saved in FILE, or resume it
 }
 
-Options is cli.Cli { hill as "HILL" }
+Options is cli.Cli { hill as "HILL", season as "--season FILE" }
 
 // A random hillside gets a number that's short enough to pass on.
 const random_hills = 100_000
@@ -20,33 +23,71 @@ const random_hills = 100_000
 // How long the program has to finish after a signal such as SIGTERM.
 const time_to_stop = 5s
 
-// Takes over the terminal, runs the view until it ends, and then puts the terminal back.
-fn run_on_screen(edit app: App) -> ui.Ending {
+const ui_options = ui.Options { uses_mouse: false, uses_alt: false }
+
+fn hill_or_random(hill: Seed?) -> Seed { hill else Seed(Random.below(random_hills)) }
+
+// Takes over the terminal, runs `play` until it ends, and then puts the terminal back.
+fn on_screen(play: fn(terminal.Screen, ColorSupport) -> ui.Ending) -> u8 {
   palette = terminal.palette(:output)
-  (ending, received) = terminal.full_screen(time_to_stop, screen => with ScreenIo = screen.io() {
-    ui.run(
-      edit app,
-      ui.Options { uses_mouse: false, uses_alt: false },
-      (edit draft, edit provider) => with ui.View = edit provider {
-        view.show(edit draft, palette)
-      },
-    )
-  })
-
-  // If a signal stopped the program, it exits by that signal once main has returned.
-  if received is some(signal) { Signals.exit_with_signal(signal) }
-  ending
-}
-
-fn main() -> u8 {
-  options = cli.read<Options>("firelight") catch e { return cli.report(e) }
-  var app = App.new(options.hill else Seed(Random.below(random_hills)))
-  ending = run_on_screen(edit app) catch e {
+  (ending, received) = terminal.full_screen(time_to_stop, screen => play(screen, palette)) catch e {
     return io.report(1, "firelight: can't use the terminal: {e}")
   }
 
+  // If a signal stopped the program, it exits by that signal once main has returned.
+  if received is some(signal) { Signals.exit_with_signal(signal) }
   match ending {
     :quit => 0
     :interrupted => 130  // as a shell reports Ctrl-C
+  }
+}
+
+fn play_nights(hill: Seed?) -> u8 {
+  var app = App.new(hill_or_random(hill))
+  on_screen((screen, palette) => with ScreenIo = screen.io() {
+    ui.run(edit app, ui_options, (edit draft, edit provider) => with ui.View = edit provider {
+      view.show(edit draft, palette)
+    })
+  })
+}
+
+fn open_season(path: Path, hill: Seed?) -> (SeasonFile, App) {
+  if season_file.resume(path) is some(resumed) {
+    if hill is not none { fail Problem.already_begun }
+    return resumed
+  }
+
+  app = App.new_season(hill_or_random(hill))
+  (season_file.create(path, app), app)
+}
+
+// A frame is drawn only after the view has returned, and not once it has quit. So **a move is saved
+// before it's shown.** The view runs without undo, since only then can it edit the file. A panic
+// ends the game, and leaves the last save.
+fn play_season(path: Path, hill: Seed?) -> u8 {
+  var (file, app) = open_season(path, hill)
+  var failure: Problem? = none
+  code = on_screen((screen, palette) => with ScreenIo = screen.io() {
+    ui.run_without_undo(ui_options, (edit provider) => with ui.View = edit provider {
+      view.show(edit app, palette)
+      if failure is none {
+        file.save(app) catch problem { failure = problem }
+      }
+
+      if failure is not none { ui.quit() }
+    })
+  })
+
+  if failure is some(problem) { fail problem }
+  as_cleanup(() => file.sync())
+  code
+}
+
+pub fn main() -> u8 {
+  options = cli.read<Options>("firelight") catch e { return cli.report(e) }
+  file = options.season else return play_nights(options.hill)
+  path = file.path()
+  play_season(path, options.hill) catch problem {
+    io.report(1, "firelight: {problem.message(path)}")
   }
 }

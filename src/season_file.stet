@@ -84,7 +84,7 @@ pub fn SeasonFile.save(edit self, state: App) {
 }
 
 // Waits for the disk, so that a season that has been put down outlasts a power cut.
-pub fn SeasonFile.close(take self) {
+pub fn SeasonFile.sync(self) {
   {
     @locked.sync()
     io.sync_parent(@path)

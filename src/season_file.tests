@@ -8,6 +8,9 @@ fn after_waiting(turns: Int) -> App {
   state
 }
 
+// As the game does when it's left.
+fn SeasonFile.close(take self) { @sync() }
+
 fn saved_turn() -> Size {
   (resume("season") else panic("there's no season")).1.night.turn
 }

@@ -1,4 +1,5 @@
 // Plays a season by its keys, and reads the screen back as text.
+import colors { ColorSupport }
 import extra/term_ui as ui
 import ./app { App }
 import ./herder_fixtures { Herder }
@@ -9,11 +10,11 @@ import ./view
 pub const go_out = "\r\r"
 
 // Types these keys, and returns the rows of an 80 by 24 screen, with one space between words.
-pub fn rows_after(keys: Str, edit state: App) -> List<Text> {
+pub fn rows_after(keys: Str, edit state: App, palette: ColorSupport = :true_color) -> List<Text> {
   var session = ui.Session.new((80, 24))
   session.send_keys(keys)
   frame = session.render((edit provider) => with ui.View = edit provider {
-    view.show(edit state, :true_color)
+    view.show(edit state, palette)
   })
 
   frame.text().lines().map(row => row.words().list().join(" "))

@@ -1,0 +1,196 @@
+// These tests run whole copies of the game on a simulated machine. The season's file is "flock".
+import extra/tui
+import server/scenarios {
+  HostProcess, becomes_true, main_host, power_loss, read_file_bytes, set_disk_fault, start_command,
+  wait, write_file,
+}
+import ./app { App }
+import ./main
+import ./season_fixtures { go_out, keys_for_season, rows_after }
+
+fn rows_of(game: HostProcess) -> List<Text> {
+  var pane = tui.Pane.new(80, 24, 0)
+  _ = pane.push(game.terminal_output().bytes)
+  pane.frame(0).text().lines().map(row => row.words().list().join(" "))
+}
+
+fn shows(game: HostProcess, text: Str) -> Bool { rows_of(game).any(row => row.contains(text)) }
+
+// Types the keys, and waits for the screen to show the text.
+fn press(game: HostProcess, keys: Str, expected: Str) {
+  game.type_text(keys)
+  expect becomes_true(1s, () => shows(game, expected))
+}
+
+fn start(arguments: Str, expected: Str) -> HostProcess {
+  game = start_command(arguments, has_terminal: true)
+  expect becomes_true(1s, () => shows(game, expected))
+  game
+}
+
+fn begin_season(hill: Int) -> HostProcess { start("--season flock {hill}", "FIRELIGHT") }
+
+fn quit(game: HostProcess) {
+  game.type_text("q")
+  expect game.wait_for_exit(1s) == 0 and game.stderr() == ""
+}
+
+fn kill(game: HostProcess) {
+  game.signal(:kill)
+  expect game.wait_for_exit(1s) is not none
+}
+
+test "without --season, nothing is saved" with scenarios {
+  scenarios.run(main.main, autostart: false, () => {
+    before = main_host().edit_disk(disk => disk.files.keys())
+    game = start("120", "FIRELIGHT")
+    press(game, "\rs", "Hill 120, turn 1")
+    press(game, "q", "Leave the goats")
+    game.type_text("y")
+    expect game.wait_for_exit(1s) == 0
+      and main_host().edit_disk(disk => disk.files.keys()) == before
+  })
+}
+
+test "a season with no HILL begins on a random one, and stays there" with scenarios {
+  scenarios.run(main.main, autostart: false, () => {
+    game = start("--season flock", "FIRELIGHT")
+    press(game, go_out, ", turn 0")
+    hill = rows_of(game)[20]
+    quit(game)
+    quit(start("--season flock", hill))
+  })
+}
+
+test "a killed season resumes with its pin and chosen eyes, and later reopens at its end"
+    with scenarios {
+  scenarios.run(main.main, autostart: false, () => {
+    first = begin_season(29)
+    press(first, "{go_out}ddddc3\t", "> •• mid green 9S 1E")
+    kill(first)
+
+    second = start("--season flock", "Hill 29, turn 5")
+    expect shows(second, "deer? 9S") and shows(second, "> •• mid green 9S 1E")
+    press(second, "1{" ".repeat(175)}", "2 of 2 guesses right")
+    expect shows(second, "0 of 7 goats home") and shows(second, "0 kept")
+    press(second, "n", "1 clear 29 0 of 7")
+    closing = rows_of(second)
+    quit(second)
+
+    expect rows_of(start("--season flock", "THE SEASON IS OVER")) == closing
+  })
+}
+
+// The fire is drawn in one of these shapes.
+fn without_flicker(rows: [Text]) -> List<Text> {
+  rows.map(row => row.replace(")\\", "/\\").replace("/(", "/\\").replace(")(", "/\\"))
+}
+
+test "five nights that stop at each dusk, mid-night and dawn look as if they never had"
+    with scenarios {
+  set_time_limit(120s)
+  scenarios.run(main.main, autostart: false, () => {
+    var straight = App.new_season(3), game = begin_season(3)
+    for number, keys in keys_for_season(3) {
+      expected = without_flicker(rows_after(keys, edit straight, :ansi16))  // as the machine has
+      game.type_text(keys)
+      expect becomes_true(1s, () => without_flicker(rows_of(game)) == expected)
+      if number % 2 == 0 { quit(game) } else { kill(game) }
+      game = start_command("--season flock", has_terminal: true)
+      expect becomes_true(1s, () => without_flicker(rows_of(game)) == expected)
+    }
+
+    expect shows(game, "THE SEASON IS OVER") and shows(game, "5 hunger 7")
+  })
+}
+
+test "Ctrl-C or a signal puts the season down as q does, safe from a power cut" with scenarios {
+  how = each(0..3)
+  scenarios.run(main.main, autostart: false, () => {
+    game = begin_season(120)
+    press(game, "{go_out}ss", "turn 2")
+    if how == 0 {
+      game.signal(:term)
+    } else {
+      game.type_text(if how == 1 { "\x03" } else { "q" })
+    }
+
+    expect game.wait_for_exit(1s) is not none and game.stderr() == ""
+    power_loss()
+    _ = start("--season flock", "Hill 120, turn 2")
+  })
+}
+
+fn expect_refusal(arguments: Str, reason: Str) {
+  before = read_file_bytes("flock")
+  game = start_command(arguments, has_terminal: true)
+  expect game.wait_for_exit(1s) == 1 and read_file_bytes("flock") == before
+  expect game.stderr().lines() is [line] and line.contains(reason)
+  expect not game.terminal_output().contains("\x1b")
+}
+
+test "a file that can't be played is refused in one line, and left as it was" with scenarios {
+  scenarios.run(main.main, autostart: false, () => {
+    game = begin_season(120)
+    press(game, "{go_out}ddddswwwwww{" ".repeat(169)}n\r", "Hill 121, turn 0")
+    expect_refusal("--season flock", "another copy of the game is playing")
+    quit(game)
+    expect_refusal("--season flock 120", "leave out HILL")
+
+    saved = read_file_bytes("flock") else panic("it was saved")
+    var changed = copy saved
+    changed[saved.size / 2] ^= 1
+    for damaged in [copy saved[..saved.size - 1], changed] {
+      write_file("flock", damaged)
+      expect_refusal("--season flock", "cut short or damaged")
+    }
+
+    for other in ["hello", ""] {
+      write_file("flock", other)
+      expect_refusal("--season flock", "isn't a season")
+    }
+
+    write_file("flock", saved)
+    main_host().edit_disk(disk => disk.denied = ["flock"])
+    game_denied = start_command("--season flock", has_terminal: true)
+    expect game_denied.wait_for_exit(1s) == 1 and game_denied.stderr().contains("can't open")
+  })
+}
+
+test "so is one in a folder that doesn't exist, and no folder is made" with scenarios {
+  scenarios.run(main.main, autostart: false, () => {
+    expect_refusal("--season barn/flock", "can't create the season")
+    expect_refusal("--season barn/flock", "no such file or folder")
+  })
+}
+
+test "of three copies that start at once, just one plays" with scenarios {
+  is_new = each(true, false)
+  scenarios.run(main.main, autostart: false, () => {
+    if not is_new { quit(begin_season(120)) }
+    games = List.filled_by(3, _ => start_command("--season flock", has_terminal: true))
+    wait(1s)
+    expect games.count(game => game.exit_code() is none and shows(game, "FIRELIGHT")) == 1
+    expect games.count(game => game.exit_code() == 1 and game.stderr().contains("another copy"))
+      == 2
+  })
+}
+
+test "a save that fails stops the game without showing the move, and leaves the last"
+    with scenarios {
+  scenarios.run(main.main, autostart: false, () => {
+    game = begin_season(120)
+    press(game, "{go_out}s", "turn 1")
+    set_disk_fault(:full)
+    shown = game.terminal_output().size
+    game.type_text("ss")
+    expect game.wait_for_exit(1s) == 1
+    expect game.stderr().lines() is [line] and line.contains("can't save the season")
+
+    // All that's sent after the key puts the terminal back.
+    sent = copy game.terminal_output()[shown..]
+    expect sent.contains("\x1b[?1049l") and not sent.contains("@")
+    set_disk_fault(:ok)
+    _ = start("--season flock", "Hill 120, turn 1")
+  })
+}
