@@ -86,7 +86,7 @@ pub fn SeasonFile.save(edit self, state: App) {
 // Waits for the disk, so that a season that has been put down outlasts a power cut.
 pub fn SeasonFile.sync(self) {
   {
-    @locked.sync()
+    io.sync(@path)
     io.sync_parent(@path)
   } catch e {
     fail Problem.cannot_save(e)
@@ -103,6 +103,7 @@ fn target_of(path: Path) -> Path {
 // Otherwise another copy could take the season between a save and the next lock.
 fn publish(path: Path, contents: [u8], overwrite: Overwrite) -> io.File {
   name = path.name() else fail io.error(path, :is_folder)
+  if path.display().ends_with("/") { fail io.error(path, :is_folder) }
   folder = match Disk.open_to_change(:path(path)) {
     :ok(opened) => opened
     :failed(reason) => fail io.error(path, reason)

@@ -62,6 +62,17 @@ test "a file that's removed during play is saved again, unless another season ha
   expect saved_turn() == 5
 }
 
+test "one that's removed after the last move isn't missed when the game is left" {
+  file = create("season", after_waiting(0))
+  io.remove("season")
+  expect file.close() succeeds
+}
+
+test "a name that ends in a slash can't be a season's" {
+  expect create("season/", after_waiting(0)) fails :cannot_create(_)
+  expect Fs.files.is_empty()
+}
+
 test "a season that has been put down outlasts a power cut" {
   var file = create("season", after_waiting(0))
   file.save(after_waiting(3))
