@@ -38,6 +38,7 @@ pub App is Bytes { is_saved = true }
 pub fn App.new(seed: Seed) -> App { App.begin(seed, Night.new(seed)) }
 
 pub fn App.begin(seed: Seed, night: Night) -> App {
+  claim identical(result, App { seed, night, explored: result.explored })
   claim every tile: Tile { result.explored.has(tile) == night.is_lit(tile) }
 
   var app = App { seed, night }
@@ -51,7 +52,7 @@ pub fn App.new_season(seed: Seed) -> App {
 
 // Leaves dawn for the next hill, or for the closing page if a season ends here.
 pub fn App.go_on(edit self) {
-  require @night.is_over()
+  proved require @night.is_over()
 
   // The night joins the tally.
   claim if old @season is some(before) {
@@ -108,6 +109,13 @@ spec fn App.is_dusk_after(self, dawn: App) -> Bool {
 
 // Tonight's row of the tally, once it's dawn.
 pub fn App.outcome(self) -> Outcome {
+  claim result.hardship == @night.hardship and result.hill == @seed
+  claim result.goats_out == @night.wildlife.animals.count(animal => animal.kind.species is :goat)
+  claim result.kept == @night.wildlife.animals.count(
+    goat => goat.kind.species is :goat and goat.status is :home | :following
+  )
+  claim result.pinned == @score().pinned.size and result.right == @score().right.size
+
   score = @score()
   Outcome {
     hardship: @night.hardship,
@@ -138,6 +146,14 @@ pub fn App.act(edit self, action: Action) {
       and @pins.settled
         == old @pins.settled
           + (old @pins.open).filter(pin => is_found_out(pin, old @night.wildlife, @night))
+  }
+
+  // **Light keeps a goat safe** at dawn too. Any that's home or in the light is kept.
+  claim if @night.turn != old @night.turn and @night.is_over() {
+    every goat in @night.wildlife.animals {
+      is_safe = goat.status is :home or (goat.is_present() and @night.is_lit(goat.at))
+      if goat.kind.species is :goat and is_safe { goat.is_kept() }
+    }
   }
 
   before = @night.wildlife

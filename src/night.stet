@@ -122,12 +122,17 @@ fn scatter_animals(ground: Hill, flock: [Kind], edit rng: Rng) -> List<Animal> {
   }
 
   var animals = List<Animal>()
-  for kind in Kind.all {
+  for done, kind in Kind.all {
+    invariant every one: Kind {
+      animals.count(animal => animal.kind == one)
+        == if Int(one) < done { number_out(one, flock) } else { 0 }
+    }
+
     (near, far) = starting_ring(kind.species)
     free = ground.open_ring(near, far).filter(tile => animals.all(animal => animal.at != tile))
     count = number_out(kind, flock)
     if free.size < count { panic("the hill has no room for its animals") }
-    for at in rng.sample(free, count) { animals.push(Animal { kind, at }) }
+    animals += rng.sample(free, count).map(at => Animal { kind, at })
   }
 
   animals

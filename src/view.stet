@@ -138,6 +138,8 @@ fn has_night_to_lose(state: App) -> Bool {
 }
 
 fn press_at_dawn(edit state: App, key: Key) -> Bool {
+  proved require state.night.is_over()
+
   match (key, action_for(key)) {
     (:char('n'), _) => state.go_on()
     (_, some(:walk(direction))) => state.pan(direction)

@@ -159,6 +159,11 @@ pub fn Wildlife.flock(self) -> List<Kind> {
 }
 
 pub fn Wildlife.kept(self) -> List<Kind> {
+  claim every kind: Kind {
+    result.count(goat => goat == kind)
+      == @animals.count(goat => goat.kind == kind and goat.is_kept())
+  }
+
   @animals.filter(animal => animal.is_kept()).map(goat => goat.kind)
 }
 
