@@ -1,5 +1,6 @@
 import extra/term_ui as ui
 import extra/tui { Run }
+import ./night { Action }
 import ./season_fixtures { first_dawn, keys_for_season, text_after }
 import ./view
 
@@ -22,6 +23,27 @@ test "a season that's resumed at every key shows the same screens as one that ne
   }
 
   expect straight.screen is :closing and straight.season?.tally.size == 5
+}
+
+test "on any hill, one that's resumed after any moves goes on to the same dawn" (
+  seed: u32,
+  actions: List<Action>,
+) {
+  var straight = App.new_season(seed)
+  for action in actions.first_items(60) {
+    straight.act(action)
+    straight.pin(:goat)
+    straight.choose_next()
+  }
+
+  var resumed = decode(encode(straight))
+  while not straight.night.is_over() {
+    straight.act(:wait)
+    resumed.act(:wait)
+  }
+
+  expect resumed.night.wildlife == straight.night.wildlife and resumed.score() == straight.score()
+  expect encode(resumed) == encode(straight)
 }
 
 test "news that's half read is resumed where it was left" {

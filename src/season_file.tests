@@ -73,6 +73,16 @@ test "a name that ends in a slash can't be a season's" {
   expect Fs.files.is_empty()
 }
 
+test "whichever step of a save fails, the file has that save or the one before" {
+  var file = create("season", after_waiting(1))
+  Fs.failing_changes = [each(0..6)]
+  var is_saved = true
+  file.save(after_waiting(2)) catch _ { is_saved = false }
+  Fs.failing_changes = []
+  _ = take file
+  expect saved_turn() == if is_saved { 2 } else { 1 }
+}
+
 test "a season that has been put down outlasts a power cut" {
   var file = create("season", after_waiting(0))
   file.save(after_waiting(3))

@@ -1,22 +1,15 @@
 // Types into the built program, PROGRAM, on a terminal of its own, and checks what it draws.
 //
-// Keep this to starting, a key or two and quitting. Test whole screens with a ui.Session.
+// Keep this to what only the real system shows. Test whole screens with a ui.Session.
 import exec
-import net
 import settings
 import tasks
 import extra/tui
 
-// Plays the program's output on `screen`, which is a terminal emulator, until that shows `text`.
-fn wait_for(terminal: net.Conn, edit screen: tui.Pane, text: Str) {
-  while not screen.frame(0).text().contains(text) {
-    output = tasks.limit_waits(10s, () => terminal.next()) catch _ { none }
-    _ = screen.push(output else panic("it didn't show {text}, but {screen.frame(0).text()}"))
-  }
-}
+// `screen` is a terminal emulator, on which the program's output is played.
+type Game { child: exec.Child, screen: tui.Pane }
 
-fn main() {
-  program = settings.program("PROGRAM") else panic("PROGRAM isn't set")
+fn Game.start(command: exec.Command) -> Game {
   options = exec.Start {
     input: :terminal,
     output: :terminal,
@@ -25,17 +18,60 @@ fn main() {
     input_permit: exec.any_input(),
   }
 
-  :started(child) = exec.start("{program} 7", options) else panic("it didn't start")
-  terminal = Exec.stream(child, :input) else panic("it has no terminal")
-  var screen = tui.Pane.new(80, 24, 0)
-  wait_for(terminal, edit screen, "EYES PAST THE FIRELIGHT")
-  terminal.add("\r".bytes)
-  wait_for(terminal, edit screen, "Hill 7, turn 0")
-  terminal.add("s".bytes)
-  wait_for(terminal, edit screen, "Hill 7, turn 1")
-  terminal.add("qy".bytes)
+  :started(child) = exec.start(command, options) else panic("it didn't start")
+  Game { child, screen: tui.Pane.new(80, 24, 0) }
+}
+
+// Types the keys, and waits until the screen shows `text`.
+fn Game.press(edit self, keys: Str, text: Str) {
+  terminal = Exec.stream(@child, :input) else panic("it has no terminal")
+  terminal.add(keys.bytes)
+  while not @screen.frame(0).text().contains(text) {
+    output = tasks.limit_waits(10s, () => terminal.next()) catch _ { none }
+    _ = @screen.push(output else panic("it didn't show {text}, but {@screen.frame(0).text()}"))
+  }
+}
+
+fn Game.expect_end(edit self, keys: Str, result: exec.StopResult) {
+  terminal = Exec.stream(@child, :input) else panic("it has no terminal")
+  terminal.add(keys.bytes)
 
   // Read to the end, since it can't end while the terminal's buffer is full.
   while tasks.limit_waits(10s, () => terminal.next()) is not none {}
-  if not exec.wait_for_end(child) is :exited(0) { panic("it didn't end cleanly") }
+  if exec.wait_for_end(@child) != result { panic("it didn't end as it should") }
+}
+
+fn play_a_night(program: Setting) {
+  var game = Game.start("{program} 7")
+  game.press("", "EYES PAST THE FIRELIGHT")
+  game.press("\r", "Hill 7, turn 0")
+  game.press("s", "Hill 7, turn 1")
+  game.expect_end("qy", :exited(0))
+}
+
+// The lock and the kill are the system's own here.
+fn play_a_season(program: Setting) {
+  var first = Game.start("{program} --season flock 29")
+  first.press("", "EYES PAST THE FIRELIGHT")
+  first.press("\r\rdddd", "Hill 29, turn 4")
+
+  // A whole night of calls, with a pin on every pair of eyes, is a save for each key.
+  for turn in 5..180 { first.press("c1\t2\t3\t4\t", "Hill 29, turn {turn}") }
+  Game.start("{program} --season flock").expect_end("", :exited(1))
+  _ = Exec.signal(first.child, :kill, false)
+  first.expect_end("", :killed(9))
+
+  var second = Game.start("{program} --season flock")
+  second.press("", "Hill 29, turn 179")
+  second.expect_end(" nq", :exited(0))
+
+  var third = Game.start("{program} --season flock")
+  third.press("", "1      clear     29")
+  third.expect_end("q", :exited(0))
+}
+
+fn main() {
+  program = settings.text("PROGRAM") else panic("PROGRAM isn't set")
+  play_a_night(program)
+  play_a_season(program)
 }
