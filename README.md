@@ -3,8 +3,9 @@
 A turn-based game for the terminal. Seven goats are out on a dark hillside, among foxes, deer and a wolf. Past the light of your burning stick, an animal is only a pair of eyes, and only while it looks your way. Whistle, guess which eyes are goats, and lead them home before the fire dies.
 
     stet build
-    tmp/main        # a random hillside
-    tmp/main 42     # hill 42, which is the same every time
+    tmp/main                 # a random hillside
+    tmp/main 42              # hill 42, which is the same every time
+    tmp/main --season flock  # five nights with one flock, saved in the file flock
 
 It needs a terminal of at least 80 by 24, and looks best in true color. With 16 colors or none, lit ground is marked `` ` ``. The side panel gives every sighting in words too.
 
@@ -33,24 +34,45 @@ Flame comes before a whistle, so a wild animal at the light's edge may stare lik
 
 Carry your light to a pin, and the tracks there tell you what it was and which way it went. Once the wolf howls, it's after any goat in the dark. Call it to you, and step at it with your flame.
 
+## A season
+
+    tmp/main --season flock 42  # begin one on hill 42, or leave out the number for a random hill
+    tmp/main --season flock     # resume it
+
+A season is five nights on hills that follow one another. At dawn you keep the goats that are home or following, and the branches in your arms. Goats that are astray or taken are lost for good. Press `n` for the next dusk, whose page gives the night's hardship, your flock and the tally, and any key but `q` to go out. The season closes after the fifth dawn, or one at which you keep none.
+
+| Night | Hardship | For that night only |
+|-|-|-|
+| 1 | clear | None |
+| 2 | mist | Eyes shine at 7, 6 and 5 tiles as the stick burns down, in place of 10, 8 and 6 |
+| 3 | wind | A call carries 10 tiles, in place of 16 |
+| 4 | rain | A branch adds 20 to the fire, in place of 35 |
+| 5 | hunger | The wolf howls 40 turns sooner, each time. It still can't strike for 35 turns after that |
+
+Every move is saved before it's shown, so `q` quits without asking, and even after a kill you resume just where you were. Saves don't wait for the disk until you leave the game, so a power cut in the middle of play isn't covered. A season that's over reopens at its closing page. To play another, name another file.
+
+The game exits with 1 and a line that says why, and leaves the file alone, if it isn't a season, is damaged, can't be opened or created, or is being played by another copy, or if it exists and you give a hill too. It stops in the same way if a save fails, and the last good save stays.
+
 ## What's proved
 
-Each of these holds for every hillside and every turn. The proofs stop at the game's state, before anything is drawn.
+Each of these holds for every hillside, every hardship and every turn. The proofs stop at the game's state, before anything is drawn.
 
-- **Sightings.** Until dawn, the list of eyes that the map and the panel draw from has exactly the animals in the dark that face a burning stick, within its reach, with no obstacle or other animal in between. Each has that animal's place, height and tint, no two share an animal or a spot, and their order goes by place alone.
+- **Sightings.** Until dawn, the list of eyes that the map and the panel draw from has exactly the animals in the dark that face a burning stick, within its reach, with no obstacle or other animal in between. Each has that animal's place, height and tint, no two share an animal or a spot, and their order goes by place alone. The reach is 10, 8 or 6, and in mist 7, 6 or 5.
 - **Walking.** In a turn, each animal keeps its kind, and stays put or takes one step onto open ground. None is added, and no two share a tile. You move only when you walk: one step, the way you asked, onto open ground.
 - **Actions.** One is refused only when the rules forbid it, and then changes nothing on the hillside. Any other takes one turn.
-- **Whistles.** Every animal in earshot hears one, and no other. Any whose eyes shine is in earshot of both. For 4 turns, "looks up" in the table above means that it holds still and faces the sound. "Runs off" means that it steps farther away, unless the way that it picks is shut or too near a flame, and even then doesn't face the sound, unless it stands on the very spot. This leaves out an animal that's too near a flame, a goat that's following, home or near the firelight, and the wolf's coming to a call.
+- **Whistles.** Every animal in earshot hears one, and no other. In wind, that's 10 tiles for a call. Any whose eyes shine is in earshot of both. For 4 turns, "looks up" in the table above means that it holds still and faces the sound. "Runs off" means that it steps farther away, unless the way that it picks is shut or too near a flame, and even then doesn't face the sound, unless it stands on the very spot. This leaves out an animal that's too near a flame, a goat that's following, home or near the firelight, and the wolf's coming to a call.
 - **Flames.** No wild animal that's clear of both flames steps inside its distance from one, and one that's already inside steps farther away, unless the way that it picks is shut. Between two flames, it flees the stick. An animal with nothing else on its mind stares at a stick that's near.
 - **Habits.** In the same situation, all animals of a species mean to do the same, and no two species have the same answers to both whistles. Every goat has a look-alike.
 - **Goats.** One counts as home exactly when it has come within 2 tiles of the fire, and then stays where it is. It starts to follow when it ends a turn in the stick's light, and stops when it's over 5 tiles behind or the stick is out.
-- **The wolf.** It takes a goat only from the next tile, if the goat both begins and ends the turn in the dark, and never while it's answering a whistle. Its hunger has to reach 105 first. That grows by one a turn, and starts again at a meal or when light falls on it, and the wolf howls at 70.
-- **Fuel.** The fire and a burning stick each lose exactly one turn a turn. Apart from that, the fire gains 35 for each branch that you feed it, and loses 20 for a new stick, both only from beside it. You get a branch only by walking onto it, and it's then gone from the ground.
+- **The wolf.** It takes a goat only from the next tile, if the goat both begins and ends the turn in the dark, and never while it's answering a whistle. Its hunger has to reach 105 first. That grows by one a turn, and starts again at a meal or when light falls on it, and the wolf howls at 70. On the night of hunger, both numbers are 40 less.
+- **Fuel.** The fire and a burning stick each lose exactly one turn a turn. Apart from that, the fire gains 35 for each branch that you feed it, or 20 in rain, and loses 20 for a new stick, both only from beside it. You get a branch only by walking onto it, and it's then gone from the ground.
 - **Warnings.** You're warned exactly when the fire sinks to 50, 25 or 10 turns, or drops past one of them. The nearest stray bleats every 20 turns.
 - **The hillside.** All open ground can be walked to from the fire, every animal and branch starts on it, and no obstacle ever changes.
 - **Pins.** Placing one or pulling one up takes no time, and changes nothing on the hillside. A pin goes on the chosen eyes, with news that depends only on your guess. No turn moves it, and it's settled exactly when the stick lights its spot or its animal.
 - **The score.** It counts each pinned animal once, and no other. One is right exactly when every pin on it, open or settled, names its species.
 - **The map.** It remembers the ground that has been lit, and no other.
+- **The flock.** Each dusk after the first has, kind for kind, exactly the goats that were home or following at dawn, among the usual wild animals. No goat that's home or in the light at dawn is lost. Your branches carry over, and the fire, the stick, the wolf's hunger, the map and the pins start afresh.
+- **The season.** The hardships come in order, each on the next hill and for a whole night. Going on from dawn adds that night's true row to the tally, and closes the season exactly when it was the fifth or no goat was kept.
 
 ## What's only tested
 
@@ -61,6 +83,9 @@ Each of these holds for every hillside and every turn. The proofs stop at the ga
 - The routes that animals take: that a called wolf comes, that a goat follows, that it walks home past anyone unless it's shut in, and that the wolf stalks and does strike.
 - That a whistle tells each goat from its look-alike, on any ground that's within 10 tiles of you and more than 2 beyond the light, with no other animal in the way. That steps tell them apart at the light's edge is tested on a few examples.
 - That the keys do what they say, and that the news and the rest of the panel are true. All the news can be read, and each sound's direction leads toward it.
-- How many animals and branches a night has, and that a simple automatic player saves most goats. Not every hill is known to allow a perfect night.
+- That a season's first night plays as its hill does alone, and that the dusk and closing pages are true and fit 80 by 24.
+- That a resumed season goes on as if it had never stopped: at every key of five nights, and after random moves on random hills. A move that was shown outlasts a kill, and a season that was left outlasts a power cut.
+- That a file is refused if it's cut short at any length or has any one byte changed, that one copy at a time plays it, and that a failed save leaves the last good one.
+- How many goats a first night has, how many branches a night has, and that a simple automatic player saves most goats. Not every hill is known to allow a perfect night.
 
-That no two animals start on one tile is checked each time a night begins.
+That the hill has room for all its animals, and that no two start on one tile, is checked each time a night begins.
