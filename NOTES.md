@@ -1,7 +1,7 @@
 # Notes
 
 ## Open questions
-- If the stick and the fire go out on the same turn, is a goat that was following kept? For now it isn't: it strays as the stick goes out, so dawn finds it astray and in the dark. But it was in the light when that turn began, which would have saved it from the wolf (rule 4).
+- Should the Heard line's way turn as I walk? For now it doesn't: it stays the way that the news gave, from where I stood, and so does `here`. A way that turned would let me pace out the very tile of an animal in the dark, which the sound never told me (rule 10). The price is that it doesn't show when I've walked past the spot.
 
 ## Rules that must always hold
 1. **Eyes never lie.** I see a pair of eyes only when an animal faces my burning stick with nothing in between, and each pair is one real animal, at its own place, height and tint.
@@ -16,6 +16,8 @@
 10. **Light shows, and the dark keeps its secrets.** On any terminal I can tell lit ground from dark, and the screen gives nothing away about what's in the dark.
 11. **A season can be put down.** A resumed season goes on exactly as if I had never stopped, and even a kill never takes back a move that I've been shown.
 12. **The flock carries over.** The flock at dusk is exactly the goats that I kept at the last dawn.
+13. **The Heard line is true.** It tells only of a sound that I really heard tonight, and its age is exact.
+14. **An old season still resumes.** One that was saved before there was a Heard line resumes where it was, with no such line until the next sound.
 
 ## Other rules
 - The hillside moves by turns, and only when the player acts.
@@ -31,9 +33,11 @@
 - A called wolf also stands and stares for as long as another animal bars its step.
 - An animal with nowhere to run faces a flame, but puts its head down at a whistle that it would run from.
 - Any animal stops to stare at a stick that's near enough: a goat at 5 tiles, a deer at 6, a fox or the wolf at 7.
-- A goat follows once the stick lights it, and stops to eat every sixth turn. It strays again if it falls more than 5 tiles behind or the stick goes out. Within 2 tiles of the firelight, it walks home by itself, round anyone in its way. If it's shut in, it waits.
+- A goat follows once the stick lights it, and stops to eat every sixth turn. It strays again if it falls more than 5 tiles behind or the stick goes out, though a stick that goes out on the same turn as the fire makes no goat stray. Within 2 tiles of the firelight, it walks home by itself, round anyone in its way. If it's shut in, it waits.
 - Animals never block the herder.
 - The nearest stray bleats every 20 turns, which gives its rough direction. A goat that the wolf is after screams every fifth turn, while the wolf is within 3 tiles of it.
+- The Heard line has tonight's last sound. Of several in one turn, a scream comes before a howl, and a howl before a bleat. The cry of a goat that's taken doesn't count. There's no line before a night's first sound, or at dawn.
+- Once the night is over, the panel calls the wolf "quiet".
 - The wolf howls 70 turns after dusk or its last meal, or 69 after light last fell on it, and 40 turns sooner on the night of hunger. It can strike once 35 more have passed. It doesn't strike while it's answering a whistle, or at a goat that was lit when the turn began, and it never harms the herder.
 - A pin is settled when the stick lights its spot or its animal, even one that runs out of the light in that turn. A new guess replaces one on the same spot.
 - Dawn counts a pinned animal as right only if every pin on it, open or settled, names its species. A pin that was pulled up or replaced doesn't count.
