@@ -65,9 +65,9 @@ fn flock(state: App) {
 }
 
 fn wolf_mood(night: Night) -> Run {
+  if night.is_over() or night.hunger < hunt.howls_at(night.hardship) { return plain("quiet") }
   turns_to_strike = hunt.strikes_at(night.hardship) - night.hunger
   if turns_to_strike <= 0 { return inked("ready to strike", paint.danger) }
-  if night.hunger < hunt.howls_at(night.hardship) { return plain("quiet") }
   inked("hunting, strikes in {turns_to_strike}", paint.danger)
 }
 

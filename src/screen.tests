@@ -389,6 +389,20 @@ test "on the night of hunger, the panel counts down to the strike from turn 30" 
   expect screen_after(" ".repeat(35), edit state).panel_text().has("Wolf ready to strike")
 }
 
+test "once the night is over, the wolf is quiet" {
+  var state = App.new(29)
+  expect screen_after(" ".repeat(179), edit state).panel_text().has("Wolf hunting, strikes in 32")
+  expect screen_after(" ", edit state).panel_text().has("Wolf quiet")
+}
+
+test "so is one that was ready to strike, at a goat that it couldn't reach" {
+  var layout = Layout.bare([Animal { kind: :wolf, at: Tile { x: 45, y: 35 } }])
+  for tile in night_fixtures.far_goat.at.neighbors() { layout.ground.obstacles[tile] = :boulder }
+  var state = layout.begin()
+  expect screen_after(" ".repeat(179), edit state).panel_text().has("Wolf ready to strike")
+  expect screen_after(" ", edit state).panel_text().has("Wolf quiet")
+}
+
 test "the guide says how far a call carries tonight" {
   tonight = each(Hardship.all)
   var state = Layout.bare([]).begin(tonight)
