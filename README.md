@@ -63,7 +63,7 @@ Each of these holds for every hillside, every hardship and every turn. The proof
 - **Whistles.** Every animal in earshot hears one, and no other. In wind, that's 10 tiles for a call. Any whose eyes shine is in earshot of both. For 4 turns, "looks up" in the table above means that it holds still and faces the sound. "Runs off" means that it steps farther away, unless the way that it picks is shut or too near a flame, and even then doesn't face the sound, unless it stands on the very spot. This leaves out an animal that's too near a flame, a goat that's following, home or near the firelight, and the wolf's coming to a call.
 - **Flames.** No wild animal that's clear of both flames steps inside its distance from one, and one that's already inside steps farther away, unless the way that it picks is shut. Between two flames, it flees the stick. An animal with nothing else on its mind stares at a stick that's near.
 - **Habits.** In the same situation, all animals of a species mean to do the same, and no two species have the same answers to both whistles. Every goat has a look-alike.
-- **Goats.** One counts as home exactly when it has come within 2 tiles of the fire, and then stays where it is. It starts to follow when it ends a turn in the stick's light, and stops when it's over 5 tiles behind or the stick is out.
+- **Goats.** One counts as home exactly when it has come within 2 tiles of the fire, and then stays where it is. It starts to follow when it ends a turn in the stick's light, and stops when it's over 5 tiles behind, or the stick is out while the fire still burns.
 - **The wolf.** It takes a goat only from the next tile, if the goat both begins and ends the turn in the dark, and never while it's answering a whistle. Its hunger has to reach 105 first. That grows by one a turn, and starts again at a meal or when light falls on it, and the wolf howls at 70. On the night of hunger, both numbers are 40 less.
 - **Fuel.** The fire and a burning stick each lose exactly one turn a turn. Apart from that, the fire gains 35 for each branch that you feed it, or 20 in rain, and loses 20 for a new stick, both only from beside it. You get a branch only by walking onto it, and it's then gone from the ground.
 - **Warnings.** You're warned exactly when the fire sinks to 50, 25 or 10 turns, or drops past one of them. The nearest stray bleats every 20 turns.

@@ -330,7 +330,7 @@ pub fn Night.act(edit self, action: Action) -> List<Event> {
   // Whatever else is heard, the nearest stray bleats every 20 turns.
   claim if succeeds and @turn % 20 == 0 { @has_nearest_bleat(result) }
 
-  // A goat counts as home only once it's at the fire, and follows only a burning stick.
+  // A goat counts as home only once it's at the fire, and until dawn follows only a burning stick.
   claim if succeeds {
     every id in 0..@wildlife.animals.size {
       wildlife.is_mustered((old @wildlife.animals)[id], @wildlife.animals[id], @light(), @hill)

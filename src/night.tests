@@ -256,6 +256,35 @@ test "goats don't follow a dead stick" {
   expect night.wildlife.count_goats(:following) == 0
 }
 
+// The turn on which the fire dies is next, and the stick has this many turns left.
+fn last_turn_with(animals: [Animal], stick: Int) -> Night {
+  var fuel = Flames.new()
+  while fuel.fire > 1 {
+    if fuel.fire == flames.full_stick + flames.stick_cost + 1 - stick { _ = fuel.take_stick() }
+    fuel.burn()
+  }
+
+  expect (fuel.fire, fuel.stick) == (1, stick)
+  Night { ..night_with(animals), flames: fuel }
+}
+
+test "a stick that goes out with the fire loses no goat, but one that's left behind still strays" {
+  goats = [1, 4, 7].map(distance => Animal {
+    ..east_of_outpost(:kid, tiles.Row(distance)),
+    status: :following,
+  })
+
+  var night = last_turn_with(goats, stick: each(1, 2))
+  _ = night.wait(1)
+  expect night.wildlife.animals[..3].map(goat => goat.status) == [:following, :following, :loose]
+}
+
+test "nor does it gather a stray" {
+  var night = last_turn_with([east_of_outpost(:kid, 2)], stick: 1)
+  _ = night.act(:walk(:east))
+  expect night.is_over() and night.wildlife.kept() == []
+}
+
 test "a whole flock fits round the fire, and doesn't pen the herder in" {
   flock = List.filled_by(7, i => Animal {
     kind: :nanny,

@@ -106,7 +106,8 @@ pub spec fn is_mustered(before: Animal, after: Animal, light: Light, ground: Hil
 
   is_at_fire = after.at.is_within(2, hearth)
   is_led = if before.status is :following {
-    light.stick is not none and after.at.is_within(5, light.herder)
+    is_left_in_dark = light.stick is none and light.fire_glow is not none
+    not is_left_in_dark and after.at.is_within(5, light.herder)
   } else {
     sight.is_lit_by_stick(after.at, ground, light)
   }
@@ -241,11 +242,14 @@ pub fn Wildlife.muster(edit self, light: Light, ground: Hill) -> List<Animal> {
 
 fn next_status(animal: Animal, light: Light, ground: Hill) -> Status {
   if animal.kind.species is not :goat { return animal.status }
+
+  // Dawn comes as the fire dies, so a stick that goes out with it has lasted the night.
+  has_stick_lasted = light.stick is not none or light.fire_glow is none
   match animal.status {
     :home | :taken => animal.status
     _ if animal.at.is_within(fold, hearth) => :home
     :loose if sight.is_lit_by_stick(animal.at, ground, light) => :following
-    :following if light.stick is not none and animal.at.is_within(leash, light.herder) => :following
+    :following if has_stick_lasted and animal.at.is_within(leash, light.herder) => :following
     :loose | :following => :loose
   }
 }
