@@ -17,6 +17,18 @@ pub table Direction | dx: Int | dy: Int {
   west              | -1      | 0
 }
 
+// A sound or a track gives only a rough direction.
+pub table Bearing | letters: Str | words: Str {
+  north           | "N"          | "north"
+  north_east      | "NE"         | "north-east"
+  east            | "E"          | "east"
+  south_east      | "SE"         | "south-east"
+  south           | "S"          | "south"
+  south_west      | "SW"         | "south-west"
+  west            | "W"          | "west"
+  north_west      | "NW"         | "north-west"
+}
+
 // Returns none beyond the hillside's edge.
 pub fn tile_at(x: Int, y: Int) -> Tile? { Tile { x: try Column.of(x), y: try Row.of(y) } }
 
@@ -97,6 +109,26 @@ pub fn Tile.direction_to(self, target: Tile) -> Direction {
     if dx > 0 { :east } else { :west }
   } else {
     if dy > 0 { :south } else { :north }
+  }
+}
+
+// Returns none for this very tile.
+pub fn Tile.bearing_to(self, target: Tile) -> Bearing? {
+  if target == self { return none }
+  (dx, dy) = (target.x - @x, target.y - @y)
+  if dy.abs() > 2 * dx.abs() {
+    return if dy > 0 { :south } else { :north }
+  }
+
+  if dx.abs() > 2 * dy.abs() {
+    return if dx > 0 { :east } else { :west }
+  }
+
+  match (dy > 0, dx > 0) {
+    (true, true) => :south_east
+    (true, false) => :south_west
+    (false, true) => :north_east
+    (false, false) => :north_west
   }
 }
 

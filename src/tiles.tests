@@ -32,3 +32,28 @@ test "the tiles between two others are those that a ruler crosses" {
     expect Set.of(between) == tiles_crossed(middle, target)
   }
 }
+
+test "a bearing is a diagonal until one leg is over twice the other" {
+  (dx, dy, letters) = each(
+    (0, -1, "N"),
+    (2, -5, "N"),
+    (2, -4, "NE"),
+    (4, -2, "NE"),
+    (5, -2, "E"),
+    (4, 2, "SE"),
+    (-2, 5, "S"),
+    (-2, 4, "SW"),
+    (-5, 2, "W"),
+    (-1, -1, "NW"),
+  )
+  from = Tile { x: 20, y: 20 }
+  expect from.bearing_to(Tile { x: Column(20 + dx), y: Row(20 + dy) })?.letters == letters
+  expect from.bearing_to(from) is none
+}
+
+test "its letters are the initials of its words" {
+  for bearing in Bearing.all {
+    initials = bearing.words.split('-').map(word => word.first_bytes(1).upper_ascii())
+    expect initials.join("") == bearing.letters
+  }
+}

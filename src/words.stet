@@ -99,15 +99,10 @@ fn whereabouts(herder: Tile, sound: Tile) -> Text {
   if sound == herder { "at your feet" } else { "to the {bearing(herder, sound)}" }
 }
 
-// A sound or a track gives only a rough direction.
-fn bearing(from: Tile, to: Tile) -> Text {
+fn bearing(from: Tile, to: Tile) -> Str {
   require from != to
 
-  (dx, dy) = (to.x - from.x, to.y - from.y)
-  north_south = if dy > 0 { "south" } else { "north" }
-  east_west = if dx > 0 { "east" } else { "west" }
-  if dy.abs() > 2 * dx.abs() { return north_south }
-  if dx.abs() > 2 * dy.abs() { east_west } else { "{north_south}-{east_west}" }
+  (from.bearing_to(to) else panic("the tiles differ")).words
 }
 
 expect bearing(Tile { x: 20, y: 20 }, Tile { x: 8, y: 17 }) == "west"
