@@ -1,5 +1,6 @@
 // The state of the interface: the night being played, and what the player remembers of it.
 import bytes { Bytes }
+import ./hearing { Heard }
 import ./night { Action, Night }
 import ./pins { Pin, Pins }
 import ./season { Outcome, Season }
@@ -30,6 +31,8 @@ pub type App {
   looking_at: Tile? = none,
   pub readonly news: Text = words.opening,
   pub readonly is_news_fresh: Bool = true,
+  // Tonight's last bleat, howl or scream.
+  pub readonly heard: Heard? = none,
 }
 
 // A season's file holds all of this, so that it resumes just as it was left.
@@ -161,6 +164,7 @@ pub fn App.act(edit self, action: Action) {
   @is_news_fresh = false
   @chosen = 0
   @look_around()
+  @heard = hearing.most_urgent(events, @night.herder, @night.turn) else @heard
 
   var sentences = events.map(event => words.event(event, @night.herder))
   for finding in @settle_pins(before) { _ = sentences.push_unique(finding) }

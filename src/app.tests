@@ -97,6 +97,16 @@ test "a goat that bleats underfoot, once the stick is out, isn't said to be some
   expect app.news == "A goat bleats, somewhere at your feet."
 }
 
+test "a sound is remembered through other news, until the next one" {
+  var app = App.begin(0, night_with([]))
+  for _ in 0..19 { app.act(:wait) }
+  expect app.heard is none
+  for _ in 19..39 { app.act(:whistle(:sharp)) }
+  expect app.heard == Heard { cry: :bleat, way: :south_east, turn: 20 }
+  app.act(:wait)
+  expect app.heard?.turn == 40
+}
+
 test "each turn starts again from the nearest eyes" {
   var app =
     app_watching([east_of_outpost(:kid, 8), Animal { kind: :kid, at: Tile { x: 5, y: 12 } }])
@@ -134,7 +144,9 @@ test "each dawn with a goat kept leads to the next hardship and hill, until the 
   )
   (hill, next_hill) = each((7, 8), (4_294_967_295, 0))
   var app = dawn_with([billy_at_home, east_of_outpost(:kid, 20)], tonight, Seed(hill))
+  expect app.heard is not none
   app.go_on()
+  expect app.heard is none
   expect app.screen is :dusk and app.night.hardship == next and app.seed == next_hill
   expect app.night.wildlife.flock() == [:billy]
   expect app.season?.tally

@@ -55,6 +55,21 @@ test "news that's half read is resumed where it was left" {
   expect text_after("\r", edit resumed).contains("The end.")
 }
 
+// The game saved this before it remembered sounds, on hill 29 after Space 25 times.
+const before_heard: [u8] = embed "before_heard.season"
+
+test "a season that was saved before sounds were remembered resumes, and goes on as any other" {
+  var resumed = decode(before_heard), straight = App.new_season(29)
+  _ = text_after("{season_fixtures.go_out}{" ".repeat(25)}", edit straight)
+  expect resumed.night.turn == 25 and resumed.heard is none
+  for _ in 25..40 {
+    resumed.act(:wait)
+    straight.act(:wait)
+  }
+
+  expect encode(resumed) == encode(straight)
+}
+
 test "other files aren't seasons, and nor is a night that was played alone" {
   expect decode(each("", "hello")) fails :not_a_season
   expect decode(encode(App.new(120))) fails :not_a_season

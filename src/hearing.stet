@@ -1,0 +1,32 @@
+// What the herder remembers of a bleat, a howl or a scream.
+import ./night { Event }
+import ./tiles { Bearing, Tile }
+
+pub type Cry = bleat | howl | scream
+
+// `way` is the one that the news gave, or none for a sound at the herder's feet. The sound's tile
+// isn't kept, since a way that turned as the herder walked would give that tile away, and **the
+// dark keeps its secrets.**
+pub data Heard { cry: Cry, way: Bearing?, turn: Size }
+
+// The most urgent of one turn's sounds, if it had any.
+pub fn most_urgent(events: [Event], herder: Tile, turn: Size) -> Heard? {
+  sounds = events.filter_map(event => sound_of(event))
+  (cry, from) = try sounds.max_by(((cry, _)) => urgency(cry))
+  Heard { cry, way: herder.bearing_to(from), turn }
+}
+
+table urgency(cry: Cry) -> Int {
+  :bleat  => 0
+  :howl   => 1
+  :scream => 2
+}
+
+fn sound_of(event: Event) -> (Cry, Tile)? {
+  match event {
+    :bleat(from) => (:bleat, from)
+    :howl(from) => (:howl, from)
+    :scream(from) => (:scream, from)
+    else => none
+  }
+}
