@@ -34,6 +34,8 @@ Flame comes before a whistle, so a wild animal at the light's edge may stare lik
 
 Carry your light to a pin, and the tracks there tell you what it was and which way it went. Once the wolf howls, it's after any goat in the dark. Call it to you, and step at it with your flame.
 
+The panel keeps tonight's last bleat, howl or scream, with the way to it and its age in turns: `Heard bleat SE, 12 ago`. The way is the one that the news gave, from where you stood then, or `here` for a sound at your feet. It doesn't turn as you walk. Of several sounds in one turn, a scream comes before a howl, and a howl before a bleat.
+
 ## A season
 
     tmp/main --season flock 42  # begin one on hill 42, or leave out the number for a random hill

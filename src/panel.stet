@@ -29,7 +29,8 @@ pub fn show(state: App) {
     if state.night.is_over() {
       reckoning(state)
     } else {
-      ui.column(height: :fixed(list_rows + 3), () => eyes_list(state))
+      ui.column(height: :fixed(list_rows + 2), () => eyes_list(state))
+      last_sound(state)
       pin_list(state)
     }
 
@@ -105,6 +106,15 @@ fn eyes_list(state: App) {
   }
 
   line([inked("1 goat 2 fox 3 deer 4 wolf", paint.grass)])
+}
+
+// The row is left blank until the night's first sound.
+fn last_sound(state: App) {
+  heard = state.heard else return ui.label("")
+  age = state.night.turn - heard.turn
+  when: Text = if age == 0 { "now" } else { "{age} ago" }
+  color = if heard.cry is :bleat { paint.bright } else { paint.danger }
+  line([plain("Heard "), inked("{heard.cry.name} {heard.way?.letters else "here"}, {when}", color)])
 }
 
 // Lists the newest pins.

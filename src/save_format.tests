@@ -1,7 +1,7 @@
 import extra/term_ui as ui
 import extra/tui { Run }
 import ./night { Action }
-import ./season_fixtures { first_dawn, keys_for_season, text_after }
+import ./season_fixtures { before_heard, first_dawn, go_out, keys_for_season, text_after }
 import ./view
 
 // Every cell and its colors, with the flames held still.
@@ -55,12 +55,9 @@ test "news that's half read is resumed where it was left" {
   expect text_after("\r", edit resumed).contains("The end.")
 }
 
-// The game saved this before it remembered sounds, on hill 29 after Space 25 times.
-const before_heard: [u8] = embed "before_heard.season"
-
 test "a season that was saved before sounds were remembered resumes, and goes on as any other" {
   var resumed = decode(before_heard), straight = App.new_season(29)
-  _ = text_after("{season_fixtures.go_out}{" ".repeat(25)}", edit straight)
+  _ = text_after("{go_out}{" ".repeat(25)}", edit straight)
   expect resumed.night.turn == 25 and resumed.heard is none
   for _ in 25..40 {
     resumed.act(:wait)

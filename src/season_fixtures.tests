@@ -9,6 +9,9 @@ import ./view
 // Leaves the field guide and the first dusk.
 pub const go_out = "\r\r"
 
+// The game saved this before it remembered sounds, on hill 29 after Space 25 times.
+pub const before_heard: [u8] = embed "before_heard.season"
+
 // Types these keys, and returns the rows of an 80 by 24 screen, with one space between words.
 pub fn rows_after(keys: Str, edit state: App, palette: ColorSupport = :true_color) -> List<Text> {
   var session = ui.Session.new((80, 24))

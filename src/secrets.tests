@@ -66,6 +66,22 @@ test "pins on look-alikes give nothing away as the turns pass, until the herder 
   expect first.pins.settled.size == 1 and second.pins.settled.size == 1
 }
 
+test "walking about after a bleat doesn't tell how far off the goat was" {
+  // Both goats are walled in, to the south-east and well out of sight.
+  layouts = [Tile { x: 20, y: 14 }, Tile { x: 30, y: 35 }].map(at => {
+    var layout = Layout.bare([Animal { kind: :kid, at }])
+    for tile in at.neighbors() { layout.ground.obstacles[tile] = :boulder }
+    layout
+  })
+
+  var first = layouts[0].begin(), second = layouts[1].begin()
+  for keys in [" ".repeat(20), "sssss", "ssssss", "ddddd"] {
+    screen = screen_after(keys, edit first)
+    expect screen == screen_after(keys, edit second)
+    expect screen.panel().any(row => screen_fixtures.text_of(row).starts_with("Heard bleat SE"))
+  }
+}
+
 test "an animal that isn't seen might as well not be there" (seed: u32) {
   layout = Layout.crowded(seed)
   night = layout.begin().night

@@ -81,6 +81,33 @@ test "a killed season resumes with its pin and chosen eyes, and later reopens at
   })
 }
 
+test "the last sound ages only by turns, and outlasts a kill" with scenarios {
+  scenarios.run(main.main, autostart: false, () => {
+    first = begin_season(29)
+    press(first, "{go_out}{" ".repeat(25)}", "Hill 29, turn 25")
+    press(first, "f", "You have no wood")
+    press(first, "\tu", "You have no pins out")
+    press(first, "?", "FIRELIGHT")
+    press(first, "\r", "Heard bleat SE, 5 ago")
+    kill(first)
+
+    second = start("--season flock", "Heard bleat SE, 5 ago")
+    press(second, " ", "Heard bleat SE, 6 ago")
+  })
+}
+
+test "a season from before the Heard line resumes without one, until the next sound"
+    with scenarios {
+  scenarios.run(main.main, autostart: false, () => {
+    write_file("flock", season_fixtures.before_heard)
+    game = start("--season flock", "Hill 29, turn 25")
+    expect not shows(game, "Heard")
+    press(game, " ".repeat(14), "Hill 29, turn 39")
+    expect not shows(game, "Heard")
+    press(game, " ", "Heard bleat SE, now")
+  })
+}
+
 // The fire is drawn in one of these shapes.
 fn without_flicker(rows: [Text]) -> List<Text> {
   rows.map(row => row.replace(")\\", "/\\").replace("/(", "/\\").replace(")(", "/\\"))
