@@ -65,10 +65,11 @@ Each of these holds for every hillside, every hardship and every turn. The proof
 - **Whistles.** Every animal in earshot hears one, and no other. In wind, that's 10 tiles for a call. Any whose eyes shine is in earshot of both. For 4 turns, "looks up" in the table above means that it holds still and faces the sound. "Runs off" means that it steps farther away, unless the way that it picks is shut or too near a flame, and even then doesn't face the sound, unless it stands on the very spot. This leaves out an animal that's too near a flame, a goat that's following, home or near the firelight, and the wolf's coming to a call.
 - **Flames.** No wild animal that's clear of both flames steps inside its distance from one, and one that's already inside steps farther away, unless the way that it picks is shut. Between two flames, it flees the stick. An animal with nothing else on its mind stares at a stick that's near.
 - **Habits.** In the same situation, all animals of a species mean to do the same, and no two species have the same answers to both whistles. Every goat has a look-alike.
-- **Goats.** One counts as home exactly when it has come within 2 tiles of the fire, and then stays where it is. It starts to follow when it ends a turn in the stick's light, and stops when it's over 5 tiles behind, or the stick is out while the fire still burns.
+- **Goats.** One counts as home exactly when it has come within 2 tiles of the fire, and then stays where it is. It starts to follow when it ends a turn in the stick's light, and stops when it's over 5 tiles behind, or the stick is out while the fire still burns. One that's following in the stick's light as the fire's last turn begins is kept.
 - **The wolf.** It takes a goat only from the next tile, if the goat both begins and ends the turn in the dark, and never while it's answering a whistle. Its hunger has to reach 105 first. That grows by one a turn, and starts again at a meal or when light falls on it, and the wolf howls at 70. On the night of hunger, both numbers are 40 less.
 - **Fuel.** The fire and a burning stick each lose exactly one turn a turn. Apart from that, the fire gains 35 for each branch that you feed it, or 20 in rain, and loses 20 for a new stick, both only from beside it. You get a branch only by walking onto it, and it's then gone from the ground.
 - **Warnings.** You're warned exactly when the fire sinks to 50, 25 or 10 turns, or drops past one of them. The nearest stray bleats every 20 turns.
+- **The last sound.** A turn that has a bleat, a howl or a scream replaces it with the most urgent of them, marked with that very turn. Any other turn leaves it alone, as does a refusal or a pin, and none is carried into another night.
 - **The hillside.** All open ground can be walked to from the fire, every animal and branch starts on it, and no obstacle ever changes.
 - **Pins.** Placing one or pulling one up takes no time, and changes nothing on the hillside. A pin goes on the chosen eyes, with news that depends only on your guess. No turn moves it, and it's settled exactly when the stick lights its spot or its animal.
 - **The score.** It counts each pinned animal once, and no other. One is right exactly when every pin on it, open or settled, names its species.
@@ -85,6 +86,7 @@ Each of these holds for every hillside, every hardship and every turn. The proof
 - The routes that animals take: that a called wolf comes, that a goat follows, that it walks home past anyone unless it's shut in, and that the wolf stalks and does strike.
 - That a whistle tells each goat from its look-alike, on any ground that's within 10 tiles of you and more than 2 beyond the light, with no other animal in the way. That steps tell them apart at the light's edge is tested on a few examples.
 - That the keys do what they say, and that the news and the rest of the panel are true. All the news can be read, and each sound's direction leads toward it.
+- That the Heard line gives the last sound's exact age and the way that the news gave, however you walk, and is gone at dawn, when the wolf is "quiet". That a season saved before there was such a line still resumes is tested on one real file.
 - That a season's first night plays as its hill does alone, and that the dusk and closing pages are true and fit 80 by 24.
 - That a resumed season goes on as if it had never stopped: at every key of five nights, and after random moves on random hills. A move that was shown outlasts a kill, and a season that was left outlasts a power cut.
 - That a file is refused if it's cut short at any length or has any one byte changed, that one copy at a time plays it, and that a failed save leaves the last good one.

@@ -72,6 +72,9 @@ pub fn App.go_on(edit self) {
     }
   }
 
+  // No sound is carried into another night.
+  claim @screen is :closing or @heard is none
+
   seed = @seed +% 1
   so_far = @season else {
     self = App { ..App.new(seed), screen: :hillside }
@@ -159,8 +162,44 @@ pub fn App.act(edit self, action: Action) {
     }
   }
 
+  // So is one that's following in the stick's light as the fire's last turn begins.
+  claim if @night.turn != old @night.turn and @night.flames.fire == 0 {
+    every id, goat in old @night.wildlife.animals {
+      if goat.status is :following and (old @night).is_at_hand(goat.at) {
+        @night.wildlife.animals[id].is_kept()
+      }
+    }
+  }
+
+  // **The Heard line is true.** Only a sound of this very turn replaces the last, and any does.
+  claim if @night.turn != old @night.turn {
+    last Night.act(_, _) returned noticed
+      and if hearing.is_silent(noticed) {
+        @heard == old @heard
+      } else {
+        @heard is some(heard)
+          and heard.turn == @night.turn
+          and hearing.is_most_urgent(heard, noticed, @night.herder)
+      }
+  }
+
   before = @night.wildlife
   events = @night.act(action) catch refusal { return @tell(words.refusal(refusal)) }
+  prove every id, goat in before.animals {
+    if (old @night).is_at_hand(goat.at) {
+      @night.wildlife.animals[id].at.is_within(5, @night.herder)
+    }
+  } by {
+    if (old @night).is_at_hand(goat.at) {
+      tiles.steps_part_by_two(
+        goat.at,
+        old @night.herder,
+        @night.wildlife.animals[id].at,
+        @night.herder,
+      )
+    }
+  }
+
   @is_news_fresh = false
   @chosen = 0
   @look_around()
@@ -232,6 +271,7 @@ pub fn App.pin(edit self, guess: Species) {
 
 pub fn App.pull_pin(edit self) {
   claim identical(@night, old @night) and @pins.settled == old @pins.settled
+  claim @heard == old @heard
   claim @pins.open == (old @pins.open).first_items(max(old @pins.open.size - 1, 0))
 
   @tell(words.pulled(@pins.pull_newest()))

@@ -11,9 +11,39 @@ pub data Heard { cry: Cry, way: Bearing?, turn: Size }
 
 // The most urgent of one turn's sounds, if it had any.
 pub fn most_urgent(events: [Event], herder: Tile, turn: Size) -> Heard? {
+  claim if result is some(heard) {
+    heard.turn == turn and is_most_urgent(heard, events, herder)
+  } else {
+    is_silent(events)
+  }
+
   sounds = events.filter_map(event => sound_of(event))
   (cry, from) = try sounds.max_by(((cry, _)) => urgency(cry))
   Heard { cry, way: herder.bearing_to(from), turn }
+}
+
+pub spec fn is_silent(events: [Event]) -> Bool {
+  every event in events { event is not :bleat(_) | :howl(_) | :scream(_) }
+}
+
+// It's one of these sounds, from the way that it says, and none of them comes before it.
+pub spec fn is_most_urgent(heard: Heard, events: [Event], herder: Tile) -> Bool {
+  was_heard = any event in events {
+    match event {
+      :bleat(from) => heard.cry is :bleat and heard.way == herder.bearing_to(from)
+      :howl(from) => heard.cry is :howl and heard.way == herder.bearing_to(from)
+      :scream(from) => heard.cry is :scream and heard.way == herder.bearing_to(from)
+      else => false
+    }
+  }
+
+  was_heard and every event in events {
+    match event {
+      :scream(_) => heard.cry is :scream
+      :howl(_) => heard.cry is :scream | :howl
+      else => true
+    }
+  }
 }
 
 table urgency(cry: Cry) -> Int {

@@ -85,6 +85,20 @@ pub fn Tile.is_within(self, radius: Radius, center: Tile) -> Bool {
   @distance_squared(center) <= radius * radius + radius
 }
 
+// Two who are within 3 tiles, and each take a step at most, are then within 5.
+pub proof fn steps_part_by_two(one: Tile, other: Tile, one_next: Tile, other_next: Tile) {
+  require one.is_within(3, other)
+  require one.steps_to(one_next) <= 1 and other.steps_to(other_next) <= 1
+  claim one_next.is_within(5, other_next)
+
+  (dx, dy) = (other.x - one.x, other.y - one.y)
+  prove dx.abs() <= 3 and dy.abs() <= 3
+  prove dx.abs() + dy.abs() <= 4 by { cases dx }
+  (far_x, far_y) = (other_next.x - one_next.x, other_next.y - one_next.y)
+  prove far_x.abs() <= 5 and far_y.abs() <= 5 and far_x.abs() + far_y.abs() <= 6
+  prove far_x * far_x + far_y * far_y <= 30 by { cases far_x }
+}
+
 // Whether someone here who looks that way has the target within 45 degrees of straight ahead.
 pub fn Tile.faces(self, direction: Direction, target: Tile) -> Bool {
   // The target is at least as far ahead as it is to either side.
