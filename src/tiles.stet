@@ -93,10 +93,10 @@ pub proof fn steps_part_by_two(one: Tile, other: Tile, one_next: Tile, other_nex
 
   (dx, dy) = (other.x - one.x, other.y - one.y)
   prove dx.abs() <= 3 and dy.abs() <= 3
-  prove dx.abs() + dy.abs() <= 4 by { cases dx }
+  prove dx.abs() + dy.abs() <= 4
   (far_x, far_y) = (other_next.x - one_next.x, other_next.y - one_next.y)
   prove far_x.abs() <= 5 and far_y.abs() <= 5 and far_x.abs() + far_y.abs() <= 6
-  prove far_x * far_x + far_y * far_y <= 30 by { cases far_x }
+  prove far_x * far_x + far_y * far_y <= 30
 }
 
 // Whether someone here who looks that way has the target within 45 degrees of straight ahead.
