@@ -61,21 +61,22 @@ Each of these holds for every hillside, every hardship and every turn. The proof
 
 - **Sightings.** Until dawn, the list of eyes that the map and the panel draw from has exactly the animals in the dark that face a burning stick, within its reach, with no obstacle or other animal in between. Each has that animal's place, height and tint, no two share an animal or a spot, and their order goes by place alone. The reach is 10, 8 or 6, and in mist 7, 6 or 5.
 - **Walking.** In a turn, each animal keeps its kind, and stays put or takes one step onto open ground. None is added, and no two share a tile. You move only when you walk: one step, the way you asked, onto open ground.
-- **Actions.** One is refused only when the rules forbid it, and then changes nothing on the hillside. Any other takes one turn.
-- **Whistles.** Every animal in earshot hears one, and no other. In wind, that's 10 tiles for a call. Any whose eyes shine is in earshot of both. For 4 turns, "looks up" in the table above means that it holds still and faces the sound. "Runs off" means that it steps farther away, unless the way that it picks is shut or too near a flame, and even then doesn't face the sound, unless it stands on the very spot. This leaves out an animal that's too near a flame, a goat that's following, home or near the firelight, and the wolf's coming to a call.
-- **Flames.** No wild animal that's clear of both flames steps inside its distance from one, and one that's already inside steps farther away, unless the way that it picks is shut. Between two flames, it flees the stick. An animal with nothing else on its mind stares at a stick that's near.
+- **Actions.** Walking, waiting, whistling, feeding the fire and taking a stick each take one turn. They're refused only when the rules forbid them, and a refusal changes nothing on the hillside.
+- **Whistles.** Every animal in earshot hears one, and no other. In wind, that's 10 tiles for a call. An animal whose eyes shine is in earshot of both whistles.
+- **Answers.** An animal answers its last whistle for 4 turns, as the table above says. One that "looks up" holds still and faces the sound. One that "runs off" steps farther away, unless the way that it picks is shut or too near a flame. It never faces the sound, unless it stands where you whistled. This doesn't cover an animal that's too near a flame, a goat that's following, home or near the firelight, or the wolf's coming to a call.
+- **Flames.** Each wild animal has a distance that it keeps from a flame. If it's clear of both flames, it never steps too near one. If it's too near already, it steps farther away, unless the way that it picks is shut. Too near both, it flees the stick. An animal with nothing else on its mind stares at a stick that's near.
 - **Habits.** In the same situation, all animals of a species mean to do the same, and no two species have the same answers to both whistles. Every goat has a look-alike.
-- **Goats.** One counts as home exactly when it has come within 2 tiles of the fire, and then stays where it is. It starts to follow when it ends a turn in the stick's light, and stops when it's over 5 tiles behind, or the stick is out while the fire still burns. One that's following in the stick's light as the fire's last turn begins is kept.
+- **Goats.** A goat counts as home exactly when it has come within 2 tiles of the fire, and then stays where it is. It starts to follow when it ends a turn in the stick's light, and stops when it's over 5 tiles behind, or the stick is out while the fire still burns. One that's following in the stick's light as the fire's last turn begins is kept.
 - **The wolf.** It takes a goat only from the next tile, if the goat both begins and ends the turn in the dark, and never while it's answering a whistle. Its hunger has to reach 105 first. That grows by one a turn, and starts again at a meal or when light falls on it, and the wolf howls at 70. On the night of hunger, both numbers are 40 less.
 - **Fuel.** The fire and a burning stick each lose exactly one turn a turn. Apart from that, the fire gains 35 for each branch that you feed it, or 20 in rain, and loses 20 for a new stick, both only from beside it. You get a branch only by walking onto it, and it's then gone from the ground.
 - **Warnings.** You're warned exactly when the fire sinks to 50, 25 or 10 turns, or drops past one of them. The nearest stray bleats every 20 turns.
-- **The last sound.** A turn that has a bleat, a howl or a scream replaces it with the most urgent of them, marked with that very turn. Any other turn leaves it alone, as does a refusal or a pin, and none is carried into another night.
+- **The last sound.** The game remembers tonight's last bleat, howl or scream, and the turn that it came on. Of several in one turn, it keeps the most urgent. A turn without one, a refusal or a pin doesn't change what's remembered, and each night starts with nothing.
 - **The hillside.** All open ground can be walked to from the fire, every animal and branch starts on it, and no obstacle ever changes.
 - **Pins.** Placing one or pulling one up takes no time, and changes nothing on the hillside. A pin goes on the chosen eyes, with news that depends only on your guess. No turn moves it, and it's settled exactly when the stick lights its spot or its animal.
 - **The score.** It counts each pinned animal once, and no other. One is right exactly when every pin on it, open or settled, names its species.
 - **The map.** It remembers the ground that has been lit, and no other.
 - **The flock.** Each dusk after the first has, kind for kind, exactly the goats that were home or following at dawn, among the usual wild animals. No goat that's home or in the light at dawn is lost. Your branches carry over, and the fire, the stick, the wolf's hunger, the map and the pins start afresh.
-- **The season.** The hardships come in order, each on the next hill and for a whole night. Going on from dawn adds that night's true row to the tally, and closes the season exactly when it was the fifth or no goat was kept.
+- **The season.** The hardships come in order, and each lasts a whole night. Each night has the next hill's number, but that its ground is that hill's is neither proved nor tested. Going on from dawn adds that night's true row to the tally, and closes the season exactly when it was the fifth or no goat was kept.
 
 ## What's only tested
 
@@ -84,11 +85,12 @@ Each of these holds for every hillside, every hardship and every turn. The proof
 - That lit ground can be told from dark on any terminal: by its glow with 256 colors or more, and otherwise by the mark on bare ground. The four tints differ with 256 colors and with 16, but only in true color is each checked against its name.
 - That the screen gives nothing away, on any terminal. It's the same, cell for cell, when look-alikes change places, or when an unseen animal, branch or boulder that hides no eyes is gone.
 - The routes that animals take: that a called wolf comes, that a goat follows, that it walks home past anyone unless it's shut in, and that the wolf stalks and does strike.
-- That a whistle tells each goat from its look-alike, on any ground that's within 10 tiles of you and more than 2 beyond the light, with no other animal in the way. That steps tell them apart at the light's edge is tested on a few examples.
+- When a goat screams, and that no bleat or howl comes at other times than those above. Both are tested on a few examples.
+- That a whistle tells each stray goat from its look-alike, on any ground that's within 10 tiles of you and more than 2 beyond the light, with no other animal in the way. That steps tell them apart at the light's edge is tested on a few examples.
 - That the keys do what they say, and that the news and the rest of the panel are true. All the news can be read, and each sound's direction leads toward it.
 - That the Heard line gives the last sound's exact age and the way that the news gave, however you walk, and is gone at dawn, when the wolf is "quiet". That a season saved before there was such a line still resumes is tested on one real file.
 - That a season's first night plays as its hill does alone, and that the dusk and closing pages are true and fit 80 by 24.
-- That a resumed season goes on as if it had never stopped: at every key of five nights, and after random moves on random hills. A move that was shown outlasts a kill, and a season that was left outlasts a power cut.
+- That a resumed season goes on as if it had never stopped: at every key of five nights, and after random moves on random hills. A move that was shown outlasts a kill, and a season that was left outlasts a power cut. A power cut during play can lose the whole season.
 - That a file is refused if it's cut short at any length or has any one byte changed, that one copy at a time plays it, and that a failed save leaves the last good one.
 - How many goats a first night has, how many branches a night has, and that a simple automatic player saves most goats. Not every hill is known to allow a perfect night.
 
