@@ -27,3 +27,23 @@ Two small bugs, both about a season's file. I found none in the game's rules or 
 - **The file:** 200 kills amid random keys, each of which resumed and left no stray file. Links that dangle, chain or loop, a hard link, a second copy through a link, odd and 255-byte names, a pipe, a device, and a file or folder that's moved, removed or replaced during play.
 - **The rules, in tests that I didn't commit:** 2,500 whole seasons by the simple herder, with random moves and pins mixed in. Nothing panicked, no goat in the light on the last turn was lost, and none took 25 turns to walk home from near the firelight. All 100,000 random hills begin, and their farthest goat is 49 steps from the fire (hill 47139).
 - **Not tried:** a file that can be read but not written, since I ran as root, and whether every hill allows a perfect night.
+
+## 2027-01-08, a second look, at ff0783e
+
+I found no new bug. The code hasn't changed, so the two bugs and three questions above are still open.
+
+### For the owner to decide
+
+- **Should `q` ask first when the terminal is too small?** In a lone night, which isn't saved, I played two turns and shrank the terminal to 80 by 23. `q` then quit at once and the night was lost, where at full size it asks. The page does say "press q to quit".
+- **Should a season in a folder that can't be written be refused at the start?** A FILE that can't be written is. With a writable FILE in such a folder, the season opens, and the first move stops the game with exit 1 and two lines that say why. Nothing is lost.
+- **Does "any key" include those with Shift or Ctrl?** README.md and NOTES.md say that any key but `q` leaves the dusk page. Shift-Tab, Shift or Ctrl with an arrow, and Ctrl with a letter such as D don't. Capital letters, Escape and the function keys do.
+
+### What I tried
+
+- **Old seasons,** which the tests cover with one file. I built the game as it was before the Heard line (00d1a2d), and played four whole seasons, one of them past hill 4294967295. Today's game resumed all 128 saves that I took, from the guide, dusk, mid-night, dawn and the closing page. Each had no Heard line, the same map, news and panel text but for the wolf's line at dawn, and went on as the old game did.
+- **A perfect night.** A player that sees in the dark and may try again brought all seven goats home on each of the 100,000 random hills, and on hills 0 to 9,999 under each of the other four hardships. That doesn't show that a player who sees only eyes can.
+- **Screams, bleats and howls,** in those 47 million turns. None came at a wrong time or from a wrong tile, and no scream was missing while the wolf was within 3 steps of its goat.
+- **The file:** read-only, write-only, made read-only during play, in a folder that can't be written or listed, and with limits on file size and open files. A save keeps the mode that `chmod` gave it. Of four copies that began one season at once, just one played, in each of 40 tries. 300 copies that started while another was saving were all refused.
+- **The command line and the streams:** odd paths and forms of `--season`, each standard stream closed or sent to the season's own file, and the game piped into itself. No season was harmed. 1,000 random starts gave 996 different hills.
+- **The terminal:** 14 settings of TERM, locale and color, where lit ground always had its glow or its mark, and 30 odd keys and terminal replies. Keys typed after `q` or Ctrl-C aren't played. A flood of 16,000 keys took about 1 ms each, in under 4 MB.
+- **Not tried:** a real power cut, a full disk, or a network drive.
