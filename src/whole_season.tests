@@ -1,44 +1,12 @@
 // These tests run whole copies of the game on a simulated machine. The season's file is "flock".
-import extra/tui
 import server/scenarios {
-  HostProcess, becomes_true, main_host, power_loss, read_file_bytes, set_disk_fault, start_command,
-  wait, write_file,
+  becomes_true, main_host, power_loss, read_file_bytes, set_disk_fault, start_command, wait,
+  write_file,
 }
 import ./app { App }
+import ./game_fixtures { begin_season, expect_refusal, kill, press, quit, rows_of, shows, start }
 import ./main
 import ./season_fixtures { go_out, keys_for_season, rows_after }
-
-fn rows_of(game: HostProcess) -> List<Text> {
-  var pane = tui.Pane.new(80, 24, 0)
-  _ = pane.push(game.terminal_output().bytes)
-  pane.frame(0).text().lines().map(row => row.words().list().join(" "))
-}
-
-fn shows(game: HostProcess, text: Str) -> Bool { rows_of(game).any(row => row.contains(text)) }
-
-// Types the keys, and waits for the screen to show the text.
-fn press(game: HostProcess, keys: Str, expected: Str) {
-  game.type_text(keys)
-  expect becomes_true(1s, () => shows(game, expected))
-}
-
-fn start(arguments: Str, expected: Str) -> HostProcess {
-  game = start_command(arguments, has_terminal: true)
-  expect becomes_true(1s, () => shows(game, expected))
-  game
-}
-
-fn begin_season(hill: Int) -> HostProcess { start("--season flock {hill}", "FIRELIGHT") }
-
-fn quit(game: HostProcess) {
-  game.type_text("q")
-  expect game.wait_for_exit(1s) == 0 and game.stderr() == ""
-}
-
-fn kill(game: HostProcess) {
-  game.signal(:kill)
-  expect game.wait_for_exit(1s) is not none
-}
 
 test "without --season, nothing is saved" with scenarios {
   scenarios.run(main.main, autostart: false, () => {
@@ -146,14 +114,6 @@ test "Ctrl-C or a signal puts the season down as q does, safe from a power cut" 
     power_loss()
     _ = start("--season flock", "Hill 120, turn 2")
   })
-}
-
-fn expect_refusal(arguments: Str, reason: Str) {
-  before = read_file_bytes("flock")
-  game = start_command(arguments, has_terminal: true)
-  expect game.wait_for_exit(1s) == 1 and read_file_bytes("flock") == before
-  expect game.stderr().lines() is [line] and line.contains(reason)
-  expect not game.terminal_output().contains("\x1b")
 }
 
 test "a file that can't be played is refused in one line, and left as it was" with scenarios {

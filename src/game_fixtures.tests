@@ -1,0 +1,43 @@
+// Starts and plays whole copies of the game on a simulated machine. The season's file is "flock".
+import extra/tui
+import server/scenarios { HostProcess, becomes_true, read_file_bytes, start_command }
+
+pub fn rows_of(game: HostProcess) -> List<Text> {
+  var pane = tui.Pane.new(80, 24, 0)
+  _ = pane.push(game.terminal_output().bytes)
+  pane.frame(0).text().lines().map(row => row.words().list().join(" "))
+}
+
+pub fn shows(game: HostProcess, text: Str) -> Bool { rows_of(game).any(row => row.contains(text)) }
+
+// Types the keys, and waits for the screen to show the text.
+pub fn press(game: HostProcess, keys: Str, expected: Str) {
+  game.type_text(keys)
+  expect becomes_true(1s, () => shows(game, expected))
+}
+
+pub fn start(arguments: Str, expected: Str) -> HostProcess {
+  game = start_command(arguments, has_terminal: true)
+  expect becomes_true(1s, () => shows(game, expected))
+  game
+}
+
+pub fn begin_season(hill: Int) -> HostProcess { start("--season flock {hill}", "FIRELIGHT") }
+
+pub fn quit(game: HostProcess) {
+  game.type_text("q")
+  expect game.wait_for_exit(1s) == 0 and game.stderr() == ""
+}
+
+pub fn kill(game: HostProcess) {
+  game.signal(:kill)
+  expect game.wait_for_exit(1s) is not none
+}
+
+pub fn expect_refusal(arguments: Str, reason: Str) {
+  before = read_file_bytes("flock")
+  game = start_command(arguments, has_terminal: true)
+  expect game.wait_for_exit(1s) == 1 and read_file_bytes("flock") == before
+  expect game.stderr().lines() is [line] and line.contains(reason)
+  expect not game.terminal_output().contains("\x1b")
+}
