@@ -1,6 +1,8 @@
 // Starts and plays whole copies of the game on a simulated machine. The season's file is "flock".
 import extra/tui
 import server/scenarios { HostProcess, becomes_true, read_file_bytes, start_command }
+import ./save_format
+import ./season_fixtures { go_out }
 
 pub fn rows_of(game: HostProcess) -> List<Text> {
   var pane = tui.Pane.new(80, 24, 0)
@@ -23,6 +25,21 @@ pub fn start(arguments: Str, expected: Str) -> HostProcess {
 }
 
 pub fn begin_season(hill: Int) -> HostProcess { start("--season flock {hill}", "FIRELIGHT") }
+
+// A new season on hill 29, at turn 5 and still running.
+pub fn play_flock() -> HostProcess {
+  game = begin_season(29)
+  press(game, "{go_out}     ", "Hill 29, turn 5")
+  game
+}
+
+// Resumes the season in this file, leaves it again, and returns its hill and its turn.
+pub fn resumed_at(file: Str) -> (Int, Int) {
+  game = start_command("--season {file}", has_terminal: true)
+  quit(game)
+  state = save_format.decode(read_file_bytes(file) else panic("there's no such file"))
+  (state.seed, state.night.turn)
+}
 
 pub fn quit(game: HostProcess) {
   game.type_text("q")
