@@ -90,3 +90,52 @@ test "a season that has been put down outlasts a power cut" {
   Disk.restart(each(0..10))
   expect saved_turn() == 3
 }
+
+type Few = Int where 0 <= it <= 3
+type Changes = Int where 0 <= it <= 20
+
+// A fault comes after that many changes to the disk, or else after the sitting's last move.
+type Ending = left | killed | failing_disk(Changes) | power_cut(Changes, loss: u8)
+
+// Before a sitting that `is_restored`, the file is put back from a copy, which `cp` doesn't sync.
+type Sitting { is_restored: Bool, moves: Few, ending: Ending }
+
+// The last turn that the player has been shown, and the last that a key has led to.
+type Progress { shown: Int? = none, reached: Int = 0 }
+
+fn Progress.play(edit self, sitting: Sitting) {
+  var (file, state) = resume("season") else (create("season", after_waiting(0)), after_waiting(0))
+  @shown = state.night.turn
+  for _ in 0..sitting.moves {
+    state.act(:wait)
+    @reached = max(@reached, state.night.turn)
+    file.save(state)
+    @shown = state.night.turn
+  }
+
+  if sitting.ending is :left { file.close() }
+}
+
+test "however sittings end, a power cut takes back nothing that was shown" (
+  sittings: List<Sitting>,
+  last_loss: u8,
+) {
+  var progress = Progress {}
+  for sitting in sittings.first_items(8) {
+    if sitting.is_restored and io.exists("season") {
+      io.save("season", io.read("season"), durable: false)
+      _ = resume("season")
+    }
+
+    if sitting.ending is :failing_disk(changes) { Fs.failing_changes = [changes] }
+    if sitting.ending is :power_cut(changes, _) { Disk.power_loss_after = changes }
+    progress.play(sitting) catch _ { expect sitting.ending is :failing_disk(_) | :power_cut(_, _) }
+    Fs.failing_changes = []
+    if sitting.ending is :power_cut(_, loss) { Disk.restart(loss) }
+  }
+
+  Disk.restart(last_loss)
+  if progress.shown is not none or io.exists("season") {
+    expect (progress.shown else 0) <= saved_turn() <= progress.reached
+  }
+}
