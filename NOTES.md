@@ -18,6 +18,7 @@
 12. **The flock carries over.** The flock at dusk is exactly the goats that I kept at the last dawn.
 13. **The Heard line is true.** It tells only of a sound that I really heard tonight, and its age is exact.
 14. **An old season still resumes.** One that was saved before there was a Heard line resumes where it was, with no such line until the next sound.
+15. **A power cut spares the flock.** It never takes back more than the sitting that it interrupts. The season resumes at a point that I really reached, and one that I've never left either resumes or has no file.
 
 ## Other rules
 - The hillside moves by turns, and only when the player acts.
@@ -47,4 +48,3 @@
 - A night joins the tally when `n` leaves its dawn. Its guesses are counted as dawn counts them.
 - A new season's file is made before the screen opens, and only its owner can read it. If FILE is a link, the season is kept in the file that it leads to.
 - A FILE that can be read but not written is refused at the start.
-- So that keys never lag, a save doesn't wait for the disk until the game is left. A power cut during play can therefore take back the last moves, and on some file systems damage the file.

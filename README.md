@@ -51,9 +51,15 @@ A season is five nights on hills that follow one another. At dawn you keep the g
 | 4 | rain | A branch adds 20 to the fire, in place of 35 |
 | 5 | hunger | The wolf howls 40 turns sooner, each time. It still can't strike for 35 turns after that |
 
-Every move is saved before it's shown, so `q` quits without asking, and even after a kill you resume just where you were. Saves don't wait for the disk until you leave the game, so a power cut in the middle of play isn't covered. A season that's over reopens at its closing page. To play another, name another file.
+Every move is on the disk before it's shown, so `q` quits without asking, and even after a kill or a power cut you resume just where you were. A season that's over reopens at its closing page. To play another, name another file.
 
-The game exits with 1 and a line that says why, and leaves the file alone, if it isn't a season, is damaged, can't be opened or created, or is being played by another copy, or if it exists and you give a hill too. It stops in the same way if a save fails, and the last good save stays.
+Each move waits for the disk, so a held key is slower on a slow one. Not every disk can promise that a save outlasts a power cut:
+
+- On one with no journal, such as FAT or exFAT, a cut during a save can lose the whole season. So can a drive or a network share that reports a write as done before it is.
+- If the disk can't sync a folder, or you may not list the season's folder, a cut can bring back an older save, or leave a new season with no file.
+- On Linux, the promise needs version 5.15 or later.
+
+The game exits with 1 and a line that says why, and leaves the file alone, if it isn't a season, is damaged, can't be opened or created, or is being played by another copy, or if it exists and you give a hill too. It stops in the same way if a save fails, and the file then has the last move that you were shown, or the one that was being saved.
 
 ## What's proved
 
@@ -90,7 +96,7 @@ Each of these holds for every hillside, every hardship and every turn. The proof
 - That the keys do what they say, and that the news and the rest of the panel are true. All the news can be read, and each sound's direction leads toward it.
 - That the Heard line gives the last sound's exact age and the way that the news gave, however you walk, and is gone at dawn, when the wolf is "quiet". That a season saved before there was such a line still resumes is tested on one real file.
 - That a season's first night plays as its hill does alone, and that the dusk and closing pages are true and fit 80 by 24.
-- That a resumed season goes on as if it had never stopped: at every key of five nights, and after random moves on random hills. A move that was shown outlasts a kill, and a season that was left outlasts a power cut. A power cut during play can lose the whole season.
+- That a resumed season goes on as if it had never stopped: at every key of five nights, and after random moves on random hills. A move that was shown outlasts a kill, and a power cut at any step on a simulated disk. No real power cut has been tried.
 - That a file is refused if it's cut short at any length or has any one byte changed, that one copy at a time plays it, and that a failed save leaves the last good one.
 - How many goats a first night has, how many branches a night has, and that a simple automatic player saves most goats. Not every hill is known to allow a perfect night.
 

@@ -79,7 +79,7 @@ fn play_season(path: Path, hill: Seed?) -> u8 {
   })
 
   if failure is some(problem) { fail problem }
-  as_cleanup(() => file.sync())
+  file.close()
   code
 }
 

@@ -1,4 +1,5 @@
 // These tests cut the power while the game runs on a simulated machine.
+import file_details
 import server/scenarios { main_host, read_file_bytes, start_command, wait }
 import ./game_fixtures { play_flock, quit, resumed_at }
 import ./main
@@ -39,5 +40,19 @@ test "a season that a power cut interrupts before it's first left resumes, or ha
     if was_left or read_file_bytes("flock") is not none {
       expect resumed_at("flock") is (29, turn) and if was_left { turn == 1 } else { turn <= 1 }
     }
+  })
+}
+
+test "a season can still be played where its folder can't be synced" with scenarios {
+  is_unlisted = each(true, false)
+  scenarios.run(main.main, autostart: false, () => {
+    if is_unlisted {
+      main_host().run_function(() => file_details.chmod(".", 0o300) catch e { panic("{e}") })
+    } else {
+      main_host().edit_disk(disk => disk.can_sync_folders = false)
+    }
+
+    quit(play_flock())
+    expect resumed_at("flock") == (29, 5)
   })
 }

@@ -1,6 +1,6 @@
-// The file that a season is kept in. A save writes a new file and renames it over the old one, so a
-// kill or a failure leaves the last good save. The copy of the game that's playing holds a lock on
-// whichever file has the name.
+// The file that a season is kept in. A save writes a new file, waits for the disk and renames it
+// over the old one, so a kill, a power cut or a failure leaves a whole save. The copy of the game
+// that's playing holds a lock on whichever file has the name.
 import io
 import system { Overwrite }
 import ./app { App }
@@ -37,7 +37,11 @@ pub fn resume(path: Path) -> (SeasonFile, App)? {
   }
 
   state = save_format.decode(contents) catch flaw { fail Problem.flawed(flaw) }
-  (SeasonFile { path: target_of(path), locked, contents }, state)
+  file = SeasonFile { path: target_of(path), locked, contents }
+
+  // It may have just been copied here, or saved by a game that was killed before the disk was done.
+  file.sync() catch e { fail Problem.cannot_open(e) }
+  (file, state)
 }
 
 fn read_locked(path: Path) -> (io.File, List<u8>) {
@@ -67,15 +71,14 @@ pub fn create(path: Path, state: App) -> SeasonFile {
   SeasonFile { path: target, locked, contents }
 }
 
-// Does nothing if the file holds this state already. It doesn't wait for the disk, which could take
-// longer than a held key does to repeat.
+// Does nothing if the file holds this state already. A signal doesn't cut a save short.
 pub fn SeasonFile.save(edit self, state: App) {
   contents = save_format.encode(state)
   if contents == @contents { return }
   {
     // The player may have removed this season, and begun another in its place.
     if is_replaced(@locked, @path) { fail @locked.error(:changed) }
-    @locked = publish(@path, contents, :writable)
+    @locked = as_cleanup(() => publish(@path, contents, :writable))
   } catch e {
     fail Problem.cannot_save(e)
   }
@@ -83,14 +86,14 @@ pub fn SeasonFile.save(edit self, state: App) {
   @contents = contents
 }
 
-// Waits for the disk, so that a season that has been put down outlasts a power cut.
-pub fn SeasonFile.sync(self) {
-  {
-    io.sync(@path)
-    io.sync_parent(@path)
-  } catch e {
-    fail Problem.cannot_save(e)
-  }
+// Puts the season down, and lets another copy have it.
+pub fn SeasonFile.close(take self) {
+  as_cleanup(() => @sync()) catch e { fail Problem.cannot_save(e) }
+}
+
+fn SeasonFile.sync(self) {
+  io.sync(@path)
+  sync_name(@path)
 }
 
 // A save replaces the file that a link leads to, and not the link. The program's limits still keep
@@ -117,14 +120,31 @@ fn publish(path: Path, contents: [u8], overwrite: Overwrite) -> io.File {
   {
     draft.lock(wait: 0s)
     draft.write_at(0, contents)
+    sync_file(draft)
   } catch e {
     _ = Disk.unlink(draft.handle)
     fail e
   }
 
   match Disk.publish(draft.handle, even_if_canceled: true, stays_open: true) {
-    :done => draft
+    :done => {}
     :failed(reason) => fail draft.error(reason)
     else => fail draft.error(:other)
+  }
+
+  sync_name(path)
+  draft
+}
+
+// These two block, unlike io's syncs, since nothing else may happen until a move is saved.
+fn sync_file(file: io.File) {
+  if Disk.sync(file.handle, whole: true) is :failed(reason) { fail file.error(reason) }
+}
+
+fn sync_name(path: Path) {
+  match Disk.sync_parent(path) {
+    :done => {}
+    :failed(:invalid | :unsupported | :denied) => {}  // Not every folder can be synced.
+    :failed(reason) => fail io.error(path, reason)
   }
 }

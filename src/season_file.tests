@@ -8,9 +8,6 @@ fn after_waiting(turns: Int) -> App {
   state
 }
 
-// As the game does when it's left.
-fn SeasonFile.close(take self) { @sync() }
-
 fn saved_turn() -> Size {
   (resume("season") else panic("there's no season")).1.night.turn
 }
@@ -75,12 +72,17 @@ test "a name that ends in a slash can't be a season's" {
 
 test "whichever step of a save fails, the file has that save or the one before" {
   var file = create("season", after_waiting(1))
-  Fs.failing_changes = [each(0..6)]
+  step = each(0..7)
+  Fs.failing_changes = [step]
   var is_saved = true
   file.save(after_waiting(2)) catch _ { is_saved = false }
   Fs.failing_changes = []
   _ = take file
-  expect saved_turn() == if is_saved { 2 } else { 1 }
+
+  // The last step syncs the folder, when the new save already has the name.
+  is_last_step = step == 5
+  if is_last_step { expect not is_saved }
+  expect saved_turn() == if is_saved or is_last_step { 2 } else { 1 }
 }
 
 test "a season that has been put down outlasts a power cut" {

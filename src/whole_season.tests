@@ -4,7 +4,9 @@ import server/scenarios {
   write_file,
 }
 import ./app { App }
-import ./game_fixtures { begin_season, expect_refusal, kill, press, quit, rows_of, shows, start }
+import ./game_fixtures {
+  begin_season, expect_refusal, kill, play_flock, press, quit, resumed_at, rows_of, shows, start,
+}
 import ./main
 import ./season_fixtures { go_out, keys_for_season, rows_after }
 
@@ -179,5 +181,18 @@ test "a save that fails stops the game without showing the move, and leaves the 
     expect sent.contains("\x1b[?1049l") and not sent.contains("@")
     set_disk_fault(:ok)
     _ = start("--season flock", "Hill 120, turn 1")
+  })
+}
+
+test "a signal that comes while a save waits for the disk lets it finish" with scenarios {
+  scenarios.run(main.main, autostart: false, () => {
+    game = play_flock()
+    set_disk_fault(:slow(200ms))
+    game.type_text(" ")
+    wait(each(100ms, 300ms))
+    game.signal(:term)
+    expect game.wait_for_exit(2s) == 143 and game.stderr() == ""
+    set_disk_fault(:ok)
+    expect resumed_at("flock") == (29, 6)
   })
 }
