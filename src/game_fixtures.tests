@@ -1,6 +1,9 @@
 // Starts and plays whole copies of the game on a simulated machine. The season's file is "flock".
+import file_details
+import io
 import extra/tui
-import server/scenarios { HostProcess, becomes_true, read_file_bytes, start_command }
+import server/scenarios { HostProcess, becomes_true, main_host, read_file_bytes, start_command }
+import ./app { App }
 import ./save_format
 import ./season_fixtures { go_out }
 
@@ -58,3 +61,18 @@ pub fn expect_refusal(arguments: Str, reason: Str) {
   expect game.stderr().lines() is [line] and line.contains(reason)
   expect not game.terminal_output().contains("\x1b")
 }
+
+// The file of a season that was left on hill 120 at turn 9.
+pub fn other_season() -> List<u8> {
+  var state = App.new_season(120)
+  state.screen = :hillside
+  for _ in 0..9 { state.act(:wait) }
+  save_format.encode(state)
+}
+
+// Does something to the machine's files, as the player might from another terminal.
+pub fn in_shell<R: Owned>(command: fn() -> R fails io.Error) -> R {
+  main_host().run_function(() => command() catch e { panic("{e}") })
+}
+
+pub fn mode_of(file: Path) -> Int? { in_shell(() => file_details.metadata(file, true)?.mode) }

@@ -1,7 +1,7 @@
 // These tests cut the power while the game runs on a simulated machine.
 import file_details
 import server/scenarios { main_host, read_file_bytes, start_command, wait }
-import ./game_fixtures { play_flock, quit, resumed_at }
+import ./game_fixtures { in_shell, play_flock, quit, resumed_at }
 import ./main
 
 // More changes than any of these sittings makes to the disk.
@@ -47,7 +47,7 @@ test "a season can still be played where its folder can't be synced" with scenar
   is_unlisted = each(true, false)
   scenarios.run(main.main, autostart: false, () => {
     if is_unlisted {
-      main_host().run_function(() => file_details.chmod(".", 0o300) catch e { panic("{e}") })
+      in_shell(() => file_details.chmod(".", 0o300))
     } else {
       main_host().edit_disk(disk => disk.can_sync_folders = false)
     }
