@@ -2,11 +2,11 @@
 import file_details
 import io
 import system { FileTime }
-import server/scenarios { HostProcess, read_file_bytes, write_file }
-import ./game_fixtures { in_shell, mode_of, other_season, play_flock, press, quit, resumed_at }
+import server/scenarios { HostProcess, set_disk_fault, wait, write_file }
+import ./game_fixtures {
+  in_shell, kill, mode_of, other_season, play_flock, press, quit, resumed_at, saved_in,
+}
 import ./main
-
-fn saved_in(file: Str) -> List<u8> { read_file_bytes(file) else panic("there's no such file") }
 
 fn with_byte_changed(contents: [u8], at: Int) -> List<u8> {
   var changed = copy contents
@@ -52,5 +52,97 @@ test "reading the file, or changing its time or permissions, isn't a change" wit
     press(game, " ", "turn 6")
     quit(game)
     expect mode_of("flock") == 0o640 and resumed_at("flock") == (29, 6)
+  })
+}
+
+type Contents = same | empty | other | first_byte_changed | last_byte_changed | cut_short | longer
+type Route = in_place | moved_over | linked_to
+type Meddling = removed | touched | given(Contents, Route)
+
+fn every_meddling() -> List<Meddling> {
+  given = Contents.all.flat_map(contents => Route.all.map(route => Meddling.given(contents, route)))
+  given + [Meddling.removed, Meddling.touched]
+}
+
+fn Contents.bytes(self, mine: [u8]) -> List<u8> {
+  match self {
+    :same => copy mine
+    :empty => []
+    :other => other_season()
+    :first_byte_changed => with_byte_changed(mine, 0)
+    :last_byte_changed => with_byte_changed(mine, mine.size - 1)
+    :cut_short => copy mine[..mine.size - 1]
+    :longer => mine + [0]
+  }
+}
+
+// Does this to the file "flock", or to the link of that name. Returns what the game has to leave
+// there, or none if it should save the season.
+fn Meddling.apply(self) -> List<u8>? {
+  mine = saved_in("flock")
+  in_shell(() => match self {
+    :removed => io.remove("flock", durable: false)
+    :touched => file_details.set_times("flock", FileTime.from_seconds(1), FileTime.from_seconds(1))
+    :given(contents, route) => route.put(contents.bytes(mine))
+  })
+
+  match self {
+    :removed | :touched | :given(:same | :empty, _) => none
+    :given(contents, _) => contents.bytes(mine)
+  }
+}
+
+// Like a shell's commands, it syncs nothing. A file keeps its time, as with `cp -p`.
+fn Route.put(self, contents: [u8]) {
+  match self {
+    :in_place => {
+      file = io.open_to_write("flock", create: false)
+      modified = file.stat().modified
+      file.resize(0)
+      file.write_at(0, contents)
+      file_details.set_times("flock", modified, modified)
+    }
+    :moved_over => {
+      io.save("new", contents, durable: false)
+      io.rename("new", "flock", durable: false)
+    }
+    :linked_to => {
+      io.save("new", contents, durable: false)
+      io.remove("flock", durable: false)
+      file_details.make_symlink("new", "flock")
+    }
+  }
+}
+
+// Plays flock, which may be a link.
+fn play(is_link: Bool) -> HostProcess {
+  if is_link { in_shell(() => file_details.make_symlink("behind", "flock")) }
+  play_flock()
+}
+
+test "whatever is done to the file, a move is saved in it unless it has other contents"
+    with scenarios {
+  (meddling, is_link, is_during_save) =
+    (each(every_meddling()), each(false, true), each(false, true))
+  scenarios.run(main.main, autostart: false, () => {
+    game = play(is_link)
+    if is_during_save {
+      set_disk_fault(:slow(200ms))
+      game.type_text(" ")
+      wait(100ms)
+      set_disk_fault(:ok)
+    }
+
+    theirs = meddling.apply()
+    if not is_during_save { game.type_text(" ") }
+    if theirs is some(contents) {
+      expect game.wait_for_exit(1s) == 1 and saved_in("flock") == contents
+      expect_told_of_change(game)
+    } else {
+      press(game, "", "turn 6")
+      press(game, " ", "turn 7")
+      kill(game)
+      expect resumed_at("flock") == (29, 7)
+    }
   })
 }

@@ -37,10 +37,9 @@ pub fn play_flock() -> HostProcess {
 }
 
 // Resumes the season in this file, leaves it again, and returns its hill and its turn.
-pub fn resumed_at(file: Str) -> (Int, Int) {
-  game = start_command("--season {file}", has_terminal: true)
-  quit(game)
-  state = save_format.decode(read_file_bytes(file) else panic("there's no such file"))
+pub fn resumed_at(file: Path) -> (Int, Int) {
+  quit(start_command("--season {file.display()}", has_terminal: true))
+  state = save_format.decode(saved_in(file))
   (state.seed, state.night.turn)
 }
 
@@ -74,5 +73,7 @@ pub fn other_season() -> List<u8> {
 pub fn in_shell<R: Owned>(command: fn() -> R fails io.Error) -> R {
   main_host().run_function(() => command() catch e { panic("{e}") })
 }
+
+pub fn saved_in(file: Path) -> List<u8> { in_shell(() => io.read(file)) }
 
 pub fn mode_of(file: Path) -> Int? { in_shell(() => file_details.metadata(file, true)?.mode) }
