@@ -19,6 +19,7 @@
 13. **The Heard line is true.** It tells only of a sound that I really heard tonight, and its age is exact.
 14. **An old season still resumes.** One that was saved before there was a Heard line resumes where it was, with no such line until the next sound.
 15. **A power cut spares the flock.** It never takes back more than the sitting that it interrupts. The season resumes at a point that I really reached, and one that I've never left either resumes or has no file.
+16. **What isn't mine is left alone.** The game doesn't overwrite what something else has put in FILE.
 
 ## Other rules
 - The hillside moves by turns, and only when the player acts.
@@ -47,4 +48,6 @@
 - A season resumes on the page that was showing, even the field guide, and at dawn with the map where it was moved to.
 - A night joins the tally when `n` leaves its dawn. Its guesses are counted as dawn counts them.
 - A new season's file is made before the screen opens, and only its owner can read it. If FILE is a link, the season is kept in the file that it leads to.
-- A FILE that can be read but not written is refused at the start.
+- A FILE that can be read but not written is refused at the start. One that's made so during play stops the game at its next save.
+- Only FILE's contents count as a change. If an empty file or an exact copy is moved over it, play goes on in that one, unless another copy of the game has opened it. A folder or a pipe in its place is a change.
+- A link is followed afresh at each save. If FILE was a link and is removed, the season is saved again as a plain file of that name.

@@ -2,9 +2,9 @@
 import file_details
 import io
 import system { FileTime }
-import server/scenarios { HostProcess, set_disk_fault, wait, write_file }
+import server/scenarios { HostProcess, main_host, set_disk_fault, wait, write_file }
 import ./game_fixtures {
-  in_shell, kill, mode_of, other_season, play_flock, press, quit, resumed_at, saved_in,
+  in_shell, kill, mode_of, other_season, play_flock, press, quit, resumed_at, saved_in, start,
 }
 import ./main
 
@@ -120,19 +120,21 @@ fn play(is_link: Bool) -> HostProcess {
   play_flock()
 }
 
+// Makes a move, and returns while its save is waiting for the disk.
+fn begin_slow_save(game: HostProcess) {
+  set_disk_fault(:slow(200ms))
+  game.type_text(" ")
+  wait(100ms)
+  set_disk_fault(:ok)
+}
+
 test "whatever is done to the file, a move is saved in it unless it has other contents"
     with scenarios {
   (meddling, is_link, is_during_save) =
     (each(every_meddling()), each(false, true), each(false, true))
   scenarios.run(main.main, autostart: false, () => {
     game = play(is_link)
-    if is_during_save {
-      set_disk_fault(:slow(200ms))
-      game.type_text(" ")
-      wait(100ms)
-      set_disk_fault(:ok)
-    }
-
+    if is_during_save { begin_slow_save(game) }
     theirs = meddling.apply()
     if not is_during_save { game.type_text(" ") }
     if theirs is some(contents) {
@@ -144,5 +146,29 @@ test "whatever is done to the file, a move is saved in it unless it has other co
       kill(game)
       expect resumed_at("flock") == (29, 7)
     }
+  })
+}
+
+test "permissions that are changed while a save waits for the disk are kept" with scenarios {
+  scenarios.run(main.main, autostart: false, () => {
+    game = play_flock()
+    begin_slow_save(game)
+    in_shell(() => file_details.chmod("flock", 0o640))
+    press(game, "", "turn 6")
+    expect mode_of("flock") == 0o640
+    expect main_host().edit_disk(disk => disk.files.keys()) == ["flock"]
+  })
+}
+
+test "a copy of the season that another game has opened in its place is left to that game"
+    with scenarios {
+  scenarios.run(main.main, autostart: false, () => {
+    first = play_flock()
+    _ = Meddling.given(:same, :moved_over).apply()
+    second = start("--season flock", "Hill 29, turn 5")
+    first.type_text(" ")
+    expect first.wait_for_exit(1s) == 1 and first.stderr().contains("can't save the season")
+    quit(second)
+    expect resumed_at("flock") == (29, 5)
   })
 }

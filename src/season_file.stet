@@ -1,8 +1,9 @@
 // The file that a season is kept in. A save writes a new file, waits for the disk and renames it
 // over the old one, so a kill, a power cut or a failure leaves a whole save. The copy of the game
 // that's playing holds a lock on whichever file has the name.
+import file_details
 import io
-import system { Overwrite }
+import system { OpenFile, Overwrite }
 import ./app { App }
 import ./save_format { Flaw }
 
@@ -22,11 +23,14 @@ pub fn Problem.message(self, path: Path) -> LogLine {
     :already_begun => "{path} already exists, so leave out HILL to resume it"
     :cannot_open(e) => "can't open the season: {e}"
     :cannot_create(e) => "can't create the season: {e}"
+    :cannot_save(io.Error { reason: :changed | :exists, .. }) =>
+      "{path}: the file has changed, so the season wasn't saved"
     :cannot_save(e) => "can't save the season, so the game has stopped: {e}"
   }
 }
 
-// `locked` is the file that has the name, and `contents` is what it holds.
+// `path` is the name that the player gave, which may be a link. `locked` is the file that it led to
+// when it was last looked at, and `contents` is the last save.
 pub type SeasonFile { path: Path, locked: io.File, contents: List<u8> }
 
 // Returns none if there's no such file. It changes nothing.
@@ -37,7 +41,7 @@ pub fn resume(path: Path) -> (SeasonFile, App)? {
   }
 
   state = save_format.decode(contents) catch flaw { fail Problem.flawed(flaw) }
-  file = SeasonFile { path: target_of(path), locked, contents }
+  file = SeasonFile { path, locked, contents }
 
   // It may have just been copied here, or saved by a game that was killed before the disk was done.
   file.sync() catch e { fail Problem.cannot_open(e) }
@@ -63,27 +67,81 @@ fn is_replaced(file: io.File, path: Path) -> Bool {
 }
 
 pub fn create(path: Path, state: App) -> SeasonFile {
-  (target, contents) = (target_of(path), save_format.encode(state))
-  locked = publish(target, contents, :nothing) catch e {
+  contents = save_format.encode(state)
+  locked = Draft.write(target_of(path), contents, :nothing).publish() catch e {
     fail if e.reason is :exists | :busy { Problem.in_use } else { Problem.cannot_create(e) }
   }
 
-  SeasonFile { path: target, locked, contents }
+  SeasonFile { path, locked, contents }
 }
 
-// Does nothing if the file holds this state already. A signal doesn't cut a save short.
+// Does nothing if this state is saved already. A signal doesn't cut a save short.
 pub fn SeasonFile.save(edit self, state: App) {
   contents = save_format.encode(state)
   if contents == @contents { return }
-  {
-    // The player may have removed this season, and begun another in its place.
-    if is_replaced(@locked, @path) { fail @locked.error(:changed) }
-    @locked = as_cleanup(() => publish(@path, contents, :writable))
-  } catch e {
-    fail Problem.cannot_save(e)
+  as_cleanup(() => @write(contents)) catch e { fail Problem.cannot_save(e) }
+  @contents = contents
+}
+
+// The file can change during the wait for the disk, so this looks at it again afterward, and starts
+// over if the draft no longer suits it.
+fn SeasonFile.write(edit self, contents: [u8]) {
+  loop {
+    before = @inspect()
+    overwrite: Overwrite = if before.condition is :removed { :nothing } else { :writable }
+    draft = Draft.write(target_of(@path), contents, overwrite)
+    after = @inspect() catch e {
+      draft.discard()
+      fail e
+    }
+
+    if after == before {
+      @locked = draft.publish()
+      return
+    }
+
+    draft.discard()
+  }
+}
+
+// What a save may find in place of the last one, and still go ahead.
+type Condition = intact | emptied | removed
+
+// A draft is made beside `target`, with the permissions in `mode`.
+type Found { condition: Condition, target: Text, mode: Int? }
+
+// Fails with `changed` if the file has been given other contents.
+fn SeasonFile.inspect(edit self) -> Found {
+  target = target_of(@path).display()
+  named = file_details.metadata(@path, follow: true)
+    else return Found { condition: :removed, target, mode: none }
+
+  // Some other file could be of any size, and a pipe would keep the game waiting.
+  if named.kind is not :file or (named.size != 0 and named.size != @contents.size) {
+    fail io.error(@path, :changed)
   }
 
-  @contents = contents
+  // The file that's held can be read whatever its permissions have become.
+  is_held = named.is_same_file(file_details.metadata_of(@locked))
+  condition = if is_held { @condition_of(@locked) } else { @adopt_replacement() }
+  Found { condition, target, mode: named.mode }
+}
+
+fn SeasonFile.condition_of(self, file: io.File) -> Condition {
+  size = file.size()
+  if size == 0 { return :emptied }
+  if file.read_exact(0, size) != @contents { fail file.error(:changed) }
+  :intact
+}
+
+// Takes on the file that has replaced the held one, unless another copy of the game is playing it.
+// A shared lock is enough to keep other copies out, and needs no right to write.
+fn SeasonFile.adopt_replacement(edit self) -> Condition {
+  file = io.open(@path)
+  condition = @condition_of(file)
+  file.lock(wait: 0s, shared: true)
+  @locked = file
+  condition
 }
 
 // Puts the season down, and lets another copy have it.
@@ -93,7 +151,7 @@ pub fn SeasonFile.close(take self) {
 
 fn SeasonFile.sync(self) {
   io.sync(@path)
-  sync_name(@path)
+  sync_name(target_of(@path))
 }
 
 // A save replaces the file that a link leads to, and not the link. The program's limits still keep
@@ -102,9 +160,13 @@ fn target_of(path: Path) -> Path {
   if Disk.save_target(path) is :other(target) { system.any_path(target) } else { path }
 }
 
+// A save that's on the disk, but doesn't have the name `path` yet. Its folder has to stay open.
+//
 // These are the steps of `io.save`, except that the new file is locked before it gets the name.
 // Otherwise another copy could take the season between a save and the next lock.
-fn publish(path: Path, contents: [u8], overwrite: Overwrite) -> io.File {
+type Draft { path: Path, folder: OpenFile, file: io.File }
+
+fn Draft.write(path: Path, contents: [u8], overwrite: Overwrite) -> Draft {
   name = path.name() else fail io.error(path, :is_folder)
   if path.display().ends_with("/") { fail io.error(path, :is_folder) }
   folder = match Disk.open_to_change(:path(path)) {
@@ -112,28 +174,35 @@ fn publish(path: Path, contents: [u8], overwrite: Overwrite) -> io.File {
     :failed(reason) => fail io.error(path, reason)
   }
 
-  draft = match Disk.draft(folder, name.bytes, overwrite, none) {
+  file = match Disk.draft(folder, name.bytes, overwrite, none) {
     :ok(opened) => io.File.of(opened, path.display())
     :failed(reason) => fail io.error(path, reason)
   }
 
+  draft = Draft { path, folder, file }
   {
-    draft.lock(wait: 0s)
-    draft.write_at(0, contents)
-    sync_file(draft)
+    draft.file.lock(wait: 0s)
+    draft.file.write_at(0, contents)
+    sync_file(draft.file)
   } catch e {
-    _ = Disk.unlink(draft.handle)
+    draft.discard()
     fail e
   }
 
-  match Disk.publish(draft.handle, even_if_canceled: true, stays_open: true) {
+  draft
+}
+
+fn Draft.discard(take self) { _ = Disk.unlink(@file.handle) }
+
+fn Draft.publish(take self) -> io.File {
+  match Disk.publish(@file.handle, even_if_canceled: true, stays_open: true) {
     :done => {}
-    :failed(reason) => fail draft.error(reason)
-    else => fail draft.error(:other)
+    :failed(reason) => fail @file.error(reason)
+    else => fail @file.error(:other)
   }
 
-  sync_name(path)
-  draft
+  sync_name(@path)
+  @file
 }
 
 // These two block, unlike io's syncs, since nothing else may happen until a move is saved.
