@@ -2,7 +2,7 @@
 import file_details
 import io
 import system { FileTime }
-import server/scenarios { HostProcess, main_host, set_disk_fault, wait, write_file }
+import server/scenarios { HostProcess, main_host, remove_file, set_disk_fault, wait, write_file }
 import ./game_fixtures {
   in_shell, kill, mode_of, other_season, play_flock, press, quit, resumed_at, saved_in, start,
 }
@@ -23,7 +23,7 @@ fn expect_told_of_change(game: HostProcess) {
 
 test "a season that's copied or moved over mine is left alone, as is one changed byte"
     with scenarios {
-  how = each("cp", "mv", "one byte")
+  (how, key) = (each("cp", "mv", "one byte"), each(" ", "q", "\x03"))
   scenarios.run(main.main, autostart: false, () => {
     game = play_flock()
     theirs = if how == "one byte" {
@@ -34,9 +34,22 @@ test "a season that's copied or moved over mine is left alone, as is one changed
 
     write_file(if how == "mv" { "other" } else { "flock" }, theirs)
     if how == "mv" { in_shell(() => io.rename("other", "flock")) }
-    game.type_text(" ")
+    game.type_text(key)
     expect game.wait_for_exit(1s) == 1 and saved_in("flock") == theirs
     expect_told_of_change(game)
+  })
+}
+
+test "a file that's removed or emptied after the last move is saved again on leaving"
+    with scenarios {
+  is_removed = each(true, false)
+  (keys, exit_code, turn) = each(("q", 0, 5), ("\x03", 130, 5), (" q", 0, 6))
+  scenarios.run(main.main, autostart: false, () => {
+    game = play_flock()
+    if is_removed { remove_file("flock") } else { write_file("flock", "") }
+    game.type_text(keys)
+    expect game.wait_for_exit(1s) == exit_code and game.stderr() == ""
+    expect resumed_at("flock") == (29, turn)
   })
 }
 
