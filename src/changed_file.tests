@@ -2,7 +2,10 @@
 import file_details
 import io
 import system { FileTime }
-import server/scenarios { HostProcess, main_host, remove_file, set_disk_fault, wait, write_file }
+import unix { SignalKind }
+import server/scenarios {
+  HostProcess, main_host, power_loss, remove_file, set_disk_fault, wait, write_file,
+}
 import ./game_fixtures {
   in_shell, kill, mode_of, other_season, play_flock, press, quit, resumed_at, saved_in, start,
 }
@@ -159,6 +162,63 @@ test "whatever is done to the file, a move is saved in it unless it has other co
       kill(game)
       expect resumed_at("flock") == (29, 7)
     }
+  })
+}
+
+// A way to leave the game, and the exit code that it gives if all is well.
+type Leaving = by_key(Text, exit_code: Int) | by_signal(SignalKind, exit_code: Int)
+
+fn every_leaving() -> List<Leaving> {
+  [
+    :by_key("q", 0),
+    :by_key("\x03", 130),
+    :by_signal(:hup, 129),
+    :by_signal(:int, 130),
+    :by_signal(:term, 143),
+  ]
+}
+
+// Returns the exit code that the game should give. A signal ends it even if it hasn't saved.
+fn Leaving.apply(self, game: HostProcess, is_saved: Bool) -> Int {
+  match self {
+    :by_key(key, exit_code) => {
+      game.type_text(key)
+      if is_saved { exit_code } else { 1 }
+    }
+    :by_signal(signal, exit_code) => {
+      game.signal(signal)
+      exit_code
+    }
+  }
+}
+
+test "however I leave, the file holds my season for good, or it's left alone and I'm told"
+    with scenarios {
+  (meddling, is_link, leaving) = (each(every_meddling()), each(false, true), each(every_leaving()))
+  scenarios.run(main.main, autostart: false, () => {
+    game = play(is_link)
+    theirs = meddling.apply()
+    exit_code = leaving.apply(game, is_saved: theirs is none)
+    expect game.wait_for_exit(1s) == exit_code
+    if theirs is some(contents) {
+      expect saved_in("flock") == contents
+      expect_told_of_change(game)
+    } else {
+      expect game.stderr() == ""
+      power_loss()
+      expect resumed_at("flock") == (29, 5)
+    }
+  })
+}
+
+test "I'm told too if a file that's gone can't be saved again" with scenarios {
+  leaving = each(every_leaving())
+  scenarios.run(main.main, autostart: false, () => {
+    game = play_flock()
+    remove_file("flock")
+    set_disk_fault(:full)
+    exit_code = leaving.apply(game, is_saved: false)
+    expect game.wait_for_exit(1s) == exit_code and game.stderr().contains("can't save the season")
   })
 }
 
