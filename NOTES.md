@@ -20,6 +20,7 @@
 14. **An old season still resumes.** One that was saved before there was a Heard line resumes where it was, with no such line until the next sound.
 15. **A power cut spares the flock.** It never takes back more than the sitting that it interrupts. The season resumes at a point that I really reached, and one that I've never left either resumes or has no file.
 16. **What isn't mine is left alone.** The game doesn't overwrite what something else has put in FILE.
+17. **Leaving loses nothing silently.** When I leave, either FILE holds the season that I was shown or I'm told that it doesn't.
 
 ## Other rules
 - The hillside moves by turns, and only when the player acts.

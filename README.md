@@ -61,7 +61,7 @@ Each move waits for the disk, so a held key is slower on a slow one. Not every d
 
 The game exits with 1 and a line that says why, and leaves the file alone, if it isn't a season, is damaged, can't be opened or created, or is being played by another copy, or if it exists and you give a hill too. It stops in the same way if a save fails, and the file then has the last move that you were shown, or the one that was being saved.
 
-If the file is given other contents while you play, as by `cp` or `mv`, your next move stops the game with exit 1 and leaves the file alone. One that's been removed or emptied is saved again. Reading it, or changing its time or permissions, isn't a change. A change at the very instant of a save may be missed, and so overwritten.
+If the file is given other contents while you play, as by `cp` or `mv`, your next move stops the game with exit 1 and leaves the file alone. One that's been removed or emptied is saved again. Leaving by `q` or Ctrl-C treats the file in the same way. So does a signal such as SIGTERM, though the game still ends by that signal. Reading it, or changing its time or permissions, isn't a change. A change at the very instant of a save may be missed, and so overwritten.
 
 ## What's proved
 
@@ -99,7 +99,7 @@ Each of these holds for every hillside, every hardship and every turn. The proof
 - That the Heard line gives the last sound's exact age and the way that the news gave, however you walk, and is gone at dawn, when the wolf is "quiet". That a season saved before there was such a line still resumes is tested on one real file.
 - That a season's first night plays as its hill does alone, and that the dusk and closing pages are true and fit 80 by 24.
 - That a resumed season goes on as if it had never stopped: at every key of five nights, and after random moves on random hills. A move that was shown outlasts a kill, and a power cut at any step on a simulated disk. No real power cut has been tried.
-- That a file which is given other contents during play is left alone, and that one which is removed or emptied is saved again.
+- That a file which is given other contents during play is left alone, and that one which is removed or emptied is saved again, both at a move and on leaving.
 - That a file is refused if it's cut short at any length or has any one byte changed, that one copy at a time plays it, and that a failed save leaves the last good one.
 - How many goats a first night has, how many branches a night has, and that a simple automatic player saves most goats. Not every hill is known to allow a perfect night.
 

@@ -136,10 +136,10 @@ fn play(is_link: Bool) -> HostProcess {
   play_flock()
 }
 
-// Makes a move, and returns while its save is waiting for the disk.
-fn begin_slow_save(game: HostProcess) {
+// Types the key, and returns while its save is waiting for the disk.
+fn begin_slow_save(game: HostProcess, key: Str = " ") {
   set_disk_fault(:slow(200ms))
-  game.type_text(" ")
+  game.type_text(key)
   wait(100ms)
   set_disk_fault(:ok)
 }
@@ -219,6 +219,28 @@ test "I'm told too if a file that's gone can't be saved again" with scenarios {
     set_disk_fault(:full)
     exit_code = leaving.apply(game, is_saved: false)
     expect game.wait_for_exit(1s) == exit_code and game.stderr().contains("can't save the season")
+  })
+}
+
+test "a signal that comes as the game is left doesn't stop the season from being saved again"
+    with scenarios {
+  scenarios.run(main.main, autostart: false, () => {
+    game = play_flock()
+    remove_file("flock")
+    begin_slow_save(game, "q")
+    game.signal(:term)
+    expect game.wait_for_exit(1s) == 143 and resumed_at("flock") == (29, 5)
+  })
+}
+
+test "a file that can no longer be read or written is still known to hold the season"
+    with scenarios {
+  mode = each(0o000, 0o200, 0o400)
+  scenarios.run(main.main, autostart: false, () => {
+    game = play_flock()
+    in_shell(() => file_details.chmod("flock", mode))
+    quit(game)
+    expect mode_of("flock") == mode
   })
 }
 

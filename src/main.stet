@@ -68,7 +68,7 @@ fn play_season(path: Path, hill: Seed?) -> u8 {
   var (file, app) = open_season(path, hill)
   var failure: Problem? = none
   code = on_screen((screen, palette) => with ScreenIo = screen.io() {
-    ui.run_without_undo(ui_options, (edit provider) => with ui.View = edit provider {
+    ending = ui.run_without_undo(ui_options, (edit provider) => with ui.View = edit provider {
       view.show(edit app, palette)
       if failure is none {
         file.save(app) catch problem { failure = problem }
@@ -76,10 +76,16 @@ fn play_season(path: Path, hill: Seed?) -> u8 {
 
       if failure is not none { ui.quit() }
     })
+
+    // While the game has the screen, a signal waits for this.
+    if failure is none {
+      file.put_down() catch problem { failure = problem }
+    }
+
+    ending
   })
 
   if failure is some(problem) { fail problem }
-  file.close()
   code
 }
 

@@ -83,6 +83,18 @@ pub fn SeasonFile.save(edit self, state: App) {
   @contents = contents
 }
 
+// Makes sure that the file still holds the last save, as the game is left. One that looks intact
+// may be a copy that hasn't reached the disk.
+pub fn SeasonFile.put_down(edit self) {
+  as_cleanup(() => if @inspect().condition is :intact {
+    @sync()
+  } else {
+    @write(@contents)
+  }) catch e {
+    fail Problem.cannot_save(e)
+  }
+}
+
 // The file can change during the wait for the disk, so this looks at it again afterward, and starts
 // over if the draft no longer suits it.
 fn SeasonFile.write(edit self, contents: [u8]) {
@@ -144,13 +156,8 @@ fn SeasonFile.adopt_replacement(edit self) -> Condition {
   condition
 }
 
-// Puts the season down, and lets another copy have it.
-pub fn SeasonFile.close(take self) {
-  as_cleanup(() => @sync()) catch e { fail Problem.cannot_save(e) }
-}
-
 fn SeasonFile.sync(self) {
-  io.sync(@path)
+  sync_file(@locked)
   sync_name(target_of(@path))
 }
 

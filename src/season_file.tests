@@ -8,6 +8,9 @@ fn after_waiting(turns: Int) -> App {
   state
 }
 
+// As the game does when it's left.
+fn SeasonFile.close(take self) { @put_down() }
+
 fn saved_turn() -> Size {
   (resume("season") else panic("there's no season")).1.night.turn
 }
@@ -59,10 +62,11 @@ test "a file that's removed during play is saved again, unless another season ha
   expect saved_turn() == 5
 }
 
-test "one that's removed after the last move isn't missed when the game is left" {
-  file = create("season", after_waiting(0))
+test "one that's removed after the last move is saved again when the game is left" {
+  file = create("season", after_waiting(1))
   io.remove("season")
   expect file.close() succeeds
+  expect saved_turn() == 1
 }
 
 test "a name that ends in a slash can't be a season's" {
