@@ -1,8 +1,11 @@
 // These tests check that the game's reason for refusing a season's file is the true one.
 import file_details
 import io
-import server/scenarios
-import ./game_fixtures { expect_refusal, in_shell, quit, resumed_at, start }
+import sim
+import server/scenarios { start_command, wait, write_file }
+import ./game_fixtures {
+  begin_season, expect_refusal, in_shell, other_season, quit, resumed_at, saved_in, start,
+}
 import ./main
 
 fn link(target: Path, at: Path) { in_shell(() => file_details.make_symlink(target, at)) }
@@ -29,5 +32,56 @@ test "a link into a missing folder is refused as missing, until there is such a 
     quit(game)
     expect resumed_at("gone/flock") == (29, 0)
     expect in_shell(() => file_details.link_target("link")) == "gone/flock".bytes
+  })
+}
+
+test "a name that can't be a season's gets its own reason, and so does a link to it"
+    with scenarios {
+  (name, reason): (Path, Str) = each(
+    ("gone/flock", "no such file or folder"),
+    ("gone/deeper/flock", "no such file or folder"),
+    ("gone/", "no such file or folder"),
+    ("gone/..", "no such file or folder"),
+    ("barn", "it's a folder"),
+    ("barn/", "it's a folder"),
+    ("letter", "isn't a season"),
+    ("letter/flock", "isn't a folder"),
+    ("loop", "invalid"),
+  )
+  is_link = each(false, true)
+  scenarios.run(main.main, autostart: false, () => {
+    in_shell(() => io.make_folders("barn"))
+    write_file("letter", "Dear herder")
+    link("loop", "loop")
+    link(name, "link")
+    before = everything_here()
+    expect_refusal("--season {if is_link { "link" } else { name.display() }}", reason)
+    expect everything_here() == before
+  })
+}
+
+test "a file that's moved into place at any step of starting isn't blamed on another copy"
+    with scenarios {
+  most_steps = 40
+  (step, is_new) = (each(1..=most_steps), each(true, false))
+  scenarios.run(main.main, autostart: false, () => {
+    if not is_new { quit(begin_season(29)) }
+    write_file("other", other_season())
+    (game, moved) = sim.pause_at_file_operation(
+      step,
+      1m,
+      () => {
+        started = start_command("--season flock", has_terminal: true)
+        wait(100ms)
+        started
+      },
+      _ => in_shell(() => io.rename("other", "flock", durable: false)),
+    )
+
+    if step == most_steps { expect moved is none }  // So no step was left out.
+    if moved is not none { expect saved_in("flock") == other_season() }
+    if game.wait_for_exit(1s) is not none {
+      expect game.stderr().contains(if is_new { "already exists" } else { "changed" })
+    }
   })
 }
