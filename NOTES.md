@@ -21,6 +21,7 @@
 15. **A power cut spares the flock.** It never takes back more than the sitting that it interrupts. The season resumes at a point that I really reached, and one that I've never left either resumes or has no file.
 16. **What isn't mine is left alone.** The game doesn't overwrite what something else has put in FILE.
 17. **Leaving loses nothing silently.** When I leave, either FILE holds the season that I was shown or I'm told that it doesn't.
+18. **A refusal is honest.** The reason that I'm given for one is true.
 
 ## Other rules
 - The hillside moves by turns, and only when the player acts.
@@ -51,4 +52,5 @@
 - A new season's file is made before the screen opens, and only its owner can read it. If FILE is a link, the season is kept in the file that it leads to.
 - A FILE that can be read but not written is refused at the start. One that's made so during play stops the game at its next save.
 - Only FILE's contents count as a change. If an empty file or an exact copy is moved over it, play goes on in that one, unless another copy of the game has opened it. A folder or a pipe in its place is a change.
+- Another copy of the game is known by its lock on FILE, so any program that takes that lock is taken for one.
 - A link is followed afresh at each save. If FILE was a link and is removed, the season is saved again as a plain file of that name.

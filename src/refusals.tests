@@ -85,3 +85,15 @@ test "a file that's moved into place at any step of starting isn't blamed on ano
     }
   })
 }
+
+test "a link whose folder goes missing during play gets the same reason" with scenarios {
+  key = each("\r", "q")
+  scenarios.run(main.main, autostart: false, () => {
+    in_shell(() => io.make_folders("gone"))
+    link("gone/flock", "link")
+    game = start("--season link 29", "FIRELIGHT")
+    in_shell(() => io.remove_tree("gone"))
+    game.type_text(key)
+    expect game.wait_for_exit(1s) == 1 and game.stderr().contains("no such file or folder")
+  })
+}

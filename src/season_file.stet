@@ -37,7 +37,7 @@ pub type SeasonFile { path: Path, locked: io.File, contents: List<u8> }
 pub fn resume(path: Path) -> (SeasonFile, App)? {
   (locked, contents) = read_locked(path) catch e {
     if e.reason is :missing { return none }
-    fail if e.reason is :busy { Problem.in_use } else { Problem.cannot_open(e) }
+    fail if is_due_to_another_copy(e, path) { Problem.in_use } else { Problem.cannot_open(e) }
   }
 
   state = save_format.decode(contents) catch flaw { fail Problem.flawed(flaw) }
@@ -53,7 +53,7 @@ fn read_locked(path: Path) -> (io.File, List<u8>) {
   file.lock(wait: 0s)
 
   // If another copy has saved since the file was opened, this is the lock that it has let go of.
-  if is_replaced(file, path) { fail file.error(:busy) }
+  if is_replaced(file, path) { fail file.error(:changed) }
 
   // Some other file could be of any size, and its start is enough to refuse it.
   start = file.read_exact(0, save_format.signature.size) else []
@@ -66,10 +66,20 @@ fn is_replaced(file: io.File, path: Path) -> Bool {
   io.stat(path) is some(named) and not named.is_same_file(file.stat())
 }
 
+// Any program could have put a file at the name. Only a lock on it shows that it was the game.
+fn is_due_to_another_copy(failure: io.Error, path: Path) -> Bool {
+  failure.reason is :busy or (failure.reason is :exists | :changed and is_locked(path))
+}
+
+fn is_locked(path: Path) -> Bool {
+  io.open(path).lock(wait: 0s, shared: true) catch e { return e.reason is :busy }
+  false
+}
+
 pub fn create(path: Path, state: App) -> SeasonFile {
   contents = save_format.encode(state)
   locked = Draft.write(target_of(path), contents, :nothing).publish() catch e {
-    fail if e.reason is :exists | :busy { Problem.in_use } else { Problem.cannot_create(e) }
+    fail if is_due_to_another_copy(e, path) { Problem.in_use } else { Problem.cannot_create(e) }
   }
 
   SeasonFile { path, locked, contents }
@@ -157,14 +167,19 @@ fn SeasonFile.adopt_replacement(edit self) -> Condition {
 }
 
 fn SeasonFile.sync(self) {
-  sync_file(@locked)
+  // A sync says that a file is missing if it has just been replaced, too.
+  sync_file(@locked) catch io.Error { reason: :missing, .. } { fail io.error(@path, :changed) }
   sync_name(target_of(@path))
 }
 
 // A save replaces the file that a link leads to, and not the link. The program's limits still keep
 // it to the file that was named.
 fn target_of(path: Path) -> Path {
-  if Disk.save_target(path) is :other(target) { system.any_path(target) } else { path }
+  if Disk.save_target(path) is :other(target) { return system.any_path(target) }
+
+  // A link into a missing folder has no target.
+  if io.exists(path) and io.stat(path) is none { fail io.error(path, :missing) }
+  path
 }
 
 // A save that's on the disk, but doesn't have the name `path` yet. Its folder has to stay open.
@@ -174,8 +189,10 @@ fn target_of(path: Path) -> Path {
 type Draft { path: Path, folder: OpenFile, file: io.File }
 
 fn Draft.write(path: Path, contents: [u8], overwrite: Overwrite) -> Draft {
-  name = path.name() else fail io.error(path, :is_folder)
-  if path.display().ends_with("/") { fail io.error(path, :is_folder) }
+  // Such a path could only be a folder's, and a folder that's there has been refused already.
+  name = path.name() else fail io.error(path, :missing)
+  if path.display().ends_with("/") { fail io.error(path, :missing) }
+
   folder = match Disk.open_to_change(:path(path)) {
     :ok(opened) => opened
     :failed(reason) => fail io.error(path, reason)
