@@ -49,7 +49,7 @@
 - In a season, any key but `q` leaves the field guide or the dusk page, and only `q` does anything on the closing page.
 - A season resumes on the page that was showing, even the field guide, and at dawn with the map where it was moved to.
 - A night joins the tally when `n` leaves its dawn. Its guesses are counted as dawn counts them.
-- A new season's file is made before the screen opens, and only its owner can read it. If FILE is a link, the season is kept in the file that it leads to.
+- A new season's file is made before the screen opens, and only its owner can read it, as with one that's saved again after being removed. A file that exists keeps its permissions. If FILE is a link, the season is kept in the file that it leads to.
 - A FILE that can be read but not written is refused at the start. One that's made so during play stops the game at its next save.
 - Only FILE's contents count as a change. If an empty file or an exact copy is moved over it, play goes on in that one, unless another copy of the game has opened it. A folder or a pipe in its place is a change.
 - Another copy of the game is known by its lock on FILE, so any program that takes that lock is taken for one.

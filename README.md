@@ -100,6 +100,7 @@ Each of these holds for every hillside, every hardship and every turn. The proof
 - That a season's first night plays as its hill does alone, and that the dusk and closing pages are true and fit 80 by 24.
 - That a resumed season goes on as if it had never stopped: at every key of five nights, and after random moves on random hills. A move that was shown outlasts a kill, and a power cut at any step on a simulated disk. No real power cut has been tried.
 - That a file which is given other contents during play is left alone, and that one which is removed or emptied is saved again, both at a move and on leaving.
+- That only its owner can read a new season's file, and that a file which exists keeps its permissions.
 - That a file is refused if it's cut short at any length or has any one byte changed, that one copy at a time plays it, that a failed save leaves a whole one, and that the reason given for a refusal is the true one.
 - How many goats a first night has, how many branches a night has, and that a simple automatic player saves most goats. Not every hill is known to allow a perfect night.
 

@@ -7,6 +7,9 @@ import system { OpenFile, Overwrite }
 import ./app { App }
 import ./save_format { Flaw }
 
+// Only its owner can read a new file. One that exists passes its own permissions on to each save.
+const new_file_mode = 0o600
+
 pub type Problem =
   | flawed(Flaw)
   | in_use
@@ -198,7 +201,7 @@ fn Draft.write(path: Path, contents: [u8], overwrite: Overwrite) -> Draft {
     :failed(reason) => fail io.error(path, reason)
   }
 
-  file = match Disk.draft(folder, name.bytes, overwrite, none) {
+  file = match Disk.draft(folder, name.bytes, overwrite, new_file_mode) {
     :ok(opened) => io.File.of(opened, path.display())
     :failed(reason) => fail io.error(path, reason)
   }
