@@ -2,6 +2,8 @@
 //
 // Keep this to what only the real system shows. Test whole screens with a ui.Session.
 import exec
+import file_details
+import io
 import settings
 import tasks
 import extra/tui
@@ -70,8 +72,30 @@ fn play_a_season(program: Setting) {
   third.expect_end("q", :exited(0))
 }
 
+// So are the file's permissions, its links and the signal.
+fn change_a_season(program: Setting) {
+  file_details.make_symlink("barn/herd", "link")
+  Game.start("{program} --season link").expect_end("", :exited(1))
+  io.make_folders("barn")
+
+  var first = Game.start("{program} --season link 29")
+  first.press("", "EYES PAST THE FIRELIGHT")
+  first.press("\r\r     ", "Hill 29, turn 5")
+  io.remove("barn/herd")
+  _ = Exec.signal(first.child, :term, false)
+  first.expect_end("", :killed(15))
+  if file_details.metadata("barn/herd", follow: false)?.mode != 0o600 { panic("it isn't private") }
+
+  var second = Game.start("{program} --season link")
+  second.press("", "Hill 29, turn 5")
+  io.open_to_write("barn/herd").write_at(0, "Mine")
+  second.expect_end(" ", :exited(1))
+  if not io.read("barn/herd").starts_with("Mine") { panic("it was overwritten") }
+}
+
 fn main() {
   program = settings.text("PROGRAM") else panic("PROGRAM isn't set")
   play_a_night(program)
   play_a_season(program)
+  change_a_season(program)
 }
