@@ -1,7 +1,7 @@
 # Notes
 
 ## Open questions
-- Should the Heard line's way turn as I walk? For now it doesn't: it stays the way that the news gave, from where I stood, and so does `here`. A way that turned would let me pace out the very tile of an animal in the dark, which the sound never told me (rule 10). The price is that it doesn't show when I've walked past the spot.
+None.
 
 ## Rules that must always hold
 1. **Eyes never lie.** I see a pair of eyes only when an animal faces my burning stick with nothing in between, and each pair is one real animal, at its own place, height and tint.
@@ -40,17 +40,19 @@
 - A goat follows once the stick lights it, and stops to eat every sixth turn. It strays again if it falls more than 5 tiles behind or the stick goes out, though a stick that goes out on the same turn as the fire makes no goat stray. Within 2 tiles of the firelight, it walks home by itself, round anyone in its way. If it's shut in, it waits.
 - Animals never block the herder.
 - The nearest stray bleats every 20 turns, which gives its rough direction. A goat that the wolf is after screams every fifth turn, while the wolf is within 3 tiles of it.
-- The Heard line has tonight's last sound. Of several in one turn, a scream comes before a howl, and a howl before a bleat. The cry of a goat that's taken doesn't count. There's no line before a night's first sound, or at dawn.
+- The Heard line has tonight's last sound. Of several in one turn, a scream comes before a howl, and a howl before a bleat. The cry of a goat that's taken doesn't count. There's no line before a night's first sound, or at dawn. Its way doesn't turn as I walk, and nor does `here`.
 - Once the night is over, the panel calls the wolf "quiet".
 - The wolf howls 70 turns after dusk or its last meal, or 69 after light last fell on it, and 40 turns sooner on the night of hunger. It can strike once 35 more have passed. It doesn't strike while it's answering a whistle, or at a goat that was lit when the turn began, and it never harms the herder.
 - A pin is settled when the stick lights its spot or its animal, even one that runs out of the light in that turn. A new guess replaces one on the same spot.
 - Dawn counts a pinned animal as right only if every pin on it, open or settled, names its species. A pin that was pulled up or replaced doesn't count.
 - The night ends when the fire dies or no goat is still out. Only a season is saved between runs.
 - In a season, any key but `q` leaves the field guide or the dusk page, and only `q` does anything on the closing page.
+- "Any key" leaves out Shift-Tab, Shift with an arrow, and keys with Ctrl.
+- On a terminal that's too small, `q` quits without asking, as that page says.
 - A season resumes on the page that was showing, even the field guide, and at dawn with the map where it was moved to.
 - A night joins the tally when `n` leaves its dawn. Its guesses are counted as dawn counts them.
 - A new season's file is made before the screen opens, and only its owner can read it, as with one that's saved again after being removed. A file that exists keeps its permissions. If FILE is a link, the season is kept in the file that it leads to.
-- A FILE that can be read but not written is refused at the start. One that's made so during play stops the game at its next save.
+- A FILE that can be read but not written is refused at the start. One that's made so during play stops the game at its next save. A season in a folder that can't be written may open, and then stop at its first save.
 - Only FILE's contents count as a change. If an empty file or an exact copy is moved over it, play goes on in that one, unless another copy of the game has opened it. A folder or a pipe in its place is a change.
 - Another copy of the game is known by its lock on FILE, so any program that takes that lock is taken for one.
 - A link is followed afresh at each save. If FILE was a link and is removed, the season is saved again as a plain file of that name.

@@ -7,7 +7,7 @@ A turn-based game for the terminal. Seven goats are out on a dark hillside, amon
     tmp/main 42              # hill 42, which is the same every time
     tmp/main --season flock  # five nights with one flock, saved in the file flock
 
-It needs a terminal of at least 80 by 24, and looks best in true color. With 16 colors or none, lit ground is marked `` ` ``. The side panel gives every sighting in words too.
+It needs a terminal of at least 80 by 24, and looks best in true color. On a smaller one the game waits, and `q` quits without asking. With 16 colors or none, lit ground is marked `` ` ``. The side panel gives every sighting in words too.
 
 ## How to play
 
@@ -34,14 +34,14 @@ Flame comes before a whistle, so a wild animal at the light's edge may stare lik
 
 Carry your light to a pin, and the tracks there tell you what it was and which way it went. Once the wolf howls, it's after any goat in the dark. Call it to you, and step at it with your flame.
 
-The panel keeps tonight's last bleat, howl or scream, with the way to it and its age in turns: `Heard bleat SE, 12 ago`. The way is the one that the news gave, from where you stood then, or `here` for a sound at your feet. It doesn't turn as you walk. Of several sounds in one turn, a scream comes before a howl, and a howl before a bleat.
+The panel keeps tonight's last bleat, howl or scream, with the way to it and its age in turns: `Heard bleat SE, 12 ago`. The way is the one that the news gave, from where you stood then, or `here` for a sound at your feet. It doesn't turn as you walk, and nor does `here`. Of several sounds in one turn, a scream comes before a howl, and a howl before a bleat.
 
 ## A season
 
     tmp/main --season flock 42  # begin one on hill 42, or leave out the number for a random hill
     tmp/main --season flock     # resume it
 
-A season is five nights on hills that follow one another. At dawn you keep the goats that are home or following, and the branches in your arms. Goats that are astray or taken are lost for good. Press `n` for the next dusk, whose page gives the night's hardship, your flock and the tally, and any key but `q` to go out. The season closes after the fifth dawn, or one at which you keep none.
+A season is five nights on hills that follow one another. At dawn you keep the goats that are home or following, and the branches in your arms. Goats that are astray or taken are lost for good. Press `n` for the next dusk, whose page gives the night's hardship, your flock and the tally, and any key but `q` to go out. "Any key" leaves out Shift-Tab, Shift with an arrow, and keys with Ctrl. The season closes after the fifth dawn, or one at which you keep none.
 
 | Night | Hardship | For that night only |
 |-|-|-|
@@ -51,7 +51,7 @@ A season is five nights on hills that follow one another. At dawn you keep the g
 | 4 | rain | A branch adds 20 to the fire, in place of 35 |
 | 5 | hunger | The wolf howls 40 turns sooner, each time. It still can't strike for 35 turns after that |
 
-Every move is on the disk before it's shown, so `q` quits without asking, and even after a kill or a power cut you resume just where you were. A season that's over reopens at its closing page. To play another, name another file.
+Every move is on the disk before it's shown, so `q` quits without asking, and even after a kill or a power cut you resume just where you were. A season that's over reopens at its closing page. To play another, name another file. Only you can read a new season's file, and one that exists keeps its permissions.
 
 Each move waits for the disk, so a held key is slower on a slow one. Not every disk can promise that a save outlasts a power cut:
 
@@ -59,7 +59,7 @@ Each move waits for the disk, so a held key is slower on a slow one. Not every d
 - If the disk can't sync a folder, or you may not list the season's folder, a cut can bring back an older save, or leave a new season with no file.
 - On Linux, the promise needs version 5.15 or later.
 
-The game exits with 1 and a line that says why, and leaves the file alone, if it isn't a season, is damaged, can't be opened or created, or is being played by another copy, or if it exists and you give a hill too. It stops in the same way if a save fails, and the file then has the last move that you were shown, or the one that was being saved.
+The game exits with 1 and a line that says why, and leaves the file alone, if it isn't a season, is damaged, can't be opened or created, or is being played by another copy, or if it exists and you give a hill too. It stops in the same way if a save fails, and the file then has the last move that you were shown, or the one that was being saved. A season in a folder that can't be written may open, and then stop at its first save.
 
 If the file is given other contents while you play, as by `cp` or `mv`, your next move stops the game with exit 1 and leaves the file alone. One that's been removed or emptied is saved again. Leaving by `q` or Ctrl-C treats the file in the same way. So does a signal such as SIGTERM, though the game still ends by that signal. Reading it, or changing its time or permissions, isn't a change. A change at the very instant of a save may be missed, and so overwritten.
 
