@@ -97,6 +97,14 @@ test "a season that has been put down outlasts a power cut" {
   expect saved_turn() == 3
 }
 
+test "so does one whose file was replaced by an exact copy that hadn't reached the disk" {
+  file = create("season", after_waiting(3))
+  io.save("season", io.read("season"), durable: false)
+  file.close()
+  Disk.restart(each(0..10))
+  expect saved_turn() == 3
+}
+
 type Few = Int where 0 <= it <= 3
 type Changes = Int where 0 <= it <= 20
 
