@@ -61,7 +61,7 @@ Each move waits for the disk, so a held key is slower on a slow one. Not every d
 
 The game exits with 1 and a line that says why, and leaves the file alone, if it isn't a season, is damaged, can't be opened or created, or is being played by another copy, or if it exists and you give a hill too. It stops in the same way if a save fails, and the file then has the last move that you were shown, or the one that was being saved. A season in a folder that can't be written may open, and then stop at its first save.
 
-If the file is given other contents while you play, as by `cp` or `mv`, your next move stops the game with exit 1 and leaves the file alone. One that's been removed or emptied is saved again. Leaving by `q` or Ctrl-C treats the file in the same way. So does a signal such as SIGTERM, though the game still ends by that signal. Reading it, or changing its time or permissions, isn't a change. A change at the very instant of a save may be missed, and so overwritten.
+If the file is given other contents while you play, as by `cp` or `mv`, your next move stops the game with exit 1 and leaves the file alone. One that's been removed or emptied is saved again. Reading it, or changing its time or permissions, isn't a change. Leaving by `q` or Ctrl-C treats the file in the same way. So does a signal such as SIGTERM, though the game still ends by that signal. A change at the very instant of a save may be missed, and so overwritten.
 
 ## What's proved
 
