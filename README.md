@@ -11,6 +11,8 @@ It needs a terminal of at least 80 by 24, and looks best in true color. On a sma
 
 ## How to play
 
+The hillside moves by turns, and only when you act. The night ends when the fire dies or no goat is still out. Only a season is saved between runs. Any key but `q` leaves the field guide.
+
 | Key | What it does |
 |-|-|
 | arrows, `wasd` or `hjkl` | Walk. You pick up any branch `-<` that you cross, up to three |
