@@ -3,9 +3,9 @@ import random
 import ./app { App }
 import ./hardship { Hardship }
 import ./night { Night }
-import ./night_fixtures { east_of_outpost }
+import ./night_fixtures { Layout, east_of_outpost }
 import ./paint
-import ./screen_fixtures { Layout, Screen, screen_after, text_of }
+import ./screen_fixtures { Screen, screen_after, text_of }
 import ./tiles { Tile }
 import ./wildlife { Animal }
 
@@ -52,7 +52,7 @@ test "a scream is given, and not the howl of the same turn" {
 }
 
 test "a sound at the herder's feet is here" {
-  var state = Layout.bare([east_of_outpost(:kid, 1)]).begin()
+  var state = Layout { animals: [east_of_outpost(:kid, 1)] }.begin()
   expect heard_line(screen_after("{"c".repeat(119)}d", edit state)) == "Heard bleat here, now"
 }
 
@@ -71,7 +71,7 @@ test "it fits 80 by 24 with a full page of eyes and four pins" {
     at: Tile { x: tiles.Column(x), y: tiles.Row(y) },
   })
 
-  var state = Layout.bare(strays).begin()
+  var state = Layout { animals: strays }.begin()
   rows = screen_after("{"c".repeat(21)}1\t2\t3\t4", edit state).panel()
   expect rows[6..].map(row => text_of(row).words().list().join(" ")) == [
     "Wolf quiet",

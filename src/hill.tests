@@ -1,8 +1,4 @@
-fn hill_with(boulders: [Tile]) -> Hill {
-  var hill = Hill.bare()
-  for tile in boulders { hill.obstacles[tile] = :boulder }
-  hill
-}
+import ./night_fixtures { boulders_at }
 
 test "all open ground can be walked to from the fire" (seed: u32) {
   var rng = random.new(seed)
@@ -23,20 +19,20 @@ test "all open ground can be walked to from the fire" (seed: u32) {
 }
 
 test "a walled-in corner is overgrown" {
-  var hill = hill_with([Tile { x: 1, y: 0 }, Tile { x: 0, y: 1 }])
+  var hill = boulders_at([Tile { x: 1, y: 0 }, Tile { x: 0, y: 1 }])
   hill.fill_pockets()
   expect hill.obstacles.get(Tile { x: 0, y: 0 }) == :juniper and hill.obstacles.size == 4
 }
 
 test "a boulder hides what's behind it, and not itself" {
-  hill = hill_with([Tile { x: 5, y: 5 }])
+  hill = boulders_at([Tile { x: 5, y: 5 }])
   eye = Tile { x: 2, y: 5 }
   expect hill.hides(eye, Tile { x: 8, y: 5 })
   expect not hill.hides(eye, each(Tile { x: 5, y: 5 }, Tile { x: 8, y: 8 }))
 }
 
 test "a route goes round a wall" {
-  hill = hill_with([Tile { x: 5, y: 4 }, Tile { x: 5, y: 5 }, Tile { x: 5, y: 6 }])
+  hill = boulders_at([Tile { x: 5, y: 4 }, Tile { x: 5, y: 5 }, Tile { x: 5, y: 6 }])
   goal = Tile { x: 6, y: 5 }
   var at = Tile { x: 4, y: 5 }, steps = 0
   while hill.next_toward(at, tile => tile.steps_to(goal), _ => 0) is some(next) {

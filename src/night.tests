@@ -1,75 +1,73 @@
 import graph
-import ./night_fixtures { east_of_outpost, far_goat, night_with, outpost }
-
-fn bare_night() -> Night {
-  Night { hill: Hill.bare(), wildlife: Wildlife.new([far_goat]) }
+import ./night_fixtures {
+  Layout, boulders_at, east_of_outpost, far_wolf, fire_at, night_with, outpost, stick_at,
+  wait_turns, walk_far,
 }
 
-fn Night.walk_far(edit self, direction: Direction, steps: Int) {
-  for _ in 0..steps { _ = @act(:walk(direction)) }
-}
-
-// Returns all that was noticed meanwhile.
-fn Night.wait(edit self, turns: Int) -> List<Event> {
-  var events = List<Event>()
-  for _ in 0..turns { events += @act(:wait) }
-  events
+// Only this file may fill in a Night's fields, so it does that for night_fixtures.tests.
+pub fn arranged(layout: Layout, animals: [Animal]) -> Night {
+  Night {
+    hardship: layout.hardship,
+    hill: layout.ground,
+    herder: layout.herder,
+    flames: layout.flames,
+    fallen_branches: layout.branches,
+    wildlife: Wildlife.new(animals),
+    hunger: layout.hunger,
+    rng: layout.rng,
+  }
 }
 
 test "walking into the fire or off the hill takes no turn" {
-  var night = bare_night()
+  var night = Layout { herder: fireside }.night()
   expect night.act(:walk(:north)) fails :blocked
-  night.walk_far(:south, 18)
+  walk_far(edit night, :south, 18)
   expect night.act(:walk(:south)) fails :edge
   expect night.turn == 18 and night.flames.stick == flames.full_stick - 18
 }
 
 test "wood is picked up in passing, and has to be carried back" {
-  var night = Night {
-    ..bare_night(),
-    fallen_branches: [1, 2, 3, 4].map(offset => Tile { x: fireside.x + offset, y: fireside.y }),
-  }
-
+  branches = [1, 2, 3, 4].map(offset => Tile { x: fireside.x + offset, y: fireside.y })
+  var night = Layout { herder: fireside, branches }.night()
   expect night.act(:feed) fails :no_wood
-  night.walk_far(:east, 3)
+  walk_far(edit night, :east, 3)
   expect night.act(:walk(:east)) == [:arms_full]
   expect night.fallen_branches == [night.herder]
   expect night.act(each(:feed, :take_stick)) fails :far_from_fire
 
-  night.walk_far(:west, 2)
+  walk_far(edit night, :west, 2)
   expect night.act(:feed) == [:fed_fire]
   expect night.flames.fire == flames.fire_at_dusk - 7 + 105
 }
 
 test "a new stick costs the fire 20 turns, and is refused if that would put it out" {
-  var night = bare_night()
-  _ = night.wait(50)
+  var night = Layout { herder: fireside }.night()
+  _ = wait_turns(edit night, 50)
   expect night.act(:take_stick) == [:took_stick]
   expect night.flames.fire == 109 and night.flames.stick == 109
 
-  _ = night.wait(88)
+  _ = wait_turns(edit night, 88)
   expect night.act(:take_stick) fails :fire_too_low
   expect night.flames.fire == 21
 }
 
 test "an unfed fire gives warning, and then ends the night" {
-  var night = bare_night()
-  expect night.wait(flames.fire_at_dusk).filter(event => event is not :bleat(_))
+  var night = Layout { herder: fireside }.night()
+  expect wait_turns(edit night, flames.fire_at_dusk).filter(event => event is not :bleat(_))
     == [:stick_out, :fire_low, :fire_low, :fire_low]
   expect night.act(:wait) fails :night_over
 }
 
 test "a fire that's robbed of a stick gives warning too" {
-  var night = bare_night()
-  _ = night.wait(flames.fire_at_dusk - 51)
+  var night = Layout { herder: fireside }.night()
+  _ = wait_turns(edit night, flames.fire_at_dusk - 51)
   expect night.act(:take_stick) == [:took_stick, :fire_low] and night.flames.fire == 30
   expect night.act(:take_stick) == [:took_stick, :fire_low] and night.flames.fire == 9
 }
 
 test "a fire that has just been fed isn't said to be sinking" {
-  var night = bare_night()
-  _ = night.flames.pick_up_branch()
-  _ = night.wait(flames.fire_at_dusk - 16)
+  var night = Layout { herder: fireside, flames: Flames.new(branches: 1) }.night()
+  _ = wait_turns(edit night, flames.fire_at_dusk - 16)
   expect night.act(:feed) == [:fed_fire] and night.flames.fire == 50
 }
 
@@ -101,9 +99,9 @@ test "a smaller flock is scattered among the usual wild animals, on the same gro
 
 test "animals roam, and in the same way on the same hill" {
   var first = Night.new(3), second = Night.new(3)
-  _ = first.wait(40)
+  _ = wait_turns(edit first, 40)
   expect first.wildlife.animals.count(animal => second.wildlife.is_occupied(animal.at)) < 7
-  _ = second.wait(40)
+  _ = wait_turns(edit second, 40)
   expect first.wildlife.animals == second.wildlife.animals
 }
 
@@ -118,28 +116,25 @@ test "each species answers each whistle in its own way, whatever the dice say" {
     (Kind.wolf, Whistle.call, 4, 1),
     (Kind.wolf, Whistle.sharp, 8, 1),
   )
-  var night = Night { ..night_with([east_of_outpost(kind, 8)]), rng: random.new(each(0..5)) }
+  var night = Layout { animals: [east_of_outpost(kind, 8)], rng: random.new(each(0..5)) }.night()
   _ = night.act(:whistle(whistle))
   expect night.sightings().size == pairs
-  _ = night.wait(3)
+  _ = wait_turns(edit night, 3)
   expect night.sightings().size == pairs
   expect night.wildlife.animals[0].at.steps_to(outpost) == distance
 }
 
 test "a fox or a deer with nowhere to run doesn't look up like a goat" {
   (kind, whistle) = each((Kind.vixen, Whistle.call), (Kind.yearling, Whistle.sharp))
-  var night = night_with([east_of_outpost(kind, 8)])
-  for (x, y) in [(13, 4), (14, 5), (13, 6)] {
-    night.hill.obstacles[Tile { x: tiles.Column(x), y: tiles.Row(y) }] = :boulder
-  }
-
+  ground = boulders_at([Tile { x: 13, y: 4 }, Tile { x: 14, y: 5 }, Tile { x: 13, y: 6 }])
+  var night = Layout { animals: [east_of_outpost(kind, 8)], ground }.night()
   _ = night.act(:whistle(whistle))
   expect night.sightings() == [] and night.wildlife.animals[0].at.steps_to(outpost) == 8
 }
 
 // Where the eyes are on each turn that a whistle is being answered.
 fn answer_seen(ground: Hill, herder: Tile, animal: Animal, whistle: Whistle) -> List<Tile?> {
-  var night = Night { hill: ground, herder, wildlife: Wildlife.new([animal, far_goat]) }
+  var night = Layout { animals: [animal], ground, herder }.night()
   var seen = List<Tile?>()
   for action in [Action.whistle(whistle), :wait, :wait, :wait] {
     _ = night.act(action)
@@ -185,9 +180,8 @@ test "a sharp whistle doesn't carry as far as a call" {
 test "a sharp whistle carries as far as a long stick's reach, whatever is left of the stick" {
   (east, north, hears_sharp) = each((10, 3, true), (10, 4, false), (11, 0, false))
   at = tiles.tile_at(outpost.x + east, outpost.y - north) else panic("that's off the hill")
-  var night = night_with([Animal { kind: :yearling, at }])
-  stick = each(110, 55, 20, 0)
-  while night.flames.stick > stick { night.flames.burn() }
+  deer = Animal { kind: :yearling, at }
+  var night = Layout { animals: [deer], flames: stick_at(each(110, 55, 20, 0)) }.night()
 
   whistle = each(Whistle.all)
   _ = night.act(:whistle(whistle))
@@ -219,40 +213,32 @@ test "a fox or a deer that the flame has cornered stares until the light falls o
   (kind, whistle, distance, steps) =
     each((Kind.vixen, Whistle.call, 4, 1), (Kind.yearling, Whistle.sharp, 5, 2))
   animal = east_of_outpost(kind, tiles.Row(distance))
-  var night = night_with([animal])
-  for tile in animal.at.neighbors().filter(next => next.x >= animal.at.x) {
-    night.hill.obstacles[tile] = :boulder
-  }
-
-  expect steps_to_tell(night, whistle) == steps
+  ground = boulders_at(animal.at.neighbors().filter(next => next.x >= animal.at.x))
+  expect steps_to_tell(Layout { animals: [animal], ground }.night(), whistle) == steps
 }
 
 test "a goat follows the stick home, and the last one home ends the night" {
-  var night = Night {
-    hill: Hill.bare(),
-    herder: Tile { x: 13, y: 20 },
-    wildlife: Wildlife.new([Animal { kind: :nanny, at: Tile { x: 10, y: 20 } }]),
-  }
-
-  expect night.wait(3) is [:goat_changed(Animal { status: :following, .. })]
-  night.walk_far(:east, 11)
+  goat = Animal { kind: :nanny, at: Tile { x: 10, y: 20 } }
+  var night = Layout { animals: [goat], has_far_goat: false, herder: Tile { x: 13, y: 20 } }.night()
+  expect wait_turns(edit night, 3) is [:goat_changed(Animal { status: :following, .. })]
+  walk_far(edit night, :east, 11)
   expect not night.is_over()
-  expect night.wait(2) is [:goat_changed(Animal { status: :home, .. })]
+  expect wait_turns(edit night, 2) is [:goat_changed(Animal { status: :home, .. })]
   expect night.is_over()
 }
 
 test "a goat dawdles, and is lost by a herder who never waits" {
   var night = night_with([Animal { kind: :kid, at: Tile { x: 4, y: 5 }, status: :following }])
-  night.walk_far(:east, 24)
+  walk_far(edit night, :east, 24)
   expect night.wildlife.count_goats(:following) == 1
   expect night.act(:walk(:east)) is [:goat_changed(Animal { status: :loose, .. })]
 }
 
 test "goats don't follow a dead stick" {
   var night = night_with([east_of_outpost(:kid, 1)])
-  _ = night.wait(flames.full_stick - 1)
+  _ = wait_turns(edit night, flames.full_stick - 1)
   expect night.wildlife.count_goats(:following) == 1
-  _ = night.wait(1)
+  _ = wait_turns(edit night, 1)
   expect night.wildlife.count_goats(:following) == 0
 }
 
@@ -265,7 +251,7 @@ fn last_turn_with(animals: [Animal], stick: Int) -> Night {
   }
 
   expect (fuel.fire, fuel.stick) == (1, stick)
-  Night { ..night_with(animals), flames: fuel }
+  Layout { animals, flames: fuel }.night()
 }
 
 test "a stick that goes out with the fire loses no goat, but one that's left behind still strays" {
@@ -275,7 +261,7 @@ test "a stick that goes out with the fire loses no goat, but one that's left beh
   })
 
   var night = last_turn_with(goats, stick: each(1, 2))
-  _ = night.wait(1)
+  _ = wait_turns(edit night, 1)
   expect night.wildlife.animals[..3].map(goat => goat.status) == [:following, :following, :loose]
 }
 
@@ -291,10 +277,10 @@ test "a whole flock fits round the fire, and doesn't pen the herder in" {
     at: Tile { x: hearth.x + i % 3 - 1, y: hearth.y + 4 + i / 3 },
   })
 
-  var night = Night { ..night_with(flock), herder: Tile { x: hearth.x, y: hearth.y + 2 } }
-  _ = night.wait(15)
+  var night = Layout { animals: flock, herder: from_hearth(0, 2) }.night()
+  _ = wait_turns(edit night, 15)
   expect night.wildlife.count_goats(:home) == 7
-  night.walk_far(each(:east, :south, :west), 5)
+  walk_far(edit night, each(:east, :south, :west), 5)
 }
 
 fn from_hearth(east: Int, south: Int) -> Tile {
@@ -302,15 +288,12 @@ fn from_hearth(east: Int, south: Int) -> Tile {
 }
 
 test "a goat that's going home walks round a wolf that stands in its way" {
-  var night = Night {
-    hill: Hill.bare(),
-    wildlife: Wildlife.new([
-      Animal { kind: :billy, at: from_hearth(6, 0) },
-      Animal { kind: :wolf, at: from_hearth(5, 0) },
-    ]),
-    hunger: hunt.strikes_at(:clear) - 10,
-  }
-
+  animals = [
+    Animal { kind: :billy, at: from_hearth(6, 0) },
+    Animal { kind: :wolf, at: from_hearth(5, 0) },
+  ]
+  hunger = hunt.strikes_at(:clear) - 10
+  var night = Layout { animals, has_far_goat: false, herder: fireside, hunger }.night()
   while not night.is_over() { _ = night.act(:wait) }
   expect night.wildlife.animals[0].status == :home
 }
@@ -322,18 +305,16 @@ test "a latecomer doesn't wander off on its way round the goats that are home" {
     status: :home,
   })
 
-  var night = night_with(settled + [Animal { kind: :nanny, at: from_hearth(4, 0) }])
-  night.herder = from_hearth(3, 2)
-  while night.flames.fire > 50 { night.flames.burn() }
-  _ = night.wait(12)
+  animals = settled + [Animal { kind: :nanny, at: from_hearth(4, 0) }]
+  var night = Layout { animals, herder: from_hearth(3, 2), flames: fire_at(50) }.night()
+  _ = wait_turns(edit night, 12)
   expect night.wildlife.count_goats(:home) == 6
 }
 
 // Seven goats near the fire, with those that are home on the side that the rest come from. The
 // herder is nearby, and so are a fox, a deer and the wolf, which may be hunting.
 fn crowded_camp(seed: u32, fire: Int) -> Night {
-  var rng = random.new(seed), fuel = Flames.new()
-  while fuel.fire > fire + flames.stick_cost { fuel.burn() }
+  var rng = random.new(seed), fuel = fire_at(fire + flames.stick_cost)
   if rng.chance(0.5) { _ = fuel.take_stick() }
   while fuel.fire > fire { fuel.burn() }
 
@@ -357,7 +338,7 @@ fn crowded_camp(seed: u32, fire: Int) -> Night {
   }
 
   hunger = if rng.chance(0.5) { hunt.howls_at(:clear) } else { 0 }
-  Night { hill: ground, herder, flames: fuel, wildlife: Wildlife.new(animals), hunger, rng }
+  Layout { animals, has_far_goat: false, ground, herder, flames: fuel, hunger, rng }.night()
 }
 
 // Whether a goat here could reach the fire without straying from the firelight, once the goats that
@@ -396,61 +377,53 @@ test "it gets past a fox or a deer that paces to and fro between the fire and th
 
 test "the nearest stray bleats from where it really is" {
   var night = night_with([east_of_outpost(:kid, 20)])
-  events = night.wait(20)
+  events = wait_turns(edit night, 20)
   expect events == [:bleat(night.wildlife.animals[0].at)]
 }
 
 test "it does so while another goat screams" {
-  wolf = Animal { kind: :wolf, at: Tile { x: 45, y: 35 } }
-  var night = Night {
-    ..night_with([east_of_outpost(:kid, 20), wolf]),
-    hunger: hunt.howls_at(:clear),
-  }
-
-  _ = night.wait(19)
-  events = night.wait(1)
+  animals = [east_of_outpost(:kid, 20), far_wolf]
+  var night = Layout { animals, hunger: hunt.howls_at(:clear) }.night()
+  _ = wait_turns(edit night, 19)
+  events = wait_turns(edit night, 1)
   expect events == [:bleat(night.wildlife.animals[0].at), :scream(night.wildlife.animals[2].at)]
 }
 
-fn hungry_night(animals: [Animal]) -> Night {
-  Night { ..night_with(animals), hunger: hunt.strikes_at(:clear) }
-}
+// The wolf among these is ready to strike.
+fn hungry(animals: [Animal]) -> Layout { Layout { animals, hunger: hunt.strikes_at(:clear) } }
 
 test "the wolf howls, and its quarry screams, long before it strikes" {
-  var night = night_with([Animal { kind: :wolf, at: Tile { x: 45, y: 35 } }])
-  expect night.wait(70).has(:howl((night.wildlife.wolf() else panic("it was placed")).at))
-  expect night.wait(35).any(event => event is :scream(_))
+  var night = night_with([far_wolf])
+  expect wait_turns(edit night, 70)
+    .has(:howl((night.wildlife.wolf() else panic("it was placed")).at))
+  expect wait_turns(edit night, 35).any(event => event is :scream(_))
     and night.wildlife.count_goats(:taken) == 0
-  expect night.wait(1) is [:goat_changed(Animal { status: :taken, .. })]
+  expect wait_turns(edit night, 1) is [:goat_changed(Animal { status: :taken, .. })]
   expect night.is_over()
 }
 
 test "a goat in the light is safe until the stick goes out" {
-  var night = hungry_night([east_of_outpost(:wolf, 4), east_of_outpost(:kid, 3)])
+  var night = hungry([east_of_outpost(:wolf, 4), east_of_outpost(:kid, 3)]).night()
   for _ in 1..flames.full_stick { _ = night.act(:whistle(:call)) }
   expect night.wildlife.animals[1].status == :following
-  _ = night.wait(10)
+  _ = wait_turns(edit night, 10)
   expect night.wildlife.animals[1].status == :taken and night.hunger < 10
 }
 
 test "a hungry wolf can't reach into the light" {
-  var night = hungry_night([
-    east_of_outpost(:wolf, 4),
-    Animal { ..east_of_outpost(:kid, 3), status: :following },
-  ])
-  _ = night.wait(10)
+  goat = Animal { ..east_of_outpost(:kid, 3), status: :following }
+  var night = hungry([east_of_outpost(:wolf, 4), goat]).night()
+  _ = wait_turns(edit night, 10)
   expect night.wildlife.count_goats(:taken) == 0
 }
 
 test "a goat that's seen in the light isn't lost by the next key" {
-  var night = hungry_night([
-    east_of_outpost(:wolf, 4),
-    Animal { ..east_of_outpost(:kid, 3), status: :following },
-  ])
+  goat = Animal { ..east_of_outpost(:kid, 3), status: :following }
 
   // The light leaves it, since the stick burns down to half or the herder walks on.
   (stick, action) = each((56, Action.wait), (100, Action.walk(:west)))
-  while night.flames.stick > stick { night.flames.burn() }
+  var night =
+    Layout { ..hungry([east_of_outpost(:wolf, 4), goat]), flames: stick_at(stick) }.night()
   expect night.is_lit(night.wildlife.animals[1].at)
   _ = night.act(action)
   expect not night.is_lit(night.wildlife.animals[1].at)
@@ -458,24 +431,23 @@ test "a goat that's seen in the light isn't lost by the next key" {
 }
 
 test "a whistle draws the wolf's mind off its quarry" {
-  var night = hungry_night([east_of_outpost(:wolf, 6), east_of_outpost(:kid, 7)])
+  var night = hungry([east_of_outpost(:wolf, 6), east_of_outpost(:kid, 7)]).night()
   _ = night.act(:whistle(each(:call, :sharp)))
-  _ = night.wait(3)
+  _ = wait_turns(edit night, 3)
   expect night.wildlife.count_goats(:taken) == 0
-  _ = night.wait(6)
+  _ = wait_turns(edit night, 6)
   expect night.wildlife.count_goats(:taken) == 1
 }
 
 test "carrying the light to the wolf ends its hunt" {
-  var night = hungry_night([east_of_outpost(:wolf, 4), east_of_outpost(:kid, 5)])
+  var night = hungry([east_of_outpost(:wolf, 4), east_of_outpost(:kid, 5)]).night()
   expect night.act(:walk(:east)) == [:wolf_driven_off]
   expect night.hunger == 1
 }
 
 test "a wolf that runs out of a shadow into the light ends its hunt too" {
-  var night = hungry_night([east_of_outpost(:wolf, 3)])
-  night.hill.obstacles[Tile { x: 7, y: 5 }] = :boulder
-  night.hill.obstacles[Tile { x: 9, y: 5 }] = :boulder
+  ground = boulders_at([Tile { x: 7, y: 5 }, Tile { x: 9, y: 5 }])
+  var night = Layout { ..hungry([east_of_outpost(:wolf, 3)]), ground }.night()
   events = night.act(:wait)
   expect night.is_lit(night.wildlife.animals[0].at)
   expect events == [:wolf_driven_off] and night.hunger == 1
@@ -492,8 +464,7 @@ test "mist draws in the reach of the stick, and nothing else does" {
   (stick, in_mist, otherwise) = each((110, 7, 10), (56, 7, 10), (55, 6, 8), (21, 6, 8), (20, 5, 6))
   (tonight, distance) = (each(Hardship.all), each(4..=11))
   goat = Animal { ..east_of_outpost(:nanny, tiles.Row(distance)), gaze: :west }
-  var night = night_with([goat], tonight)
-  while night.flames.stick > stick { night.flames.burn() }
+  night = Layout { animals: [goat], flames: stick_at(stick), hardship: tonight }.night()
   reach = if tonight is :mist { in_mist } else { otherwise }
   expect night.sightings().size == if distance <= reach { 1 } else { 0 }
 }
@@ -501,7 +472,7 @@ test "mist draws in the reach of the stick, and nothing else does" {
 test "the light is as wide in mist as on a clear night" {
   var misty = night_with([], :mist), clear = night_with([])
   turns = each(0, 55, 90)
-  _ = misty.wait(turns) + clear.wait(turns)
+  _ = wait_turns(edit misty, turns) + wait_turns(edit clear, turns)
   expect tiles.all_tiles.all(tile => misty.is_lit(tile) == clear.is_lit(tile))
 }
 
@@ -517,9 +488,8 @@ test "a call carries 10 tiles in wind, and 16 on any other night" {
 }
 
 test "a branch adds 20 to the fire in rain, and 35 on any other night" {
-  var night = Night { ..bare_night(), hardship: each(Hardship.all) }
-  for _ in 0..3 { _ = night.flames.pick_up_branch() }
-  while night.flames.fire > 100 { night.flames.burn() }
+  hardship = each(Hardship.all)
+  var night = Layout { herder: fireside, flames: fire_at(100, branches: 3), hardship }.night()
   _ = night.act(:feed)
   expect night.flames.fire == if night.hardship is :rain { 159 } else { 204 }
 }
@@ -542,10 +512,10 @@ test "a hungry night's wolf howls 40 turns sooner, after dusk and after a meal" 
 test "it still can't strike for 35 turns after that" {
   // The goat stands and stares at the stick, from the dark.
   animals = [east_of_outpost(:wolf, 6), east_of_outpost(:kid, 5)]
-  var night = Night { ..night_with(animals, :hunger), hunger: 30 }
-  _ = night.wait(35)
+  var night = Layout { animals, hardship: :hunger, hunger: 30 }.night()
+  _ = wait_turns(edit night, 35)
   expect night.wildlife.count_goats(:taken) == 0
-  _ = night.wait(1)
+  _ = wait_turns(edit night, 1)
   expect night.wildlife.count_goats(:taken) == 1
 }
 

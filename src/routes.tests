@@ -4,9 +4,9 @@ import random
 import ./species
 import ./hill { Hill, hearth }
 import ./night { Night }
-import ./night_fixtures { far_goat }
+import ./night_fixtures { Layout }
 import ./tiles { Radius, Tile, all_tiles }
-import ./wildlife { Animal, Wildlife }
+import ./wildlife { Animal }
 
 // How many steps each tile is from the nearest goal.
 fn steps_from(goals: [Tile], ground: Hill) -> Map<Tile, Int> {
@@ -27,29 +27,23 @@ fn steps_from(goals: [Tile], ground: Hill) -> Map<Tile, Int> {
   steps
 }
 
-// A generated hill, with a spot on it that's well away from the fire.
-data Site { ground: Hill, herder: Tile }
-
-fn Site.new(seed: u32) -> Site {
+// A generated hill, with the herder well away from the fire.
+fn rough_site(seed: u32) -> Layout {
   var rng = random.new(seed)
   ground = Hill.generate(edit rng)
-  Site { ground, herder: rng.choice(ground.open_ring(15, 18)) else panic("most ground is open") }
+  Layout { ground, herder: rng.choice(ground.open_ring(15, 18)) else panic("most ground is open") }
 }
 
-fn Site.open_within(self, radius: Radius, center: Tile) -> List<Tile> {
+fn Layout.open_within(self, radius: Radius, center: Tile) -> List<Tile> {
   all_tiles.filter(
     tile => tile.is_within(radius, center) and tile != center and @ground.is_open(tile)
   )
 }
 
-fn Site.night_with(self, animal: Animal) -> Night {
-  Night.arrange(@ground, @herder, [], Wildlife.new([animal, far_goat]), random.new(0))
-}
-
 fn Night.first(self) -> Animal { @wildlife.animals[0] }
 
 test "a route is as short as any" (seed: u32) {
-  site = Site(seed)
+  site = rough_site(seed)
   steps = steps_from([site.herder], site.ground)
   for from in site.open_within(12, site.herder) {
     next = site.ground.next_toward(from, tile => tile.steps_to(site.herder), _ => 0)
@@ -58,10 +52,10 @@ test "a route is as short as any" (seed: u32) {
 }
 
 test "a called wolf comes from any side, until its next step would be into the light" (seed: u32) {
-  site = Site(seed)
+  site = rough_site(seed)
   steps = steps_from([site.herder], site.ground)
   for at in site.open_within(8, site.herder).filter(tile => not tile.is_within(7, site.herder)) {
-    var night = site.night_with(Animal { kind: :wolf, at })
+    var night = Layout { ..site, animals: [Animal { kind: :wolf, at }] }.night()
     loop {
       from = night.first().at
       _ = night.act(:whistle(:call))
@@ -77,11 +71,11 @@ test "a called wolf comes from any side, until its next step would be into the l
 }
 
 test "a led goat takes a shortest way to the stick, and stops to eat every sixth turn" (seed: u32) {
-  site = Site(seed)
+  site = rough_site(seed)
   steps = steps_from([site.herder], site.ground)
   kind: species.Kind = each(:kid, :nanny, :billy)
   for at in site.open_within(5, site.herder) {
-    var night = site.night_with(Animal { kind, at, status: :following })
+    var night = Layout { ..site, animals: [Animal { kind, at, status: :following }] }.night()
     while night.first().status is :following and not night.first().at.is_within(1, site.herder) {
       (from, is_eating) = (night.first().at, night.turn % 6 == 0)
       _ = night.act(:whistle(:sharp))
@@ -90,19 +84,19 @@ test "a led goat takes a shortest way to the stick, and stops to eat every sixth
   }
 }
 
-fn expect_goats_walk_home(site: Site) {
+fn expect_goats_walk_home(site: Layout) {
   steps = steps_from(site.open_within(2, hearth), site.ground)
   for at in site.open_within(6, hearth) {
-    var night = site.night_with(Animal { kind: :kid, at })
+    var night = Layout { ..site, animals: [Animal { kind: :kid, at }] }.night()
     for _ in 0..max(steps[at], 1) { _ = night.act(:whistle(:call)) }
     expect night.first().status == :home
   }
 }
 
 test "a goat within two tiles of the firelight walks home by itself" (seed: u32) {
-  expect_goats_walk_home(Site(seed))
+  expect_goats_walk_home(rough_site(seed))
 }
 
 test "it does so on hills that once had a nook there, whose way out led back into the dark" {
-  expect_goats_walk_home(Site(each(29, 59, 76, 510947931)))
+  expect_goats_walk_home(rough_site(each(29, 59, 76, 510947931)))
 }

@@ -7,8 +7,8 @@ import ./hardship { Hardship }
 import ./hill { hearth }
 import ./night { Night }
 import ./paint
-import ./night_fixtures { east_of_outpost, outpost }
-import ./screen_fixtures { Cell, Layout, Screen, screen_after, text_of, tint_of, wander }
+import ./night_fixtures { Layout, boulders_at, east_of_outpost, far_goat, far_wolf, outpost }
+import ./screen_fixtures { Cell, Screen, screen_after, text_of, tint_of, wander }
 import ./species { Height, Kind, Species, Tint }
 import ./tiles { Direction, Tile, all_tiles }
 import ./wildlife { Animal }
@@ -85,7 +85,7 @@ test "each kind's eyes have the field guide's height and tint, on the map and in
     (Kind.wolf, "••", "mid amber", Tint.amber),
   )
   animal = Animal { kind, at: Tile { x: 12, y: 2 }, gaze: :west }
-  var state = Layout.bare([animal]).begin()
+  var state = Layout { animals: [animal] }.begin()
   screen = screen_after("", edit state)
   expect text_of(screen.rows[7][37..41]) == "[{glyphs}]"
     and tint_of_all(screen.rows[7][38..40]) == tint
@@ -105,7 +105,7 @@ test "the four tints differ with 256 colors and with 16, from each other and fro
     gaze: :west,
   })
 
-  var state = Layout.bare(animals).begin()
+  var state = Layout { animals }.begin()
   unpinned_or_pinned = each("", "1\t1\t1\t1")
   drawn = screen_after(unpinned_or_pinned, edit state, each(:ansi256, :ansi16)).map()
   styles = animals.map(animal => drawn[animal.at][0].style)
@@ -261,7 +261,7 @@ test "that goes for the hill's edge, and for a tile that's half under a bracket"
   herder = Tile { x: 5, y: tiles.Row(y) }
   at = Tile { ..herder, x: tiles.Column(x) }
   wolf = Animal { kind: :wolf, at, gaze: at.direction_to(herder) }
-  var state = Layout { ..Layout.bare([wolf]), herder }.begin()
+  var state = Layout { animals: [wolf], herder }.begin()
   palette = each(ColorSupport.all)
   screen = screen_after("", edit state, palette)
   expect screen.rows.any(row => text_of(row).contains("[••]"))
@@ -337,7 +337,7 @@ test "an animal in the light shows which way it faces" {
     (Direction.west, "‹G"),
   )
   goat = Animal { ..east_of_outpost(:nanny, 2), gaze }
-  var state = Layout.bare([goat]).begin()
+  var state = Layout { animals: [goat] }.begin()
   expect text_of(screen_after("", edit state).map()[goat.at]) == drawn
 }
 
@@ -382,7 +382,7 @@ fn Screen.panel_text(self) -> List<Text> {
 }
 
 test "on the night of hunger, the panel counts down to the strike from turn 30" {
-  var state = Layout.bare([Animal { kind: :wolf, at: Tile { x: 45, y: 35 } }]).begin(:hunger)
+  var state = Layout { animals: [far_wolf], hardship: :hunger }.begin()
   expect screen_after(" ".repeat(29), edit state).panel_text().has("Wolf quiet")
   expect screen_after(" ", edit state).panel_text().has("Wolf hunting, strikes in 35")
   expect state.news.contains("The wolf howls")
@@ -396,16 +396,14 @@ test "once the night is over, the wolf is quiet" {
 }
 
 test "so is one that was ready to strike, at a goat that it couldn't reach" {
-  var layout = Layout.bare([Animal { kind: :wolf, at: Tile { x: 45, y: 35 } }])
-  for tile in night_fixtures.far_goat.at.neighbors() { layout.ground.obstacles[tile] = :boulder }
-  var state = layout.begin()
+  var state = Layout { animals: [far_wolf], ground: boulders_at(far_goat.at.neighbors()) }.begin()
   expect screen_after(" ".repeat(179), edit state).panel_text().has("Wolf ready to strike")
   expect screen_after(" ", edit state).panel_text().has("Wolf quiet")
 }
 
 test "the guide says how far a call carries tonight" {
   tonight = each(Hardship.all)
-  var state = Layout.bare([]).begin(tonight)
+  var state = Layout { hardship: tonight }.begin()
   carries = if tonight is :wind { 10 } else { 16 }
   expect screen_after("?", edit state).rows
     .any(row => text_of(row).contains("A call carries {carries} tiles, and a sharp whistle 10."))
@@ -480,7 +478,7 @@ test "the end of an eventful turn's news can be read" {
     gaze: :west,
   })
 
-  var state = Layout.bare(flock).begin()
+  var state = Layout { animals: flock }.begin()
   _ = screen_after("1\t2\t3\t4d", edit state)
   expect state.pins.settled.size == 4 and state.news.size > 3 * 78
   expect read_news(state) == state.news
@@ -497,7 +495,7 @@ test "so can all the news, however many pins a turn settles, and at dawn too" (s
     gaze: at.direction_to(outpost),
   })
 
-  var state = Layout.bare(animals).begin()
+  var state = Layout { animals }.begin()
   for _ in state.eyes() { _ = screen_after("{rng.between(1, 4)}\t", edit state) }
   for keys in ["d", "d", "c", "d", ".".repeat(180)] {
     _ = screen_after(keys, edit state)

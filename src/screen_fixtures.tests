@@ -4,14 +4,10 @@ import random
 import extra/term_ui as ui
 import extra/tui { Color, Display, Modes, Pane, Style }
 import ./app { App }
-import ./hardship { Hardship }
-import ./hill { Hill }
-import ./night { Night }
-import ./night_fixtures { far_goat, outpost }
-import ./species { Kind, Tint }
-import ./tiles { Direction, Tile, all_tiles }
+import ./night_fixtures { Layout }
+import ./species { Tint }
+import ./tiles { Tile }
 import ./view
-import ./wildlife { Animal, Wildlife }
 
 pub data Cell { glyph: Char, style: Style }
 
@@ -72,41 +68,6 @@ pub fn tint_of(color: Color) -> Tint? {
     (0..=140, 220..=255, 0..=160) => :green
     else => none
   }
-}
-
-// Where everything is at the start of a night, for a test to rearrange.
-pub data Layout { ground: Hill, herder: Tile, branches: List<Tile>, animals: List<Animal> }
-
-pub fn Layout.bare(animals: [Animal]) -> Layout {
-  Layout { ground: Hill.bare(), herder: outpost, branches: [], animals: copy animals }
-}
-
-// A generated hill with branches and animals of every kind all round the herder. Half of the
-// animals are looking that way.
-pub fn Layout.crowded(seed: u32) -> Layout {
-  var rng = random.new(seed)
-  ground = Hill.generate(edit rng)
-  herder = rng.choice(ground.open_ring(0, 20)) else panic("the clearing is open")
-  near = all_tiles.filter(
-    tile => ground.is_open(tile)
-      and tile.is_within(12, herder)
-      and tile != herder
-      and tile != far_goat.at
-  )
-
-  var animals = List<Animal>()
-  for number, at in rng.sample(near, 27) {
-    gaze = if rng.chance(0.5) { at.direction_to(herder) } else { rng.choice(Direction.all) }
-    animals.push(Animal { kind: Kind.all[number % Kind.all.size], at, gaze })
-  }
-
-  Layout { ground, herder, branches: rng.sample(near, 40), animals }
-}
-
-// The animals are listed by kind, as they are in a real night.
-pub fn Layout.begin(self, tonight: Hardship = :clear) -> App {
-  all = Wildlife.new((@animals + [far_goat]).sorted_by(animal => Int(animal.kind)))
-  App.begin(0, Night.arrange(@ground, @herder, @branches, all, random.new(0), tonight))
 }
 
 // Plays a crowded night with random keys until dawn, and shows `watch` the screen after each one.

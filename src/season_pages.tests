@@ -1,10 +1,9 @@
-import random
 import ./app { App }
-import ./hill { Hill }
+import ./night_fixtures { Layout }
 import ./season_fixtures { first_dawn, rows_after, text_after }
 import ./species { whole_flock }
 import ./tiles { Tile }
-import ./wildlife { Animal, Wildlife }
+import ./wildlife { Animal }
 
 test "the guide comes first, then dusk, and a key goes out without taking a turn" {
   var state = App.new_season(120)
@@ -92,7 +91,7 @@ test "so does the closing page, with five rows and whatever flock is left" {
     status: if at < kept { :home } else { :taken },
   })
 
-  dawn = Night.arrange(Hill.bare(), hill.fireside, [], Wildlife.new(goats), random.new(0), :hunger)
+  dawn = Layout { animals: goats, has_far_goat: false, hardship: :hunger }.night()
   var session = ui.Session.new((80, 24))
   text = words_on(session.render((edit provider) => with ui.View = edit provider {
     closing(season_after(5, kept), dawn)

@@ -1,8 +1,8 @@
 // What the dark hides mustn't change a single cell of the screen, on any terminal. Each test plays
 // the same keys on two hillsides that differ only in something that the player can't know yet.
 import colors { ColorSupport }
-import ./night_fixtures { east_of_outpost }
-import ./screen_fixtures { Layout, screen_after }
+import ./night_fixtures { Layout, boulders_at, east_of_outpost }
+import ./screen_fixtures { screen_after }
 import ./species { Kind }
 import ./tiles { Tile, all_tiles }
 import ./wildlife { Animal }
@@ -51,7 +51,7 @@ test "pins on look-alikes give nothing away as the turns pass, until the herder 
     (Kind.billy, Kind.yearling, "c"),
   )
   facing = [east_of_outpost(goat, 8), Animal { kind: other, at: Tile { x: 5, y: 13 } }]
-  one = Layout.bare(facing)
+  one = Layout { animals: facing }
   swapped = Layout {
     ..one,
     animals: [Animal { ..facing[0], kind: other }, Animal { ..facing[1], kind: goat }],
@@ -68,10 +68,9 @@ test "pins on look-alikes give nothing away as the turns pass, until the herder 
 
 test "walking about after a bleat doesn't tell how far off the goat was" {
   // Both goats are walled in, to the south-east and well out of sight.
-  layouts = [Tile { x: 20, y: 14 }, Tile { x: 30, y: 35 }].map(at => {
-    var layout = Layout.bare([Animal { kind: :kid, at }])
-    for tile in at.neighbors() { layout.ground.obstacles[tile] = :boulder }
-    layout
+  layouts = [Tile { x: 20, y: 14 }, Tile { x: 30, y: 35 }].map(at => Layout {
+    animals: [Animal { kind: :kid, at }],
+    ground: boulders_at(at.neighbors()),
   })
 
   var first = layouts[0].begin(), second = layouts[1].begin()
