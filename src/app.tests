@@ -126,9 +126,14 @@ test "a season's first night plays as that hill does alone" (seed: Seed, actions
   }
 }
 
+// A season that has come to this night. Only this file may fill in an App's fields.
+pub fn in_season(so_far: Season, night: Night, seed: Seed = 0) -> App {
+  App { ..App.begin(seed, night), season: so_far }
+}
+
 // A season's dawn, after a night spent standing still with these animals and one far stray.
 fn dawn_with(animals: [Animal], tonight: Hardship, seed: Seed = 0) -> App {
-  var app = App { ..App.begin(seed, night_with(animals, tonight)), season: Season {} }
+  var app = in_season(Season {}, night_with(animals, tonight), seed)
   while not app.night.is_over() { app.act(:wait) }
   app
 }

@@ -5,15 +5,17 @@ import extra/tui
 import server/scenarios { HostProcess, becomes_true, main_host, read_file_bytes, start_command }
 import ./app { App }
 import ./save_format
+import ./screen_fixtures { squeezed }
 import ./season_fixtures { go_out }
 
-pub fn rows_of(game: HostProcess) -> List<Text> {
+// Each row of the game's screen, squeezed.
+pub fn lines_of(game: HostProcess) -> List<Text> {
   var pane = tui.Pane.new(80, 24, 0)
   _ = pane.push(game.terminal_output().bytes)
-  pane.frame(0).text().lines().map(row => row.words().list().join(" "))
+  pane.frame(0).text().split('\n').map(row => squeezed(row))
 }
 
-pub fn shows(game: HostProcess, text: Str) -> Bool { rows_of(game).any(row => row.contains(text)) }
+pub fn shows(game: HostProcess, text: Str) -> Bool { lines_of(game).any(row => row.contains(text)) }
 
 // Types the keys, and waits for the screen to show the text.
 pub fn press(game: HostProcess, keys: Str, expected: Str) {

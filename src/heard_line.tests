@@ -5,7 +5,7 @@ import ./hardship { Hardship }
 import ./night { Night }
 import ./night_fixtures { Layout, east_of_outpost }
 import ./paint
-import ./screen_fixtures { Screen, screen_after, text_of }
+import ./screen_fixtures { Screen, out_on, screen_after, text_of }
 import ./tiles { Tile }
 import ./wildlife { Animal }
 
@@ -23,6 +23,7 @@ fn line_at(turn: Size, edit state: App) -> Text? {
 
 test "the line follows a whole night's sounds, from the first bleat until dawn" {
   var state = if each(true, false) { App.new(29) } else { App.new_season(29) }
+  state.screen = :hillside
   expect line_at(19, edit state) is none
   for (turn, line) in [
     (20, "Heard bleat SE, now"),
@@ -41,13 +42,13 @@ test "the line follows a whole night's sounds, from the first bleat until dawn" 
 }
 
 test "the next night begins without it" {
-  var state = App.new(29)
+  var state = out_on(29)
   screen = screen_after("{" ".repeat(180)}n", edit state)
   expect (state.seed, state.night.turn) == (30, 0) and heard_line(screen) is none
 }
 
 test "a scream is given, and not the howl of the same turn" {
-  var state = App.new(120)
+  var state = out_on(120)
   expect line_at(70, edit state) == "Heard scream SE, now" and state.news.contains("The wolf howls")
 }
 
@@ -58,7 +59,7 @@ test "a sound at the herder's feet is here" {
 
 test "a howl or a scream is in the color of danger, and a bleat isn't" {
   (turn, is_danger) = each((21, false), (71, true), (81, true))
-  var state = App.new(29)
+  var state = out_on(29)
   rows = screen_after(" ".repeat(turn), edit state).panel()
   row = rows.first_where(cells => text_of(cells).starts_with("Heard ")) else panic("it was heard")
   danger = paint.danger.on(paint.panel).color
@@ -72,8 +73,7 @@ test "it fits 80 by 24 with a full page of eyes and four pins" {
   })
 
   var state = Layout { animals: strays }.begin()
-  rows = screen_after("{"c".repeat(21)}1\t2\t3\t4", edit state).panel()
-  expect rows[6..].map(row => text_of(row).words().list().join(" ")) == [
+  expect screen_after("{"c".repeat(21)}1\t2\t3\t4", edit state).panel_lines()[6..] == [
     "Wolf quiet",
     "",
     "Eyes, 4 of 4 (Tab: next)",
@@ -111,6 +111,7 @@ fn sound_in(news: Str) -> Text? {
 test "wherever the herder goes, it repeats the last sound in the news, and counts the turns since" {
   seed = u32(each(0..5))
   var state = App.begin(seed, Night.new(seed, Hardship.all[seed])), rng = random.new(seed)
+  state.screen = :hillside
   var sound: Text? = none, age = 0
   while not state.night.is_over() {
     keys = rng.choice(["wwww", "aaaa", "ssss", "dddd", "c1", "x\t2", "u", "f", " "])

@@ -59,9 +59,12 @@ fn Layout.all_animals(self) -> List<Animal> {
 
 pub fn Layout.night(self) -> Night { night.arranged(self, @all_animals()) }
 
-// The animals are listed by kind, as they are in a real night.
+// The game, with the field guide closed. The animals are listed by kind, as in a real night.
 pub fn Layout.begin(self) -> App {
-  App.begin(0, night.arranged(self, @all_animals().sorted_by(animal => Int(animal.kind))))
+  animals = @all_animals().sorted_by(animal => Int(animal.kind))
+  var state = App.begin(0, night.arranged(self, animals))
+  state.screen = :hillside
+  state
 }
 
 pub fn night_with(animals: [Animal], tonight: Hardship = :clear) -> Night {

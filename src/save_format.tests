@@ -1,24 +1,13 @@
-import extra/term_ui as ui
-import extra/tui { Run }
 import ./night { Action }
-import ./season_fixtures { before_heard, first_dawn, go_out, keys_for_season, text_after }
-import ./view
-
-// Every cell and its colors, with the flames held still.
-fn screen_after(key: Char, edit state: App) -> List<List<Run>> {
-  var session = ui.Session.new((80, 24))
-  session.send_keys("{key}")
-  session
-    .render((edit provider) => with ui.View = edit provider { view.show(edit state, :true_color) })
-    .runs()
-}
+import ./screen_fixtures { screen_after }
+import ./season_fixtures { before_heard, first_dawn, go_out, keys_for_season }
 
 test "a season that's resumed at every key shows the same screens as one that never stops" {
   set_time_limit(120s)
   var straight = App.new_season(3), saved = encode(straight)
   for key in keys_for_season(3).join("").chars {
     var resumed = decode(saved)
-    expect screen_after(key, edit resumed) == screen_after(key, edit straight)
+    expect screen_after("{key}", edit resumed) == screen_after("{key}", edit straight)
     saved = encode(resumed)
   }
 
@@ -49,15 +38,15 @@ test "on any hill, one that's resumed after any moves goes on to the same dawn" 
 test "news that's half read is resumed where it was left" {
   var state = first_dawn(120, "")
   state.read_on("{"A long night. ".repeat(32)}The end.")
-  page_two = text_after("\r", edit state)
+  page_two = screen_after("\r", edit state)
   var resumed = decode(encode(state))
-  expect text_after("", edit resumed) == page_two and page_two.contains("Enter: more")
-  expect text_after("\r", edit resumed).contains("The end.")
+  expect screen_after("", edit resumed) == page_two and page_two.shows("Enter: more")
+  expect screen_after("\r", edit resumed).shows("The end.")
 }
 
 test "a season that was saved before sounds were remembered resumes, and goes on as any other" {
   var resumed = decode(before_heard), straight = App.new_season(29)
-  _ = text_after("{go_out}{" ".repeat(25)}", edit straight)
+  _ = screen_after("{go_out}{" ".repeat(25)}", edit straight)
   expect resumed.night.turn == 25 and resumed.heard is none
   for _ in 25..40 {
     resumed.act(:wait)

@@ -8,7 +8,7 @@ import ./hill { hearth }
 import ./night { Night }
 import ./paint
 import ./night_fixtures { Layout, boulders_at, east_of_outpost, far_goat, far_wolf, outpost }
-import ./screen_fixtures { Cell, Screen, screen_after, text_of, tint_of, wander }
+import ./screen_fixtures { Cell, Screen, out_on, screen_after, text_of, tint_of, wander }
 import ./species { Height, Kind, Species, Tint }
 import ./tiles { Direction, Tile, all_tiles }
 import ./wildlife { Animal }
@@ -89,8 +89,7 @@ test "each kind's eyes have the field guide's height and tint, on the map and in
   screen = screen_after("", edit state)
   expect text_of(screen.rows[7][37..41]) == "[{glyphs}]"
     and tint_of_all(screen.rows[7][38..40]) == tint
-  expect screen.panel()
-    .any(row => text_of(row).words().list().join(" ") == "> {glyphs} {words} 3N 7E")
+  expect screen.panel_lines().has("> {glyphs} {words} 3N 7E")
 }
 
 test "the four tints differ with 256 colors and with 16, from each other and from what's behind" {
@@ -152,7 +151,7 @@ fn Screen.pair_at(self, way: Str) -> (Height, Tint)? {
 }
 
 test "a sharp whistle tells a deer from the billy beside it, 9 tiles off" {
-  var state = App.new(29)
+  var state = out_on(29)
   called = screen_after("ddddc", edit state)
   expect called.pair_at("9S") == (:mid, :green) and called.pair_at("9S 1E") == (:mid, :green)
   whistled = screen_after("x", edit state)
@@ -160,7 +159,7 @@ test "a sharp whistle tells a deer from the billy beside it, 9 tiles off" {
 }
 
 test "it sends off deer that are as far away as eyes shine" {
-  var state = App.new(14)
+  var state = out_on(14)
   called = screen_after("awwwwwc", edit state)
   expect called.pair_at("5N 8W") == (:high, :green) and called.pair_at("10N") == (:mid, :green)
   whistled = screen_after("x", edit state)
@@ -196,7 +195,7 @@ fn Screen.cells_at(self, way: Str) -> List<Cell> { @map()[follow(@herder, way.wo
 fn has_light_mark(cells: [Cell]) -> Bool { cells.any(cell => cell.glyph == '`') }
 
 test "with 16 colors or none, a mark shows where the light ends" {
-  var state = App.new(42)
+  var state = out_on(42)
   palette: ColorSupport = each(:ansi16, :no_color)
   long = screen_after("ssssss", edit state, palette)
 
@@ -210,7 +209,7 @@ test "with 16 colors or none, a mark shows where the light ends" {
 }
 
 test "with 256 colors, the glow ends where the light does, and there's no mark" {
-  var state = App.new(42)
+  var state = out_on(42)
   screen = screen_after("ssssss", edit state, :ansi256)
   expect screen.cells_at("3S")[0].style.background != screen.cells_at("4S")[0].style.background
   expect not ["3S", "4S"].any(way => has_light_mark(screen.cells_at(way)))
@@ -264,7 +263,7 @@ test "that goes for the hill's edge, and for a tile that's half under a bracket"
   var state = Layout { animals: [wolf], herder }.begin()
   palette = each(ColorSupport.all)
   screen = screen_after("", edit state, palette)
-  expect screen.rows.any(row => text_of(row).contains("[••]"))
+  expect screen.shows("[••]")
   expect_mark_on_lit_ground(state, screen, palette)
   if y == 0 { expect text_of(screen.cells_at("1E")).contains("~") }
 }
@@ -354,7 +353,7 @@ test "dawn shows every animal in view, lit or not" {
 test "the panel gives the true fuel, flock, wolf and way to each pin" {
   wander(u32(each(0..8)), (state, screen) => {
     (night, all) = (state.night, state.night.wildlife)
-    rows = screen.panel_text()
+    rows = screen.panel_lines()
     expect rows[0].starts_with("Stick") and rows[0].ends_with(" {night.flames.stick}")
     expect rows[1].starts_with("Fire") and rows[1].ends_with(" {night.flames.fire}")
     expect rows[2].count("-<") == night.flames.branches
@@ -376,46 +375,41 @@ test "the panel gives the true fuel, flock, wolf and way to each pin" {
   })
 }
 
-// The panel's rows, with one space between words.
-fn Screen.panel_text(self) -> List<Text> {
-  @panel().map(row => text_of(row).words().list().join(" "))
-}
-
 test "on the night of hunger, the panel counts down to the strike from turn 30" {
   var state = Layout { animals: [far_wolf], hardship: :hunger }.begin()
-  expect screen_after(" ".repeat(29), edit state).panel_text().has("Wolf quiet")
-  expect screen_after(" ", edit state).panel_text().has("Wolf hunting, strikes in 35")
+  expect screen_after(" ".repeat(29), edit state).panel_lines().has("Wolf quiet")
+  expect screen_after(" ", edit state).panel_lines().has("Wolf hunting, strikes in 35")
   expect state.news.contains("The wolf howls")
-  expect screen_after(" ".repeat(35), edit state).panel_text().has("Wolf ready to strike")
+  expect screen_after(" ".repeat(35), edit state).panel_lines().has("Wolf ready to strike")
 }
 
 test "once the night is over, the wolf is quiet" {
-  var state = App.new(29)
-  expect screen_after(" ".repeat(179), edit state).panel_text().has("Wolf hunting, strikes in 32")
-  expect screen_after(" ", edit state).panel_text().has("Wolf quiet")
+  var state = out_on(29)
+  expect screen_after(" ".repeat(179), edit state).panel_lines().has("Wolf hunting, strikes in 32")
+  expect screen_after(" ", edit state).panel_lines().has("Wolf quiet")
 }
 
 test "so is one that was ready to strike, at a goat that it couldn't reach" {
   var state = Layout { animals: [far_wolf], ground: boulders_at(far_goat.at.neighbors()) }.begin()
-  expect screen_after(" ".repeat(179), edit state).panel_text().has("Wolf ready to strike")
-  expect screen_after(" ", edit state).panel_text().has("Wolf quiet")
+  expect screen_after(" ".repeat(179), edit state).panel_lines().has("Wolf ready to strike")
+  expect screen_after(" ", edit state).panel_lines().has("Wolf quiet")
 }
 
 test "the guide says how far a call carries tonight" {
   tonight = each(Hardship.all)
   var state = Layout { hardship: tonight }.begin()
   carries = if tonight is :wind { 10 } else { 16 }
-  expect screen_after("?", edit state).rows
-    .any(row => text_of(row).contains("A call carries {carries} tiles, and a sharp whistle 10."))
+  expect screen_after("?", edit state)
+    .shows("A call carries {carries} tiles, and a sharp whistle 10.")
 }
 
 fn panel_at_dawn(take state: App) -> List<Text> {
-  screen_after(" ".repeat(180), edit state).panel_text()
+  screen_after(" ".repeat(180), edit state).panel_lines()
 }
 
 test "a stag that's pinned three times as it ambles shows three pins, and counts once" {
-  var state = App.new(55)
-  expect screen_after("aaaac3    3  3", edit state).panel_text()[15..19]
+  var state = out_on(55)
+  expect screen_after("aaaac3    3  3", edit state).panel_lines()[15..19]
     == ["3 pins (u: pull up last)", "deer? 6N 5W", "deer? 5N 5W", "deer? 4N 5W"]
   expect panel_at_dawn(state).has("1 of 1 guesses right")
 }
@@ -427,7 +421,7 @@ test "a wrong pin spoils its animal unless it's pulled up or replaced, and two a
     (55, "aaaac3    13  3", "1 of 1"),
     (29, "ddddc3\t1", "2 of 2"),
   )
-  var state = App.new(u32(hill))
+  var state = out_on(u32(hill))
   _ = screen_after(keys, edit state)
   expect panel_at_dawn(state).has("{score} guesses right")
 }
@@ -456,7 +450,7 @@ test "dawn counts each pinned animal once, as right only if all of its pins are"
     if pins.all(pin => pin.guess == animal.kind.species) { right += 1 }
   }
 
-  expect screen_after("", edit state).panel_text().has("{right} of {pinned} guesses right")
+  expect screen_after("", edit state).panel_lines().has("{right} of {pinned} guesses right")
 }
 
 // All the news that the footer gives, pressing Enter for as long as it offers more.

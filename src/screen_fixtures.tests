@@ -1,4 +1,4 @@
-// Reads the whole screen back as a player would, and sets up nights that give it plenty to show.
+// Reads the whole screen back as a player would.
 import colors { ColorSupport }
 import random
 import extra/term_ui as ui
@@ -11,35 +11,72 @@ import ./view
 
 pub data Cell { glyph: Char, style: Style }
 
-// The smallest screen that the game allows. Its map is 25 tiles by 21, around the herder.
+// On 80 by 24, the smallest screen that the game allows, the map is 25 tiles by 21, around the
+// herder.
 pub data Screen { rows: List<List<Cell>>, herder: Tile }
 
 const map_rows = 21
 const map_columns = 50
 
-// Types these keys, and returns what a terminal with this palette shows afterward.
-pub fn screen_after(keys: Str, edit state: App, palette: ColorSupport = :true_color) -> Screen {
-  var session = ui.Session.new((80, 24))
-  state.screen = :hillside
-  session.advance(180ms * state.night.turn)  // Each turn catches the flames at another flicker.
-  session.send_keys(keys)
-  frame = session.render((edit provider) => with ui.View = edit provider {
+// A terminal that shows the game. Most tests need only `screen_after`.
+pub type Window { session: ui.Session, palette: ColorSupport }
+
+pub fn Window.new(size: (Int, Int) = (80, 24), palette: ColorSupport = :true_color) -> Window {
+  Window { session: ui.Session.new(size), palette }
+}
+
+pub fn Window.resize(edit self, size: (Int, Int)) { @session.resize(size) }
+
+pub fn Window.has_quit(self) -> Bool { @session.has_quit() }
+
+// Types these keys, and returns what the terminal shows afterward.
+pub fn Window.press(edit self, keys: Str, edit state: App) -> Screen {
+  palette = @palette
+  @session.advance(180ms * state.night.turn)  // Each turn catches the flames at another flicker.
+  @session.send_keys(keys)
+  frame = @session.render((edit provider) => with ui.View = edit provider {
     view.show(edit state, palette)
   })
 
-  var display = Display.new(Modes { palette }), terminal = Pane.new(80, 24, 0)
+  var display = Display.new(Modes { palette }), terminal = Pane.new(frame.columns, frame.rows, 0)
   _ = terminal.push(display.draw(frame).bytes)
   rows = terminal.frame(0).runs().map(runs => {
     var cells =
       runs.flat_map(run => run.text.char_list().map(glyph => Cell { glyph, style: run.style }))
-    cells.grow_to(80, Cell { glyph: ' ', style: Style {} })
+    cells.grow_to(frame.columns, Cell { glyph: ' ', style: Style {} })
     cells
   })
 
   Screen { rows, herder: state.night.herder }
 }
 
+pub fn screen_after(keys: Str, edit state: App, palette: ColorSupport = :true_color) -> Screen {
+  var window = Window.new(palette: palette)
+  window.press(keys, edit state)
+}
+
+// A lone night on this hill, with the field guide closed.
+pub fn out_on(hill: u32) -> App {
+  var state = App.new(hill)
+  state.screen = :hillside
+  state
+}
+
 pub fn text_of(cells: [Cell]) -> Text { cells.map(cell => "{cell.glyph}").join("") }
+
+// The same words, with one space between them.
+pub fn squeezed(text: Str) -> Text { text.words().list().join(" ") }
+
+// Just as it's drawn, but for the spaces at the end of each row.
+pub fn Screen.text(self) -> Text { @rows.map(row => copy text_of(row).trim_end()).join("\n") }
+
+// Each row, squeezed.
+pub fn Screen.lines(self) -> List<Text> { @rows.map(row => squeezed(text_of(row))) }
+
+// All the words, without their line breaks.
+pub fn Screen.words(self) -> Text { squeezed(@text()) }
+
+pub fn Screen.shows(self, text: Str) -> Bool { @lines().any(line => line.contains(text)) }
 
 // The two cells of each tile that's in view.
 pub fn Screen.map(self) -> Map<Tile, List<Cell>> {
@@ -57,6 +94,9 @@ pub fn Screen.map(self) -> Map<Tile, List<Cell>> {
 pub fn Screen.panel(self) -> List<List<Cell>> {
   @rows[..map_rows].map(row => copy row[map_columns + 1..])
 }
+
+// Each row of the panel, squeezed.
+pub fn Screen.panel_lines(self) -> List<Text> { @panel().map(row => squeezed(text_of(row))) }
 
 // What anyone would call this color.
 pub fn tint_of(color: Color) -> Tint? {

@@ -1,30 +1,31 @@
 import ./app { App }
-import ./season_fixtures { first_dawn, go_out, text_after }
+import ./screen_fixtures { screen_after }
+import ./season_fixtures { first_dawn, go_out }
 
 test "two billies that come home are the next night's flock, and two branches come too" {
   var state = first_dawn(120, "ddddswwwwww")
-  dawn = text_after("", edit state)
+  dawn = screen_after("", edit state)
   expect [
     "Hill 120, turn 180",
     "2 of 7 goats home",
     "2 kept, 5 lost for good",
     "n: next night",
-  ].all(text => dawn.contains(text))
+  ].all(text => dawn.shows(text))
 
-  out = text_after("n\r", edit state)
+  out = screen_after("n\r", edit state)
   expect [
     "Hill 121, turn 0", "Night 2 of 5: mist", "2 astray", "━ 180", "━ 110", "Wood -< -< __",
-  ].all(text => out.contains(text))
+  ].all(text => out.shows(text))
   expect state.night.wildlife.flock() == [:billy, :billy]
 
-  expect text_after(" ".repeat(180), edit state).contains(" of 2 goats home")
+  expect screen_after(" ".repeat(180), edit state).shows(" of 2 goats home")
 }
 
 test "a kid that's following at dawn is kept" {
   var state = first_dawn(8, "{" ".repeat(140)}tsssssssss")
-  dawn = text_after("", edit state)
-  expect ["turn 160", "0 of 7 goats home", "1 kept"].all(text => dawn.contains(text))
-  _ = text_after("n", edit state)
+  dawn = screen_after("", edit state)
+  expect ["turn 160", "0 of 7 goats home", "1 kept"].all(text => dawn.shows(text))
+  _ = screen_after("n", edit state)
   expect state.night.wildlife.flock() == [:kid]
 }
 
@@ -33,49 +34,49 @@ fn lead_a_kid(waits: Size) -> Text { "{" ".repeat(waits)}t{"a".repeat(9)}" }
 
 test "so is one whose stick goes out on the same turn as the fire" {
   var state = first_dawn(10, lead_a_kid(50))
-  dawn = text_after("", edit state)
-  expect ["turn 160", "1 following", "1 kept"].all(text => dawn.contains(text))
+  dawn = screen_after("", edit state)
+  expect ["turn 160", "1 following", "1 kept"].all(text => dawn.shows(text))
   expect state.news.contains("Your stick gutters out")
     and not state.news.contains("lost your light")
-  _ = text_after("n", edit state)
+  _ = screen_after("n", edit state)
   expect state.night.wildlife.flock() == [:kid]
 }
 
 test "it goes on following in a night that's played alone, too" {
   var state = App.new(10)
-  dawn = text_after("\r{lead_a_kid(50)}{" ".repeat(100)}", edit state)
-  expect ["DAWN", "turn 160", "1 following"].all(text => dawn.contains(text))
+  dawn = screen_after("\r{lead_a_kid(50)}{" ".repeat(100)}", edit state)
+  expect ["DAWN", "turn 160", "1 following"].all(text => dawn.shows(text))
   expect not state.news.contains("lost your light")
 }
 
 test "it strays if the stick goes out a turn sooner" {
   var state = App.new_season(10)
-  before = text_after("{go_out}{lead_a_kid(49)}{" ".repeat(100)}", edit state)
-  expect before.contains("turn 159") and state.news.contains("A kid has lost your light")
-  dawn = text_after(" ", edit state)
-  expect ["turn 160", "0 following", "0 kept"].all(text => dawn.contains(text))
+  before = screen_after("{go_out}{lead_a_kid(49)}{" ".repeat(100)}", edit state)
+  expect before.shows("turn 159") and state.news.contains("A kid has lost your light")
+  dawn = screen_after(" ", edit state)
+  expect ["turn 160", "0 following", "0 kept"].all(text => dawn.shows(text))
 }
 
 test "a dawn with no goat kept offers the end of the season" {
   var state = first_dawn(29, "ddddc3\t1")
-  dawn = text_after("", edit state)
+  dawn = screen_after("", edit state)
   expect ["0 of 7 goats home", "0 kept", "2 of 2 guesses right", "n end the season"].all(
-    text => dawn.contains(text)
+    text => dawn.shows(text)
   )
 }
 
 test "the panel names the night and its hardship, as well as the hill" {
   var state = App.new_season(4_294_967_295)
-  screen = text_after(go_out, edit state)
-  expect screen.contains("Night 1 of 5: clear") and screen.contains("Hill 4294967295, turn 0")
+  screen = screen_after(go_out, edit state)
+  expect screen.shows("Night 1 of 5: clear") and screen.shows("Hill 4294967295, turn 0")
 }
 
 test "a night that's played alone says nothing of a season" {
   var state = App.new(120)
   for keys in ["\r", "ddddswwwwww{" ".repeat(180)}"] {
-    screen = text_after(keys, edit state)
-    expect not screen.contains("Night") and not screen.contains("kept")
+    screen = screen_after(keys, edit state)
+    expect not screen.shows("Night") and not screen.shows("kept")
   }
 
-  expect text_after("", edit state).contains("n another night")
+  expect screen_after("", edit state).shows("n another night")
 }

@@ -1,27 +1,28 @@
 import ./app { App }
 import ./night_fixtures { Layout }
-import ./season_fixtures { first_dawn, rows_after, text_after }
+import ./screen_fixtures { screen_after }
+import ./season_fixtures { first_dawn }
 import ./species { whole_flock }
 import ./tiles { Tile }
 import ./wildlife { Animal }
 
 test "the guide comes first, then dusk, and a key goes out without taking a turn" {
   var state = App.new_season(120)
-  expect text_after("", edit state).contains("EYES PAST THE FIRELIGHT")
-  rows = rows_after("s", edit state)
+  expect screen_after("", edit state).shows("EYES PAST THE FIRELIGHT")
+  rows = screen_after("s", edit state).lines()
   expect rows.has(".. NIGHT 1 OF 5: CLEAR °°") and rows.has("No nights played yet")
   expect rows.filter(row => row.contains("›")) == [
     "2 kids g› g› .. low amber",
     "3 nannies G› G› G› •• mid amber",
     "2 billies G› G› •• mid green",
   ]
-  expect text_after(each("\r", "s", " ", "n", "?"), edit state).contains("Hill 120, turn 0")
-  expect text_after("s?s", edit state).contains("Hill 120, turn 1")
+  expect screen_after(each("\r", "s", " ", "n", "?"), edit state).shows("Hill 120, turn 0")
+  expect screen_after("s?s", edit state).shows("Hill 120, turn 1")
 }
 
 test "the next dusk gives the night, its hardship, the goats that were kept and the tally" {
   var state = first_dawn(120, "ddddswwwwww")
-  rows = rows_after("n", edit state)
+  rows = screen_after("n", edit state).lines()
   expect rows.has(".. NIGHT 2 OF 5: MIST °°")
   expect rows.filter(row => row.contains("›")) == ["2 billies G› G› •• mid green"]
   expect rows.filter(row => row.contains("○")) == ["1 clear 120 2 of 7 ●●○○○○○ 0 of 0"]
@@ -29,15 +30,15 @@ test "the next dusk gives the night, its hardship, the goats that were kept and 
 
 test "a single goat isn't put in the plural" {
   var state = first_dawn(8, "{" ".repeat(140)}tsssssssss")
-  expect rows_after("n", edit state).has("1 kid g› .. low amber")
+  expect screen_after("n", edit state).lines().has("1 kid g› .. low amber")
 }
 
 test "a season with no goat kept closes with one row, and other keys leave it there" {
   var state = first_dawn(29, "ddddc3\t1")
-  rows = rows_after("n", edit state)
+  rows = screen_after("n", edit state).lines()
   expect rows.has(".. THE SEASON IS OVER °°") and rows.has("No goats")
   expect rows.filter(row => row.contains("○")) == ["1 clear 29 0 of 7 ○○○○○○○ 2 of 2"]
-  expect rows_after("n\r ?s1", edit state) == rows
+  expect screen_after("n\r ?s1", edit state).lines() == rows
 }
 
 // The widest rows that a tally can have.
@@ -54,10 +55,13 @@ fn season_after(nights: Size, kept: Size) -> Season {
   Season { tally }
 }
 
-// The page's words, without its line breaks. None of it may be cut off.
-fn words_on(frame: tui.Frame) -> Text {
-  expect not frame.text().contains("…")
-  frame.text().words().list().join(" ")
+// The words on a page of this season. None of them may be cut off.
+fn words_on(screen: app.Screen, so_far: Season, night: Night) -> Text {
+  var state = app.in_season(so_far, night)
+  state.screen = screen
+  text = screen_after("", edit state).words()
+  expect not text.contains("…")
+  text
 }
 
 test "each dusk fits 80 by 24 with a whole flock, and gives its hardship in plain words" {
@@ -68,11 +72,7 @@ test "each dusk fits 80 by 24 with a whole flock, and gives its hardship in plai
     (Hardship.rain, "A branch adds 20 to the fire"),
     (Hardship.hunger, "It howls 40 turns sooner, each time. It still can't strike for 35 turns"),
   )
-  var session = ui.Session.new((80, 24))
-  text = words_on(session.render((edit provider) => with ui.View = edit provider {
-    dusk(season_after(Int(tonight), kept: 7), Night.new(1, tonight))
-  }))
-
+  text = words_on(:dusk, season_after(Int(tonight), kept: 7), Night.new(1, tonight))
   expect text.starts_with(".. NIGHT {Int(tonight) + 1} OF 5") and text.contains(forecast)
   expect text.count("4294967295 7 of 7 ●●●●●●● 20 of 21") == Int(tonight)
   expect text.ends_with("Press Enter to go out")
@@ -92,11 +92,7 @@ test "so does the closing page, with five rows and whatever flock is left" {
   })
 
   dawn = Layout { animals: goats, has_far_goat: false, hardship: :hunger }.night()
-  var session = ui.Session.new((80, 24))
-  text = words_on(session.render((edit provider) => with ui.View = edit provider {
-    closing(season_after(5, kept), dawn)
-  }))
-
+  text = words_on(:closing, season_after(5, kept), dawn)
   expect text.starts_with(".. THE SEASON IS OVER") and text.ends_with("Press q to quit")
   expect text.contains(farewell) and text.contains(last_kind) and text.count("›") == kept
   expect text.count("4294967295 {kept} of 7") == 5

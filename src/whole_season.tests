@@ -5,10 +5,11 @@ import server/scenarios {
 }
 import ./app { App }
 import ./game_fixtures {
-  begin_season, expect_refusal, kill, play_flock, press, quit, resumed_at, rows_of, shows, start,
+  begin_season, expect_refusal, kill, lines_of, play_flock, press, quit, resumed_at, shows, start,
 }
 import ./main
-import ./season_fixtures { go_out, keys_for_season, rows_after }
+import ./screen_fixtures { screen_after }
+import ./season_fixtures { go_out, keys_for_season }
 
 test "without --season, nothing is saved" with scenarios {
   scenarios.run(main.main, autostart: false, () => {
@@ -26,7 +27,7 @@ test "a season with no HILL begins on a random one, and stays there" with scenar
   scenarios.run(main.main, autostart: false, () => {
     game = start("--season flock", "FIRELIGHT")
     press(game, go_out, ", turn 0")
-    hill = rows_of(game)[20]
+    hill = lines_of(game)[20]
     quit(game)
     quit(start("--season flock", hill))
   })
@@ -44,10 +45,10 @@ test "a killed season resumes with its pin and chosen eyes, and later reopens at
     press(second, "1{" ".repeat(175)}", "2 of 2 guesses right")
     expect shows(second, "0 of 7 goats home") and shows(second, "0 kept")
     press(second, "n", "1 clear 29 0 of 7")
-    closing = rows_of(second)
+    closing = lines_of(second)
     quit(second)
 
-    expect rows_of(start("--season flock", "THE SEASON IS OVER")) == closing
+    expect lines_of(start("--season flock", "THE SEASON IS OVER")) == closing
   })
 }
 
@@ -89,12 +90,13 @@ test "five nights that stop at each dusk, mid-night and dawn look as if they nev
   scenarios.run(main.main, autostart: false, () => {
     var straight = App.new_season(3), game = begin_season(3)
     for number, keys in keys_for_season(3) {
-      expected = without_flicker(rows_after(keys, edit straight, :ansi16))  // as the machine has
+      // The machine's terminal has 16 colors.
+      expected = without_flicker(screen_after(keys, edit straight, :ansi16).lines())
       game.type_text(keys)
-      expect becomes_true(1s, () => without_flicker(rows_of(game)) == expected)
+      expect becomes_true(1s, () => without_flicker(lines_of(game)) == expected)
       if number % 2 == 0 { quit(game) } else { kill(game) }
       game = start_command("--season flock", has_terminal: true)
-      expect becomes_true(1s, () => without_flicker(rows_of(game)) == expected)
+      expect becomes_true(1s, () => without_flicker(lines_of(game)) == expected)
     }
 
     expect shows(game, "THE SEASON IS OVER") and shows(game, "5 hunger 7")
