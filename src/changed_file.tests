@@ -7,9 +7,11 @@ import server/scenarios {
   HostProcess, main_host, power_loss, remove_file, set_disk_fault, wait, write_file,
 }
 import ./game_fixtures {
-  in_shell, kill, mode_of, other_season, play_flock, press, quit, resumed_at, saved_in, start,
+  in_shell, kill, mode_of, on_machine, other_season, play_flock, press, quit, resumed_at, saved_in,
+  start,
 }
-import ./main
+
+with scenarios
 
 fn with_byte_changed(contents: [u8], at: Int) -> List<u8> {
   var changed = copy contents
@@ -24,10 +26,9 @@ fn expect_told_of_change(game: HostProcess) {
   expect game.terminal_output().contains("\x1b[?1049l")  // This puts the terminal back.
 }
 
-test "a season that's copied or moved over mine is left alone, as is one changed byte"
-    with scenarios {
+test "a season that's copied or moved over mine is left alone, as is one changed byte" {
   (how, key) = (each("cp", "mv", "one byte"), each(" ", "q", "\x03"))
-  scenarios.run(main.main, autostart: false, () => {
+  on_machine(() => {
     game = play_flock()
     theirs = if how == "one byte" {
       with_byte_changed(saved_in("flock"), 99)
@@ -43,11 +44,10 @@ test "a season that's copied or moved over mine is left alone, as is one changed
   })
 }
 
-test "a file that's removed or emptied after the last move is saved again on leaving"
-    with scenarios {
+test "a file that's removed or emptied after the last move is saved again on leaving" {
   is_removed = each(true, false)
   (keys, exit_code, turn) = each(("q", 0, 5), ("\x03", 130, 5), (" q", 0, 6))
-  scenarios.run(main.main, autostart: false, () => {
+  on_machine(() => {
     game = play_flock()
     if is_removed { remove_file("flock") } else { write_file("flock", "") }
     game.type_text(keys)
@@ -56,8 +56,8 @@ test "a file that's removed or emptied after the last move is saved again on lea
   })
 }
 
-test "reading the file, or changing its time or permissions, isn't a change" with scenarios {
-  scenarios.run(main.main, autostart: false, () => {
+test "reading the file, or changing its time or permissions, isn't a change" {
+  on_machine(() => {
     game = play_flock()
     in_shell(() => {
       file_details.set_times("flock", FileTime.from_seconds(1), FileTime.from_seconds(1))
@@ -144,11 +144,10 @@ fn begin_slow_save(game: HostProcess, key: Str = " ") {
   set_disk_fault(:ok)
 }
 
-test "whatever is done to the file, a move is saved in it unless it has other contents"
-    with scenarios {
+test "whatever is done to the file, a move is saved in it unless it has other contents" {
   (meddling, is_link, is_during_save) =
     (each(every_meddling()), each(false, true), each(false, true))
-  scenarios.run(main.main, autostart: false, () => {
+  on_machine(() => {
     game = play(is_link)
     if is_during_save { begin_slow_save(game) }
     theirs = meddling.apply()
@@ -192,10 +191,9 @@ fn Leaving.apply(self, game: HostProcess, is_saved: Bool) -> Int {
   }
 }
 
-test "however I leave, the file holds my season for good, or it's left alone and I'm told"
-    with scenarios {
+test "however I leave, the file holds my season for good, or it's left alone and I'm told" {
   (meddling, is_link, leaving) = (each(every_meddling()), each(false, true), each(every_leaving()))
-  scenarios.run(main.main, autostart: false, () => {
+  on_machine(() => {
     game = play(is_link)
     theirs = meddling.apply()
     exit_code = leaving.apply(game, is_saved: theirs is none)
@@ -211,9 +209,9 @@ test "however I leave, the file holds my season for good, or it's left alone and
   })
 }
 
-test "I'm told too if a file that's gone can't be saved again" with scenarios {
+test "I'm told too if a file that's gone can't be saved again" {
   leaving = each(every_leaving())
-  scenarios.run(main.main, autostart: false, () => {
+  on_machine(() => {
     game = play_flock()
     remove_file("flock")
     set_disk_fault(:full)
@@ -222,9 +220,8 @@ test "I'm told too if a file that's gone can't be saved again" with scenarios {
   })
 }
 
-test "a signal that comes as the game is left doesn't stop the season from being saved again"
-    with scenarios {
-  scenarios.run(main.main, autostart: false, () => {
+test "a signal that comes as the game is left doesn't stop the season from being saved again" {
+  on_machine(() => {
     game = play_flock()
     remove_file("flock")
     begin_slow_save(game, "q")
@@ -233,10 +230,9 @@ test "a signal that comes as the game is left doesn't stop the season from being
   })
 }
 
-test "a file that can no longer be read or written is still known to hold the season"
-    with scenarios {
+test "a file that can no longer be read or written is still known to hold the season" {
   mode = each(0o000, 0o200, 0o400)
-  scenarios.run(main.main, autostart: false, () => {
+  on_machine(() => {
     game = play_flock()
     in_shell(() => file_details.chmod("flock", mode))
     quit(game)
@@ -244,8 +240,8 @@ test "a file that can no longer be read or written is still known to hold the se
   })
 }
 
-test "permissions that are changed while a save waits for the disk are kept" with scenarios {
-  scenarios.run(main.main, autostart: false, () => {
+test "permissions that are changed while a save waits for the disk are kept" {
+  on_machine(() => {
     game = play_flock()
     begin_slow_save(game)
     in_shell(() => file_details.chmod("flock", 0o640))
@@ -255,9 +251,8 @@ test "permissions that are changed while a save waits for the disk are kept" wit
   })
 }
 
-test "a copy of the season that another game has opened in its place is left to that game"
-    with scenarios {
-  scenarios.run(main.main, autostart: false, () => {
+test "a copy of the season that another game has opened in its place is left to that game" {
+  on_machine(() => {
     first = play_flock()
     _ = Meddling.given(:same, :moved_over).apply()
     second = start("--season flock", "Hill 29, turn 5")

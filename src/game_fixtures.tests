@@ -4,9 +4,13 @@ import io
 import extra/tui
 import server/scenarios { HostProcess, becomes_true, main_host, read_file_bytes, start_command }
 import ./app { App }
+import ./main
 import ./save_format
 import ./screen_fixtures { squeezed }
 import ./season_fixtures { go_out }
+
+// Runs a test's steps on a fresh machine, where the game is installed but isn't running.
+pub fn on_machine(steps: fn()) { scenarios.run(main.main, autostart: false, steps) }
 
 // Each row of the game's screen, squeezed.
 pub fn lines_of(game: HostProcess) -> List<Text> {

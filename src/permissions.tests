@@ -2,15 +2,18 @@
 import file_details
 import io
 import server/scenarios { main_host, remove_file, write_file }
-import ./game_fixtures { begin_season, in_shell, mode_of, play_flock, press, quit, start }
-import ./main
+import ./game_fixtures {
+  begin_season, in_shell, mode_of, on_machine, play_flock, press, quit, start,
+}
 import ./season_fixtures { go_out }
+
+with scenarios
 
 fn set_umask(umask: Int) { main_host().edit_disk(disk => disk.default_umask = umask) }
 
-test "only its owner can read a new season's file, even one behind a link" with scenarios {
+test "only its owner can read a new season's file, even one behind a link" {
   (umask, is_link) = (each(0o022, 0o000), each(false, true))
-  scenarios.run(main.main, autostart: false, () => {
+  on_machine(() => {
     set_umask(umask)
     if is_link {
       in_shell(() => io.make_folders("gone"))
@@ -26,9 +29,9 @@ test "only its owner can read a new season's file, even one behind a link" with 
   })
 }
 
-test "or one that's saved again after being removed, whatever permissions it had" with scenarios {
+test "or one that's saved again after being removed, whatever permissions it had" {
   (umask, moves) = (each(0o022, 0o000), each("", " "))
-  scenarios.run(main.main, autostart: false, () => {
+  on_machine(() => {
     set_umask(umask)
     game = play_flock()
     in_shell(() => file_details.chmod("flock", 0o644))
@@ -39,9 +42,9 @@ test "or one that's saved again after being removed, whatever permissions it had
   })
 }
 
-test "a file that exists keeps its permissions, even if it's emptied" with scenarios {
+test "a file that exists keeps its permissions, even if it's emptied" {
   (mode, is_emptied) = (each(0o644, 0o666), each(false, true))
-  scenarios.run(main.main, autostart: false, () => {
+  on_machine(() => {
     quit(play_flock())
     in_shell(() => file_details.chmod("flock", mode))
     game = start("--season flock", "turn 5")

@@ -1,8 +1,9 @@
 // These tests cut the power while the game runs on a simulated machine.
 import file_details
 import server/scenarios { main_host, read_file_bytes, start_command, wait }
-import ./game_fixtures { in_shell, play_flock, quit, resumed_at }
-import ./main
+import ./game_fixtures { in_shell, on_machine, play_flock, quit, resumed_at }
+
+with scenarios
 
 // More changes than any of these sittings makes to the disk.
 const most_changes = 30
@@ -23,19 +24,18 @@ fn play_until_cut(arguments: Str, keys: Str, changes: Int, loss: Int) -> Bool {
   exit_code == 0
 }
 
-test "a power cut at any step of a sitting takes back no earlier one" with scenarios {
+test "a power cut at any step of a sitting takes back no earlier one" {
   (changes, loss) = (each(0..=most_changes), each(0..10))
-  scenarios.run(main.main, autostart: false, () => {
+  on_machine(() => {
     quit(play_flock())
     was_left = play_until_cut("--season flock", "  q", changes, loss)
     expect resumed_at("flock") is (29, turn) and if was_left { turn == 7 } else { 5 <= turn <= 7 }
   })
 }
 
-test "a season that a power cut interrupts before it's first left resumes, or has no file"
-    with scenarios {
+test "a season that a power cut interrupts before it's first left resumes, or has no file" {
   (changes, loss) = (each(0..=most_changes), each(0..10))
-  scenarios.run(main.main, autostart: false, () => {
+  on_machine(() => {
     was_left = play_until_cut("--season flock 29", "\r\r q", changes, loss)
     if was_left or read_file_bytes("flock") is not none {
       expect resumed_at("flock") is (29, turn) and if was_left { turn == 1 } else { turn <= 1 }
@@ -43,9 +43,9 @@ test "a season that a power cut interrupts before it's first left resumes, or ha
   })
 }
 
-test "a season can still be played where its folder can't be synced" with scenarios {
+test "a season can still be played where its folder can't be synced" {
   is_unlisted = each(true, false)
-  scenarios.run(main.main, autostart: false, () => {
+  on_machine(() => {
     if is_unlisted {
       in_shell(() => file_details.chmod(".", 0o300))
     } else {

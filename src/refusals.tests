@@ -4,9 +4,11 @@ import io
 import sim
 import server/scenarios { start_command, wait, write_file }
 import ./game_fixtures {
-  begin_season, expect_refusal, in_shell, other_season, quit, resumed_at, saved_in, start,
+  begin_season, expect_refusal, in_shell, on_machine, other_season, quit, resumed_at, saved_in,
+  start,
 }
-import ./main
+
+with scenarios
 
 fn link(target: Path, at: Path) { in_shell(() => file_details.make_symlink(target, at)) }
 
@@ -14,9 +16,8 @@ fn everything_here() -> List<Text> {
   in_shell(() => io.walk(".", _ => true)).map(entry => entry.name)
 }
 
-test "a link into a missing folder is refused as missing, until there is such a folder"
-    with scenarios {
-  scenarios.run(main.main, autostart: false, () => {
+test "a link into a missing folder is refused as missing, until there is such a folder" {
+  on_machine(() => {
     link("gone/flock", "link")
     link("link", "second")
     before = everything_here()
@@ -35,8 +36,7 @@ test "a link into a missing folder is refused as missing, until there is such a 
   })
 }
 
-test "a name that can't be a season's gets its own reason, and so does a link to it"
-    with scenarios {
+test "a name that can't be a season's gets its own reason, and so does a link to it" {
   (name, reason): (Path, Str) = each(
     ("gone/flock", "no such file or folder"),
     ("gone/deeper/flock", "no such file or folder"),
@@ -49,7 +49,7 @@ test "a name that can't be a season's gets its own reason, and so does a link to
     ("loop", "invalid"),
   )
   is_link = each(false, true)
-  scenarios.run(main.main, autostart: false, () => {
+  on_machine(() => {
     in_shell(() => io.make_folders("barn"))
     write_file("letter", "Dear herder")
     link("loop", "loop")
@@ -60,11 +60,10 @@ test "a name that can't be a season's gets its own reason, and so does a link to
   })
 }
 
-test "a file that's moved into place at any step of starting isn't blamed on another copy"
-    with scenarios {
+test "a file that's moved into place at any step of starting isn't blamed on another copy" {
   most_steps = 40
   (step, is_new) = (each(1..=most_steps), each(true, false))
-  scenarios.run(main.main, autostart: false, () => {
+  on_machine(() => {
     if not is_new { quit(begin_season(29)) }
     write_file("other", other_season())
     (game, moved) = sim.pause_at_file_operation(
@@ -86,9 +85,9 @@ test "a file that's moved into place at any step of starting isn't blamed on ano
   })
 }
 
-test "a link whose folder goes missing during play gets the same reason" with scenarios {
+test "a link whose folder goes missing during play gets the same reason" {
   key = each("\r", "q")
-  scenarios.run(main.main, autostart: false, () => {
+  on_machine(() => {
     in_shell(() => io.make_folders("gone"))
     link("gone/flock", "link")
     game = start("--season link 29", "FIRELIGHT")

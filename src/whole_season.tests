@@ -5,14 +5,16 @@ import server/scenarios {
 }
 import ./app { App }
 import ./game_fixtures {
-  begin_season, expect_refusal, kill, lines_of, play_flock, press, quit, resumed_at, shows, start,
+  begin_season, expect_refusal, kill, lines_of, on_machine, play_flock, press, quit, resumed_at,
+  shows, start,
 }
-import ./main
 import ./screen_fixtures { screen_after }
 import ./season_fixtures { go_out, keys_for_season }
 
-test "without --season, nothing is saved" with scenarios {
-  scenarios.run(main.main, autostart: false, () => {
+with scenarios
+
+test "without --season, nothing is saved" {
+  on_machine(() => {
     before = main_host().edit_disk(disk => disk.files.keys())
     game = start("120", "FIRELIGHT")
     press(game, "\rs", "Hill 120, turn 1")
@@ -23,8 +25,8 @@ test "without --season, nothing is saved" with scenarios {
   })
 }
 
-test "a season with no HILL begins on a random one, and stays there" with scenarios {
-  scenarios.run(main.main, autostart: false, () => {
+test "a season with no HILL begins on a random one, and stays there" {
+  on_machine(() => {
     game = start("--season flock", "FIRELIGHT")
     press(game, go_out, ", turn 0")
     hill = lines_of(game)[20]
@@ -33,9 +35,8 @@ test "a season with no HILL begins on a random one, and stays there" with scenar
   })
 }
 
-test "a killed season resumes with its pin and chosen eyes, and later reopens at its end"
-    with scenarios {
-  scenarios.run(main.main, autostart: false, () => {
+test "a killed season resumes with its pin and chosen eyes, and later reopens at its end" {
+  on_machine(() => {
     first = begin_season(29)
     press(first, "{go_out}ddddc3\t", "> •• mid green 9S 1E")
     kill(first)
@@ -52,8 +53,8 @@ test "a killed season resumes with its pin and chosen eyes, and later reopens at
   })
 }
 
-test "the last sound ages only by turns, and outlasts a kill" with scenarios {
-  scenarios.run(main.main, autostart: false, () => {
+test "the last sound ages only by turns, and outlasts a kill" {
+  on_machine(() => {
     first = begin_season(29)
     press(first, "{go_out}{" ".repeat(25)}", "Hill 29, turn 25")
     press(first, "f", "You have no wood")
@@ -67,9 +68,8 @@ test "the last sound ages only by turns, and outlasts a kill" with scenarios {
   })
 }
 
-test "a season from before the Heard line resumes without one, until the next sound"
-    with scenarios {
-  scenarios.run(main.main, autostart: false, () => {
+test "a season from before the Heard line resumes without one, until the next sound" {
+  on_machine(() => {
     write_file("flock", season_fixtures.before_heard)
     game = start("--season flock", "Hill 29, turn 25")
     expect not shows(game, "Heard")
@@ -84,10 +84,9 @@ fn without_flicker(rows: [Text]) -> List<Text> {
   rows.map(row => row.replace(")\\", "/\\").replace("/(", "/\\").replace(")(", "/\\"))
 }
 
-test "five nights that stop at each dusk, mid-night and dawn look as if they never had"
-    with scenarios {
+test "five nights that stop at each dusk, mid-night and dawn look as if they never had" {
   set_time_limit(120s)
-  scenarios.run(main.main, autostart: false, () => {
+  on_machine(() => {
     var straight = App.new_season(3), game = begin_season(3)
     for number, keys in keys_for_season(3) {
       // The machine's terminal has 16 colors.
@@ -103,9 +102,9 @@ test "five nights that stop at each dusk, mid-night and dawn look as if they nev
   })
 }
 
-test "Ctrl-C or a signal puts the season down as q does, safe from a power cut" with scenarios {
+test "Ctrl-C or a signal puts the season down as q does, safe from a power cut" {
   how = each(0..3)
-  scenarios.run(main.main, autostart: false, () => {
+  on_machine(() => {
     game = begin_season(120)
     press(game, "{go_out}ss", "turn 2")
     if how == 0 {
@@ -120,8 +119,8 @@ test "Ctrl-C or a signal puts the season down as q does, safe from a power cut" 
   })
 }
 
-test "a file that can't be played is refused in one line, and left as it was" with scenarios {
-  scenarios.run(main.main, autostart: false, () => {
+test "a file that can't be played is refused in one line, and left as it was" {
+  on_machine(() => {
     game = begin_season(120)
     press(game, "{go_out}ddddswwwwww{" ".repeat(169)}n\r", "Hill 121, turn 0")
     expect_refusal("--season flock", "another copy of the game is playing")
@@ -148,16 +147,16 @@ test "a file that can't be played is refused in one line, and left as it was" wi
   })
 }
 
-test "so is one in a folder that doesn't exist, and no folder is made" with scenarios {
-  scenarios.run(main.main, autostart: false, () => {
+test "so is one in a folder that doesn't exist, and no folder is made" {
+  on_machine(() => {
     expect_refusal("--season barn/flock", "can't create the season")
     expect_refusal("--season barn/flock", "no such file or folder")
   })
 }
 
-test "of three copies that start at once, just one plays" with scenarios {
+test "of three copies that start at once, just one plays" {
   is_new = each(true, false)
-  scenarios.run(main.main, autostart: false, () => {
+  on_machine(() => {
     if not is_new { quit(begin_season(120)) }
     games = List.filled_by(3, _ => start_command("--season flock", has_terminal: true))
     wait(1s)
@@ -167,9 +166,8 @@ test "of three copies that start at once, just one plays" with scenarios {
   })
 }
 
-test "a save that fails stops the game without showing the move, and leaves the last"
-    with scenarios {
-  scenarios.run(main.main, autostart: false, () => {
+test "a save that fails stops the game without showing the move, and leaves the last" {
+  on_machine(() => {
     game = begin_season(120)
     press(game, "{go_out}s", "turn 1")
     set_disk_fault(:full)
@@ -186,8 +184,8 @@ test "a save that fails stops the game without showing the move, and leaves the 
   })
 }
 
-test "a signal that comes while a save waits for the disk lets it finish" with scenarios {
-  scenarios.run(main.main, autostart: false, () => {
+test "a signal that comes while a save waits for the disk lets it finish" {
+  on_machine(() => {
     game = play_flock()
     set_disk_fault(:slow(200ms))
     game.type_text(" ")
