@@ -10,14 +10,9 @@ import ./game_fixtures {
   in_shell, kill, mode_of, on_machine, other_season, play_flock, press, quit, resumed_at, saved_in,
   start,
 }
+import ./season_fixtures { with_byte_changed }
 
 with scenarios
-
-fn with_byte_changed(contents: [u8], at: Int) -> List<u8> {
-  var changed = copy contents
-  changed[at] ^= 1
-  changed
-}
 
 fn expect_told_of_change(game: HostProcess) {
   expect game.stderr().lines() is [line]

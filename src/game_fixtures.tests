@@ -2,7 +2,7 @@
 import file_details
 import io
 import extra/tui
-import server/scenarios { HostProcess, becomes_true, main_host, read_file_bytes, start_command }
+import server/scenarios { HostProcess, becomes_true, main_host, start_command }
 import ./app { App }
 import ./main
 import ./save_format
@@ -57,14 +57,6 @@ pub fn quit(game: HostProcess) {
 pub fn kill(game: HostProcess) {
   game.signal(:kill)
   expect game.wait_for_exit(1s) is not none
-}
-
-pub fn expect_refusal(arguments: Str, reason: Str) {
-  before = read_file_bytes("flock")
-  game = start_command(arguments, has_terminal: true)
-  expect game.wait_for_exit(1s) == 1 and read_file_bytes("flock") == before
-  expect game.stderr().lines() is [line] and line.contains(reason)
-  expect not game.terminal_output().contains("\x1b")
 }
 
 // The file of a season that was left on hill 120 at turn 9.

@@ -1,12 +1,12 @@
-// These tests check that the game's reason for refusing a season's file is the true one.
+// These tests check when the game refuses a season's file, and that its reason is the true one.
 import file_details
 import io
 import sim
-import server/scenarios { start_command, wait, write_file }
+import server/scenarios { main_host, read_file_bytes, start_command, wait, write_file }
 import ./game_fixtures {
-  begin_season, expect_refusal, in_shell, on_machine, other_season, quit, resumed_at, saved_in,
-  start,
+  begin_season, in_shell, on_machine, other_season, press, quit, resumed_at, saved_in, shows, start,
 }
+import ./season_fixtures { go_out, with_byte_changed }
 
 with scenarios
 
@@ -14,6 +14,59 @@ fn link(target: Path, at: Path) { in_shell(() => file_details.make_symlink(targe
 
 fn everything_here() -> List<Text> {
   in_shell(() => io.walk(".", _ => true)).map(entry => entry.name)
+}
+
+fn expect_refusal(arguments: Str, reason: Str) {
+  before = read_file_bytes("flock")
+  game = start_command(arguments, has_terminal: true)
+  expect game.wait_for_exit(1s) == 1 and read_file_bytes("flock") == before
+  expect game.stderr().lines() is [line] and line.contains(reason)
+  expect not game.terminal_output().contains("\x1b")
+}
+
+test "a file that can't be played is refused in one line, and left as it was" {
+  on_machine(() => {
+    game = begin_season(120)
+    press(game, "{go_out}ddddswwwwww{" ".repeat(169)}n\r", "Hill 121, turn 0")
+    expect_refusal("--season flock", "another copy of the game is playing")
+    quit(game)
+    expect_refusal("--season flock 120", "leave out HILL")
+
+    saved = read_file_bytes("flock") else panic("it was saved")
+    for damaged in [copy saved[..saved.size - 1], with_byte_changed(saved, saved.size / 2)] {
+      write_file("flock", damaged)
+      expect_refusal("--season flock", "cut short or damaged")
+    }
+
+    for other in ["hello", ""] {
+      write_file("flock", other)
+      expect_refusal("--season flock", "isn't a season")
+    }
+
+    write_file("flock", saved)
+    main_host().edit_disk(disk => disk.denied = ["flock"])
+    game_denied = start_command("--season flock", has_terminal: true)
+    expect game_denied.wait_for_exit(1s) == 1 and game_denied.stderr().contains("can't open")
+  })
+}
+
+test "a file in a folder that doesn't exist is refused, and no folder is made" {
+  on_machine(() => {
+    expect_refusal("--season barn/flock", "can't create the season")
+    expect_refusal("--season barn/flock", "no such file or folder")
+  })
+}
+
+test "of three copies that start at once, just one plays" {
+  is_new = each(true, false)
+  on_machine(() => {
+    if not is_new { quit(begin_season(120)) }
+    games = List.filled_by(3, _ => start_command("--season flock", has_terminal: true))
+    wait(1s)
+    expect games.count(game => game.exit_code() is none and shows(game, "FIRELIGHT")) == 1
+    expect games.count(game => game.exit_code() == 1 and game.stderr().contains("another copy"))
+      == 2
+  })
 }
 
 test "a link into a missing folder is refused as missing, until there is such a folder" {

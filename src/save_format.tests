@@ -1,6 +1,6 @@
 import ./night { Action }
 import ./screen_fixtures { screen_after }
-import ./season_fixtures { before_heard, first_dawn, go_out, keys_for_season }
+import ./season_fixtures { before_heard, first_dawn, go_out, keys_for_season, with_byte_changed }
 
 test "a season that's resumed at every key shows the same screens as one that never stops" {
   set_time_limit(120s)
@@ -67,9 +67,7 @@ test "a season is refused if it's cut short anywhere, has any byte changed, or h
   expect decode(saved + [0]) fails :damaged
   for at in 0..saved.size {
     flaw: Flaw = if at < signature.size { :not_a_season } else { :damaged }
-    var changed = copy saved
-    changed[at] ^= 1
     expect decode(saved[..at]) fails Flaw(found) and found == flaw
-    expect decode(changed) fails Flaw(found) and found == flaw
+    expect decode(with_byte_changed(saved, at)) fails Flaw(found) and found == flaw
   }
 }

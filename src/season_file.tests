@@ -75,8 +75,12 @@ test "a name that ends in a slash can't be a season's" {
 }
 
 test "whichever step of a save fails, the file has that save or the one before" {
-  var file = create("season", after_waiting(1))
-  step = each(0..7)
+  var file = create("season", after_waiting(0))
+  changes_before = Fs.changes_tried
+  file.save(after_waiting(1))
+  steps_in_a_save = Fs.changes_tried - changes_before
+
+  step = each(0..=steps_in_a_save)
   Fs.failing_changes = [step]
   var is_saved = true
   file.save(after_waiting(2)) catch _ { is_saved = false }
@@ -84,9 +88,10 @@ test "whichever step of a save fails, the file has that save or the one before" 
   _ = take file
 
   // The last step syncs the folder, when the new save already has the name.
-  is_last_step = step == 5
-  if is_last_step { expect not is_saved }
-  expect saved_turn() == if is_saved or is_last_step { 2 } else { 1 }
+  has_folder_sync_failed = Disk.sync_parent.calls.any(call => call.result is :failed(_))
+  expect has_folder_sync_failed == (step == steps_in_a_save - 1)
+  if has_folder_sync_failed { expect not is_saved }
+  expect saved_turn() == if is_saved or has_folder_sync_failed { 2 } else { 1 }
 }
 
 test "a season that has been put down outlasts a power cut" {

@@ -10,6 +10,12 @@ pub const go_out = "\r\r"
 // The game saved this before it remembered sounds, on hill 29 after Space 25 times.
 pub const before_heard: [u8] = embed "before_heard.season"
 
+pub fn with_byte_changed(contents: [u8], at: Int) -> List<u8> {
+  var changed = copy contents
+  changed[at] ^= 1
+  changed
+}
+
 // A new season on this hill, in which the herder goes out, types these keys and waits for dawn.
 pub fn first_dawn(hill: u32, keys: Str) -> App {
   var state = App.new_season(hill)

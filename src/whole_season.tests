@@ -1,12 +1,10 @@
 // These tests run whole copies of the game on a simulated machine. The season's file is "flock".
 import server/scenarios {
-  becomes_true, main_host, power_loss, read_file_bytes, set_disk_fault, start_command, wait,
-  write_file,
+  becomes_true, main_host, power_loss, set_disk_fault, start_command, wait, write_file,
 }
 import ./app { App }
 import ./game_fixtures {
-  begin_season, expect_refusal, kill, lines_of, on_machine, play_flock, press, quit, resumed_at,
-  shows, start,
+  begin_season, kill, lines_of, on_machine, play_flock, press, quit, resumed_at, shows, start,
 }
 import ./screen_fixtures { screen_after }
 import ./season_fixtures { go_out, keys_for_season }
@@ -116,53 +114,6 @@ test "Ctrl-C or a signal puts the season down as q does, safe from a power cut" 
     expect game.wait_for_exit(1s) is not none and game.stderr() == ""
     power_loss()
     _ = start("--season flock", "Hill 120, turn 2")
-  })
-}
-
-test "a file that can't be played is refused in one line, and left as it was" {
-  on_machine(() => {
-    game = begin_season(120)
-    press(game, "{go_out}ddddswwwwww{" ".repeat(169)}n\r", "Hill 121, turn 0")
-    expect_refusal("--season flock", "another copy of the game is playing")
-    quit(game)
-    expect_refusal("--season flock 120", "leave out HILL")
-
-    saved = read_file_bytes("flock") else panic("it was saved")
-    var changed = copy saved
-    changed[saved.size / 2] ^= 1
-    for damaged in [copy saved[..saved.size - 1], changed] {
-      write_file("flock", damaged)
-      expect_refusal("--season flock", "cut short or damaged")
-    }
-
-    for other in ["hello", ""] {
-      write_file("flock", other)
-      expect_refusal("--season flock", "isn't a season")
-    }
-
-    write_file("flock", saved)
-    main_host().edit_disk(disk => disk.denied = ["flock"])
-    game_denied = start_command("--season flock", has_terminal: true)
-    expect game_denied.wait_for_exit(1s) == 1 and game_denied.stderr().contains("can't open")
-  })
-}
-
-test "so is one in a folder that doesn't exist, and no folder is made" {
-  on_machine(() => {
-    expect_refusal("--season barn/flock", "can't create the season")
-    expect_refusal("--season barn/flock", "no such file or folder")
-  })
-}
-
-test "of three copies that start at once, just one plays" {
-  is_new = each(true, false)
-  on_machine(() => {
-    if not is_new { quit(begin_season(120)) }
-    games = List.filled_by(3, _ => start_command("--season flock", has_terminal: true))
-    wait(1s)
-    expect games.count(game => game.exit_code() is none and shows(game, "FIRELIGHT")) == 1
-    expect games.count(game => game.exit_code() == 1 and game.stderr().contains("another copy"))
-      == 2
   })
 }
 
