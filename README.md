@@ -86,7 +86,7 @@ Each of these holds for every hillside, every hardship and every turn. The proof
 - **The score.** It counts each pinned animal once, and no other. One is right exactly when every pin on it, open or settled, names its species.
 - **The map.** It remembers the ground that has been lit, and no other.
 - **The flock.** Each dusk after the first has, kind for kind, exactly the goats that were home or following at dawn, among the usual wild animals. No goat that's home or in the light at dawn is lost. Your branches carry over, and the fire, the stick, the wolf's hunger, the map and the pins start afresh.
-- **The season.** The hardships come in order, and each lasts a whole night. Each night has the next hill's number, but that its ground is that hill's is neither proved nor tested. Going on from dawn adds that night's true row to the tally, and closes the season exactly when it was the fifth or no goat was kept.
+- **The season.** The hardships come in order, and each lasts a whole night. Each night has the next hill's number. Going on from dawn adds that night's true row to the tally, and closes the season exactly when it was the fifth or no goat was kept.
 
 ## What's only tested
 
@@ -99,7 +99,7 @@ Each of these holds for every hillside, every hardship and every turn. The proof
 - That a whistle tells each stray goat from its look-alike, on any ground that's within 10 tiles of you and more than 2 beyond the light, with no other animal in the way. That steps tell them apart at the light's edge is tested on a few examples.
 - That the keys do what they say, and that the news and the rest of the panel are true. All the news can be read, and each sound's direction leads toward it.
 - That the Heard line gives the last sound's exact age and the way that the news gave, however you walk, and is gone at dawn, when the wolf is "quiet". That a season saved before there was such a line still resumes is tested on one real file.
-- That a season's first night plays as its hill does alone, and that the dusk and closing pages are true and fit 80 by 24.
+- That a season's first night plays as its hill does alone, that each later night has its own hill's ground and branches (in one season), and that the dusk and closing pages are true and fit 80 by 24.
 - That a resumed season goes on as if it had never stopped: at every key of five nights, and after random moves on random hills. A move that was shown outlasts a kill, and a power cut at any step on a simulated disk. No real power cut has been tried.
 - That a file which is given other contents during play is left alone, and that one which is removed or emptied is saved again, both at a move and on leaving.
 - That only its owner can read a new season's file, and that a file which exists keeps its permissions.

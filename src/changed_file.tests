@@ -1,14 +1,14 @@
 // These tests change a season's file behind the back of a running game.
 import file_details
 import io
-import system { FileTime }
+import system { FileKind, FileTime }
 import unix { SignalKind }
 import server/scenarios {
   HostProcess, main_host, power_loss, remove_file, set_disk_fault, wait, write_file,
 }
 import ./game_fixtures {
-  in_shell, kill, mode_of, on_machine, other_season, play_flock, press, quit, resumed_at, saved_in,
-  start,
+  everything_here, in_shell, kill, mode_of, on_machine, other_season, play_flock, press, quit,
+  resumed_at, saved_in, start,
 }
 import ./season_fixtures { with_byte_changed }
 
@@ -48,6 +48,39 @@ test "a file that's removed or emptied after the last move is saved again on lea
     game.type_text(keys)
     expect game.wait_for_exit(1s) == exit_code and game.stderr() == ""
     expect resumed_at("flock") == (29, turn)
+  })
+}
+
+test "a folder or a pipe in the file's place is a change, and is left alone" {
+  (kind, key) = (each(FileKind.folder, FileKind.pipe), each(" ", "q"))
+  on_machine(() => {
+    game = play_flock()
+    before = everything_here()
+    remove_file("flock")
+    in_shell(() => if kind is :folder {
+      io.make_folders("flock")
+    } else {
+      file_details.make_pipe("flock", 0o600)
+    })
+
+    game.type_text(key)
+    expect game.wait_for_exit(1s) == 1
+    expect_told_of_change(game)
+    expect in_shell(() => file_details.metadata("flock", follow: false))?.kind == kind
+    expect everything_here() == before
+  })
+}
+
+test "once its link is removed, the season goes on in a plain, private file of that name" {
+  on_machine(() => {
+    game = play(is_link: true)
+    in_shell(() => io.remove("flock"))
+    game.type_text(" ")
+    quit(game)
+    expect in_shell(() => file_details.metadata("flock", follow: false)) is some(flock)
+      and flock.kind is :file
+      and flock.mode == 0o600
+    expect resumed_at("flock") == (29, 6) and resumed_at("behind") == (29, 5)
   })
 }
 

@@ -74,4 +74,8 @@ pub fn in_shell<R: Owned>(command: fn() -> R fails io.Error) -> R {
 
 pub fn saved_in(file: Path) -> List<u8> { in_shell(() => io.read(file)) }
 
+pub fn everything_here() -> List<Text> {
+  in_shell(() => io.walk(".", _ => true)).map(entry => entry.name)
+}
+
 pub fn mode_of(file: Path) -> Int? { in_shell(() => file_details.metadata(file, true)?.mode) }

@@ -4,17 +4,14 @@ import io
 import sim
 import server/scenarios { main_host, read_file_bytes, start_command, wait, write_file }
 import ./game_fixtures {
-  begin_season, in_shell, on_machine, other_season, press, quit, resumed_at, saved_in, shows, start,
+  begin_season, everything_here, in_shell, on_machine, other_season, press, quit, resumed_at,
+  saved_in, shows, start,
 }
 import ./season_fixtures { go_out, with_byte_changed }
 
 with scenarios
 
 fn link(target: Path, at: Path) { in_shell(() => file_details.make_symlink(target, at)) }
-
-fn everything_here() -> List<Text> {
-  in_shell(() => io.walk(".", _ => true)).map(entry => entry.name)
-}
 
 fn expect_refusal(arguments: Str, reason: Str) {
   before = read_file_bytes("flock")

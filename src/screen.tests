@@ -11,7 +11,7 @@ import ./night_fixtures { Layout, boulders_at, east_of_outpost, far_goat, far_wo
 import ./screen_fixtures { Cell, Screen, out_on, screen_after, text_of, tint_of, wander }
 import ./species { Height, Kind, Species, Tint }
 import ./tiles { Direction, Tile, all_tiles }
-import ./wildlife { Animal }
+import ./wildlife { Animal, Status }
 
 table height_drawn(glyphs: Str) -> Height? {
   ".." => :low
@@ -495,4 +495,18 @@ test "so can all the news, however many pins a turn settles, and at dawn too" (s
     _ = screen_after(keys, edit state)
     expect read_news(state) == state.news
   }
+}
+
+test "when the last goat comes home, the news ends by whether the wolf took any" {
+  (other_goat, ending) = each(
+    (Status.home, "Every goat is home. You mend the hurdle, and sleep until dawn."),
+    (Status.taken, "There are no more goats to find. At dawn you count them, and count again."),
+  )
+  animals = [
+    Animal { kind: :kid, at: Tile { ..hearth, x: hearth.x - 2 }, status: other_goat },
+    Animal { kind: :nanny, at: Tile { ..hearth, x: hearth.x + 3 } },
+  ]
+  var state = Layout { animals, has_far_goat: false }.begin()
+  _ = screen_after(" ", edit state)
+  expect state.night.is_over() and read_news(state) == "A nanny settles by the fire. {ending}"
 }

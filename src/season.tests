@@ -1,6 +1,6 @@
 import ./app { App }
 import ./screen_fixtures { screen_after }
-import ./season_fixtures { first_dawn, go_out }
+import ./season_fixtures { first_dawn, go_out, keys_for_season }
 
 test "two billies that come home are the next night's flock, and two branches come too" {
   var state = first_dawn(120, "ddddswwwwww")
@@ -19,6 +19,20 @@ test "two billies that come home are the next night's flock, and two branches co
   expect state.night.wildlife.flock() == [:billy, :billy]
 
   expect screen_after(" ".repeat(180), edit state).shows(" of 2 goats home")
+}
+
+test "at dusk, each later night has the ground and the branches that its hill has alone" {
+  var state = App.new_season(120), dusks = List<Night>()
+  for keys in keys_for_season(120) {
+    _ = screen_after(keys, edit state)
+    if state.screen is :dusk { dusks.push(state.night) }
+  }
+
+  expect dusks.size == 5
+  for at, hill in [121, 122, 123, 124] {
+    (night, alone) = (dusks[at + 1], App.new(u32(hill)).night)
+    expect night.hill == alone.hill and night.fallen_branches == alone.fallen_branches
+  }
 }
 
 test "a kid that's following at dawn is kept" {

@@ -36,6 +36,12 @@ test "a refusal is explained, and takes no turn" {
   expect screen.contains("You have no wood") and screen.contains("turn 0")
 }
 
+test "the fire is in the way of a step toward it, which takes no turn" {
+  var state = App.new(29)
+  screen = screen_after("\rw", edit state)
+  expect screen.lines()[21] == "Something is in the way." and screen.shows("Hill 29, turn 0")
+}
+
 test "a number pins a guess on the chosen eyes, and u pulls it up" {
   (key, guess) = each(("1", "goat?"), ("2", "fox?"), ("3", "deer?"), ("4", "wolf?"))
   screen = on_hill_1("sssssc{key}").text()

@@ -23,6 +23,17 @@ test "without --season, nothing is saved" {
   })
 }
 
+test "on a terminal that has become too small, q quits a lone night without asking" {
+  on_machine(() => {
+    game = start("29", "FIRELIGHT")
+    press(game, "\r  ", "Hill 29, turn 2")
+    game.resize(80, 23)
+    press(game, "", "Please enlarge")
+    quit(game)
+    expect not game.terminal_output().contains("Leave the goats")
+  })
+}
+
 test "a season with no HILL begins on a random one, and stays there" {
   on_machine(() => {
     game = start("--season flock", "FIRELIGHT")
@@ -30,6 +41,22 @@ test "a season with no HILL begins on a random one, and stays there" {
     hill = lines_of(game)[20]
     quit(game)
     quit(start("--season flock", hill))
+  })
+}
+
+test "Shift-Tab, Shift-Up and Ctrl-D stay at dusk, but Tab or a capital Q goes out" {
+  way_out = each("\t", "Q")
+  on_machine(() => {
+    game = begin_season(29)
+    press(game, "\r", "NIGHT 1 OF 5")
+    dusk = lines_of(game)
+    for key in ["\x1b[Z", "\x1b[1;2A", "\x04"] {
+      game.type_text(key)
+      wait(1s)
+      expect game.exit_code() is none and lines_of(game) == dusk
+    }
+
+    press(game, way_out, "Hill 29, turn 0")
   })
 }
 

@@ -93,9 +93,24 @@ fn change_a_season(program: Setting) {
   if not io.read("barn/herd").starts_with("Mine") { panic("it was overwritten") }
 }
 
+// A real pipe keeps whoever opens it waiting.
+fn put_a_pipe_in_its_place(program: Setting) {
+  for keys in [" ", "q"] {
+    var game = Game.start("{program} --season piped 29")
+    game.press("", "EYES PAST THE FIRELIGHT")
+    game.press("\r\r     ", "Hill 29, turn 5")
+    io.remove("piped")
+    file_details.make_pipe("piped", 0o600)
+    game.expect_end(keys, :exited(1))
+    if io.stat("piped")?.kind != :pipe { panic("the pipe is gone") }
+    io.remove("piped")
+  }
+}
+
 fn main() {
   program = settings.text("PROGRAM") else panic("PROGRAM isn't set")
   play_a_night(program)
   play_a_season(program)
   change_a_season(program)
+  put_a_pipe_in_its_place(program)
 }
