@@ -1,6 +1,6 @@
 // What each animal chooses to do.
 import random { Rng }
-import ./field_guide { Turn, leads_away }
+import ./habit_spec { Turn, leads_away }
 import ./flames { Light }
 import ./hill { Hill, hearth }
 import ./species { Kind }
@@ -145,7 +145,7 @@ pub proof fn suiting_moves_keep_habits(
   require turn.light == around.light and turn.number == around.turn
   require turn.is_wolf_hungry or around.quarry is none
   require turn.traffic.before == all.animals and turn.traffic.after.size == all.animals.size
-  claim field_guide.keeps_habits(before, after, turn)
+  claim habit_spec.keeps_habits(before, after, turn)
 }
 
 pub fn choose_move(

@@ -1,7 +1,7 @@
 // One night on the hillside. Everything that changes it goes through `Night.act`, a turn at a time.
 import bytes { Bytes }
 import random { Rng }
-import ./field_guide { Turn }
+import ./habit_spec { Turn }
 import ./flames { Flames, Light, Load }
 import ./habits { Surroundings }
 import ./hardship { Hardship }
@@ -173,7 +173,7 @@ pub fn Night.sightings(self) -> List<Sighting> {
   claim every eyes in result {
     every whistle: Whistle {
       blown = @sound_of(:whistle(whistle))
-      field_guide.last_heard(@wildlife.animals[eyes.id], blown, @hardship) == blown
+      habit_spec.last_heard(@wildlife.animals[eyes.id], blown, @hardship) == blown
     }
   }
 
@@ -284,11 +284,11 @@ pub fn Night.act(edit self, action: Action) -> List<Event> {
   claim if succeeds {
     every id, before in old @wildlife.animals {
       @wildlife.animals[id].heard
-        == field_guide.last_heard(before, (old self).sound_of(action), @hardship)
+        == habit_spec.last_heard(before, (old self).sound_of(action), @hardship)
     }
   }
 
-  claim if succeeds { field_guide.all_keep_habits(@turn_since(old self)) }
+  claim if succeeds { habit_spec.all_keep_habits(@turn_since(old self)) }
 
   // **Light keeps a goat safe.** One is lost only in the dark, to a hungry wolf that's beside it.
   claim every id in 0..@wildlife.animals.size {
@@ -317,7 +317,7 @@ pub fn Night.act(edit self, action: Action) -> List<Event> {
       @hunger == 0
         and old @hunger >= @hunger_to_howl() + 35
         and not was_lit
-        and not field_guide.is_answering(after, old @turn)
+        and not habit_spec.is_answering(after, old @turn)
     } else {
       @hunger == if was_lit { 1 } else { old @hunger + 1 }
     }
@@ -389,7 +389,7 @@ pub fn Night.act(edit self, action: Action) -> List<Event> {
   proof wildlife.wolf_is_the_same(old @wildlife, @wildlife)
   prove @has_lost_goat_since(old self) == @has_lost_goat_since(mustered)
   @turn += 1
-  proof field_guide.habits_ignore_the_rest(moved, @turn_since(old self))
+  proof habit_spec.habits_ignore_the_rest(moved, @turn_since(old self))
   events + @bleats() + @screams()
 }
 
@@ -399,7 +399,7 @@ fn Night.perform(edit self, action: Action) -> List<Event> {
   claim every id, before in old @wildlife.animals {
     @wildlife.animals[id] == Animal {
       ..before,
-      heard: field_guide.last_heard(before, (old self).sound_of(action), @hardship),
+      heard: habit_spec.last_heard(before, (old self).sound_of(action), @hardship),
     }
   }
 
@@ -462,7 +462,7 @@ fn Night.move_animals(edit self) {
       and if before.status is :home | :taken { after.at == before.at }
   }
 
-  claim field_guide.all_keep_habits(@turn_since(old self))
+  claim habit_spec.all_keep_habits(@turn_since(old self))
 
   around = @surroundings()
   var moves = List<Move>()
@@ -478,7 +478,7 @@ fn Night.move_animals(edit self) {
   @wildlife.advance(moves, @hill, @herder)
   spec turn = @turn_since(old self)
   prove every id in 0..all.animals.size {
-    field_guide.keeps_habits(all.animals[id], @wildlife.animals[id], turn)
+    habit_spec.keeps_habits(all.animals[id], @wildlife.animals[id], turn)
   } by {
     habits.suiting_moves_keep_habits(
       moves[id],
@@ -511,7 +511,7 @@ fn Night.let_wolf_hunt(edit self, were_seen: [Bool]) -> List<Event> {
 
   claim if (old @wildlife).wolf() is some(wolf) {
     if @has_lost_goat_since(old self) {
-      @hunger == 0 and not field_guide.is_answering(wolf, @turn)
+      @hunger == 0 and not habit_spec.is_answering(wolf, @turn)
     } else {
       @hunger == old @hunger + 1 and if @hunger == @hunger_to_howl() { result.has(:howl(wolf.at)) }
     }

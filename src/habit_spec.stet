@@ -3,7 +3,7 @@
 import ./flames { Light }
 import ./hardship { Hardship }
 import ./hill { hearth }
-import ./species { Species, Whistle }
+import ./species { Species }
 import ./tiles { Direction, Tile }
 import ./wildlife { Animal, Sound, Traffic }
 
