@@ -3,7 +3,7 @@ import colors { ColorSupport }
 import extra/term_ui as ui
 import extra/tui { Key, Run }
 import ./app { App }
-import ./guide
+import ./field_guide
 import ./night { Action }
 import ./paint
 import ./panel
@@ -47,7 +47,7 @@ pub fn show(edit state: App, palette: ColorSupport) {
     }
 
     match state.screen {
-      :guide | :first_guide => guide.show(state.night.hardship)
+      :guide | :first_guide => field_guide.show(state.night.hardship)
       :hillside | :confirming_quit => hillside(state, palette, columns)
       :dusk => season_pages.dusk(season_of(state), state.night)
       :closing => season_pages.closing(season_of(state), state.night)
