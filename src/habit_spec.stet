@@ -5,25 +5,25 @@ import ./hardship { Hardship }
 import ./hill { hearth }
 import ./species { Species }
 import ./tiles { Direction, Tile }
-import ./wildlife { Animal, Sound, Traffic }
+import ./wildlife { Animal, Traffic, Whistling }
 
 // The light that the animals move by, and whether the wolf has a mind to hunt.
 pub spec data Turn { number: Int, light: Light, is_wolf_hungry: Bool, traffic: Traffic }
 
 // The last whistle that has reached an animal, given any that's blown this turn.
-pub spec fn last_heard(animal: Animal, blown: Sound?, tonight: Hardship) -> Sound? {
-  sound = blown else return animal.heard
-  is_in_earshot = match sound.whistle {
-    :call if tonight is :wind => animal.at.is_within(10, sound.from)
-    :call => animal.at.is_within(16, sound.from)
-    :sharp => animal.at.is_within(10, sound.from)
+pub spec fn last_whistle(animal: Animal, blown: Whistling?, tonight: Hardship) -> Whistling? {
+  whistling = blown else return animal.last_whistle
+  is_in_earshot = match whistling.whistle {
+    :call if tonight is :wind => animal.at.is_within(10, whistling.from)
+    :call => animal.at.is_within(16, whistling.from)
+    :sharp => animal.at.is_within(10, whistling.from)
   }
 
-  if is_in_earshot { sound } else { animal.heard }
+  if is_in_earshot { whistling } else { animal.last_whistle }
 }
 
 pub spec fn is_answering(animal: Animal, turn: Int) -> Bool {
-  animal.heard is some(sound) and turn - sound.turn < 4
+  animal.last_whistle is some(whistling) and turn - whistling.turn < 4
 }
 
 pub spec fn all_keep_habits(turn: Turn) -> Bool {
@@ -47,8 +47,8 @@ pub spec fn keeps_habits(before: Animal, after: Animal, turn: Turn) -> Bool {
     one is :goat and (before.status is not :loose or light.fire_covers(before.at, 2))
   if is_bound_for_home { return true }
 
-  if after.heard is some(sound) and is_answering(after, turn.number) {
-    return has_answered(before, after, sound, turn)
+  if after.last_whistle is some(whistling) and is_answering(after, turn.number) {
+    return has_answered(before, after, whistling, turn)
   }
 
   is_curious = light.stick is not none and match one {
@@ -61,14 +61,14 @@ pub spec fn keeps_habits(before: Animal, after: Animal, turn: Turn) -> Bool {
   if is_curious { has_looked(before, after, light.herder) }
 }
 
-spec fn has_answered(before: Animal, after: Animal, sound: Sound, turn: Turn) -> Bool {
-  match (before.kind.species, sound.whistle) {
+spec fn has_answered(before: Animal, after: Animal, whistling: Whistling, turn: Turn) -> Bool {
+  match (before.kind.species, whistling.whistle) {
     (:goat, _) | (:fox, :sharp) | (:deer, :call) | (:wolf, :sharp) =>
-      has_looked(before, after, sound.from)
+      has_looked(before, after, whistling.from)
 
     // Even one that can't get away is never mistaken for one that looks up.
-    (:fox, :call) | (:deer, :sharp) => has_fled(before, after, sound.from, turn)
-      and (after.at == sound.from or not is_facing(after, sound.from))
+    (:fox, :call) | (:deer, :sharp) => has_fled(before, after, whistling.from, turn)
+      and (after.at == whistling.from or not is_facing(after, whistling.from))
     (:wolf, :call) => true
   }
 }
@@ -131,7 +131,8 @@ pub proof fn habits_ignore_the_rest(part: Turn, whole: Turn) {
   require whole.traffic.before.size == part.traffic.before.size
     and whole.traffic.after.size == part.traffic.after.size
   require every id, animal in part.traffic.before {
-    whole.traffic.before[id] == Animal { ..animal, heard: whole.traffic.before[id].heard }
+    whole.traffic.before[id]
+      == Animal { ..animal, last_whistle: whole.traffic.before[id].last_whistle }
   }
 
   require every id, animal in part.traffic.after {

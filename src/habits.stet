@@ -65,12 +65,12 @@ fn homing(animal: Animal, around: Surroundings) -> Intent? {
 }
 
 fn answer(animal: Animal, turn: Size) -> Intent? {
-  heard = try animal.heard
-  if turn - heard.turn >= attention_span { return none }
-  match animal.kind.species.response_to(heard.whistle) {
-    :look_up => :watch(heard.from)
-    :move_away => :avoid(heard.from)
-    :come_closer => :approach(heard.from)
+  whistling = try animal.last_whistle
+  if turn - whistling.turn >= attention_span { return none }
+  match animal.kind.species.response_to(whistling.whistle) {
+    :look_up => :watch(whistling.from)
+    :move_away => :avoid(whistling.from)
+    :come_closer => :approach(whistling.from)
   }
 }
 
@@ -141,7 +141,7 @@ pub proof fn suiting_moves_keep_habits(
 ) {
   require suits(move, before, around, all, turn.traffic.ground)
   require before.status is :taken or wildlife.has_made(move, before, after, turn.traffic)
-  require after.heard == before.heard
+  require after.last_whistle == before.last_whistle
   require turn.light == around.light and turn.number == around.turn
   require turn.is_wolf_hungry or around.quarry is none
   require turn.traffic.before == all.animals and turn.traffic.after.size == all.animals.size

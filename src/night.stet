@@ -10,7 +10,7 @@ import ./hunt
 import ./sight { Sighting }
 import ./species { Kind, Species, Whistle, whole_flock }
 import ./tiles { Direction, Radius, Tile }
-import ./wildlife { Animal, Move, Sound, Traffic, Wildlife }
+import ./wildlife { Animal, Move, Traffic, Whistling, Wildlife }
 
 // The fire can be tended from this far away.
 const tending_distance: Radius = 2
@@ -172,8 +172,8 @@ pub fn Night.sightings(self) -> List<Sighting> {
   // **Eyes in sight are in earshot,** so an animal never stares on just because it didn't hear.
   claim every eyes in result {
     every whistle: Whistle {
-      blown = @sound_of(:whistle(whistle))
-      habit_spec.last_heard(@wildlife.animals[eyes.id], blown, @hardship) == blown
+      blown = @whistling_in(:whistle(whistle))
+      habit_spec.last_whistle(@wildlife.animals[eyes.id], blown, @hardship) == blown
     }
   }
 
@@ -222,8 +222,8 @@ spec fn Night.hunger_to_howl(self) -> Int {
   if @hardship is :hunger { 70 - 40 } else { 70 }
 }
 
-spec fn Night.sound_of(self, action: Action) -> Sound? {
-  if action is :whistle(whistle) { Sound { whistle, from: @herder, turn: @turn } } else { none }
+spec fn Night.whistling_in(self, action: Action) -> Whistling? {
+  if action is :whistle(whistle) { Whistling { whistle, from: @herder, turn: @turn } } else { none }
 }
 
 spec fn Night.turn_since(self, earlier: Night) -> Turn {
@@ -283,8 +283,8 @@ pub fn Night.act(edit self, action: Action) -> List<Event> {
   // **Habits are fixed.** Each animal hears what's in earshot, and does as the field guide says.
   claim if succeeds {
     every id, before in old @wildlife.animals {
-      @wildlife.animals[id].heard
-        == habit_spec.last_heard(before, (old self).sound_of(action), @hardship)
+      @wildlife.animals[id].last_whistle
+        == habit_spec.last_whistle(before, (old self).whistling_in(action), @hardship)
     }
   }
 
@@ -399,7 +399,7 @@ fn Night.perform(edit self, action: Action) -> List<Event> {
   claim every id, before in old @wildlife.animals {
     @wildlife.animals[id] == Animal {
       ..before,
-      heard: habit_spec.last_heard(before, (old self).sound_of(action), @hardship),
+      last_whistle: habit_spec.last_whistle(before, (old self).whistling_in(action), @hardship),
     }
   }
 
@@ -407,7 +407,7 @@ fn Night.perform(edit self, action: Action) -> List<Event> {
     :walk(direction) => @walk(direction)
     :wait => []
     :whistle(whistle) => {
-      @wildlife.hear(Sound { whistle, from: @herder, turn: @turn }, @hardship)
+      @wildlife.hear_whistle(Whistling { whistle, from: @herder, turn: @turn }, @hardship)
       [:whistled(whistle)]
     }
     :feed | :take_stick if not @is_at_fire() => fail Refusal.far_from_fire

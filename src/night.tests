@@ -172,9 +172,10 @@ test "on rough ground and as far as eyes shine, a whistle tells each goat from i
 test "a sharp whistle doesn't carry as far as a call" {
   var night = night_with([east_of_outpost(:kid, 11), east_of_outpost(:kid, 20)])
   _ = night.act(:whistle(:sharp))
-  expect night.wildlife.animals[0].heard is none
+  expect night.wildlife.animals[0].last_whistle is none
   _ = night.act(:whistle(:call))
-  expect night.wildlife.animals[0].heard is not none and night.wildlife.animals[1].heard is none
+  expect night.wildlife.animals[0].last_whistle is not none
+    and night.wildlife.animals[1].last_whistle is none
 }
 
 test "a sharp whistle carries as far as a long stick's reach, whatever is left of the stick" {
@@ -185,7 +186,7 @@ test "a sharp whistle carries as far as a long stick's reach, whatever is left o
 
   whistle = each(Whistle.all)
   _ = night.act(:whistle(whistle))
-  expect (night.wildlife.animals[0].heard is not none) == (hears_sharp or whistle is :call)
+  expect (night.wildlife.animals[0].last_whistle is not none) == (hears_sharp or whistle is :call)
 }
 
 test "a call brings the wolf to the edge of the light, and no nearer" {
@@ -483,7 +484,7 @@ test "a call carries 10 tiles in wind, and 16 on any other night" {
   tonight = each(Hardship.all)
   var night = night_with([Animal { kind: :nanny, at }], tonight)
   _ = night.act(:whistle(:call))
-  expect (night.wildlife.animals[0].heard is not none)
+  expect (night.wildlife.animals[0].last_whistle is not none)
     == if tonight is :wind { in_wind } else { otherwise }
 }
 

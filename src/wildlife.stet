@@ -21,9 +21,12 @@ pub data Animal {
   kind: Kind,
   at: Tile,
   status: Status = :loose,
-  gaze: Direction? = none,  // This is none while its head is down.
-  heard: Sound? = none,     // The last whistle that reached it.
+  gaze: Direction? = none,          // This is none while its head is down.
+  last_whistle: Whistling? = none,  // This is none until one has reached it.
 }
+
+// Saved seasons know this field by its old name.
+pub Animal is Bytes { last_whistle as "heard" }
 
 // Whether this is a goat that has yet to be brought home.
 pub fn Animal.is_goat_out(self) -> Bool {
@@ -37,7 +40,8 @@ pub fn Animal.is_present(self) -> Bool { @status is not :taken }
 
 pub fn Animal.is_prey(self, light: Light) -> Bool { @is_goat_out() and not light.covers(@at) }
 
-pub data Sound { whistle: Whistle, from: Tile, turn: Size }
+// A whistle, with where and when it was blown. A "sound" is always an animal's (hearing.stet).
+pub data Whistling { whistle: Whistle, from: Tile, turn: Size }
 
 pub type Move = graze | look(Direction) | step(Direction)
 
@@ -172,10 +176,10 @@ pub spec fn Wildlife.count_of(self, kind: Kind) -> Int {
   @animals.count(animal => animal.kind == kind)
 }
 
-pub fn Wildlife.hear(edit self, sound: Sound, tonight: Hardship) {
-  earshot = species.earshot(sound.whistle, tonight)
+pub fn Wildlife.hear_whistle(edit self, whistling: Whistling, tonight: Hardship) {
+  earshot = species.earshot(whistling.whistle, tonight)
   for edit animal in @animals {
-    if animal.at.is_within(earshot, sound.from) { animal.heard = sound }
+    if animal.at.is_within(earshot, whistling.from) { animal.last_whistle = whistling }
   }
 }
 
