@@ -9,8 +9,7 @@ import ./species { Kind, Species }
 import ./tiles { Direction, Tile, all_tiles }
 import ./wildlife { Animal, Wildlife }
 import ./words
-
-pub type Seed = u32
+import ./hill { HillNumber }
 
 // Only a season has the last three. Its `first_guide` is the same page as `guide`, but leads to
 // dusk.
@@ -20,7 +19,7 @@ pub type App {
   pub screen: Screen = :guide,
   // This is none for a night that's played alone.
   pub readonly season: Season? = none,
-  pub readonly seed: Seed,
+  pub readonly hill_number: HillNumber,
   pub readonly night: Night,
   // Ground that has been lit stays on the map.
   pub readonly explored: Set<Tile> = Set(),
@@ -36,21 +35,24 @@ pub type App {
 }
 
 // A season's file holds all of this, so that it resumes just as it was left.
-pub App is Bytes { is_saved = true }
+pub App is Bytes {
+  is_saved = true
+  hill_number as "seed"  // Saved seasons know this field by its old name.
+}
 
-pub fn App.new(seed: Seed) -> App { App.begin(seed, Night.new(seed)) }
+pub fn App.new(hill_number: HillNumber) -> App { App.begin(hill_number, Night.new(hill_number)) }
 
-pub fn App.begin(seed: Seed, night: Night) -> App {
-  claim identical(result, App { seed, night, explored: result.explored })
+pub fn App.begin(hill_number: HillNumber, night: Night) -> App {
+  claim identical(result, App { hill_number, night, explored: result.explored })
   claim every tile: Tile { result.explored.has(tile) == night.is_lit(tile) }
 
-  var app = App { seed, night }
+  var app = App { hill_number, night }
   app.look_around()
   app
 }
 
-pub fn App.new_season(seed: Seed) -> App {
-  App { ..App.new(seed), screen: :first_guide, season: Season {} }
+pub fn App.new_season(hill_number: HillNumber) -> App {
+  App { ..App.new(hill_number), screen: :first_guide, season: Season {} }
 }
 
 // Leaves dawn for the next hill, or for the closing page if a season ends here.
@@ -75,16 +77,16 @@ pub fn App.go_on(edit self) {
   // No sound is carried into another night.
   claim @screen is :closing or @heard is none
 
-  seed = @seed +% 1
+  hill_number = @hill_number +% 1
   so_far = @season else {
-    self = App { ..App.new(seed), screen: :hillside }
+    self = App { ..App.new(hill_number), screen: :hillside }
     return
   }
 
   onward = Season { tally: so_far.tally + [@outcome()] }
   self = if season.hardship_after(@night) is some(tonight) {
-    night = Night.new(seed, tonight, @night.wildlife.kept(), @night.flames.branches)
-    App { ..App.begin(seed, night), screen: :dusk, season: onward }
+    night = Night.new(hill_number, tonight, @night.wildlife.kept(), @night.flames.branches)
+    App { ..App.begin(hill_number, night), screen: :dusk, season: onward }
   } else {
     App { ..self, screen: :closing, season: onward }
   }
@@ -106,7 +108,7 @@ spec fn App.is_dusk_after(self, dawn: App) -> Bool {
   has_fresh_map = every tile: Tile { @explored.has(tile) == @night.is_lit(tile) }
   has_flock
     and has_fresh_map
-    and @seed == dawn.seed +% 1
+    and @hill_number == dawn.hill_number +% 1
     and @night.flames.branches == dawn.night.flames.branches
     and (@night.flames.fire, @night.flames.stick, @night.hunger, @night.turn) == (180, 110, 0, 0)
     and @pins.open.is_empty()
@@ -115,7 +117,7 @@ spec fn App.is_dusk_after(self, dawn: App) -> Bool {
 
 // Tonight's row of the tally, once it's dawn.
 pub fn App.outcome(self) -> Outcome {
-  claim result.hardship == @night.hardship and result.hill == @seed
+  claim result.hardship == @night.hardship and result.hill_number == @hill_number
   claim result.goats_out == @night.wildlife.animals.count(animal => animal.kind.species is :goat)
   claim result.kept == @night.wildlife.animals.count(
     goat => goat.kind.species is :goat and goat.status is :home | :following
@@ -125,7 +127,7 @@ pub fn App.outcome(self) -> Outcome {
   score = @score()
   Outcome {
     hardship: @night.hardship,
-    hill: @seed,
+    hill_number: @hill_number,
     goats_out: @night.wildlife.flock().size,
     kept: @night.wildlife.kept().size,
     pinned: score.pinned.size,

@@ -116,24 +116,27 @@ test "each turn starts again from the nearest eyes" {
   expect app.chosen == 0 and app.eyes().size == 2
 }
 
-test "a season's first night plays as that hill does alone" (seed: Seed, actions: List<Action>) {
-  var first = App.new_season(seed), alone = App.new(seed)
+test "a season's first night plays as that hill does alone" (
+  hill_number: HillNumber,
+  actions: List<Action>,
+) {
+  var first = App.new_season(hill_number), alone = App.new(hill_number)
   for action in [Action.wait] + actions.first_items(30) {
     first.act(action)
     alone.act(action)
-    expect (first.night.hill, first.night.wildlife, first.night.flames, first.news)
-      == (alone.night.hill, alone.night.wildlife, alone.night.flames, alone.news)
+    expect (first.night.ground, first.night.wildlife, first.night.flames, first.news)
+      == (alone.night.ground, alone.night.wildlife, alone.night.flames, alone.news)
   }
 }
 
 // A season that has come to this night. Only this file may fill in an App's fields.
-pub fn in_season(so_far: Season, night: Night, seed: Seed = 0) -> App {
-  App { ..App.begin(seed, night), season: so_far }
+pub fn in_season(so_far: Season, night: Night, hill_number: HillNumber = 0) -> App {
+  App { ..App.begin(hill_number, night), season: so_far }
 }
 
 // A season's dawn, after a night spent standing still with these animals and one far stray.
-fn dawn_with(animals: [Animal], tonight: Hardship, seed: Seed = 0) -> App {
-  var app = in_season(Season {}, night_with(animals, tonight), seed)
+fn dawn_with(animals: [Animal], tonight: Hardship, hill_number: HillNumber = 0) -> App {
+  var app = in_season(Season {}, night_with(animals, tonight), hill_number)
   while not app.night.is_over() { app.act(:wait) }
   app
 }
@@ -147,15 +150,23 @@ test "each dawn with a goat kept leads to the next hardship and hill, until the 
     (Hardship.wind, Hardship.rain),
     (Hardship.rain, Hardship.hunger),
   )
-  (hill, next_hill) = each((7, 8), (4_294_967_295, 0))
-  var app = dawn_with([billy_at_home, east_of_outpost(:kid, 20)], tonight, Seed(hill))
+  (number, next_number) = each((7, 8), (4_294_967_295, 0))
+  var app = dawn_with([billy_at_home, east_of_outpost(:kid, 20)], tonight, HillNumber(number))
   expect app.heard is not none
   app.go_on()
   expect app.heard is none
-  expect app.screen is :dusk and app.night.hardship == next and app.seed == next_hill
+  expect app.screen is :dusk and app.night.hardship == next and app.hill_number == next_number
   expect app.night.wildlife.flock() == [:billy]
-  expect app.season?.tally
-    == [Outcome { hardship: tonight, hill: Seed(hill), goats_out: 3, kept: 1, pinned: 0, right: 0 }]
+  expect app.season?.tally == [
+    Outcome {
+      hardship: tonight,
+      hill_number: HillNumber(number),
+      goats_out: 3,
+      kept: 1,
+      pinned: 0,
+      right: 0,
+    },
+  ]
 }
 
 test "the season ends at the fifth dawn, or at one where no goat is kept" {

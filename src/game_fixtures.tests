@@ -33,7 +33,9 @@ pub fn start(arguments: Str, expected: Str) -> HostProcess {
   game
 }
 
-pub fn begin_season(hill: Int) -> HostProcess { start("--season flock {hill}", "FIRELIGHT") }
+pub fn begin_season(hill_number: Int) -> HostProcess {
+  start("--season flock {hill_number}", "FIRELIGHT")
+}
 
 // A new season on hill 29, at turn 5 and still running.
 pub fn play_flock() -> HostProcess {
@@ -46,7 +48,7 @@ pub fn play_flock() -> HostProcess {
 pub fn resumed_at(file: Path) -> (Int, Int) {
   quit(start_command("--season {file.display()}", has_terminal: true))
   state = save_format.decode(saved_in(file))
-  (state.seed, state.night.turn)
+  (state.hill_number, state.night.turn)
 }
 
 pub fn quit(game: HostProcess) {

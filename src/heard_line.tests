@@ -44,7 +44,7 @@ test "the line follows a whole night's sounds, from the first bleat until dawn" 
 test "the next night begins without it" {
   var state = out_on(29)
   screen = screen_after("{" ".repeat(180)}n", edit state)
-  expect (state.seed, state.night.turn) == (30, 0) and heard_line(screen) is none
+  expect (state.hill_number, state.night.turn) == (30, 0) and heard_line(screen) is none
 }
 
 test "a scream is given, and not the howl of the same turn" {
@@ -109,8 +109,9 @@ fn sound_in(news: Str) -> Text? {
 }
 
 test "wherever the herder goes, it repeats the last sound in the news, and counts the turns since" {
-  seed = u32(each(0..5))
-  var state = App.begin(seed, Night.new(seed, Hardship.all[seed])), rng = random.new(seed)
+  hill_number = u32(each(0..5))
+  var state = App.begin(hill_number, Night.new(hill_number, Hardship.all[hill_number]))
+  var rng = random.new(hill_number)
   state.screen = :hillside
   var sound: Text? = none, age = 0
   while not state.night.is_over() {

@@ -10,7 +10,7 @@ pub type Herder { lead: Tile? = none, last_whistle: Int = -100 }
 pub fn Herder.new() -> Herder { Herder {} }
 
 fn walk_to(night: Night, goal: Tile) -> Action {
-  next = night.hill.next_toward(night.herder, tile => tile.steps_to(goal), _ => 0)
+  next = night.ground.next_toward(night.herder, tile => tile.steps_to(goal), _ => 0)
   :walk(night.herder.direction_to(next else return :wait))
 }
 
@@ -55,7 +55,7 @@ pub fn Herder.choose(edit self, night: Night) -> Action {
   }
 
   if @lead is some(goal) and here.steps_to(goal) > 2 { return walk_to(night, goal) }
-  ring = night.hill.open_ring(10, 16)
+  ring = night.ground.open_ring(10, 16)
   @lead = ring[night.turn * 97 % ring.size]
   :wait
 }
@@ -64,7 +64,7 @@ pub fn Herder.choose(edit self, night: Night) -> Action {
 pub fn Herder.listen(edit self, night: Night, event: Event) {
   :bleat(from) | :scream(from) = event else return
   way = night.herder.direction_to(from)
-  @lead = night.hill.open_ring(0, 30).min_by(
+  @lead = night.ground.open_ring(0, 30).min_by(
     tile => (tile.x - night.herder.x - way.dx * 10).abs()
       + (tile.y - night.herder.y - way.dy * 10).abs()
   )

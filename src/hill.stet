@@ -5,6 +5,9 @@ import ./tiles { Radius, Tile, all_tiles }
 
 pub type Obstacle = boulder | juniper | hearth
 
+// What the player knows a hill by. It seeds everything that's random in a night there.
+pub type HillNumber = u32
+
 pub const hearth = Tile { x: tiles.columns / 2, y: tiles.rows / 2 }
 pub const fireside = Tile { x: hearth.x, y: hearth.y + 1 }
 

@@ -5,17 +5,18 @@ import io
 import screen_io { ScreenIo }
 import terminal
 import extra/term_ui as ui
-import ./app { App, Seed }
+import ./app { App }
 import ./season_file { Problem, SeasonFile }
 import ./view
+import ./hill { HillNumber }
 
 // Fetch scattered goats from the dark, where animals are only pairs of shining eyes.
 data Options {
-  hill: Seed?,        // the number of a hillside to play, in place of a random one
-  season: cli.File?,  // play a season of five nights that's saved in FILE, or resume it
+  hill_number: HillNumber?,  // the number of a hillside to play, in place of a random one
+  season: cli.File?,         // play a season of five nights that's saved in FILE, or resume it
 }
 
-Options is cli.Cli { hill as "HILL", season as "--season FILE" }
+Options is cli.Cli { hill_number as "HILL", season as "--season FILE" }
 
 // A random hillside gets a number that's short enough to pass on.
 const random_hills = 100_000
@@ -25,7 +26,9 @@ const time_to_stop = 5s
 
 const ui_options = ui.Options { uses_mouse: false, uses_alt: false }
 
-fn hill_or_random(hill: Seed?) -> Seed { hill else Seed(Random.below(random_hills)) }
+fn hill_or_random(hill_number: HillNumber?) -> HillNumber {
+  hill_number else HillNumber(Random.below(random_hills))
+}
 
 // Takes over the terminal, runs `play` until it ends, and then puts the terminal back.
 fn on_screen(play: fn(terminal.Screen, ColorSupport) -> ui.Ending) -> u8 {
@@ -42,8 +45,8 @@ fn on_screen(play: fn(terminal.Screen, ColorSupport) -> ui.Ending) -> u8 {
   }
 }
 
-fn play_nights(hill: Seed?) -> u8 {
-  var app = App.new(hill_or_random(hill))
+fn play_nights(hill_number: HillNumber?) -> u8 {
+  var app = App.new(hill_or_random(hill_number))
   on_screen((screen, palette) => with ScreenIo = screen.io() {
     ui.run(edit app, ui_options, (edit draft, edit provider) => with ui.View = edit provider {
       view.show(edit draft, palette)
@@ -51,21 +54,21 @@ fn play_nights(hill: Seed?) -> u8 {
   })
 }
 
-fn open_season(path: Path, hill: Seed?) -> (SeasonFile, App) {
+fn open_season(path: Path, hill_number: HillNumber?) -> (SeasonFile, App) {
   if season_file.resume(path) is some(resumed) {
-    if hill is not none { fail Problem.already_begun }
+    if hill_number is not none { fail Problem.already_begun }
     return resumed
   }
 
-  app = App.new_season(hill_or_random(hill))
+  app = App.new_season(hill_or_random(hill_number))
   (season_file.create(path, app), app)
 }
 
 // A frame is drawn only after the view has returned, and not once it has quit. So **a move is saved
 // before it's shown.** The view runs without undo, since only then can it edit the file. A panic
 // ends the game, and leaves the last save.
-fn play_season(path: Path, hill: Seed?) -> u8 {
-  var (file, app) = open_season(path, hill)
+fn play_season(path: Path, hill_number: HillNumber?) -> u8 {
+  var (file, app) = open_season(path, hill_number)
   var failure: Problem? = none
   code = on_screen((screen, palette) => with ScreenIo = screen.io() {
     ending = ui.run_without_undo(ui_options, (edit provider) => with ui.View = edit provider {
@@ -91,9 +94,9 @@ fn play_season(path: Path, hill: Seed?) -> u8 {
 
 pub fn main() -> u8 {
   options = cli.read<Options>("firelight") catch e { return cli.report(e) }
-  file = options.season else return play_nights(options.hill)
+  file = options.season else return play_nights(options.hill_number)
   path = file.path()
-  play_season(path, options.hill) catch problem {
+  play_season(path, options.hill_number) catch problem {
     io.report(1, "firelight: {problem.message(path)}")
   }
 }

@@ -50,7 +50,7 @@ pub type Event =
 
 pub type Night {
   pub readonly hardship: Hardship = :clear,
-  pub readonly hill: Hill,
+  pub readonly ground: Hill,
   pub readonly herder: Tile = fireside,
   pub readonly flames: Flames = Flames.new(),
   pub readonly fallen_branches: List<Tile> = [],
@@ -61,19 +61,20 @@ pub type Night {
   rng: Rng = random.new(0),
 }
 
-pub Night is Bytes
+// Saved seasons know this field by its old name.
+pub Night is Bytes { ground as "hill" }
 
 pub fn Night.new(
-  seed: Int,
+  hill_number: Int,
   tonight: Hardship = :clear,
   flock: [Kind] = whole_flock,
   branches: Load = 0,
 ) -> Night {
   // **The hillside is fair.** Everything starts on ground that the herder can walk to.
-  claim result.hill.is_connected() and result.herder == fireside
-  claim every branch in result.fallen_branches { result.hill.is_open(branch) }
+  claim result.ground.is_connected() and result.herder == fireside
+  claim every branch in result.fallen_branches { result.ground.is_open(branch) }
   claim every animal in result.wildlife.animals {
-    result.hill.is_open(animal.at) and animal.status is :loose
+    result.ground.is_open(animal.at) and animal.status is :loose
   }
 
   // Just this flock is out, among the usual wild animals, and only the wood is left from yesterday.
@@ -81,7 +82,7 @@ pub fn Night.new(
   claim result.hardship == tonight and result.turn == 0 and result.hunger == 0
   claim (result.flames.fire, result.flames.stick, result.flames.branches) == (180, 110, branches)
 
-  var rng = random.new(seed)
+  var rng = random.new(hill_number)
   ground = Hill.generate(edit rng)
   fallen_branches = rng.sample(ground.open_ring(3, 8), near_branches)
     + rng.sample(ground.open_ring(8, 18), far_branches)
@@ -101,7 +102,7 @@ pub fn Night.arrange(
   rng: Rng,
   tonight: Hardship = :clear,
 ) -> Night {
-  Night { hardship: tonight, hill: ground, herder, fallen_branches, wildlife: all, rng }
+  Night { hardship: tonight, ground: ground, herder, fallen_branches, wildlife: all, rng }
 }
 
 // The nearest and farthest that each species starts from the fire.
@@ -161,10 +162,10 @@ pub fn Night.light(self) -> Light {
   @flames.light(@herder, @hardship)
 }
 
-pub fn Night.is_lit(self, tile: Tile) -> Bool { sight.is_lit(tile, @hill, @light()) }
+pub fn Night.is_lit(self, tile: Tile) -> Bool { sight.is_lit(tile, @ground, @light()) }
 
 // Whether the herder can examine this tile by the stick's own light.
-pub fn Night.is_at_hand(self, tile: Tile) -> Bool { sight.is_lit_by_stick(tile, @hill, @light()) }
+pub fn Night.is_at_hand(self, tile: Tile) -> Bool { sight.is_lit_by_stick(tile, @ground, @light()) }
 
 pub fn Night.sightings(self) -> List<Sighting> {
   claim @shows(result)
@@ -177,13 +178,13 @@ pub fn Night.sightings(self) -> List<Sighting> {
     }
   }
 
-  if @is_over() { [] } else { sight.sightings(@wildlife, @hill, @light()) }
+  if @is_over() { [] } else { sight.sightings(@wildlife, @ground, @light()) }
 }
 
 // Whether these are just the eyes that shine now. None do at dawn.
 pub spec fn Night.shows(self, seen: [Sighting]) -> Bool {
   if @allows(:wait) {
-    sight.are_true_sightings(seen, @wildlife, @hill, @light())
+    sight.are_true_sightings(seen, @wildlife, @ground, @light())
   } else {
     seen.is_empty()
   }
@@ -207,7 +208,7 @@ spec fn Night.allows(self, action: Action) -> Bool {
   }
 
   is_goat_out and @flames.fire > 0 and match action {
-    :walk(direction) => @herder.next(direction) is some(next) and not @hill.obstacles.has(next)
+    :walk(direction) => @herder.next(direction) is some(next) and not @ground.obstacles.has(next)
     :wait | :whistle(_) => true
     :feed => @herder.is_within(2, hearth) and @flames.branches > 0
     :take_stick => @herder.is_within(2, hearth) and @flames.fire - 20 - 1 > 0
@@ -234,7 +235,7 @@ spec fn Night.turn_since(self, earlier: Night) -> Turn {
     traffic: Traffic {
       before: earlier.wildlife.animals,
       after: @wildlife.animals,
-      ground: @hill,
+      ground: @ground,
       herder: @herder,
     },
   }
@@ -271,14 +272,14 @@ pub fn Night.act(edit self, action: Action) -> List<Event> {
 
   // The herder moves only by walking: one step, the way that was asked, onto open ground.
   claim if succeeds and action is :walk(direction) {
-    (old @herder).next(direction) == @herder and @hill.is_open(@herder)
+    (old @herder).next(direction) == @herder and @ground.is_open(@herder)
   } else {
     @herder == old @herder
   }
 
   // **Animals walk.**
-  claim identical(@hill, old @hill)
-  claim wildlife.have_walked(old @wildlife.animals, @wildlife.animals, @hill)
+  claim identical(@ground, old @ground)
+  claim wildlife.have_walked(old @wildlife.animals, @wildlife.animals, @ground)
 
   // **Habits are fixed.** Each animal hears what's in earshot, and does as the field guide says.
   claim if succeeds {
@@ -333,7 +334,7 @@ pub fn Night.act(edit self, action: Action) -> List<Event> {
   // A goat counts as home only once it's at the fire, and until dawn follows only a burning stick.
   claim if succeeds {
     every id in 0..@wildlife.animals.size {
-      wildlife.is_mustered((old @wildlife.animals)[id], @wildlife.animals[id], @light(), @hill)
+      wildlife.is_mustered((old @wildlife.animals)[id], @wildlife.animals[id], @light(), @ground)
     }
   }
 
@@ -383,7 +384,7 @@ pub fn Night.act(edit self, action: Action) -> List<Event> {
   @move_animals()
   spec moved = @turn_since(ready)
   if @scare_wolf() or was_wolf_lit { events.push(:wolf_driven_off) }
-  events += @wildlife.muster(@light(), @hill).map(goat => Event.goat_changed(goat))
+  events += @wildlife.muster(@light(), @ground).map(goat => Event.goat_changed(goat))
   spec mustered = self
   events += @let_wolf_hunt(were_seen)
   proof wildlife.wolf_is_the_same(old @wildlife, @wildlife)
@@ -418,7 +419,7 @@ fn Night.perform(edit self, action: Action) -> List<Event> {
 
 fn Night.walk(edit self, direction: Direction) -> List<Event> {
   next = @herder.next(direction) else fail Refusal.edge
-  if not @hill.is_open(next) { fail Refusal.blocked }
+  if not @ground.is_open(next) { fail Refusal.blocked }
   @herder = next
 
   branch = @fallen_branches.find(next) else return []
@@ -455,7 +456,7 @@ fn Night.surroundings(self) -> Surroundings {
 }
 
 fn Night.move_animals(edit self) {
-  claim wildlife.have_walked(old @wildlife.animals, @wildlife.animals, @hill)
+  claim wildlife.have_walked(old @wildlife.animals, @wildlife.animals, @ground)
   claim every id, before in old @wildlife.animals {
     after = @wildlife.animals[id]
     after == Animal { ..before, at: after.at, gaze: after.gaze }
@@ -468,14 +469,14 @@ fn Night.move_animals(edit self) {
   var moves = List<Move>()
   for id, animal in @wildlife.animals {
     invariant every done in 0..id {
-      habits.suits(moves[done], @wildlife.animals[done], around, @wildlife, @hill)
+      habits.suits(moves[done], @wildlife.animals[done], around, @wildlife, @ground)
     }
 
-    moves.push(habits.choose_move(animal, around, @wildlife, @hill, edit @rng))
+    moves.push(habits.choose_move(animal, around, @wildlife, @ground, edit @rng))
   }
 
   spec all = @wildlife
-  @wildlife.advance(moves, @hill, @herder)
+  @wildlife.advance(moves, @ground, @herder)
   spec turn = @turn_since(old self)
   prove every id in 0..all.animals.size {
     habit_spec.keeps_habits(all.animals[id], @wildlife.animals[id], turn)

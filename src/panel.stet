@@ -35,7 +35,7 @@ pub fn show(state: App) {
     }
 
     ui.spacer()
-    ui.label("Hill {state.seed}, turn {state.night.turn}")
+    ui.label("Hill {state.hill_number}, turn {state.night.turn}")
   })
 }
 

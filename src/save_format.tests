@@ -15,10 +15,10 @@ test "a season that's resumed at every key shows the same screens as one that ne
 }
 
 test "on any hill, one that's resumed after any moves goes on to the same dawn" (
-  seed: u32,
+  hill_number: u32,
   actions: List<Action>,
 ) {
-  var straight = App.new_season(seed)
+  var straight = App.new_season(hill_number)
   for action in actions.first_items(60) {
     straight.act(action)
     straight.pin(:goat)

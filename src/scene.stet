@@ -93,7 +93,7 @@ fn Scene.put_figure(self, edit frame: Frame, tile: Tile, glyph: Str, color: Pain
 
 // `is_bracketed` says that the bracket after the chosen eyes will cover the tile's left half.
 fn Scene.ground(self, tile: Tile, is_bracketed: Bool) -> (Str, Paint) {
-  match @state.night.hill.obstacles.get(tile) {
+  match @state.night.ground.obstacles.get(tile) {
     some(:hearth) if @state.night.flames.fire == 0 => ("▁▁", paint.stone)
     some(:hearth) =>
       (flame_shapes[@beat % flame_shapes.size], paint.ember.mix(paint.flame, @flicker()))

@@ -15,8 +15,11 @@ test "an animal is drawn whole only where it's lit" {
   }
 }
 
-test "the eyes on the screen are exactly the ones that shine" (seed: u16, actions: List<Action>) {
-  var state = App.new(seed)
+test "the eyes on the screen are exactly the ones that shine" (
+  hill_number: u16,
+  actions: List<Action>,
+) {
+  var state = App.new(hill_number)
   for _ in 0..6 { state.act(:walk(:south)) }
   for action in actions.first_items(30) {
     state.act(action)

@@ -174,7 +174,7 @@ fn lit_ground(night: Night) -> Set<Tile> {
   Set.of(all_tiles.filter(tile => {
     is_by_stick = stick > 0 and distance(tile, night.herder) < F64(stick_glow) + 0.5
     distance(tile, hearth) < F64(fire_glow) + 0.5
-      or (is_by_stick and not night.hill.hides(night.herder, tile))
+      or (is_by_stick and not night.ground.hides(night.herder, tile))
   }))
 }
 
@@ -234,7 +234,7 @@ test "with 256 colors or more, lit ground never has a background that the dark h
 fn expect_mark_on_lit_ground(state: App, screen: Screen, palette: ColorSupport) {
   (night, lit) = (state.night, lit_ground(state.night))
   for tile, cells in screen.map() {
-    is_bare = night.hill.is_open(tile)
+    is_bare = night.ground.is_open(tile)
       and not night.fallen_branches.has(tile)
       and not night.wildlife.is_occupied(tile)
       and not is_marked(tile, state)
@@ -293,8 +293,8 @@ test "ground that has never been lit is blank, and the rest shows what's really 
       if not ever_lit.has(tile) {
         expect drawn == "  " or (is_bracketed and drawn is " [" | "] ")
       } else if not is_bracketed and not (lit.has(tile) and night.wildlife.is_occupied(tile)) {
-        expect (drawn == "▟▙") == (night.hill.obstacles.get(tile) == :boulder)
-        expect (drawn == "♣♣") == (night.hill.obstacles.get(tile) == :juniper)
+        expect (drawn == "▟▙") == (night.ground.obstacles.get(tile) == :boulder)
+        expect (drawn == "♣♣") == (night.ground.obstacles.get(tile) == :juniper)
         expect (drawn == "-<") == night.fallen_branches.has(tile)
       }
     }

@@ -56,8 +56,8 @@ pub fn screen_after(keys: Str, edit state: App, palette: ColorSupport = :true_co
 }
 
 // A lone night on this hill, with the field guide closed.
-pub fn out_on(hill: u32) -> App {
-  var state = App.new(hill)
+pub fn out_on(hill_number: u32) -> App {
+  var state = App.new(hill_number)
   state.screen = :hillside
   state
 }

@@ -1,17 +1,21 @@
 // What a season adds to the night being played: the tally of those before it, and when it ends.
-import ./app { Seed }
+import bytes { Bytes }
 import ./hardship { Hardship }
 import ./night { Night }
+import ./hill { HillNumber }
 
 // How one night went. `pinned` and `right` count animals, as dawn's score does.
 pub data Outcome {
   hardship: Hardship,
-  hill: Seed,
+  hill_number: HillNumber,
   goats_out: Size,
   kept: Size,
   pinned: Size,
   right: Size,
 }
+
+// Saved seasons know this field by its old name.
+pub Outcome is Bytes { hill_number as "hill" }
 
 pub data Season { tally: List<Outcome> = [] }
 

@@ -31,7 +31,7 @@ test "at dusk, each later night has the ground and the branches that its hill ha
   expect dusks.size == 5
   for at, hill in [121, 122, 123, 124] {
     (night, alone) = (dusks[at + 1], App.new(u32(hill)).night)
-    expect night.hill == alone.hill and night.fallen_branches == alone.fallen_branches
+    expect night.ground == alone.ground and night.fallen_branches == alone.fallen_branches
   }
 }
 

@@ -17,8 +17,8 @@ pub fn with_byte_changed(contents: [u8], at: Int) -> List<u8> {
 }
 
 // A new season on this hill, in which the herder goes out, types these keys and waits for dawn.
-pub fn first_dawn(hill: u32, keys: Str) -> App {
-  var state = App.new_season(hill)
+pub fn first_dawn(hill_number: u32, keys: Str) -> App {
+  var state = App.new_season(hill_number)
   _ = screen_after("{go_out}{keys}", edit state)
   while not state.night.is_over() { state.act(:wait) }
   state
@@ -38,8 +38,8 @@ table key_for(action: Action) -> Str {
 
 // The keys with which the simple herder plays a whole season, pinning guesses after each call and
 // looking round at dawn. They come in stretches, which end at dusk, in mid-night and at dawn.
-pub fn keys_for_season(hill: u32) -> List<Text> {
-  var state = App.new_season(hill), stretches: List<Text> = ["\r"]
+pub fn keys_for_season(hill_number: u32) -> List<Text> {
+  var state = App.new_season(hill_number), stretches: List<Text> = ["\r"]
   while state.screen is not :closing {
     var night = copy state.night, herder = Herder.new(), keys = "\r"
     while not night.is_over() {

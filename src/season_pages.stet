@@ -113,7 +113,7 @@ fn tally(nights: [Outcome]) {
       row([
         inked("{night.hardship.night_number()}".pad_end(7), paint.bright),
         inked(night.hardship.name.pad_end(10), paint.bright),
-        inked("{night.hill}".pad_end(13), paint.bright),
+        inked("{night.hill_number}".pad_end(13), paint.bright),
         inked("{night.kept} of {night.goats_out} ", paint.bright),
         inked("●".repeat(night.kept), paint.flame),
         inked("○".repeat(night.goats_out - night.kept), paint.danger),

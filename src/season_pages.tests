@@ -45,7 +45,7 @@ test "a season with no goat kept closes with one row, and other keys leave it th
 fn season_after(nights: Size, kept: Size) -> Season {
   tally = Hardship.all[..nights].map(hardship => Outcome {
     hardship,
-    hill: 4_294_967_295,
+    hill_number: 4_294_967_295,
     goats_out: 7,
     kept,
     pinned: 21,

@@ -113,9 +113,14 @@ test "at dawn, the walking keys look over the hill as far as its edge" {
   expect screen.contains("~~~~") and not screen.contains("@") and screen.contains("turn 180")
 }
 
-test "no run of keys breaks the screen" (seed: u32, choices: List<u8>, columns: u8, rows: u8) {
+test "no run of keys breaks the screen" (
+  hill_number: u32,
+  choices: List<u8>,
+  columns: u8,
+  rows: u8,
+) {
   keys = "wasdwasd cxcxft1234u\t?n"
-  var state = App.new(seed), window = Window.new((80 + Int(columns), 24 + Int(rows) / 4))
+  var state = App.new(hill_number), window = Window.new((80 + Int(columns), 24 + Int(rows) / 4))
   typed = choices.first_items(60).map(choice => "{Char(keys[choice % keys.size])}").join("")
   expect window.press("{typed}\r", edit state).shows("turn {state.night.turn}")
 }

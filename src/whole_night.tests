@@ -3,8 +3,8 @@ import ./herder_fixtures { Herder }
 import ./night { Action, Event, Night }
 
 // Plays a night to its end, and shows `watch` each turn.
-fn play(seed: Int, watch: fn(Night, [Event])) -> Night {
-  var night = Night.new(seed), herder = Herder.new()
+fn play(hill_number: Int, watch: fn(Night, [Event])) -> Night {
+  var night = Night.new(hill_number), herder = Herder.new()
   while not night.is_over() {
     events = night.act(herder.choose(night))
     for event in events { herder.listen(night, event) }
@@ -16,8 +16,8 @@ fn play(seed: Int, watch: fn(Night, [Event])) -> Night {
 
 test "a simple herder saves most goats, and sometimes all, but the wolf and the fire both matter" {
   var saved = 0, perfect = 0, raided = 0, burnt_out = 0
-  for seed in 0..40 {
-    night = play(seed, (_, _) => {})
+  for hill_number in 0..40 {
+    night = play(hill_number, (_, _) => {})
     saved += night.wildlife.count_goats(:home)
     if night.wildlife.count_goats(:home) == 7 { perfect += 1 }
     if night.wildlife.count_goats(:taken) > 0 { raided += 1 }
@@ -48,6 +48,6 @@ test "no goat is taken without a howl 35 turns before" {
       }
     }
 
-    expect night.wildlife.animals.all(animal => night.hill.is_open(animal.at))
+    expect night.wildlife.animals.all(animal => night.ground.is_open(animal.at))
   })
 }
