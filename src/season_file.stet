@@ -1,36 +1,12 @@
-// The file that a season is kept in. A save writes a new file, waits for the disk and renames it
-// over the old one, so a kill, a power cut or a failure leaves a whole save. The copy of the game
-// that's playing holds a lock on whichever file has the name.
+// The file that a season is kept in. The copy of the game that's playing holds a lock on whichever
+// file has the name.
 import file_details
 import io
-import system { OpenFile, Overwrite }
+import system { Overwrite }
 import ./app { App }
-import ./save_format { Flaw }
-
-// Only its owner can read a new file. One that exists passes its own permissions on to each save.
-const new_file_mode = 0o600
-
-pub type Problem =
-  | flawed(Flaw)
-  | in_use
-  | already_begun
-  | cannot_open(io.Error)
-  | cannot_create(io.Error)
-  | cannot_save(io.Error)
-
-pub fn Problem.message(self, path: Path) -> LogLine {
-  match self {
-    :flawed(:not_a_season) => "{path} isn't a season"
-    :flawed(:damaged) => "the season in {path} has been cut short or damaged"
-    :in_use => "another copy of the game is playing {path}"
-    :already_begun => "{path} already exists, so leave out HILL to resume it"
-    :cannot_open(e) => "can't open the season: {e}"
-    :cannot_create(e) => "can't create the season: {e}"
-    :cannot_save(io.Error { reason: :changed | :exists, .. }) =>
-      "{path}: the file has changed, so the season wasn't saved"
-    :cannot_save(e) => "can't save the season, so the game has stopped: {e}"
-  }
-}
+import ./draft { Draft, sync_file, sync_name, target_of }
+import ./file_problem { Problem }
+import ./save_format
 
 // `path` is the name that the player gave, which may be a link. `locked` is the file that it led to
 // when it was last looked at, and `contents` is the last save.
@@ -173,74 +149,4 @@ fn SeasonFile.sync(self) {
   // A sync says that a file is missing if it has just been replaced, too.
   sync_file(@locked) catch io.Error { reason: :missing, .. } { fail io.error(@path, :changed) }
   sync_name(target_of(@path))
-}
-
-// A save replaces the file that a link leads to, and not the link. The program's limits still keep
-// it to the file that was named.
-fn target_of(path: Path) -> Path {
-  if Disk.save_target(path) is :other(target) { return system.any_path(target) }
-
-  // A link into a missing folder has no target.
-  if io.exists(path) and io.stat(path) is none { fail io.error(path, :missing) }
-  path
-}
-
-// A save that's on the disk, but doesn't have the name `path` yet. Its folder has to stay open.
-//
-// These are the steps of `io.save`, except that the new file is locked before it gets the name.
-// Otherwise another copy could take the season between a save and the next lock.
-type Draft { path: Path, folder: OpenFile, file: io.File }
-
-fn Draft.write(path: Path, contents: [u8], overwrite: Overwrite) -> Draft {
-  // Such a path could only be a folder's, and a folder that's there has been refused already.
-  name = path.name() else fail io.error(path, :missing)
-  if path.display().ends_with("/") { fail io.error(path, :missing) }
-
-  folder = match Disk.open_to_change(:path(path)) {
-    :ok(opened) => opened
-    :failed(reason) => fail io.error(path, reason)
-  }
-
-  file = match Disk.draft(folder, name.bytes, overwrite, new_file_mode) {
-    :ok(opened) => io.File.of(opened, path.display())
-    :failed(reason) => fail io.error(path, reason)
-  }
-
-  draft = Draft { path, folder, file }
-  {
-    draft.file.lock(wait: 0s)
-    draft.file.write_at(0, contents)
-    sync_file(draft.file)
-  } catch e {
-    draft.discard()
-    fail e
-  }
-
-  draft
-}
-
-fn Draft.discard(take self) { _ = Disk.unlink(@file.handle) }
-
-fn Draft.publish(take self) -> io.File {
-  match Disk.publish(@file.handle, even_if_canceled: true, stays_open: true) {
-    :done => {}
-    :failed(reason) => fail @file.error(reason)
-    else => fail @file.error(:other)
-  }
-
-  sync_name(@path)
-  @file
-}
-
-// These two block, unlike io's syncs, since nothing else may happen until a move is saved.
-fn sync_file(file: io.File) {
-  if Disk.sync(file.handle, whole: true) is :failed(reason) { fail file.error(reason) }
-}
-
-fn sync_name(path: Path) {
-  match Disk.sync_parent(path) {
-    :done => {}
-    :failed(:invalid | :unsupported | :denied) => {}  // Not every folder can be synced.
-    :failed(reason) => fail io.error(path, reason)
-  }
 }
