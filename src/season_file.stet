@@ -1,10 +1,10 @@
-// The file that a season is kept in. The copy of the game that's playing holds a lock on whichever
-// file has the name.
-import file_details
+// The file that a season is kept in. It's created or resumed, saved at each move, and put down.
 import io
 import system { Overwrite }
 import ./app { App }
 import ./draft { Draft, sync_file, sync_name, target_of }
+import ./file_change { Found }
+import ./file_lock { is_due_to_another_copy }
 import ./file_problem { Problem }
 import ./save_format
 
@@ -28,31 +28,12 @@ pub fn resume(path: Path) -> (SeasonFile, App)? {
 }
 
 fn read_locked(path: Path) -> (io.File, List<u8>) {
-  file = io.open_to_write(path, create: false)
-  file.lock(wait: 0s)
-
-  // If another copy has saved since the file was opened, this is the lock that it has let go of.
-  if is_replaced(file, path) { fail file.error(:changed) }
+  file = file_lock.open(path)
 
   // Some other file could be of any size, and its start is enough to refuse it.
   start = file.read_exact(0, save_format.signature.size) else []
   contents = if start == save_format.signature.bytes { file.read_all() } else { start }
   (file, contents)
-}
-
-// Whether some other file has the name now.
-fn is_replaced(file: io.File, path: Path) -> Bool {
-  io.stat(path) is some(named) and not named.is_same_file(file.stat())
-}
-
-// Any program could have put a file at the name. Only a lock on it shows that it was the game.
-fn is_due_to_another_copy(failure: io.Error, path: Path) -> Bool {
-  failure.reason is :busy or (failure.reason is :exists | :changed and is_locked(path))
-}
-
-fn is_locked(path: Path) -> Bool {
-  io.open(path).lock(wait: 0s, shared: true) catch e { return e.reason is :busy }
-  false
 }
 
 pub fn create(path: Path, state: App) -> SeasonFile {
@@ -75,7 +56,7 @@ pub fn SeasonFile.save(edit self, state: App) {
 // Makes sure that the file still holds the last save, as the game is left. One that looks intact
 // may be a copy that hasn't reached the disk.
 pub fn SeasonFile.put_down(edit self) {
-  as_cleanup(() => if @inspect().condition is :intact {
+  as_cleanup(() => if @hold_named_file().condition is :intact {
     @sync()
   } else {
     @write(@contents)
@@ -88,10 +69,10 @@ pub fn SeasonFile.put_down(edit self) {
 // over if the draft no longer suits it.
 fn SeasonFile.write(edit self, contents: [u8]) {
   loop {
-    before = @inspect()
+    before = @hold_named_file()
     overwrite: Overwrite = if before.condition is :removed { :nothing } else { :writable }
     draft = Draft.write(target_of(@path), contents, overwrite)
-    after = @inspect() catch e {
+    after = @hold_named_file() catch e {
       draft.discard()
       fail e
     }
@@ -105,44 +86,16 @@ fn SeasonFile.write(edit self, contents: [u8]) {
   }
 }
 
-// What a save may find in place of the last one, and still go ahead.
-type Condition = intact | emptied | removed
-
-// A draft is made beside `target`, with the permissions in `mode`.
-type Found { condition: Condition, target: Text, mode: Int? }
-
-// Fails with `changed` if the file has been given other contents.
-fn SeasonFile.inspect(edit self) -> Found {
-  target = target_of(@path).display()
-  named = file_details.metadata(@path, follow: true)
-    else return Found { condition: :removed, target, mode: none }
-
-  // Some other file could be of any size, and a pipe would keep the game waiting.
-  if named.kind is not :file or (named.size != 0 and named.size != @contents.size) {
-    fail io.error(@path, :changed)
+// Moves the lock to whichever file has the name now, and returns what's found there. Fails with
+// `changed` if that's been given other contents.
+fn SeasonFile.hold_named_file(edit self) -> Found {
+  (found, replacement) = file_change.inspect(@path, @locked, @contents)
+  if take replacement is some(file) {
+    file_lock.lock_replacement(file)
+    @locked = file
   }
 
-  // The file that's held can be read whatever its permissions have become.
-  is_held = named.is_same_file(file_details.metadata_of(@locked))
-  condition = if is_held { @condition_of(@locked) } else { @adopt_replacement() }
-  Found { condition, target, mode: named.mode }
-}
-
-fn SeasonFile.condition_of(self, file: io.File) -> Condition {
-  size = file.size()
-  if size == 0 { return :emptied }
-  if file.read_exact(0, size) != @contents { fail file.error(:changed) }
-  :intact
-}
-
-// Takes on the file that has replaced the held one, unless another copy of the game is playing it.
-// A shared lock is enough to keep other copies out, and needs no right to write.
-fn SeasonFile.adopt_replacement(edit self) -> Condition {
-  file = io.open(@path)
-  condition = @condition_of(file)
-  file.lock(wait: 0s, shared: true)
-  @locked = file
-  condition
+  found
 }
 
 fn SeasonFile.sync(self) {
