@@ -65,31 +65,38 @@ fn open_season(path: Path, hill_number: HillNumber?) -> (SeasonFile, App) {
   (season_file.create(path, app), app)
 }
 
+// The view can't fail, so a save's problem is kept here until the terminal has been put back.
+type Saver { file: SeasonFile, problem: Problem? = none }
+
+// Returns whether all is well. After one step has failed, the file is left alone.
+fn Saver.attempt(edit self, step: fn(edit SeasonFile) fails Problem) -> Bool {
+  if @problem is not none { return false }
+  step(edit @file) catch problem {
+    @problem = problem
+    return false
+  }
+
+  true
+}
+
 // A frame is drawn only after the view has returned, and not once it has quit. So **a move is saved
 // before it's shown.** The view runs without undo, since only then can it edit the file. A panic
 // ends the game, and leaves the last save.
 fn play_season(path: Path, hill_number: HillNumber?) -> u8 {
-  var (file, app) = open_season(path, hill_number)
-  var failure: Problem? = none
+  var (opened, app) = open_season(path, hill_number)
+  var saver = Saver { file: opened }
   code = on_screen((screen, palette) => with ScreenIo = screen.io() {
     ending = ui.run_without_undo(ui_options, (edit provider) => with ui.View = edit provider {
       view.show(edit app, palette)
-      if failure is none {
-        file.save(app) catch problem { failure = problem }
-      }
-
-      if failure is not none { ui.quit() }
+      if not saver.attempt((edit file) => file.save(app)) { ui.quit() }
     })
 
     // While the game has the screen, a signal waits for this.
-    if failure is none {
-      file.put_down() catch problem { failure = problem }
-    }
-
+    _ = saver.attempt((edit file) => file.put_down())
     ending
   })
 
-  if failure is some(problem) { fail problem }
+  if saver.problem is some(problem) { fail problem }
   code
 }
 
