@@ -7,8 +7,9 @@ import ./habits { Surroundings }
 import ./hardship { Hardship }
 import ./hill { Hill, fireside, hearth }
 import ./hunt
+import ./scatter
 import ./sight { Sighting }
-import ./species { Kind, Species, Whistle, whole_flock }
+import ./species { Kind, Whistle, whole_flock }
 import ./tiles { Direction, Radius, Tile }
 import ./wildlife { Animal, Move, Traffic, Whistling, Wildlife }
 
@@ -24,9 +25,6 @@ const scream_distance: Radius = 3
 
 // The herder is warned as the fire sinks to each of these.
 const low_fire_marks = [50, 25, 10]
-
-const near_branches = 5
-const far_branches = 17
 
 pub type Action = walk(Direction) | wait | whistle(Whistle) | feed | take_stick
 
@@ -78,65 +76,25 @@ pub fn Night.new(
   }
 
   // Just this flock is out, among the usual wild animals, and only the wood is left from yesterday.
-  claim every kind: Kind { result.wildlife.count_of(kind) == number_out(kind, flock) }
+  claim every kind: Kind {
+    result.wildlife.count_of(kind) == scatter.number_out(kind, flock)
+  }
+
   claim result.hardship == tonight and result.turn == 0 and result.hunger == 0
   claim (result.flames.fire, result.flames.stick, result.flames.branches) == (180, 110, branches)
 
   var rng = random.new(hill_number)
   ground = Hill.generate(edit rng)
-  fallen_branches = rng.sample(ground.open_ring(3, 8), near_branches)
-    + rng.sample(ground.open_ring(8, 18), far_branches)
-  animals = scatter_animals(ground, flock, edit rng)
+  fallen_branches = scatter.branches(ground, edit rng)
+  animals = scatter.animals(ground, flock, edit rng)
   Night {
-    ..Night.arrange(ground, fireside, fallen_branches, Wildlife.new(animals), rng, tonight),
+    hardship: tonight,
+    ground,
     flames: Flames.new(branches),
+    fallen_branches,
+    wildlife: Wildlife.new(animals),
+    rng,
   }
-}
-
-// The start of a night in which everything has been given its place.
-pub fn Night.arrange(
-  ground: Hill,
-  herder: Tile,
-  fallen_branches: List<Tile>,
-  all: Wildlife,
-  rng: Rng,
-  tonight: Hardship = :clear,
-) -> Night {
-  Night { hardship: tonight, ground: ground, herder, fallen_branches, wildlife: all, rng }
-}
-
-// The nearest and farthest that each species starts from the fire.
-table starting_ring(species: Species) -> (Radius, Radius) {
-  :goat         => (8, 20)
-  :fox or :deer => (6, 19)
-  :wolf         => (17, 24)
-}
-
-fn number_out(kind: Kind, flock: [Kind]) -> Size {
-  if kind.species is :goat { flock.count(goat => goat == kind) } else { kind.count }
-}
-
-fn scatter_animals(ground: Hill, flock: [Kind], edit rng: Rng) -> List<Animal> {
-  claim every animal in result { ground.is_open(animal.at) and animal.status is :loose }
-  claim every kind: Kind {
-    result.count(animal => animal.kind == kind) == number_out(kind, flock)
-  }
-
-  var animals = List<Animal>()
-  for done, kind in Kind.all {
-    invariant every one: Kind {
-      animals.count(animal => animal.kind == one)
-        == if Int(one) < done { number_out(one, flock) } else { 0 }
-    }
-
-    (near, far) = starting_ring(kind.species)
-    free = ground.open_ring(near, far).filter(tile => animals.all(animal => animal.at != tile))
-    count = number_out(kind, flock)
-    if free.size < count { panic("the hill has no room for its animals") }
-    animals += rng.sample(free, count).map(at => Animal { kind, at })
-  }
-
-  animals
 }
 
 pub fn Night.light(self) -> Light {
