@@ -13,6 +13,8 @@ import ./species { Kind, Whistle, whole_flock }
 import ./tiles { Direction, Radius, Tile }
 import ./wildlife { Animal, Move, Traffic, Whistling, Wildlife }
 
+part turn_spec
+
 // The fire can be tended from this far away.
 const tending_distance: Radius = 2
 
@@ -154,182 +156,26 @@ pub fn Night.is_over(self) -> Bool {
 
 pub fn Night.is_at_fire(self) -> Bool { @herder.is_within(tending_distance, hearth) }
 
-// How long the fire could last if every branch on the hillside went on it.
-spec fn Night.fuel(self) -> Int {
-  @flames.fuel(@hardship) + @fallen_branches.size * flames.turns_per_branch(@hardship)
-}
-
-// This and the claims below spell out the numbers in NOTES.md, so that a slip in a constant shows.
-spec fn Night.allows(self, action: Action) -> Bool {
-  is_goat_out = any goat in @wildlife.animals {
-    goat.kind.species is :goat and goat.status is :loose | :following
-  }
-
-  is_goat_out and @flames.fire > 0 and match action {
-    :walk(direction) => @herder.next(direction) is some(next) and not @ground.obstacles.has(next)
-    :wait | :whistle(_) => true
-    :feed => @herder.is_within(2, hearth) and @flames.branches > 0
-    :take_stick => @herder.is_within(2, hearth) and @flames.fire - 20 - 1 > 0
-  }
-}
-
-spec fn Night.branch_worth(self) -> Int {
-  if @hardship is :rain { 20 } else { 35 }
-}
-
-spec fn Night.hunger_to_howl(self) -> Int {
-  if @hardship is :hunger { 70 - 40 } else { 70 }
-}
-
-spec fn Night.whistling_in(self, action: Action) -> Whistling? {
-  if action is :whistle(whistle) { Whistling { whistle, from: @herder, turn: @turn } } else { none }
-}
-
-spec fn Night.turn_since(self, earlier: Night) -> Turn {
-  Turn {
-    number: earlier.turn,
-    light: @light(),
-    is_wolf_hungry: earlier.hunger >= earlier.hunger_to_howl(),
-    traffic: Traffic {
-      before: earlier.wildlife.animals,
-      after: @wildlife.animals,
-      ground: @ground,
-      herder: @herder,
-    },
-  }
-}
-
-spec fn Night.has_lost_goat_since(self, earlier: Night) -> Bool {
-  any id in 0..min(earlier.wildlife.animals.size, @wildlife.animals.size) {
-    earlier.wildlife.animals[id].is_present() and not @wildlife.animals[id].is_present()
-  }
-}
-
-// If any goat is astray, one of these is the bleat of a stray that's as near as any.
-spec fn Night.has_nearest_bleat(self, events: [Event]) -> Bool {
-  strays =
-    @wildlife.animals.filter(animal => animal.kind.species is :goat and animal.status is :loose)
-  strays.is_empty() or any goat in strays {
-    events.has(:bleat(goat.at)) and every other in strays {
-      goat.at.distance_squared(@herder) <= other.at.distance_squared(@herder)
-    }
-  }
-}
-
 pub fn Night.act(edit self, action: Action) -> List<Event> {
-  // A refused action changes nothing, and waiting is only refused once the night is over.
-  claim if fails { identical(self, old self) }
+  // Whatever the rules allow is done, and takes one turn. Anything else is refused, and changes
+  // nothing. Waiting is only refused once the night is over.
+  claim succeeds == (old self).allows(action)
+  claim if succeeds { @turn == old @turn + 1 } else { identical(self, old self) }
   claim if action is :wait { fails == (old self).is_over() }
 
-  // Whatever the rules allow is done, and takes one turn.
-  claim succeeds == (old self).allows(action)
-  claim if succeeds { @turn == old @turn + 1 }
-
-  // The hardship lasts all night.
-  claim @hardship == old @hardship
-
-  // The herder moves only by walking: one step, the way that was asked, onto open ground.
-  claim if succeeds and action is :walk(direction) {
-    (old @herder).next(direction) == @herder and @ground.is_open(@herder)
-  } else {
-    @herder == old @herder
-  }
-
-  // **Animals walk.**
-  claim identical(@ground, old @ground)
+  // The hardship and the ground last all night, and **animals walk.**
+  claim @hardship == old @hardship and identical(@ground, old @ground)
   claim wildlife.have_walked(old @wildlife.animals, @wildlife.animals, @ground)
 
-  // **Habits are fixed.** Each animal hears what's in earshot, and does as the field guide says.
-  claim if succeeds {
-    every id, before in old @wildlife.animals {
-      @wildlife.animals[id].last_whistle
-        == habit_spec.last_whistle(before, (old self).whistling_in(action), @hardship)
-    }
-  }
-
-  claim if succeeds { habit_spec.all_keep_habits(@turn_since(old self)) }
-
-  // **Light keeps a goat safe.** One is lost only in the dark, to a hungry wolf that's beside it.
-  claim every id in 0..@wildlife.animals.size {
-    (before, after) = ((old @wildlife.animals)[id], @wildlife.animals[id])
-    if before.status is :home | :taken {
-      after.status == before.status
-    } else if after.status is :taken {
-      not @is_lit(after.at)
-        and old @hunger >= hunt.strikes_at(@hardship)
-        and any other in @wildlife.animals {
-          other.kind is :wolf and other.at.steps_to(after.at) == 1
-        }
-    }
-  }
-
-  // Nor is one lost that the player could see in the light when they chose their action.
-  claim every id, before in old @wildlife.animals {
-    if before.is_present() and (old self).is_lit(before.at) { @wildlife.animals[id].is_present() }
-  }
-
-  // The wolf's hunger starts again at a meal or in the light, and otherwise grows by a turn. So it
-  // has to pass the mark where it howls 35 turns before each strike.
-  claim if succeeds and (old @wildlife).wolf() is some(before) and @wildlife.wolf() is some(after) {
-    was_lit = @is_lit(before.at) or @is_lit(after.at)
-    if @has_lost_goat_since(old self) {
-      @hunger == 0
-        and old @hunger >= @hunger_to_howl() + 35
-        and not was_lit
-        and not habit_spec.is_answering(after, old @turn)
-    } else {
-      @hunger == if was_lit { 1 } else { old @hunger + 1 }
-    }
-  }
-
-  claim if succeeds and @wildlife.wolf() is some(wolf) and @hunger == @hunger_to_howl() {
-    result.has(:howl(wolf.at))
-  }
-
-  // Whatever else is heard, the nearest stray bleats every 20 turns.
-  claim if succeeds and @turn % 20 == 0 { @has_nearest_bleat(result) }
-
-  // A goat counts as home only once it's at the fire, and until dawn follows only a burning stick.
-  claim if succeeds {
-    every id in 0..@wildlife.animals.size {
-      wildlife.is_mustered((old @wildlife.animals)[id], @wildlife.animals[id], @light(), @ground)
-    }
-  }
-
-  // **Nothing burns for free.** Each turn uses up fuel, and only the fire gives a longer stick.
-  claim if succeeds { @fuel() < (old self).fuel() }
-  claim if succeeds and not (action is :take_stick and (old self).is_at_fire()) {
-    @flames.stick == max(old @flames.stick - 1, 0)
-  }
-
-  claim if succeeds and @flames.fire >= old @flames.fire {
-    action is :feed and (old self).is_at_fire() and old @flames.branches > 0
-  }
-
-  // The fire loses just one turn, apart from what's thrown on it or pulled out of it.
-  claim if succeeds {
-    match action {
-      :feed => @flames.fire == old @flames.fire + @branch_worth() * old @flames.branches - 1
-      :take_stick => @flames.fire == old @flames.fire - 20 - 1 and @flames.stick == 110 - 1
-      :walk(_) | :wait | :whistle(_) => @flames.fire == old @flames.fire - 1
-    }
-  }
-
-  // The herder is warned just when the fire sinks to 50, 25 or 10 turns, or drops past one of them.
-  claim if succeeds {
-    (was, now) = (old @flames.fire, @flames.fire)
-    result.has(:fire_low) == (now <= 50 < was or now <= 25 < was or now <= 10 < was)
-  }
-
-  // Wood goes from the ground that's walked on to the herder's arms, and from there to the fire.
-  claim if succeeds {
-    (carried, lying) = (old @flames.branches, old @fallen_branches)
-    if action is :walk(_) and lying.has(@herder) and carried < 3 {
-      @flames.branches == carried + 1 and is_permutation(@fallen_branches + [@herder], lying)
-    } else {
-      @flames.branches == (if action is :feed { 0 } else { carried }) and @fallen_branches == lying
-    }
-  }
+  // turn_spec.stet gives each of these in full.
+  claim if succeeds { herder_keeps_rules(old self, action, self) }
+  claim if succeeds { animals_keep_habits(old self, action, self) }
+  claim if succeeds { goats_keep_rules(old self, self, result) }
+  claim light_keeps_goats_safe(old self, self)
+  claim if succeeds { wolf_keeps_rules(old self, self, result) }
+  claim if succeeds { flames_keep_rules(old self, action, self, result) }
+  claim if succeeds { wood_keeps_rules(old self, action, self) }
+  claim if succeeds { nothing_burns_for_free(old self, action, self) }
 
   if @is_over() { fail Refusal.night_over }
   were_seen = @wildlife.animals.map(animal => @is_lit(animal.at))
@@ -450,11 +296,6 @@ fn Night.move_animals(edit self) {
   }
 }
 
-spec fn Night.is_open_to_wolf(self, goat: Animal) -> Bool {
-  goat.is_prey(@light())
-    and any wolf in @wildlife.animals { wolf.kind is :wolf and wolf.at.steps_to(goat.at) == 1 }
-}
-
 // `were_seen` says which animals stood in the light when the turn began.
 fn Night.let_wolf_hunt(edit self, were_seen: [Bool]) -> List<Event> {
   require were_seen.size == @wildlife.animals.size
@@ -464,7 +305,7 @@ fn Night.let_wolf_hunt(edit self, were_seen: [Bool]) -> List<Event> {
     after == before
       or (@is_open_to_wolf(before)
         and not were_seen[id]
-        and old @hunger >= hunt.strikes_at(@hardship)
+        and old @hunger >= @hunger_to_strike()
         and after == Animal { ..before, status: :taken })
   }
 
