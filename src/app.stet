@@ -187,20 +187,7 @@ pub fn App.act(edit self, action: Action) {
 
   before = @night.wildlife
   events = @night.act(action) catch refusal { return @tell(words.refusal(refusal)) }
-  prove every id, goat in before.animals {
-    if (old @night).is_at_hand(goat.at) {
-      @night.wildlife.animals[id].at.is_within(5, @night.herder)
-    }
-  } by {
-    if (old @night).is_at_hand(goat.at) {
-      tiles.steps_part_by_two(
-        goat.at,
-        old @night.herder,
-        @night.wildlife.animals[id].at,
-        @night.herder,
-      )
-    }
-  }
+  proof lit_goats_stay_near(old @night, @night)
 
   @is_news_fresh = false
   @chosen = 0
@@ -211,6 +198,20 @@ pub fn App.act(edit self, action: Action) {
   for finding in @settle_pins(before) { _ = sentences.push_unique(finding) }
   if @night.is_over() { sentences.push(words.ending(@night.wildlife)) }
   if not sentences.is_empty() { @tell(sentences.join(" ")) }
+}
+
+// A goat follows only from within 5 tiles. One that began a turn in the stick's light is still that
+// near at its end, which is why it's kept if that turn was the fire's last.
+proof fn lit_goats_stay_near(before: Night, after: Night) {
+  require wildlife.have_walked(before.wildlife.animals, after.wildlife.animals, after.ground)
+  require before.herder.steps_to(after.herder) <= 1
+  claim every id, goat in before.wildlife.animals {
+    if before.is_at_hand(goat.at) { after.wildlife.animals[id].at.is_within(5, after.herder) }
+  } by {
+    if before.is_at_hand(goat.at) {
+      tiles.steps_part_by_two(goat.at, before.herder, after.wildlife.animals[id].at, after.herder)
+    }
+  }
 }
 
 // The herder acts before the animals move, so light can fall on one at either end of its step.
