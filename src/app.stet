@@ -1,9 +1,10 @@
 // The state of the interface: the night being played, and what the player remembers of it.
 import bytes { Bytes }
+import ./hardship { Hardship }
 import ./hearing { Heard }
 import ./night { Action, Night }
 import ./pins { Pin, Pins }
-import ./season { Outcome, Season }
+import ./season { Onward, Outcome, Season }
 import ./sight { Sighting }
 import ./species { Kind, Species }
 import ./tiles { Direction, Tile, all_tiles }
@@ -55,6 +56,11 @@ pub fn App.new_season(hill_number: HillNumber) -> App {
   App { ..App.new(hill_number), screen: :first_guide, season: Season {} }
 }
 
+pub fn App.onward(self) -> Onward {
+  if @season is none { return :another_night }
+  if season.hardship_after(@night) is some(tonight) { :next_night(tonight) } else { :closing }
+}
+
 // Leaves dawn for the next hill, or for the closing page if a season ends here.
 pub fn App.go_on(edit self) {
   proved require @night.is_over()
@@ -77,19 +83,24 @@ pub fn App.go_on(edit self) {
   // No sound is carried into another night.
   claim @screen is :closing or @heard is none
 
-  hill_number = @hill_number +% 1
-  so_far = @season else {
-    self = App { ..App.new(hill_number), screen: :hillside }
-    return
+  self = match @onward() {
+    :another_night => App { ..App.new(@next_hill_number()), screen: :hillside }
+    :next_night(tonight) => App { ..@next_dusk(tonight), season: @season_with_tonight() }
+    :closing => App { ..self, screen: :closing, season: @season_with_tonight() }
   }
+}
 
-  onward = Season { tally: so_far.tally + [@outcome()] }
-  self = if season.hardship_after(@night) is some(tonight) {
-    night = Night.new(hill_number, tonight, @night.wildlife.kept(), @night.flames.branches)
-    App { ..App.begin(hill_number, night), screen: :dusk, season: onward }
-  } else {
-    App { ..self, screen: :closing, season: onward }
-  }
+fn App.next_hill_number(self) -> HillNumber { @hill_number +% 1 }
+
+fn App.next_dusk(self, tonight: Hardship) -> App {
+  hill_number = @next_hill_number()
+  night = Night.new(hill_number, tonight, @night.wildlife.kept(), @night.flames.branches)
+  App { ..App.begin(hill_number, night), screen: :dusk }
+}
+
+fn App.season_with_tonight(self) -> Season? {
+  so_far = try @season
+  Season { tally: so_far.tally + [@outcome()] }
 }
 
 // **The flock carries over,** and so do the branches in the herder's arms. The rest starts afresh.

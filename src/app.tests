@@ -1,4 +1,3 @@
-import ./hardship { Hardship }
 import ./night_fixtures { east_of_outpost, night_with, outpost }
 
 // The animals have all just looked up.

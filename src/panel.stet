@@ -87,7 +87,7 @@ fn reckoning(state: App) {
 
   line([inked("{outcome.right} of {outcome.pinned} guesses right", paint.bright)])
   ui.label("")
-  line([inked("n: {words.onward(state)}", paint.grass)])
+  line([inked("n: {words.onward(state.onward())}", paint.grass)])
 }
 
 // Lists the page of sightings that has the chosen one.

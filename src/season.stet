@@ -19,6 +19,9 @@ pub Outcome is Bytes { hill_number as "hill" }
 
 pub data Season { tally: List<Outcome> = [] }
 
+// What leaving dawn leads to. A lone night is followed by another, and has no closing page.
+pub type Onward = another_night | next_night(Hardship) | closing
+
 // The hardship that follows this dawn, or none if the season ends here.
 pub fn hardship_after(dawn: Night) -> Hardship? {
   claim result

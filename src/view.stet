@@ -22,7 +22,7 @@ const min_rows = 24
 const night_keys = "←↑↓→ walk  Space wait  c call  x sharp  f feed  t new stick  ? guide  q quit"
 
 fn dawn_keys(state: App) -> Text {
-  "←↑↓→ look over the hill  n {words.onward(state)}  ? guide  q quit"
+  "←↑↓→ look over the hill  n {words.onward(state.onward())}  ? guide  q quit"
 }
 
 table action_for(key: Key) -> Action? {

@@ -1,9 +1,8 @@
 // What the game says about things that happen.
-import ./app { App }
 import ./hardship { Hardship }
 import ./night { Event, Refusal }
 import ./pins { Pin }
-import ./season
+import ./season { Onward }
 import ./species { Kind, Species }
 import ./tiles { Tile }
 import ./wildlife { Animal, Wildlife }
@@ -66,10 +65,10 @@ pub fn goats(kind: Kind, count: Size) -> Text {
   count.with_noun(kind.name, plural)
 }
 
-// What `n` leads to at dawn.
-pub fn onward(state: App) -> Str {
-  if state.season is none { return "another night" }
-  if season.hardship_after(state.night) is none { "end the season" } else { "next night" }
+pub table onward(next: Onward) -> Str {
+  :another_night => "another night"
+  :next_night(_) => "next night"
+  :closing       => "end the season"
 }
 
 pub const nothing_to_pin = "There are no eyes to pin a guess on. Try a whistle."
