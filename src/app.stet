@@ -12,8 +12,8 @@ import ./wildlife { Animal, Wildlife }
 import ./words
 import ./hill { HillNumber }
 
-// Only a season has the last three. Its `first_guide` is the same page as `guide`, but leads to
-// dusk.
+// Only a lone night has `confirming_quit`, and only a season has the last three. Its `first_guide`
+// is the same page as `guide`, but leads to dusk.
 pub type Screen = guide | hillside | confirming_quit | first_guide | dusk | closing
 
 pub type App {

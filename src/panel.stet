@@ -8,32 +8,42 @@ import ./hunt
 import ./night { Night }
 import ./paint { Paint }
 import ./scene
+import ./season { Outcome }
 import ./words
 
 const width = 30
 const gauge_cells = 14
 const list_rows = 4
 
-pub fn show(state: App) {
+pub fn for_lone_night(state: App) {
+  frame(state, () => {
+    gap()
+    if not state.night.is_over() { return watch(state) }
+    outcome = state.outcome()
+    goats_home(state, outcome)
+    guesses_and_way_on(state, outcome)
+  })
+}
+
+pub fn for_season(state: App) {
+  frame(state, () => {
+    // Until dawn the panel has no row to spare, so the night is named in what's otherwise a gap.
+    line([inked(words.night_name(state.night.hardship), paint.flame)])
+    if not state.night.is_over() { return watch(state) }
+    outcome = state.outcome()
+    gap()
+    goats_home(state, outcome)
+    goats_kept(outcome)
+    guesses_and_way_on(state, outcome)
+  })
+}
+
+// The rows at the top and at the foot, which every panel has.
+fn frame(state: App, middle: fn()) {
   ui.column(width: :fixed(width), padding: (1, 0), style: paint.muted.on(paint.panel), () => {
     supplies(state)
     flock(state)
-
-    // The panel has no row to spare, so a season's night is named in what's otherwise a gap.
-    line([
-      inked(
-        if state.season is none { "" } else { words.night_name(state.night.hardship) },
-        paint.flame,
-      ),
-    ])
-    if state.night.is_over() {
-      reckoning(state)
-    } else {
-      ui.column(height: :fixed(list_rows + 2), () => eyes_list(state))
-      last_sound(state)
-      pin_list(state)
-    }
-
+    middle()
     ui.spacer()
     ui.label("Hill {state.hill_number}, turn {state.night.turn}")
   })
@@ -72,22 +82,31 @@ fn wolf_mood(night: Night) -> Run {
   inked("hunting, strikes in {turns_to_strike}", paint.danger)
 }
 
-fn reckoning(state: App) {
-  (home, outcome) = (state.night.wildlife.count_goats(:home), state.outcome())
-  if state.season is not none { ui.label("") }
+fn goats_home(state: App, outcome: Outcome) {
+  home = state.night.wildlife.count_goats(:home)
   line([inked("DAWN", paint.flame)])
   line([inked("{home} of {outcome.goats_out} goats home", paint.bright)])
-  if state.season is not none {
-    lost = outcome.goats_out - outcome.kept
-    line([
-      inked("{outcome.kept} kept", paint.bright),
-      inked(if lost > 0 { ", {lost} lost for good" } else { "" }, paint.danger),
-    ])
-  }
+}
 
+fn goats_kept(outcome: Outcome) {
+  lost = outcome.goats_out - outcome.kept
+  line([
+    inked("{outcome.kept} kept", paint.bright),
+    inked(if lost > 0 { ", {lost} lost for good" } else { "" }, paint.danger),
+  ])
+}
+
+fn guesses_and_way_on(state: App, outcome: Outcome) {
   line([inked("{outcome.right} of {outcome.pinned} guesses right", paint.bright)])
-  ui.label("")
+  gap()
   line([inked("n: {words.onward(state.onward())}", paint.grass)])
+}
+
+// What the herder sees, hears and has guessed while it's dark.
+fn watch(state: App) {
+  ui.column(height: :fixed(list_rows + 2), () => eyes_list(state))
+  last_sound(state)
+  pin_list(state)
 }
 
 // Lists the page of sightings that has the chosen one.
@@ -110,7 +129,7 @@ fn eyes_list(state: App) {
 
 // The row is left blank until the night's first sound.
 fn last_sound(state: App) {
-  heard = state.heard else return ui.label("")
+  heard = state.heard else return gap()
   age = state.night.turn - heard.turn
   when: Text = if age == 0 { "now" } else { "{age} ago" }
   color = if heard.cry is :bleat { paint.bright } else { paint.danger }
@@ -140,6 +159,8 @@ fn gauge(title: Str, turns: Int, full: Int) {
     inked(" {turns}", paint.bright),
   ])
 }
+
+fn gap() { ui.label("") }
 
 fn line(take runs: List<Run>) { ui.styled_text(runs, wraps: false) }
 

@@ -4,7 +4,7 @@ import extra/term_ui as ui
 import extra/tui { Key, Run }
 import ./app { App }
 import ./field_guide
-import ./night { Action }
+import ./night { Action, Night }
 import ./paint
 import ./panel
 import ./scene { Scene }
@@ -46,27 +46,37 @@ pub fn show(edit state: App, palette: ColorSupport) {
       return
     }
 
-    match state.screen {
-      :guide | :first_guide => field_guide.show(state.night.hardship)
-      :hillside | :confirming_quit => hillside(state, palette, columns)
-      :dusk => season_pages.dusk(season_of(state), state.night)
-      :closing => season_pages.closing(season_of(state), state.night)
+    // A season and a lone night each add their own pages and keys to those of any night.
+    if state.season is some(so_far) {
+      season_page(state, so_far, palette, columns)
+      on_key(key => press_in_season(edit state, key, columns))
+    } else {
+      night_page(state, palette, columns, () => panel.for_lone_night(state))
+      on_key(key => press_in_lone_night(edit state, key, columns))
     }
-
-    ui.intercept_keys(event => event is :key(key, :plain) and press(edit state, key, columns))
   })
 }
 
-fn season_of(state: App) -> Season { state.season else panic("only a season has this page") }
+fn season_page(state: App, so_far: Season, palette: ColorSupport, columns: Size) {
+  match state.screen {
+    :first_guide => field_guide.show(state.night.hardship)
+    :dusk => season_pages.dusk(so_far, state.night)
+    :closing => season_pages.closing(so_far, state.night)
+    else => night_page(state, palette, columns, () => panel.for_season(state))
+  }
+}
 
-fn hillside(state: App, palette: ColorSupport, columns: Size) {
+// The hillside with its panel, unless the player has opened the field guide.
+fn night_page(state: App, palette: ColorSupport, columns: Size, side_panel: fn()) {
+  if state.screen is :guide { return field_guide.show(state.night.hardship) }
+
   // The timer's only job is to make the view run again.
   _ = ui.every("flicker", flicker_period)
   beat = ui.elapsed().ms() / flicker_period.ms()
 
   ui.row(height: :fill, () => {
     ui.canvas((edit frame) => Scene { state, beat, palette }.draw(edit frame))
-    panel.show(state)
+    side_panel()
   })
 
   ui.column(
@@ -113,28 +123,48 @@ fn show_more_news(edit state: App, columns: Size) {
   if rows.size > footer_rows { state.read_on(rows[footer_rows - 1..].join("")) }
 }
 
-// Returns false if the key means nothing.
-fn press(edit state: App, key: Key, columns: Size) -> Bool {
+// `press`, like each function below, returns false if the key means nothing.
+fn on_key(press: fn(Key) -> Bool) {
+  ui.intercept_keys(event => event is :key(key, :plain) and press(key))
+}
+
+// A season is saved, so quitting loses nothing.
+fn press_in_season(edit state: App, key: Key, columns: Size) -> Bool {
   match (state.screen, key) {
-    (:confirming_quit, :char('y')) => ui.quit()
-    (:confirming_quit, _) => state.screen = :hillside
-    (_, :char('q')) if has_night_to_lose(state) => state.screen = :confirming_quit
     (_, :char('q')) => ui.quit()
     (:first_guide, _) => state.screen = :dusk
-    (:guide | :dusk, _) => state.screen = :hillside
+    (:dusk, _) => state.screen = :hillside
     (:closing, _) => return false
-    (:hillside, :char('?')) => state.screen = :guide
-    (:hillside, :enter) => show_more_news(edit state, columns)
-    (:hillside, _) if state.night.is_over() => return press_at_dawn(edit state, key)
-    (:hillside, _) => return press_at_night(edit state, key)
+    else => return press_in_any_night(edit state, key, columns)
   }
 
   true
 }
 
-// A season is saved, so quitting loses nothing.
-fn has_night_to_lose(state: App) -> Bool {
-  state.season is none and state.night.turn > 0 and not state.night.is_over()
+fn press_in_lone_night(edit state: App, key: Key, columns: Size) -> Bool {
+  match (state.screen, key) {
+    (:confirming_quit, :char('y')) => ui.quit()
+    (:confirming_quit, _) => state.screen = :hillside
+    (_, :char('q')) if is_under_way(state.night) => state.screen = :confirming_quit
+    (_, :char('q')) => ui.quit()
+    else => return press_in_any_night(edit state, key, columns)
+  }
+
+  true
+}
+
+fn is_under_way(night: Night) -> Bool { night.turn > 0 and not night.is_over() }
+
+fn press_in_any_night(edit state: App, key: Key, columns: Size) -> Bool {
+  match key {
+    _ if state.screen is :guide => state.screen = :hillside
+    :char('?') => state.screen = :guide
+    :enter => show_more_news(edit state, columns)
+    _ if state.night.is_over() => return press_at_dawn(edit state, key)
+    else => return press_in_the_dark(edit state, key)
+  }
+
+  true
 }
 
 fn press_at_dawn(edit state: App, key: Key) -> Bool {
@@ -149,7 +179,7 @@ fn press_at_dawn(edit state: App, key: Key) -> Bool {
   true
 }
 
-fn press_at_night(edit state: App, key: Key) -> Bool {
+fn press_in_the_dark(edit state: App, key: Key) -> Bool {
   match key {
     :tab => state.choose_next()
     :char('1') => state.pin(:goat)
