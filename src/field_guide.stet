@@ -2,12 +2,17 @@
 import extra/term_ui as ui
 import extra/tui { Run }
 import ./hardship { Hardship }
-import ./page { inked, prose }
+import ./page { inked, padded, prose }
 import ./paint
 import ./scene
 import ./species { Kind, Response, Species, earshot }
 
 const width = 78
+
+// The columns of the table of species.
+const species_width = 6
+const eyes_width = 43
+const answer_width = 10
 
 table response_text(response: Response) -> Str {
   :look_up     => "looks up"
@@ -24,7 +29,7 @@ fn paragraphs(tonight: Hardship) {
     "Your goats are out, and eyes are all you'll see of them. Whistle, guess, and get your light on a goat to lead it home. Wait when it dawdles."
   )
   ui.column(() => {
-    prose("{"".pad_end(6)}{"eyes".pad_end(43)}*c* call    *x* sharp   flame")
+    headings()
     for one in Species.all { entry(one) }
   })
 
@@ -41,15 +46,26 @@ fn paragraphs(tonight: Hardship) {
   })
 }
 
-fn entry(animal: Species) {
-  var runs: List<Run> = [inked(animal.name.pad_end(6), paint.coat(animal))]
-  for kind in Kind.all.filter(kind => kind.species == animal) {
-    runs.push(inked("{scene.eyes_label(kind.height, kind.tint)} ", paint.eyeshine(kind.tint)))
-  }
+fn headings() {
+  eyes = "".pad_end(species_width) + "eyes".pad_end(eyes_width)
+  prose("{eyes}{whistle_heading("c", "call")}{whistle_heading("x", "sharp")}flame")
+}
 
-  gap = " ".repeat(49 - tui.row_width(runs))
-  flame = if animal.shyness is none { "follows" } else { "shuns" }
-  habits =
-    "{response_text(animal.to_call).pad_end(10)}{response_text(animal.to_sharp).pad_end(10)}{flame}"
-  ui.styled_text(runs + [inked(gap + habits, paint.bright)], wraps: false)
+// The asterisks take no room on the screen, so they're left out of the padding.
+fn whistle_heading(key: Str, name: Str) -> Text {
+  "*{key}*" + " {name}".pad_end(answer_width - key.size)
+}
+
+fn entry(animal: Species) {
+  eyes = Kind.all
+    .filter(kind => kind.species == animal)
+    .map(kind => inked("{scene.eyes_label(kind.height, kind.tint)} ", paint.eyeshine(kind.tint)))
+  to_call = response_text(animal.to_call).pad_end(answer_width)
+  to_sharp = response_text(animal.to_sharp).pad_end(answer_width)
+  to_flame = if animal.shyness is none { "follows" } else { "shuns" }
+
+  var runs: List<Run> = [inked(animal.name.pad_end(species_width), paint.coat(animal))]
+  runs += padded(eyes, eyes_width)
+  runs.push(inked("{to_call}{to_sharp}{to_flame}", paint.bright))
+  ui.styled_text(runs, wraps: false)
 }

@@ -41,3 +41,9 @@ pub fn prose(text: Str) {
 }
 
 pub fn inked(text: Str, color: Paint) -> Run { Run { text, style: color.on(paint.dark) } }
+
+// Fills a table's cell that has several colors out to the width of its column.
+pub fn padded(take runs: List<Run>, width: Size) -> List<Run> {
+  runs.push(inked(" ".repeat(width - tui.row_width(runs)), paint.bright))
+  runs
+}

@@ -15,6 +15,11 @@ const width = 30
 const gauge_cells = 14
 const list_rows = 4
 
+// The columns of the lists of eyes and of pins, which come after a margin for the chosen one's
+// mark.
+const name_width = 14
+const way_width = 7
+
 pub fn for_lone_night(state: App) {
   frame(state, () => {
     gap()
@@ -118,8 +123,11 @@ fn eyes_list(state: App) {
     if at / list_rows != state.chosen / list_rows { continue }
     line([
       inked(if at == state.chosen { "> " } else { "  " }, paint.bright),
-      inked(scene.eyes_label(eyes.height, eyes.tint).pad_end(14), paint.eyeshine(eyes.tint)),
-      plain(words.way(state.night.herder, eyes.at).pad_end(7)),
+      inked(
+        scene.eyes_label(eyes.height, eyes.tint).pad_end(name_width),
+        paint.eyeshine(eyes.tint),
+      ),
+      plain(words.way(state.night.herder, eyes.at).pad_end(way_width)),
       inked(state.pins.guess_at(eyes.at).map(guess => "{guess.name}?") else "", paint.bright),
     ])
   }
@@ -142,7 +150,7 @@ fn pin_list(state: App) {
   ui.label("{state.pins.open.size.with_noun("pin", "pins")} (u: pull up last)")
   for pin in state.pins.open.last_items(list_rows) {
     line([
-      inked("  {pin.guess.name}?".pad_end(16), paint.coat(pin.guess)),
+      inked("  " + "{pin.guess.name}?".pad_end(name_width), paint.coat(pin.guess)),
       plain(words.way(state.night.herder, pin.eyes.at)),
     ])
   }

@@ -5,7 +5,7 @@ import ./flames { Stick }
 import ./hardship { Hardship }
 import ./hunt
 import ./night { Night }
-import ./page { inked, prose }
+import ./page { inked, padded, prose }
 import ./paint
 import ./scene
 import ./season { Outcome, Season }
@@ -14,6 +14,16 @@ import ./tiles { Radius }
 import ./words
 
 const width = 62
+
+// The columns of the flock.
+const kind_width = 17
+const bodies_width = 13
+
+// The columns of the tally.
+const night_width = 7
+const hardship_width = 10
+const hill_width = 13
+const kept_width = 17
 
 pub fn dusk(so_far: Season, night: Night) {
   page.show(width, words.night_name(night.hardship).upper_ascii(), "Press Enter to go out", () => {
@@ -96,8 +106,8 @@ fn flock(title: Str, goats: [Kind]) {
       count = goats.count(goat => goat == kind)
       body = scene.body_glyph(kind, :east)
       row([
-        inked(words.goats(kind, count).pad_end(17), paint.bright),
-        inked("{body} ".repeat(count) + " ".repeat(13 - 3 * count), paint.coat(:goat)),
+        inked(words.goats(kind, count).pad_end(kind_width), paint.bright),
+        inked("{body} ".repeat(count).pad_end(bodies_width), paint.coat(:goat)),
         inked(scene.eyes_label(kind.height, kind.tint), paint.eyeshine(kind.tint)),
       ])
     }
@@ -108,19 +118,29 @@ fn tally(nights: [Outcome]) {
   ui.column(() => {
     rule("Tally")
     if nights.is_empty() { return row([inked("No nights played yet", paint.muted)]) }
-    row([inked("Night  Hardship  Hill         Goats kept       Guesses right", paint.muted)])
-    for night in nights {
-      row([
-        inked("{night.hardship.night_number()}".pad_end(7), paint.bright),
-        inked(night.hardship.name.pad_end(10), paint.bright),
-        inked("{night.hill_number}".pad_end(13), paint.bright),
-        inked("{night.kept} of {night.goats_out} ", paint.bright),
-        inked("●".repeat(night.kept), paint.flame),
-        inked("○".repeat(night.goats_out - night.kept), paint.danger),
-        inked("{" ".repeat(10 - night.goats_out)}{night.right} of {night.pinned}", paint.bright),
-      ])
-    }
+    headings = first_columns("Night", "Hardship", "Hill") + "Goats kept".pad_end(kept_width)
+    row([inked("{headings}Guesses right", paint.muted)])
+    for night in nights { tally_row(night) }
   })
+}
+
+fn first_columns(night: Str, hardship: Str, hill: Str) -> Text {
+  night.pad_end(night_width) + hardship.pad_end(hardship_width) + hill.pad_end(hill_width)
+}
+
+fn tally_row(night: Outcome) {
+  which =
+    first_columns("{night.hardship.night_number()}", night.hardship.name, "{night.hill_number}")
+  kept: List<Run> = [
+    inked("{night.kept} of {night.goats_out} ", paint.bright),
+    inked("●".repeat(night.kept), paint.flame),
+    inked("○".repeat(night.goats_out - night.kept), paint.danger),
+  ]
+
+  var runs: List<Run> = [inked(which, paint.bright)]
+  runs += padded(kept, kept_width)
+  runs.push(inked("{night.right} of {night.pinned}", paint.bright))
+  row(runs)
 }
 
 fn rule(title: Str) {
