@@ -1,3 +1,6 @@
+import ./hardship { Hardship }
+import ./night_fixtures { Layout, east_of_outpost, night_with, stick_at, wait_turns }
+
 const herder = Tile { x: 2, y: 5 }
 const fox = Animal { kind: :vixen, at: Tile { x: 9, y: 5 }, gaze: :west }
 
@@ -48,4 +51,27 @@ test "nothing shines once the stick is out" {
 
 test "an animal in the light is more than a pair of eyes" {
   expect seen([Animal { ..fox, at: Tile { x: 5, y: 5 } }]) == []
+}
+
+test "mist draws in the reach of the stick, and nothing else does" {
+  (stick, in_mist, otherwise) = each((110, 7, 10), (56, 7, 10), (55, 6, 8), (21, 6, 8), (20, 5, 6))
+  (tonight, distance) = (each(Hardship.all), each(4..=11))
+  goat = Animal { ..east_of_outpost(:nanny, tiles.Row(distance)), gaze: :west }
+  night = Layout { animals: [goat], flames: stick_at(stick), hardship: tonight }.night()
+  reach = if tonight is :mist { in_mist } else { otherwise }
+  expect night.sightings().size == if distance <= reach { 1 } else { 0 }
+}
+
+test "the light is as wide in mist as on a clear night" {
+  var misty = night_with([], :mist), clear = night_with([])
+  turns = each(0, 55, 90)
+  _ = wait_turns(edit misty, turns) + wait_turns(edit clear, turns)
+  expect tiles.all_tiles.all(tile => misty.is_lit(tile) == clear.is_lit(tile))
+}
+
+test "a goat that was taken has no eyes, and hides nobody else's" {
+  gone = Animal { ..east_of_outpost(:kid, 5), status: :taken, gaze: :west }
+  var night = night_with([gone, east_of_outpost(:hind, 8)])
+  _ = night.act(:whistle(:call))
+  expect night.sightings() is [Sighting { id: 1, .. }] and not night.wildlife.is_occupied(gone.at)
 }
