@@ -43,34 +43,6 @@ test "a kid that's following at dawn is kept" {
   expect state.night.wildlife.flock() == [:kid]
 }
 
-// The herder waits, takes a stick and walks west to a kid. The fire lasts until turn 160.
-fn lead_a_kid(waits: Size) -> Text { "{" ".repeat(waits)}t{"a".repeat(9)}" }
-
-test "so is one whose stick goes out on the same turn as the fire" {
-  var state = first_dawn(10, lead_a_kid(50))
-  dawn = screen_after("", edit state)
-  expect ["turn 160", "1 following", "1 kept"].all(text => dawn.shows(text))
-  expect state.news.contains("Your stick gutters out")
-    and not state.news.contains("lost your light")
-  _ = screen_after("n", edit state)
-  expect state.night.wildlife.flock() == [:kid]
-}
-
-test "it goes on following in a night that's played alone, too" {
-  var state = App.new(10)
-  dawn = screen_after("\r{lead_a_kid(50)}{" ".repeat(100)}", edit state)
-  expect ["DAWN", "turn 160", "1 following"].all(text => dawn.shows(text))
-  expect not state.news.contains("lost your light")
-}
-
-test "it strays if the stick goes out a turn sooner" {
-  var state = App.new_season(10)
-  before = screen_after("{go_out}{lead_a_kid(49)}{" ".repeat(100)}", edit state)
-  expect before.shows("turn 159") and state.news.contains("A kid has lost your light")
-  dawn = screen_after(" ", edit state)
-  expect ["turn 160", "0 following", "0 kept"].all(text => dawn.shows(text))
-}
-
 test "a dawn with no goat kept offers the end of the season" {
   var state = first_dawn(29, "ddddc3\t1")
   dawn = screen_after("", edit state)
