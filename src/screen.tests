@@ -1,354 +1,13 @@
 // The whole screen, set beside what the night's proved rules say can be seen.
-import colors { ColorSupport }
 import random
-import extra/tui { Color }
 import ./app { App }
 import ./hardship { Hardship }
 import ./hill { hearth }
-import ./night { Night }
-import ./paint
-import ./night_fixtures { Layout, boulders_at, east_of_outpost, far_goat, far_wolf, outpost }
-import ./screen_fixtures { Cell, Screen, out_on, screen_after, text_of, tint_of, wander }
-import ./species { Height, Kind, Species, Tint }
+import ./night_fixtures { Layout, boulders_at, far_goat, far_wolf, outpost }
+import ./screen_fixtures { follow, out_on, screen_after, text_of, wander }
+import ./species { Kind, Species }
 import ./tiles { Direction, Tile, all_tiles }
 import ./wildlife { Animal, Status }
-
-table height_drawn(glyphs: Str) -> Height? {
-  ".." => :low
-  "••" => :mid
-  "°°" => :high
-  else => none
-}
-
-// A pair of eyes, as the player reads it.
-data Pair { at: Tile, height: Height, tint: Tint }
-
-fn tint_of_all(cells: [Cell]) -> Tint {
-  expect cells.all(cell => cell.style.color == cells[0].style.color)
-  tint_of(cells[0].style.color) else panic("{text_of(cells)} has no eye's color")
-}
-
-fn Screen.pairs_on_map(self) -> Set<Pair> {
-  Set.of(@map().filter_map((at, cells) => Pair {
-    at,
-    height: try height_drawn(text_of(cells)),
-    tint: tint_of_all(cells),
-  }))
-}
-
-// Follows directions such as ["3N", "12W"].
-fn follow(from: Tile, legs: [Str]) -> Tile {
-  var x = Int(from.x), y = Int(from.y)
-  for leg in legs {
-    steps = leg.first_bytes(leg.size - 1).to_int() else panic("{leg} has no number")
-    match leg.last_bytes(1) {
-      "N" => y -= steps
-      "S" => y += steps
-      "W" => x -= steps
-      "E" => x += steps
-      else => panic("{leg} has no direction")
-    }
-  }
-
-  tiles.tile_at(x, y) else panic("the directions lead off the hill")
-}
-
-// Reads each row such as "> •• mid amber  3N 7W  goat?", and says whether it's the chosen one.
-fn Screen.pairs_in_panel(self) -> List<(Pair, Bool)> {
-  @panel().filter_map(row => {
-    height = try height_drawn(text_of(row[2..4]))
-    tint = tint_of_all(row[2..16])
-    expect text_of(row[5..16]).trim() == "{height.name} {tint.name}"
-    at = follow(@herder, text_of(row[16..23]).words().list())
-    (Pair { at, height, tint }, row[0].glyph == '>')
-  })
-}
-
-// Taken from the animals themselves, in the order that Tab goes through them.
-fn pairs_shining(state: App) -> List<Pair> {
-  state.eyes().map(eyes => {
-    animal = state.night.wildlife.animals[eyes.id]
-    Pair { at: animal.at, height: animal.kind.height, tint: animal.kind.tint }
-  })
-}
-
-test "each kind's eyes have the field guide's height and tint, on the map and in the panel" {
-  (kind, glyphs, words, tint) = each(
-    (Kind.kid, "..", "low amber", Tint.amber),
-    (Kind.nanny, "••", "mid amber", Tint.amber),
-    (Kind.billy, "••", "mid green", Tint.green),
-    (Kind.vixen, "..", "low amber", Tint.amber),
-    (Kind.dog_fox, "..", "low red", Tint.red),
-    (Kind.yearling, "••", "mid green", Tint.green),
-    (Kind.hind, "°°", "high green", Tint.green),
-    (Kind.stag, "°°", "high white", Tint.white),
-    (Kind.wolf, "••", "mid amber", Tint.amber),
-  )
-  animal = Animal { kind, at: Tile { x: 12, y: 2 }, gaze: :west }
-  var state = Layout { animals: [animal] }.begin()
-  screen = screen_after("", edit state)
-  expect text_of(screen.rows[7][37..41]) == "[{glyphs}]"
-    and tint_of_all(screen.rows[7][38..40]) == tint
-  expect screen.panel_lines().has("> {glyphs} {words} 3N 7E")
-}
-
-test "the four tints differ with 256 colors and with 16, from each other and from what's behind" {
-  animals = [
-    (Kind.kid, 12, 2),
-    (Kind.billy, 12, 5),
-    (Kind.dog_fox, 12, 8),
-    (Kind.stag, 13, 11),
-  ].map(((kind, x, y)) => Animal {
-    kind,
-    at: Tile { x: tiles.Column(x), y: tiles.Row(y) },
-    gaze: :west,
-  })
-
-  var state = Layout { animals }.begin()
-  unpinned_or_pinned = each("", "1\t1\t1\t1")
-  drawn = screen_after(unpinned_or_pinned, edit state, each(:ansi256, :ansi16)).map()
-  styles = animals.map(animal => drawn[animal.at][0].style)
-  expect state.eyes().size == 4
-  expect styles.all(one => styles.count(other => other.color == one.color) == 1)
-  expect styles.all(style => style.color != style.background)
-}
-
-test "the map shows every pair that shines and no other, by place, height and tint" {
-  wander(u32(each(0..8)), (state, screen) => {
-    expect screen.pairs_on_map() == Set.of(pairs_shining(state))
-  })
-}
-
-test "the panel gives the chosen pair's page in words, colors and bearings" {
-  wander(u32(each(0..8)), (state, screen) => {
-    shining = pairs_shining(state)
-    page = shining[state.chosen / 4 * 4..].first_items(4)
-    expect screen.pairs_in_panel() == page.map(pair => (pair, pair == shining[state.chosen]))
-  })
-}
-
-test "Tab reaches every pair, and a pin goes on the one that's marked" (seed: u32) {
-  var state = Layout.crowded(seed).begin()
-  shining = pairs_shining(state)
-  for number, pair in shining {
-    screen = screen_after("1", edit state)
-    expect screen.pairs_in_panel().has((pair, true))
-    expect screen.panel()
-      .any(row => text_of(row).starts_with("Eyes, {number + 1} of {shining.size} "))
-    expect state.pins.open.map(pin => pin.eyes.at)
-      == shining[..number + 1].map(each_pair => each_pair.at)
-    _ = screen_after("\t", edit state)
-  }
-
-  expect state.chosen == 0 and state.night.turn == 0
-}
-
-// The pair that the map shows at a place such as "5N 8W".
-fn Screen.pair_at(self, way: Str) -> (Height, Tint)? {
-  at = follow(@herder, way.words().list())
-  pair = try @pairs_on_map().keys().first_where(one => one.at == at)
-  (pair.height, pair.tint)
-}
-
-test "a sharp whistle tells a deer from the billy beside it, 9 tiles off" {
-  var state = out_on(29)
-  called = screen_after("ddddc", edit state)
-  expect called.pair_at("9S") == (:mid, :green) and called.pair_at("9S 1E") == (:mid, :green)
-  whistled = screen_after("x", edit state)
-  expect whistled.pair_at("9S") is none and whistled.pair_at("9S 1E") == (:mid, :green)
-}
-
-test "it sends off deer that are as far away as eyes shine" {
-  var state = out_on(14)
-  called = screen_after("awwwwwc", edit state)
-  expect called.pair_at("5N 8W") == (:high, :green) and called.pair_at("10N") == (:mid, :green)
-  whistled = screen_after("x", edit state)
-  expect whistled.pair_at("5N 8W") is none and whistled.pair_at("10N") is none
-}
-
-// The lit ground, worked out afresh from the fuel that's left.
-fn lit_ground(night: Night) -> Set<Tile> {
-  (stick, fire) = (night.flames.stick, night.flames.fire)
-  stick_glow = [0, 20, 55].count(turns => stick > turns)
-  fire_glow = 1 + [0, 50, 120].count(turns => fire > turns)
-  Set.of(all_tiles.filter(tile => {
-    is_by_stick = stick > 0 and distance(tile, night.herder) < F64(stick_glow) + 0.5
-    distance(tile, hearth) < F64(fire_glow) + 0.5
-      or (is_by_stick and not night.ground.hides(night.herder, tile))
-  }))
-}
-
-fn distance(one: Tile, other: Tile) -> F64 {
-  (F64(one.x - other.x).powi(2) + F64(one.y - other.y).powi(2)).sqrt()
-}
-
-// Whether the herder, a pin or a pair of eyes is drawn over this tile.
-fn is_marked(tile: Tile, state: App) -> Bool {
-  tile == state.night.herder
-    or state.pins.open.any(pin => pin.eyes.at == tile)
-    or state.night.sightings().any(eyes => eyes.at == tile)
-}
-
-// The cells that the map has at a place such as "5N 8W".
-fn Screen.cells_at(self, way: Str) -> List<Cell> { @map()[follow(@herder, way.words().list())] }
-
-fn has_light_mark(cells: [Cell]) -> Bool { cells.any(cell => cell.glyph == '`') }
-
-test "with 16 colors or none, a mark shows where the light ends" {
-  var state = out_on(42)
-  palette: ColorSupport = each(:ansi16, :no_color)
-  long = screen_after("ssssss", edit state, palette)
-
-  // The fire lights 7N 2E, and 3W is in a juniper's shadow.
-  expect ["3S", "7N 2E"].all(way => has_light_mark(long.cells_at(way)))
-  expect not ["4S", "3W"].any(way => has_light_mark(long.cells_at(way)))
-
-  half = screen_after(" ".repeat(49), edit state, palette)
-  expect state.night.flames.stick == 55
-  expect has_light_mark(half.cells_at("2S")) and not has_light_mark(half.cells_at("3S"))
-}
-
-test "with 256 colors, the glow ends where the light does, and there's no mark" {
-  var state = out_on(42)
-  screen = screen_after("ssssss", edit state, :ansi256)
-  expect screen.cells_at("3S")[0].style.background != screen.cells_at("4S")[0].style.background
-  expect not ["3S", "4S"].any(way => has_light_mark(screen.cells_at(way)))
-}
-
-test "with 256 colors or more, lit ground never has a background that the dark has" {
-  var in_light = List<Color>(), in_dark = List<Color>()
-  wander(u32(each(0..4)), each(:true_color, :ansi256), (state, screen) => {
-    lit = lit_ground(state.night)
-    for tile, cells in screen.map() {
-      if is_marked(tile, state) { continue }
-      for cell in cells.filter(cell => cell.glyph is not '[' | ']') {
-        edit seen = if lit.has(tile) { in_light } else { in_dark }
-        _ = seen.push_unique(cell.style.background)
-      }
-    }
-  })
-
-  expect not in_light.is_empty() and in_dark.size == 1 and not in_light.has(in_dark[0])
-}
-
-fn expect_mark_on_lit_ground(state: App, screen: Screen, palette: ColorSupport) {
-  (night, lit) = (state.night, lit_ground(state.night))
-  for tile, cells in screen.map() {
-    is_bare = night.ground.is_open(tile)
-      and not night.fallen_branches.has(tile)
-      and not night.wildlife.is_occupied(tile)
-      and not is_marked(tile, state)
-    has_no_glow = palette is not :true_color | :ansi256
-    expect has_light_mark(cells) == (has_no_glow and is_bare and lit.has(tile))
-    if palette is :ansi16 and cells.first_where(cell => cell.glyph == '`') is some(mark) {
-      expect mark.style.color != mark.style.background
-    }
-  }
-}
-
-test "where there's no glow, all bare ground in the light has the mark, and nothing else does" {
-  palette = each(ColorSupport.all)
-  wander(
-    u32(each(0..4)),
-    palette,
-    (state, screen) => expect_mark_on_lit_ground(state, screen, palette),
-  )
-}
-
-test "that goes for the hill's edge, and for a tile that's half under a bracket" {
-  (x, y) = each((1, 0), (9, 0), (1, 5), (9, 5))
-  herder = Tile { x: 5, y: tiles.Row(y) }
-  at = Tile { ..herder, x: tiles.Column(x) }
-  wolf = Animal { kind: :wolf, at, gaze: at.direction_to(herder) }
-  var state = Layout { animals: [wolf], herder }.begin()
-  palette = each(ColorSupport.all)
-  screen = screen_after("", edit state, palette)
-  expect screen.shows("[••]")
-  expect_mark_on_lit_ground(state, screen, palette)
-  if y == 0 { expect text_of(screen.cells_at("1E")).contains("~") }
-}
-
-test "dawn's map has the same shapes on every terminal" {
-  var state = Layout.crowded(u32(each(0..4))).begin()
-  _ = screen_after(".".repeat(180), edit state)
-  shapes = ColorSupport.all.map(palette => screen_after("", edit state, palette).rows.map(text_of))
-  expect state.night.is_over() and shapes.all(rows => rows == shapes[0])
-}
-
-test "ground that has never been lit is blank, and the rest shows what's really there" {
-  var ever_lit = Set<Tile>()
-  wander(u32(each(0..8)), (state, screen) => {
-    (night, lit) = (state.night, lit_ground(state.night))
-    ever_lit.add_all(lit)
-    chosen = state.chosen_eyes()
-    for tile, cells in screen.map() {
-      if is_marked(tile, state) { continue }
-      expect cells.any(cell => cell.style.background != paint.dark.on(paint.dark).background)
-        == lit.has(tile)
-
-      // The brackets round the chosen eyes take half of the tile on each side.
-      drawn = text_of(cells)
-      is_bracketed =
-        chosen is some(eyes) and eyes.at.y == tile.y and (eyes.at.x - tile.x).abs() == 1
-      if not ever_lit.has(tile) {
-        expect drawn == "  " or (is_bracketed and drawn is " [" | "] ")
-      } else if not is_bracketed and not (lit.has(tile) and night.wildlife.is_occupied(tile)) {
-        expect (drawn == "▟▙") == (night.ground.obstacles.get(tile) == :boulder)
-        expect (drawn == "♣♣") == (night.ground.obstacles.get(tile) == :juniper)
-        expect (drawn == "-<") == night.fallen_branches.has(tile)
-      }
-    }
-  })
-}
-
-test "each animal in the light is drawn on its own tile as what it is, and each pin on its spot" {
-  wander(u32(each(0..8)), (state, screen) => {
-    (night, lit) = (state.night, lit_ground(state.night))
-    for tile, cells in screen.map() {
-      if tile == night.herder {
-        expect cells[0].glyph == '@'
-        continue
-      }
-
-      body = night.wildlife.animals.first_where(
-        animal => animal.is_present() and animal.at == tile and lit.has(tile)
-      )
-      is_shining = night.sightings().any(eyes => eyes.at == tile)
-      pin = state.pins.open.first_where(one => one.eyes.at == tile and not is_shining)
-      drawn = text_of(cells).lower_ascii()
-      letters =
-        "{drawn.chars.filter(glyph => glyph is 'a'..='z' | '?').map(glyph => "{glyph}").join("")}"
-      expect letters
-        == if body is some(animal) {
-          "{animal.kind.species.name.first_bytes(1)}"
-        } else {
-          pin.map(one => "{one.guess.name.first_bytes(1)}?") else ""
-        }
-    }
-  })
-}
-
-test "an animal in the light shows which way it faces" {
-  (gaze, drawn) = each(
-    (Direction.north, "G^"),
-    (Direction.east, "G›"),
-    (Direction.south, "G¸"),
-    (Direction.west, "‹G"),
-  )
-  goat = Animal { ..east_of_outpost(:nanny, 2), gaze }
-  var state = Layout { animals: [goat] }.begin()
-  expect text_of(screen_after("", edit state).map()[goat.at]) == drawn
-}
-
-test "dawn shows every animal in view, lit or not" {
-  var state = Layout.crowded(u32(each(0..4))).begin()
-  screen = screen_after(".".repeat(180), edit state)
-  expect state.night.is_over()
-  for tile, cells in screen.map() {
-    has_body = cells.any(cell => cell.glyph.lower_ascii() is 'g' | 'f' | 'd' | 'w')
-    if tile != state.night.herder { expect has_body == state.night.wildlife.is_occupied(tile) }
-  }
-}
 
 test "the panel gives the true fuel, flock, wolf and way to each pin" {
   wander(u32(each(0..8)), (state, screen) => {

@@ -5,7 +5,7 @@ import extra/term_ui as ui
 import extra/tui { Color, Display, Modes, Pane, Style }
 import ./app { App }
 import ./night_fixtures { Layout }
-import ./species { Tint }
+import ./species { Height, Tint }
 import ./tiles { Tile }
 import ./view
 
@@ -99,7 +99,7 @@ pub fn Screen.panel(self) -> List<List<Cell>> {
 pub fn Screen.panel_lines(self) -> List<Text> { @panel().map(row => squeezed(text_of(row))) }
 
 // What anyone would call this color.
-pub fn tint_of(color: Color) -> Tint? {
+fn tint_of(color: Color) -> Tint? {
   :rgb(red, green, blue) = color else return none
   match (red, green, blue) {
     (220..=255, 220..=255, 220..=255) => :white
@@ -108,6 +108,53 @@ pub fn tint_of(color: Color) -> Tint? {
     (0..=140, 220..=255, 0..=160) => :green
     else => none
   }
+}
+
+pub table height_drawn(glyphs: Str) -> Height? {
+  ".." => :low
+  "••" => :mid
+  "°°" => :high
+  else => none
+}
+
+// A pair of eyes, as the player reads it.
+pub data Pair { at: Tile, height: Height, tint: Tint }
+
+pub fn tint_of_all(cells: [Cell]) -> Tint {
+  expect cells.all(cell => cell.style.color == cells[0].style.color)
+  tint_of(cells[0].style.color) else panic("{text_of(cells)} has no eye's color")
+}
+
+pub fn Screen.pairs_on_map(self) -> Set<Pair> {
+  Set.of(@map().filter_map((at, cells) => Pair {
+    at,
+    height: try height_drawn(text_of(cells)),
+    tint: tint_of_all(cells),
+  }))
+}
+
+// Follows directions such as ["3N", "12W"].
+pub fn follow(from: Tile, legs: [Str]) -> Tile {
+  var x = Int(from.x), y = Int(from.y)
+  for leg in legs {
+    steps = leg.first_bytes(leg.size - 1).to_int() else panic("{leg} has no number")
+    match leg.last_bytes(1) {
+      "N" => y -= steps
+      "S" => y += steps
+      "W" => x -= steps
+      "E" => x += steps
+      else => panic("{leg} has no direction")
+    }
+  }
+
+  tiles.tile_at(x, y) else panic("the directions lead off the hill")
+}
+
+// The pair that the map shows at a place such as "5N 8W".
+pub fn Screen.pair_at(self, way: Str) -> (Height, Tint)? {
+  at = follow(@herder, way.words().list())
+  pair = try @pairs_on_map().keys().first_where(one => one.at == at)
+  (pair.height, pair.tint)
 }
 
 // Plays a crowded night with random keys until dawn, and shows `watch` the screen after each one.

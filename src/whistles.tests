@@ -7,6 +7,7 @@ import ./night { Action, Night }
 import ./night_fixtures {
   Layout, boulders_at, east_of_outpost, night_with, outpost, stick_at, wait_turns,
 }
+import ./screen_fixtures { out_on, screen_after }
 import ./species { Kind, Whistle }
 import ./tiles { Tile }
 import ./wildlife { Animal }
@@ -133,4 +134,20 @@ test "a fox or a deer that the flame has cornered stares until the light falls o
   animal = east_of_outpost(kind, tiles.Row(distance))
   ground = boulders_at(animal.at.neighbors().filter(next => next.x >= animal.at.x))
   expect steps_to_tell(Layout { animals: [animal], ground }.night(), whistle) == steps
+}
+
+test "a sharp whistle tells a deer from the billy beside it, 9 tiles off" {
+  var state = out_on(29)
+  called = screen_after("ddddc", edit state)
+  expect called.pair_at("9S") == (:mid, :green) and called.pair_at("9S 1E") == (:mid, :green)
+  whistled = screen_after("x", edit state)
+  expect whistled.pair_at("9S") is none and whistled.pair_at("9S 1E") == (:mid, :green)
+}
+
+test "it sends off deer that are as far away as eyes shine" {
+  var state = out_on(14)
+  called = screen_after("awwwwwc", edit state)
+  expect called.pair_at("5N 8W") == (:high, :green) and called.pair_at("10N") == (:mid, :green)
+  whistled = screen_after("x", edit state)
+  expect whistled.pair_at("5N 8W") is none and whistled.pair_at("10N") is none
 }
