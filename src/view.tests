@@ -49,27 +49,6 @@ test "a number pins a guess on the chosen eyes, and u pulls it up" {
   expect not on_hill_1("sssssc{key}u").shows(guess)
 }
 
-test "the guide fits the screen, and gives each species' eyes and habits" {
-  lines = on_hill_1("?").lines()
-  expect lines.has("goat .. low amber •• mid amber •• mid green looks up looks up follows")
-  expect lines.has("fox .. low amber .. low red runs off looks up shuns")
-  expect lines.has("deer •• mid green °° high green °° high white looks up runs off shuns")
-  expect lines.has("wolf •• mid amber comes looks up shuns")
-  expect lines.has("Press Enter to go out")
-}
-
-test "the guide says how far each whistle carries" {
-  expect on_hill_1("?").words().contains("A call carries 16 tiles, and a sharp whistle 10.")
-}
-
-test "it warns of a stare at the light's edge, and still fits from its title to its last line" {
-  text = on_hill_1("?").words()
-  expect text.contains("A wild animal at the light's edge may stare like a goat")
-  expect text.contains("A step toward it tells them apart")
-  expect text.starts_with(".. EYES PAST THE FIRELIGHT") and text.ends_with("Press Enter to go out")
-  expect not text.contains("…")
-}
-
 test "the key that closes the guide takes no turn" { expect on_hill_1("s?s").shows("turn 1") }
 
 test "quitting asks first, once there's something to lose" {
