@@ -36,7 +36,7 @@ test "meeting the animal settles its pin" {
   expect app.pins.open == [] and app.score().right.size == 1
 }
 
-test "so does light that falls on the wolf, though it's gone by the end of the turn" {
+test "light that falls on the wolf settles its pin, though it's gone by the end of the turn" {
   var app = app_watching([east_of_outpost(:wolf, 8)])
   app.pin(:goat)
   for _ in 0..4 { app.act(:whistle(:call)) }

@@ -237,7 +237,7 @@ test "however I leave, the file holds my season for good, or it's left alone and
   })
 }
 
-test "I'm told too if a file that's gone can't be saved again" {
+test "however I leave, I'm told if a file that's gone can't be saved again" {
   leaving = each(every_leaving())
   on_machine(() => {
     game = play_flock()

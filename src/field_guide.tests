@@ -20,7 +20,7 @@ test "the guide says how far each whistle carries" {
   expect opened_guide().words().contains("A call carries 16 tiles, and a sharp whistle 10.")
 }
 
-test "it warns of a stare at the light's edge, and still fits from its title to its last line" {
+test "the guide warns of a stare at the light's edge, and fits from its title to its last line" {
   text = opened_guide().words()
   expect text.contains("A wild animal at the light's edge may stare like a goat")
   expect text.contains("A step toward it tells them apart")

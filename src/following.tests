@@ -59,13 +59,13 @@ test "a stick that goes out with the fire loses no goat, but one that's left beh
   expect night.wildlife.animals[..3].map(goat => goat.status) == [:following, :following, :loose]
 }
 
-test "nor does it gather a stray" {
+test "a stick that goes out with the fire gathers no stray" {
   var night = last_turn_with([east_of_outpost(:kid, 2)], stick: 1)
   _ = night.act(:walk(:east))
   expect night.is_over() and night.wildlife.kept() == []
 }
 
-test "so is one whose stick goes out on the same turn as the fire" {
+test "a season keeps a kid that's following when the stick goes out with the fire" {
   var state = first_dawn(10, lead_a_kid(50))
   dawn = screen_after("", edit state)
   expect ["turn 160", "1 following", "1 kept"].all(text => dawn.shows(text))
@@ -75,14 +75,14 @@ test "so is one whose stick goes out on the same turn as the fire" {
   expect state.night.wildlife.flock() == [:kid]
 }
 
-test "it goes on following in a night that's played alone, too" {
+test "in a lone night, a kid goes on following when the stick goes out with the fire" {
   var state = App.new(10)
   dawn = screen_after("\r{lead_a_kid(50)}{" ".repeat(100)}", edit state)
   expect ["DAWN", "turn 160", "1 following"].all(text => dawn.shows(text))
   expect not state.news.contains("lost your light")
 }
 
-test "it strays if the stick goes out a turn sooner" {
+test "a kid strays if the stick goes out a turn before the fire" {
   var state = App.new_season(10)
   before = screen_after("{go_out}{lead_a_kid(49)}{" ".repeat(100)}", edit state)
   expect before.shows("turn 159") and state.news.contains("A kid has lost your light")

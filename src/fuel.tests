@@ -44,7 +44,7 @@ test "an unfed fire gives warning, and then ends the night" {
   expect night.act(:wait) fails :night_over
 }
 
-test "a fire that's robbed of a stick gives warning too" {
+test "a fire that's robbed of a stick gives warning" {
   var night = Layout { herder: fireside }.night()
   _ = wait_turns(edit night, flames.fire_at_dusk - 51)
   expect night.act(:take_stick) == [:took_stick, :fire_low] and night.flames.fire == 30

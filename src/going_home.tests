@@ -109,7 +109,7 @@ test "a goat near the firelight stays near it, and gets home unless it's shut in
   expect_all_get_home(crowded_camp(seed, fire: each(160, 110, 45)), each(:wait, :whistle(:sharp)))
 }
 
-test "it gets past a fox or a deer that paces to and fro between the fire and the stick" {
+test "a goat gets home past a fox or a deer that paces between the fire and the stick" {
   (seed, fire) = each((906, 110), (2772, 160), (18118, 45), (31137, 160))
   expect_all_get_home(crowded_camp(u32(seed), fire), :wait)
 }

@@ -21,7 +21,7 @@ fn line_at(turn: Size, edit state: App) -> Text? {
   heard_line(screen)
 }
 
-test "the line follows a whole night's sounds, from the first bleat until dawn" {
+test "the Heard line follows a whole night's sounds, from the first bleat until dawn" {
   var state = if each(true, false) { App.new(29) } else { App.new_season(29) }
   state.screen = :hillside
   expect line_at(19, edit state) is none
@@ -41,18 +41,18 @@ test "the line follows a whole night's sounds, from the first bleat until dawn" 
   expect line_at(180, edit state) is none and state.news.contains("A goat bleats")
 }
 
-test "the next night begins without it" {
+test "the next night begins without a Heard line" {
   var state = out_on(29)
   screen = screen_after("{" ".repeat(180)}n", edit state)
   expect (state.hill_number, state.night.turn) == (30, 0) and heard_line(screen) is none
 }
 
-test "a scream is given, and not the howl of the same turn" {
+test "the Heard line gives a scream, and not the howl of the same turn" {
   var state = out_on(120)
   expect line_at(70, edit state) == "Heard scream SE, now" and state.news.contains("The wolf howls")
 }
 
-test "a sound at the herder's feet is here" {
+test "the Heard line says here for a sound at the herder's feet" {
   var state = Layout { animals: [east_of_outpost(:kid, 1)] }.begin()
   expect heard_line(screen_after("{"c".repeat(119)}d", edit state)) == "Heard bleat here, now"
 }
@@ -66,7 +66,7 @@ test "a howl or a scream is in the color of danger, and a bleat isn't" {
   expect row[6..].all(cell => cell.glyph == ' ' or (cell.style.color == danger) == is_danger)
 }
 
-test "it fits 80 by 24 with a full page of eyes and four pins" {
+test "the Heard line fits 80 by 24 with a full page of eyes and four pins" {
   strays = [(12, 2), (12, 5), (12, 8), (5, 13)].map(((x, y)) => Animal {
     kind: :kid,
     at: Tile { x: tiles.Column(x), y: tiles.Row(y) },
@@ -108,7 +108,7 @@ fn sound_in(news: Str) -> Text? {
   none
 }
 
-test "wherever the herder goes, it repeats the last sound in the news, and counts the turns since" {
+test "wherever the herder goes, the Heard line repeats the news's last sound, with its age" {
   hill_number = u32(each(0..5))
   var state = App.begin(hill_number, Night.new(hill_number, Hardship.all[hill_number]))
   var rng = random.new(hill_number)

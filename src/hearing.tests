@@ -18,7 +18,7 @@ test "the nearest stray bleats from where it really is" {
   expect events == [:bleat(night.wildlife.animals[0].at)]
 }
 
-test "it does so while another goat screams" {
+test "the nearest stray still bleats while another goat screams" {
   animals = [east_of_outpost(:kid, 20), far_wolf]
   var night = Layout { animals, hunger: hunt.howls_at(:clear) }.night()
   _ = wait_turns(edit night, 19)

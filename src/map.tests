@@ -99,7 +99,7 @@ test "where there's no glow, all bare ground in the light has the mark, and noth
   )
 }
 
-test "that goes for the hill's edge, and for a tile that's half under a bracket" {
+test "the light's mark shows at the hill's edge, and on a tile that's half under a bracket" {
   (x, y) = each((1, 0), (9, 0), (1, 5), (9, 5))
   herder = Tile { x: 5, y: tiles.Row(y) }
   at = Tile { ..herder, x: tiles.Column(x) }

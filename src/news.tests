@@ -33,7 +33,7 @@ test "the end of an eventful turn's news can be read" {
   expect read_news(state) == state.news
 }
 
-test "so can all the news, however many pins a turn settles, and at dawn too" (seed: u32) {
+test "all the news can be read, however many pins a turn settles, and at dawn too" (seed: u32) {
   var rng = random.new(seed)
   next_step = Tile { x: outpost.x + 1, y: outpost.y }
   just_ahead =

@@ -41,7 +41,7 @@ test "once the night is over, the wolf is quiet" {
   expect screen_after(" ", edit state).panel_lines().has("Wolf quiet")
 }
 
-test "so is one that was ready to strike, at a goat that it couldn't reach" {
+test "a wolf that was ready to strike at a goat that it couldn't reach is quiet at dawn" {
   var state = Layout { animals: [far_wolf], ground: boulders_at(far_goat.at.neighbors()) }.begin()
   expect screen_after(" ".repeat(179), edit state).panel_lines().has("Wolf ready to strike")
   expect screen_after(" ", edit state).panel_lines().has("Wolf quiet")

@@ -29,7 +29,7 @@ test "only its owner can read a new season's file, even one behind a link" {
   })
 }
 
-test "or one that's saved again after being removed, whatever permissions it had" {
+test "only its owner can read a file that's saved again after being removed" {
   (umask, moves) = (each(0o022, 0o000), each("", " "))
   on_machine(() => {
     set_umask(umask)

@@ -135,7 +135,7 @@ test "a file that's moved into place at any step of starting isn't blamed on ano
   })
 }
 
-test "a link whose folder goes missing during play gets the same reason" {
+test "a link whose folder goes missing during play stops the game as missing" {
   key = each("\r", "q")
   on_machine(() => {
     in_shell(() => io.make_folders("gone"))

@@ -97,6 +97,6 @@ test "a goat within two tiles of the firelight walks home by itself" (seed: u32)
   expect_goats_walk_home(rough_site(seed))
 }
 
-test "it does so on hills that once had a nook there, whose way out led back into the dark" {
+test "goats walk home on hills that once had a nook whose way out led back into the dark" {
   expect_goats_walk_home(rough_site(each(29, 59, 76, 510947931)))
 }

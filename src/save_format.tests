@@ -14,7 +14,7 @@ test "a season that's resumed at every key shows the same screens as one that ne
   expect straight.screen is :closing and straight.season?.tally.size == 5
 }
 
-test "on any hill, one that's resumed after any moves goes on to the same dawn" (
+test "on any hill, a season that's resumed after any moves goes on to the same dawn" (
   hill_number: u32,
   actions: List<Action>,
 ) {

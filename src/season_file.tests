@@ -23,7 +23,7 @@ test "a season is resumed from its last save, and no other file is left" {
   expect saved_turn() == 2 and Fs.files.keys() == ["season"]
 }
 
-test "it can't be resumed or created again while it's being played, even after a save" {
+test "a season can't be resumed or created again while it's being played, even after a save" {
   var file = create("season", after_waiting(0))
   for turn in 1..3 {
     expect resume("season") fails :in_use
@@ -62,7 +62,7 @@ test "a file that's removed during play is saved again, unless another season ha
   expect saved_turn() == 5
 }
 
-test "one that's removed after the last move is saved again when the game is left" {
+test "a file that's removed after the last move is saved again when the game is left" {
   file = create("season", after_waiting(1))
   io.remove("season")
   expect file.close() succeeds
@@ -102,7 +102,7 @@ test "a season that has been put down outlasts a power cut" {
   expect saved_turn() == 3
 }
 
-test "so does one whose file was replaced by an exact copy that hadn't reached the disk" {
+test "a season that's put down in an exact copy that wasn't yet synced outlasts a power cut" {
   file = create("season", after_waiting(3))
   io.save("season", io.read("season"), durable: false)
   file.close()

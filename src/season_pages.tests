@@ -78,7 +78,7 @@ test "each dusk fits 80 by 24 with a whole flock, and gives its hardship in plai
   expect text.ends_with("Press Enter to go out")
 }
 
-test "so does the closing page, with five rows and whatever flock is left" {
+test "the closing page fits 80 by 24, with five rows and whatever flock is left" {
   (kept, farewell, last_kind) = each(
     (7, "all 7 goats through 5 nights", "2 billies"),
     (6, "6 of your 7 goats through 5 nights", "1 billy"),

@@ -108,7 +108,7 @@ test "an animal that isn't seen might as well not be there" (seed: u32) {
   expect_alike(layout, Layout { ..layout, animals: kept + moved }, studying)
 }
 
-test "nor might a branch or a boulder in the dark that hides no eyes" (seed: u32) {
+test "a branch or a boulder in the dark that hides no eyes might as well not be there" (seed: u32) {
   layout = Layout.crowded(seed)
   night = layout.begin().night
   var bared = Layout { ..layout, branches: layout.branches.filter(tile => night.is_lit(tile)) }

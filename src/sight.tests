@@ -16,7 +16,7 @@ test "an animal that faces the stick shows its eyes" {
   expect seen([fox]) == [Sighting { id: 0, at: fox.at, height: :low, tint: :amber }]
 }
 
-test "one that grazes or looks elsewhere shows nothing" {
+test "an animal that grazes or looks elsewhere shows no eyes" {
   gaze: tiles.Direction? = each(none, :north, :east, :south)
   expect seen([Animal { ..fox, gaze }]) == []
 }
@@ -29,7 +29,7 @@ test "a boulder or a bush in between hides the eyes" {
   expect seen([fox], ground) == []
 }
 
-test "so does another animal, even one that can't be seen" {
+test "another animal in between hides the eyes, even one that can't be seen" {
   expect seen([fox, Animal { kind: :hind, at: Tile { x: 7, y: 5 } }]) == []
 }
 

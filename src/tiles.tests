@@ -51,7 +51,7 @@ test "a bearing is a diagonal until one leg is over twice the other" {
   expect from.bearing_to(from) is none
 }
 
-test "its letters are the initials of its words" {
+test "a bearing's letters are the initials of its words" {
   for bearing in Bearing.all {
     initials = bearing.words.split('-').map(word => word.first_bytes(1).upper_ascii())
     expect initials.join("") == bearing.letters

@@ -20,7 +20,7 @@ test "arrows, wasd and hjkl all walk" {
   expect screen.contains("Camp  2N 1W") and screen.contains("turn 6")
 }
 
-test "each of the other keys does what the footer says" {
+test "the keys that whistle, take a stick and wait do what the footer says" {
   (keys, news) = each(
     ("c", "long call"),
     ("x", "sharp whistle"),

@@ -144,7 +144,7 @@ test "a sharp whistle tells a deer from the billy beside it, 9 tiles off" {
   expect whistled.pair_at("9S") is none and whistled.pair_at("9S 1E") == (:mid, :green)
 }
 
-test "it sends off deer that are as far away as eyes shine" {
+test "a sharp whistle sends off deer that are as far away as eyes shine" {
   var state = out_on(14)
   called = screen_after("awwwwwc", edit state)
   expect called.pair_at("5N 8W") == (:high, :green) and called.pair_at("10N") == (:mid, :green)

@@ -37,7 +37,7 @@ test "a hungry night's wolf howls 40 turns sooner, after dusk and after a meal" 
   expect night.turns_to_howl() == turns
 }
 
-test "it still can't strike for 35 turns after that" {
+test "a hungry night's wolf still can't strike for 35 turns after its howl" {
   // The goat stands and stares at the stick, from the dark.
   animals = [east_of_outpost(:wolf, 6), east_of_outpost(:kid, 5)]
   var night = Layout { animals, hardship: :hunger, hunger: 30 }.night()
@@ -47,7 +47,7 @@ test "it still can't strike for 35 turns after that" {
   expect night.wildlife.count_goats(:taken) == 1
 }
 
-test "it howls 40 turns sooner after it has been driven off, too" {
+test "a hungry night's wolf howls 40 turns sooner after it has been driven off" {
   var night = night_with([east_of_outpost(:wolf, 4)], :hunger)
   expect night.act(:walk(:east)) == [:wolf_driven_off]
   expect night.turns_to_howl() == 29
@@ -96,7 +96,7 @@ test "carrying the light to the wolf ends its hunt" {
   expect night.hunger == 1
 }
 
-test "a wolf that runs out of a shadow into the light ends its hunt too" {
+test "a wolf that runs out of a shadow into the light ends its hunt" {
   ground = boulders_at([Tile { x: 7, y: 5 }, Tile { x: 9, y: 5 }])
   var night = Layout { ..hungry([east_of_outpost(:wolf, 3)]), ground }.night()
   events = night.act(:wait)
