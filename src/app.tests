@@ -7,6 +7,20 @@ fn app_watching(animals: [Animal]) -> App {
   app
 }
 
+// A season that has come to this night. Only this file may fill in an App's fields.
+pub fn in_season(so_far: Season, night: Night, hill_number: HillNumber = 0) -> App {
+  App { ..App.begin(hill_number, night), season: so_far }
+}
+
+// A season's dawn, after a night spent standing still with these animals and one far stray.
+fn dawn_with(animals: [Animal], tonight: Hardship, hill_number: HillNumber = 0) -> App {
+  var app = in_season(Season {}, night_with(animals, tonight), hill_number)
+  while not app.night.is_over() { app.act(:wait) }
+  app
+}
+
+const billy_at_home = Animal { kind: :billy, at: Tile { x: 26, y: 19 }, status: :home }
+
 test "a pin takes no time, and doesn't say whether it's right" {
   var with_kid = app_watching([east_of_outpost(:kid, 8)])
   var with_vixen = app_watching([east_of_outpost(:vixen, 8)])
@@ -127,20 +141,6 @@ test "a season's first night plays as that hill does alone" (
       == (alone.night.ground, alone.night.wildlife, alone.night.flames, alone.news)
   }
 }
-
-// A season that has come to this night. Only this file may fill in an App's fields.
-pub fn in_season(so_far: Season, night: Night, hill_number: HillNumber = 0) -> App {
-  App { ..App.begin(hill_number, night), season: so_far }
-}
-
-// A season's dawn, after a night spent standing still with these animals and one far stray.
-fn dawn_with(animals: [Animal], tonight: Hardship, hill_number: HillNumber = 0) -> App {
-  var app = in_season(Season {}, night_with(animals, tonight), hill_number)
-  while not app.night.is_over() { app.act(:wait) }
-  app
-}
-
-const billy_at_home = Animal { kind: :billy, at: Tile { x: 26, y: 19 }, status: :home }
 
 test "each dawn with a goat kept leads to the next hardship and hill, until the fifth" {
   (tonight, next) = each(

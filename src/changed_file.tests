@@ -21,6 +21,106 @@ fn expect_told_of_change(game: HostProcess) {
   expect game.terminal_output().contains("\x1b[?1049l")  // This puts the terminal back.
 }
 
+type Contents = same | empty | other | first_byte_changed | last_byte_changed | cut_short | longer
+type Route = in_place | moved_over | linked_to
+type Meddling = removed | touched | given(Contents, Route)
+
+fn every_meddling() -> List<Meddling> {
+  given = Contents.all.flat_map(contents => Route.all.map(route => Meddling.given(contents, route)))
+  given + [Meddling.removed, Meddling.touched]
+}
+
+fn Contents.bytes(self, mine: [u8]) -> List<u8> {
+  match self {
+    :same => copy mine
+    :empty => []
+    :other => other_season()
+    :first_byte_changed => with_byte_changed(mine, 0)
+    :last_byte_changed => with_byte_changed(mine, mine.size - 1)
+    :cut_short => copy mine[..mine.size - 1]
+    :longer => mine + [0]
+  }
+}
+
+// Does this to the file "flock", or to the link of that name. Returns what the game has to leave
+// there, or none if it should save the season.
+fn Meddling.apply(self) -> List<u8>? {
+  mine = saved_in("flock")
+  in_shell(() => match self {
+    :removed => io.remove("flock", durable: false)
+    :touched => file_details.set_times("flock", FileTime.from_seconds(1), FileTime.from_seconds(1))
+    :given(contents, route) => route.put(contents.bytes(mine))
+  })
+
+  match self {
+    :removed | :touched | :given(:same | :empty, _) => none
+    :given(contents, _) => contents.bytes(mine)
+  }
+}
+
+// Like a shell's commands, it syncs nothing. A file keeps its time, as with `cp -p`.
+fn Route.put(self, contents: [u8]) {
+  match self {
+    :in_place => {
+      file = io.open_to_write("flock", create: false)
+      modified = file.stat().modified
+      file.resize(0)
+      file.write_at(0, contents)
+      file_details.set_times("flock", modified, modified)
+    }
+    :moved_over => {
+      io.save("new", contents, durable: false)
+      io.rename("new", "flock", durable: false)
+    }
+    :linked_to => {
+      io.save("new", contents, durable: false)
+      io.remove("flock", durable: false)
+      file_details.make_symlink("new", "flock")
+    }
+  }
+}
+
+// Plays flock, which may be a link.
+fn play(is_link: Bool) -> HostProcess {
+  if is_link { in_shell(() => file_details.make_symlink("behind", "flock")) }
+  play_flock()
+}
+
+// Types the key, and returns while its save is waiting for the disk.
+fn begin_slow_save(game: HostProcess, key: Str = " ") {
+  set_disk_fault(:slow(200ms))
+  game.type_text(key)
+  wait(100ms)
+  set_disk_fault(:ok)
+}
+
+// A way to leave the game, and the exit code that it gives if all is well.
+type Leaving = by_key(Text, exit_code: Int) | by_signal(SignalKind, exit_code: Int)
+
+fn every_leaving() -> List<Leaving> {
+  [
+    :by_key("q", 0),
+    :by_key("\x03", 130),
+    :by_signal(:hup, 129),
+    :by_signal(:int, 130),
+    :by_signal(:term, 143),
+  ]
+}
+
+// Returns the exit code that the game should give. A signal ends it even if it hasn't saved.
+fn Leaving.apply(self, game: HostProcess, is_saved: Bool) -> Int {
+  match self {
+    :by_key(key, exit_code) => {
+      game.type_text(key)
+      if is_saved { exit_code } else { 1 }
+    }
+    :by_signal(signal, exit_code) => {
+      game.signal(signal)
+      exit_code
+    }
+  }
+}
+
 test "a season that's copied or moved over mine is left alone, as is one changed byte" {
   (how, key) = (each("cp", "mv", "one byte"), each(" ", "q", "\x03"))
   on_machine(() => {
@@ -99,79 +199,6 @@ test "reading the file, or changing its time or permissions, isn't a change" {
   })
 }
 
-type Contents = same | empty | other | first_byte_changed | last_byte_changed | cut_short | longer
-type Route = in_place | moved_over | linked_to
-type Meddling = removed | touched | given(Contents, Route)
-
-fn every_meddling() -> List<Meddling> {
-  given = Contents.all.flat_map(contents => Route.all.map(route => Meddling.given(contents, route)))
-  given + [Meddling.removed, Meddling.touched]
-}
-
-fn Contents.bytes(self, mine: [u8]) -> List<u8> {
-  match self {
-    :same => copy mine
-    :empty => []
-    :other => other_season()
-    :first_byte_changed => with_byte_changed(mine, 0)
-    :last_byte_changed => with_byte_changed(mine, mine.size - 1)
-    :cut_short => copy mine[..mine.size - 1]
-    :longer => mine + [0]
-  }
-}
-
-// Does this to the file "flock", or to the link of that name. Returns what the game has to leave
-// there, or none if it should save the season.
-fn Meddling.apply(self) -> List<u8>? {
-  mine = saved_in("flock")
-  in_shell(() => match self {
-    :removed => io.remove("flock", durable: false)
-    :touched => file_details.set_times("flock", FileTime.from_seconds(1), FileTime.from_seconds(1))
-    :given(contents, route) => route.put(contents.bytes(mine))
-  })
-
-  match self {
-    :removed | :touched | :given(:same | :empty, _) => none
-    :given(contents, _) => contents.bytes(mine)
-  }
-}
-
-// Like a shell's commands, it syncs nothing. A file keeps its time, as with `cp -p`.
-fn Route.put(self, contents: [u8]) {
-  match self {
-    :in_place => {
-      file = io.open_to_write("flock", create: false)
-      modified = file.stat().modified
-      file.resize(0)
-      file.write_at(0, contents)
-      file_details.set_times("flock", modified, modified)
-    }
-    :moved_over => {
-      io.save("new", contents, durable: false)
-      io.rename("new", "flock", durable: false)
-    }
-    :linked_to => {
-      io.save("new", contents, durable: false)
-      io.remove("flock", durable: false)
-      file_details.make_symlink("new", "flock")
-    }
-  }
-}
-
-// Plays flock, which may be a link.
-fn play(is_link: Bool) -> HostProcess {
-  if is_link { in_shell(() => file_details.make_symlink("behind", "flock")) }
-  play_flock()
-}
-
-// Types the key, and returns while its save is waiting for the disk.
-fn begin_slow_save(game: HostProcess, key: Str = " ") {
-  set_disk_fault(:slow(200ms))
-  game.type_text(key)
-  wait(100ms)
-  set_disk_fault(:ok)
-}
-
 test "whatever is done to the file, a move is saved in it unless it has other contents" {
   (meddling, is_link, is_during_save) =
     (each(every_meddling()), each(false, true), each(false, true))
@@ -190,33 +217,6 @@ test "whatever is done to the file, a move is saved in it unless it has other co
       expect resumed_at("flock") == (29, 7)
     }
   })
-}
-
-// A way to leave the game, and the exit code that it gives if all is well.
-type Leaving = by_key(Text, exit_code: Int) | by_signal(SignalKind, exit_code: Int)
-
-fn every_leaving() -> List<Leaving> {
-  [
-    :by_key("q", 0),
-    :by_key("\x03", 130),
-    :by_signal(:hup, 129),
-    :by_signal(:int, 130),
-    :by_signal(:term, 143),
-  ]
-}
-
-// Returns the exit code that the game should give. A signal ends it even if it hasn't saved.
-fn Leaving.apply(self, game: HostProcess, is_saved: Bool) -> Int {
-  match self {
-    :by_key(key, exit_code) => {
-      game.type_text(key)
-      if is_saved { exit_code } else { 1 }
-    }
-    :by_signal(signal, exit_code) => {
-      game.signal(signal)
-      exit_code
-    }
-  }
 }
 
 test "however I leave, the file holds my season for good, or it's left alone and I'm told" {

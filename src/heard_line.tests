@@ -21,6 +21,22 @@ fn line_at(turn: Size, edit state: App) -> Text? {
   heard_line(screen)
 }
 
+// The sound that a turn's news tells of, such as "bleat SE".
+fn sound_in(news: Str) -> Text? {
+  for (cry, opening) in [
+    ("scream", "A goat screams "),
+    ("howl", "The wolf howls "),
+    ("bleat", "A goat bleats, somewhere "),
+  ] {
+    (_, some(rest)) = news.cut_text(opening) else continue
+    if rest.starts_with("at your feet") { return "{cry} here" }
+    way = rest.replace("!", ".").cut('.').0.trim_prefix("to the ")
+    return "{cry} {way.split('-').map(word => word.first_bytes(1).upper_ascii()).join("")}"
+  }
+
+  none
+}
+
 test "the Heard line follows a whole night's sounds, from the first bleat until dawn" {
   var state = if each(true, false) { App.new(29) } else { App.new_season(29) }
   state.screen = :hillside
@@ -90,22 +106,6 @@ test "the Heard line fits 80 by 24 with a full page of eyes and four pins" {
     "wolf? 8S",
     "Hill 0, turn 21",
   ]
-}
-
-// The sound that a turn's news tells of, such as "bleat SE".
-fn sound_in(news: Str) -> Text? {
-  for (cry, opening) in [
-    ("scream", "A goat screams "),
-    ("howl", "The wolf howls "),
-    ("bleat", "A goat bleats, somewhere "),
-  ] {
-    (_, some(rest)) = news.cut_text(opening) else continue
-    if rest.starts_with("at your feet") { return "{cry} here" }
-    way = rest.replace("!", ".").cut('.').0.trim_prefix("to the ")
-    return "{cry} {way.split('-').map(word => word.first_bytes(1).upper_ascii()).join("")}"
-  }
-
-  none
 }
 
 test "wherever the herder goes, the Heard line repeats the news's last sound, with its age" {

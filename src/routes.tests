@@ -42,6 +42,15 @@ fn Layout.open_within(self, radius: Radius, center: Tile) -> List<Tile> {
 
 fn Night.first(self) -> Animal { @wildlife.animals[0] }
 
+fn expect_goats_walk_home(site: Layout) {
+  steps = steps_from(site.open_within(2, hearth), site.ground)
+  for at in site.open_within(6, hearth) {
+    var night = Layout { ..site, animals: [Animal { kind: :kid, at }] }.night()
+    for _ in 0..max(steps[at], 1) { _ = night.act(:whistle(:call)) }
+    expect night.first().status == :home
+  }
+}
+
 test "a route is as short as any" (seed: u32) {
   site = rough_site(seed)
   steps = steps_from([site.herder], site.ground)
@@ -81,15 +90,6 @@ test "a led goat takes a shortest way to the stick, and stops to eat every sixth
       _ = night.act(:whistle(:sharp))
       expect steps[night.first().at] == steps[from] - if is_eating { 0 } else { 1 }
     }
-  }
-}
-
-fn expect_goats_walk_home(site: Layout) {
-  steps = steps_from(site.open_within(2, hearth), site.ground)
-  for at in site.open_within(6, hearth) {
-    var night = Layout { ..site, animals: [Animal { kind: :kid, at }] }.night()
-    for _ in 0..max(steps[at], 1) { _ = night.act(:whistle(:call)) }
-    expect night.first().status == :home
   }
 }
 

@@ -15,6 +15,31 @@ fn saved_turn() -> Size {
   (resume("season") else panic("there's no season")).1.night.turn
 }
 
+type Few = Int where 0 <= it <= 3
+type Changes = Int where 0 <= it <= 20
+
+// A fault comes after that many changes to the disk, or else after the sitting's last move.
+type Ending = left | killed | failing_disk(Changes) | power_cut(Changes, loss: u8)
+
+// Before a sitting that `is_restored`, the file is put back from a copy, which `cp` doesn't sync.
+type Sitting { is_restored: Bool, moves: Few, ending: Ending }
+
+// The last turn that the player has been shown, and the last that a key has led to.
+type Progress { shown: Int? = none, reached: Int = 0 }
+
+fn Progress.play(edit self, sitting: Sitting) {
+  var (file, state) = resume("season") else (create("season", after_waiting(0)), after_waiting(0))
+  @shown = state.night.turn
+  for _ in 0..sitting.moves {
+    state.act(:wait)
+    @reached = max(@reached, state.night.turn)
+    file.save(state)
+    @shown = state.night.turn
+  }
+
+  if sitting.ending is :left { file.close() }
+}
+
 test "a season is resumed from its last save, and no other file is left" {
   expect resume("season") is none and Fs.files.is_empty()
   var file = create("season", after_waiting(0))
@@ -108,31 +133,6 @@ test "a season that's put down in an exact copy that wasn't yet synced outlasts 
   file.close()
   Disk.restart(each(0..10))
   expect saved_turn() == 3
-}
-
-type Few = Int where 0 <= it <= 3
-type Changes = Int where 0 <= it <= 20
-
-// A fault comes after that many changes to the disk, or else after the sitting's last move.
-type Ending = left | killed | failing_disk(Changes) | power_cut(Changes, loss: u8)
-
-// Before a sitting that `is_restored`, the file is put back from a copy, which `cp` doesn't sync.
-type Sitting { is_restored: Bool, moves: Few, ending: Ending }
-
-// The last turn that the player has been shown, and the last that a key has led to.
-type Progress { shown: Int? = none, reached: Int = 0 }
-
-fn Progress.play(edit self, sitting: Sitting) {
-  var (file, state) = resume("season") else (create("season", after_waiting(0)), after_waiting(0))
-  @shown = state.night.turn
-  for _ in 0..sitting.moves {
-    state.act(:wait)
-    @reached = max(@reached, state.night.turn)
-    file.save(state)
-    @shown = state.night.turn
-  }
-
-  if sitting.ending is :left { file.close() }
 }
 
 test "however sittings end, a power cut takes back nothing that was shown" (

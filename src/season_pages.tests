@@ -6,6 +6,29 @@ import ./species { whole_flock }
 import ./tiles { Tile }
 import ./wildlife { Animal }
 
+// The widest rows that a tally can have.
+fn season_after(nights: Size, kept: Size) -> Season {
+  tally = Hardship.all[..nights].map(hardship => Outcome {
+    hardship,
+    hill_number: 4_294_967_295,
+    goats_out: 7,
+    kept,
+    pinned: 21,
+    right: 20,
+  })
+
+  Season { tally }
+}
+
+// The words on a page of this season. None of them may be cut off.
+fn words_on(screen: app.Screen, so_far: Season, night: Night) -> Text {
+  var state = app.in_season(so_far, night)
+  state.screen = screen
+  text = screen_after("", edit state).words()
+  expect not text.contains("…")
+  text
+}
+
 test "the guide comes first, then dusk, and a key goes out without taking a turn" {
   var state = App.new_season(120)
   expect screen_after("", edit state).shows("EYES PAST THE FIRELIGHT")
@@ -39,29 +62,6 @@ test "a season with no goat kept closes with one row, and other keys leave it th
   expect rows.has(".. THE SEASON IS OVER °°") and rows.has("No goats")
   expect rows.filter(row => row.contains("○")) == ["1 clear 29 0 of 7 ○○○○○○○ 2 of 2"]
   expect screen_after("n\r ?s1", edit state).lines() == rows
-}
-
-// The widest rows that a tally can have.
-fn season_after(nights: Size, kept: Size) -> Season {
-  tally = Hardship.all[..nights].map(hardship => Outcome {
-    hardship,
-    hill_number: 4_294_967_295,
-    goats_out: 7,
-    kept,
-    pinned: 21,
-    right: 20,
-  })
-
-  Season { tally }
-}
-
-// The words on a page of this season. None of them may be cut off.
-fn words_on(screen: app.Screen, so_far: Season, night: Night) -> Text {
-  var state = app.in_season(so_far, night)
-  state.screen = screen
-  text = screen_after("", edit state).words()
-  expect not text.contains("…")
-  text
 }
 
 test "each dusk fits 80 by 24 with a whole flock, and gives its hardship in plain words" {

@@ -1,18 +1,5 @@
 const middle = Tile { x: 20, y: 20 }
 
-test "there's no step off the edge" {
-  expect Tile { x: 0, y: 0 }.neighbors() == [Tile { x: 1, y: 0 }, Tile { x: 0, y: 1 }]
-  expect Tile { x: columns - 1, y: rows - 1 }.neighbors().size == 2
-}
-
-test "a tile's index finds it again" (tile: Tile) { expect all_tiles[tile.index()] == tile }
-
-test "a gaze takes in 45 degrees to each side" {
-  expect middle.faces(:north, Tile { x: each(15, 20, 25), y: 15 })
-  expect not middle.faces(:north, Tile { x: each(14, 26), y: 15 })
-  expect not middle.faces(each(:east, :south, :west), Tile { x: 20, y: 15 })
-}
-
 // Walks the line in tiny steps, and collects the tiles that it's well inside.
 fn tiles_crossed(from: Tile, to: Tile) -> Set<Tile> {
   var crossed = Set<Tile>()
@@ -24,6 +11,19 @@ fn tiles_crossed(from: Tile, to: Tile) -> Set<Tile> {
   }
 
   crossed
+}
+
+test "there's no step off the edge" {
+  expect Tile { x: 0, y: 0 }.neighbors() == [Tile { x: 1, y: 0 }, Tile { x: 0, y: 1 }]
+  expect Tile { x: columns - 1, y: rows - 1 }.neighbors().size == 2
+}
+
+test "a tile's index finds it again" (tile: Tile) { expect all_tiles[tile.index()] == tile }
+
+test "a gaze takes in 45 degrees to each side" {
+  expect middle.faces(:north, Tile { x: each(15, 20, 25), y: 15 })
+  expect not middle.faces(:north, Tile { x: each(14, 26), y: 15 })
+  expect not middle.faces(each(:east, :south, :west), Tile { x: 20, y: 15 })
 }
 
 test "the tiles between two others are those that a ruler crosses" {

@@ -11,6 +11,11 @@ import ./season_fixtures { go_out, keys_for_season }
 
 with scenarios
 
+// The fire is drawn in one of these shapes.
+fn without_flicker(rows: [Text]) -> List<Text> {
+  rows.map(row => row.replace(")\\", "/\\").replace("/(", "/\\").replace(")(", "/\\"))
+}
+
 test "without --season, nothing is saved" {
   on_machine(() => {
     before = main_host().edit_disk(disk => disk.files.keys())
@@ -102,11 +107,6 @@ test "a season from before the Heard line resumes without one, until the next so
     expect not shows(game, "Heard")
     press(game, " ", "Heard bleat SE, now")
   })
-}
-
-// The fire is drawn in one of these shapes.
-fn without_flicker(rows: [Text]) -> List<Text> {
-  rows.map(row => row.replace(")\\", "/\\").replace("/(", "/\\").replace(")(", "/\\"))
 }
 
 test "five nights that stop at each dusk, mid-night and dawn look as if they never had" {
