@@ -1,17 +1,48 @@
 # Eyes Past the Firelight
 
-A turn-based game for the terminal. Seven goats are out on a dark hillside, among foxes, deer and a wolf. Past the light of your burning stick, an animal is only a pair of eyes, and only while it looks your way. Whistle, guess which eyes are goats, and lead them home before the fire dies.
+This is a turn-based game for the terminal. Seven goats are out on a dark hillside, among foxes, deer and a wolf. Past the light of your burning stick, an animal is only a pair of eyes, and only while it looks your way. You whistle, guess which eyes are goats, and lead them home before the fire dies.
 
     stet build
-    tmp/main                 # a random hillside
-    tmp/main 42              # hill 42, which is the same every time
+    tmp/main                 # a night on a random hill
+    tmp/main 42              # a night on hill 42, which is the same every time
     tmp/main --season flock  # five nights with one flock, saved in the file flock
 
-It needs a terminal of at least 80 by 24, and looks best in true color. On a smaller one the game waits, and `q` quits without asking. With 16 colors or none, lit ground is marked `` ` ``. The side panel gives every sighting in words too.
+The game needs a terminal of at least 80 by 24. On a smaller one it waits, and `q` quits without asking. It looks best in true color, and with 16 colors or none it marks lit ground with `` ` ``.
 
-## How to play
+## An example
 
-The hillside moves by turns, and only when you act. The night ends when the fire dies or no goat is still out. Only a season is saved between runs. Any key but `q` leaves the field guide.
+Run `tmp/main 29`, and press Enter to close the field guide. Type `dddd` to walk four tiles east, and `c` to call. You are `@/`, the fire is the flickering `/\`, and two pairs of eyes have looked up, 9 tiles to the south.
+
+```
+                                                   Stick ━━━━━━━━━━━━━━ 105
+                                                   Fire  ━━━━━━━━━━━━━━ 175
+                                                   Wood  __ __ __
+                                                   Camp  1N 4W
+                                                   Goats 0 home, 0 following
+                , ,                                      7 astray
+          ,   ,    , ,                             Wolf  quiet
+        ,           , ,
+                                                   Eyes, 1 of 2 (Tab: next)
+         ,     ,/\     ,     ,                     > •• mid green  9S
+           ,     ,      @/-<   ,                     •• mid green  9S 1E
+                                                   1 goat 2 fox 3 deer 4 wolf
+            -<  , ,
+              ,    , ,  ,
+
+
+
+
+
+                       [••••
+                                                   Hill 29, turn 5
+ Your long call carries over the hill.
+```
+
+Mid green eyes could be a goat's or a deer's. Press `x` for a sharp whistle, which sends a deer off, and only the pair at `9S 1E` is left. Press `1` to pin a guess that it's a goat, and then `s` six times to walk up to it. The news says "A billy falls in behind you. You were right: it was a goat."
+
+## Playing a night
+
+The hillside moves by turns, and only when you act. A goat follows you once your stick lights it, and is home when you've led it to the fire. Every turn shortens the stick and the fire, so gather branches as you go. The night ends when the fire dies or no goat is still out. Dawn then shows the whole hill and your score, and `n` starts a night on the next hill. A night that's played alone isn't saved.
 
 | Key | What it does |
 |-|-|
@@ -21,9 +52,9 @@ The hillside moves by turns, and only when you act. The night ends when the fire
 | Tab, `1` to `4`, `u` | Choose a pair of eyes, pin a guess on it, or pull up the last pin |
 | `f`, `t` | Feed the fire, or take a new stick from it |
 | Enter | Read on, when a turn has more news than fits |
-| `?`, `q` | Open the field guide, or quit |
+| `?`, `q` | Open the field guide, which any key but `q` closes, or quit |
 
-Eyes are low `..`, mid `••` or high `°°`. Every goat has a look-alike.
+Eyes are low `..`, mid `••` or high `°°`, and the side panel gives every pair in words too. Every goat has a look-alike, but no two species answer both whistles in the same way.
 
 | | Eyes | At a call | At a sharp whistle | At a flame |
 |-|-|-|-|-|
@@ -32,18 +63,20 @@ Eyes are low `..`, mid `••` or high `°°`. Every goat has a look-alike.
 | deer | mid green, high green, high white | looks up | runs off | keeps well clear |
 | wolf | mid amber | comes | looks up | stops at the light's edge |
 
-Flame comes before a whistle, so a wild animal at the light's edge may stare like a goat. A step toward it tells them apart, or a few steps if it's cornered.
+An animal minds a flame before a whistle, so a wild one at the light's edge may stare like a goat. A step toward it tells them apart, or a few steps if it's cornered.
 
-Carry your light to a pin, and the tracks there tell you what it was and which way it went. Once the wolf howls, it's after any goat in the dark. Call it to you, and step at it with your flame.
+If you carry your light to a pin, the tracks there tell you what it was and which way it went. Once the wolf howls, it's after any goat in the dark. Call it to you, and step at it with your flame.
 
 The panel keeps tonight's last bleat, howl or scream, with the way to it and its age in turns: `Heard bleat SE, 12 ago`. The way is the one that the news gave, from where you stood then, or `here` for a sound at your feet. It doesn't turn as you walk, and nor does `here`. Of several sounds in one turn, a scream comes before a howl, and a howl before a bleat.
 
-## A season
+## Playing a season
 
     tmp/main --season flock 42  # begin one on hill 42, or leave out the number for a random hill
     tmp/main --season flock     # resume it
 
-A season is five nights on hills that follow one another. At dawn you keep the goats that are home or following, and the branches in your arms. Goats that are astray or taken are lost for good. Press `n` for the next dusk, whose page gives the night's hardship, your flock and the tally, and any key but `q` to go out. "Any key" leaves out Shift-Tab, Shift with an arrow, and keys with Ctrl. The season closes after the fifth dawn, or one at which you keep none.
+A season is five nights with one flock, on hills that follow one another. Each night opens with a dusk page, which gives its hardship, your flock and the tally so far. Press any key but `q` to go out. "Any key" leaves out Shift-Tab, Shift with an arrow, and keys with Ctrl.
+
+At dawn you keep the goats that are home or following, and the branches in your arms. Goats that are astray or taken are lost for good. Press `n` for the next dusk. The season closes after the fifth dawn, or after one at which you keep no goat.
 
 | Night | Hardship | For that night only |
 |-|-|-|
@@ -53,17 +86,7 @@ A season is five nights on hills that follow one another. At dawn you keep the g
 | 4 | rain | A branch adds 20 to the fire, in place of 35 |
 | 5 | hunger | The wolf howls 40 turns sooner, each time. It still can't strike for 35 turns after that |
 
-Every move is on the disk before it's shown, so `q` quits without asking, and even after a kill or a power cut you resume just where you were. A season that's over reopens at its closing page. To play another, name another file. Only you can read a new season's file, and one that exists keeps its permissions.
-
-Each move waits for the disk, so a held key is slower on a slow one. Not every disk can promise that a save outlasts a power cut:
-
-- On one with no journal, such as FAT or exFAT, a cut during a save can lose the whole season. So can a drive or a network share that reports a write as done before it is.
-- If the disk can't sync a folder, or you may not list the season's folder, a cut can bring back an older save, or leave a new season with no file.
-- On Linux, the promise needs version 5.15 or later.
-
-The game exits with 1 and a line that says why, and leaves the file alone, if it isn't a season, is damaged, can't be opened or created, or is being played by another copy, or if it exists and you give a hill too. It stops in the same way if a save fails, and the file then has the last move that you were shown, or the one that was being saved. A season in a folder that can't be written may open, and then stop at its first save.
-
-If the file is given other contents while you play, as by `cp` or `mv`, your next move stops the game with exit 1 and leaves the file alone. One that's been removed or emptied is saved again. Reading it, or changing its time or permissions, isn't a change. Leaving by `q` or Ctrl-C treats the file in the same way. So does a signal such as SIGTERM, though the game still ends by that signal. A change at the very instant of a save may be missed, and so overwritten.
+Every move is saved, so `q` quits without asking, and you resume just where you were. A season that's over reopens at its closing page. To play another, name another file.
 
 ## What's proved
 
@@ -97,7 +120,7 @@ Each of these holds for every hillside, every hardship and every turn. The proof
 - The routes that animals take: that a called wolf comes, that a goat follows, that it walks home past anyone unless it's shut in, and that the wolf stalks and does strike.
 - When a goat screams, and that no bleat or howl comes at other times than those above. Both are tested on a few examples.
 - That a whistle tells each stray goat from its look-alike, on any ground that's within 10 tiles of you and more than 2 beyond the light, with no other animal in the way. That steps tell them apart at the light's edge is tested on a few examples.
-- That the keys do what they say, and that the news and the rest of the panel are true. All the news can be read, and each sound's direction leads toward it.
+- That the keys do what they say, that the example above runs as shown, and that the news and the rest of the panel are true. All the news can be read, and each sound's direction leads toward it.
 - That the Heard line gives the last sound's exact age and the way that the news gave, however you walk, and is gone at dawn, when the wolf is "quiet". That a season saved before there was such a line still resumes is tested on one real file.
 - That a season's first night plays as its hill does alone, that each later night has its own hill's ground and branches (in one season), and that the dusk and closing pages are true and fit 80 by 24.
 - That a resumed season goes on as if it had never stopped: at every key of five nights, and after random moves on random hills. A move that was shown outlasts a kill, and a power cut at any step on a simulated disk. No real power cut has been tried.
@@ -107,3 +130,23 @@ Each of these holds for every hillside, every hardship and every turn. The proof
 - How many goats a first night has, how many branches a night has, and that a simple automatic player saves most goats. Not every hill is known to allow a perfect night.
 
 That the hill has room for all its animals, and that no two start on one tile, is checked each time a night begins.
+
+## A season's file
+
+You don't need any of this to play. Only you can read a new season's file, and one that exists keeps its permissions.
+
+### When the game refuses a file or stops
+
+The game exits with 1 and a line that says why, and leaves the file alone, if it isn't a season, is damaged, can't be opened or created, or is being played by another copy, or if it exists and you give a hill too. It stops in the same way if a save fails, and the file then has the last move that you were shown, or the one that was being saved. A season in a folder that can't be written may open, and then stop at its first save.
+
+### When the file changes during play
+
+If the file is given other contents while you play, as by `cp` or `mv`, your next move stops the game with exit 1 and leaves the file alone. One that's been removed or emptied is saved again. Reading it, or changing its time or permissions, isn't a change. Leaving by `q` or Ctrl-C treats the file in the same way. So does a signal such as SIGTERM, though the game still ends by that signal. A change at the very instant of a save may be missed, and so overwritten.
+
+### Kills, power cuts and disks
+
+Every move is on the disk before it's shown, so you resume just where you were even after a kill or a power cut. Each move waits for the disk, so a held key is slower on a slow one. Not every disk can promise that a save outlasts a power cut:
+
+- On one with no journal, such as FAT or exFAT, a cut during a save can lose the whole season. So can a drive or a network share that reports a write as done before it is.
+- If the disk can't sync a folder, or you may not list the season's folder, a cut can bring back an older save, or leave a new season with no file.
+- On Linux, the promise needs version 5.15 or later.
