@@ -2,6 +2,7 @@
 import bytes { Bytes }
 import ./hardship { Hardship }
 import ./hearing { Heard }
+import ./hill { HillNumber }
 import ./night { Action, Night }
 import ./pins { Pin, Pins }
 import ./season { Onward, Outcome, Season }
@@ -10,7 +11,6 @@ import ./species { Kind, Species }
 import ./tiles { Direction, Tile, all_tiles }
 import ./wildlife { Animal, Wildlife }
 import ./words
-import ./hill { HillNumber }
 
 // Only a lone night has `confirming_quit`, and only a season has the last three. Its `first_guide`
 // is the same page as `guide`, but leads to dusk.

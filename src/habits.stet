@@ -1,7 +1,7 @@
 // What each animal chooses to do.
 import random { Rng }
-import ./habit_spec { Turn, leads_away }
 import ./flames { Light }
+import ./habit_spec { Turn, leads_away }
 import ./hill { Hill, hearth }
 import ./species { Kind }
 import ./tiles { Direction, Tile }

@@ -6,10 +6,10 @@ import screen_io { ScreenIo }
 import terminal
 import extra/term_ui as ui
 import ./app { App }
-import ./season_file { SeasonFile }
-import ./view
 import ./file_problem { Problem }
 import ./hill { HillNumber }
+import ./season_file { SeasonFile }
+import ./view
 
 // Fetch scattered goats from the dark, where animals are only pairs of shining eyes.
 data Options {

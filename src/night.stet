@@ -1,8 +1,8 @@
 // One night on the hillside. Everything that changes it goes through `Night.act`, a turn at a time.
 import bytes { Bytes }
 import random { Rng }
-import ./habit_spec { Turn }
 import ./flames { Flames, Light, Load }
+import ./habit_spec { Turn }
 import ./habits { Surroundings }
 import ./hardship { Hardship }
 import ./hill { Hill, fireside, hearth }

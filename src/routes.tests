@@ -1,10 +1,10 @@
 // The ways that animals take over rough ground, which the proofs of their habits leave out. Each is
 // checked against a plain count of steps.
 import random
-import ./species
 import ./hill { Hill, hearth }
 import ./night { Night }
 import ./night_fixtures { Layout }
+import ./species
 import ./tiles { Radius, Tile, all_tiles }
 import ./wildlife { Animal }
 

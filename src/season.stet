@@ -1,8 +1,8 @@
 // What a season adds to the night being played: the tally of those before it, and when it ends.
 import bytes { Bytes }
 import ./hardship { Hardship }
-import ./night { Night }
 import ./hill { HillNumber }
+import ./night { Night }
 
 // How one night went. `pinned` and `right` count animals, as dawn's score does.
 pub data Outcome {
